@@ -1,0 +1,59 @@
+# Notes
+
+## Open questions
+The brief is silent on these. Each has the answer that the app gives today.
+
+1. **Should researchers see a word that only one person has marked?** They don't. A lone mark, just after someone has replied, would point at that person. So the "unexplained words" that are ranked are the blocked ones.
+2. **What if an approved explanation contains a word that is blocked later?** It stays, as an old post does, and researchers are asked to reword it. Taking it down would let one block undo explanations that people rely on.
+3. **What if the panel is tiny?** With only two members, a block tells researchers that both marked the word. The People screen warns the coordinator while there are fewer than four.
+4. **Can a phrase be marked?** No. A hyphen separates words, so blocking "placebo" also stops "placebo-controlled", and "double-blind" is two words to mark.
+
+## Rules that must always hold
+
+### Who may do what
+Only people whom a coordinator has invited can read anything.
+
+| | Panel member | Researcher | Coordinator |
+|-|-|-|-|
+| Read discussions and explanations, start a discussion, reply | yes | yes | yes |
+| Edit or remove their own post | yes | yes | yes |
+| Mark a word, see their own marks, take one back | yes | | |
+| Approve an explanation, or send it back | yes | | |
+| See the ranking, write an explanation | | yes | yes |
+| Remove anyone's post, invite people, give roles | | | yes |
+
+A coordinator is a researcher too, so every rule about researchers binds them.
+
+### Marks
+- Nobody is shown who else marked a word, or how many did. Nor are they shown who approved an explanation or sent it back, since that's often someone who marked it.
+- Only a panel member can mark a word, and only in their own name.
+- One person marking a word twice counts once, whichever post it's in and however it's capitalised.
+- A word is blocked as soon as two people have marked it, and never sooner.
+
+### Blocking
+- A researcher can't post a blocked word, in a title, a reply or an edit.
+- Blocking matches whole words, whatever their capitals.
+- A blocked word stays blocked until a panel member approves an explanation of it.
+
+### Explanations
+- Only a researcher writes an explanation, and only a panel member approves it. Nobody approves their own, even after a change of role.
+- An explanation can't contain its own word, or another that is still blocked. That's checked when it's written, and again when it's approved.
+- What's approved is exactly the text that the panel member read.
+- An approved explanation appears beside its word everywhere, in old posts too. One that isn't approved never does.
+
+### Posts
+- Nobody posts in someone else's name, or changes someone else's words.
+
+## Other rules that a user would notice
+- Panel members may use blocked words, as when they ask about one.
+- A word is a run of letters and digits, with any apostrophes inside it. "Placebo's" counts as "placebo", but "placebos" is another word.
+- Accents and tone marks count, since they tell Yoruba and Igbo words apart. Invisible characters don't.
+- Only a word that's in a post can be marked, and only if it has at most 100 characters.
+- Taking a mark back doesn't lift a block. Nor does removing the post, or the marker's leaving the panel.
+- Marking a word that's already explained keeps it in "My words", and doesn't block it again.
+- The ranking counts every use in every title and post, by anyone. Ties go in alphabetical order.
+- Only a word that has been blocked can be explained. It has one proposed explanation at a time, which any researcher may rewrite.
+- An explanation is sent back with one of a few set reasons, since a note could give its writer away. It can't be approved until a researcher sends it again.
+- A new wording for an explained word needs approval too, and the old one stays until then.
+- A removed post leaves a gap that says so, and its replies stay. A discussion with nothing left in it isn't listed.
+- A title has up to 120 characters, a post 5,000 and an explanation 200.
