@@ -1,0 +1,47 @@
+// The first screen, which lists the discussions.
+import avatar { Avatar }
+import icons { Icon }
+import extra/data_table/pagination { Pagination }
+import widgets/relative_time { RelativeTime }
+import ../../src/discussions { Summary }
+import ./layout { Empty, RoleBadge, Shell }
+
+view Home(edit page: Int = 1) at "/" in Shell {
+  live listing = await Server.discussions.list(@page)
+
+  <title>"Discussions"</title>
+  <header>
+    <hgroup>
+      <h1>"Discussions"</h1>
+      <p>"The study's plans, talked over with the advisory panel."</p>
+    </hgroup>
+    <a class="button primary" href="/discussions/new">
+      <Icon name={icons.plus}/>
+      "Start a discussion"
+    </a>
+  </header>
+  if @listing.discussions.is_empty() {
+    <Empty title="No discussions yet">"Share a plan or ask a question to get things going."</Empty>
+  }
+  <ul class="list discussions">
+    for summary in @listing.discussions { <DiscussionRow summary={summary}/> }
+  </ul>
+  if @listing.page_count > 1 {
+    <Pagination page={@listing.page} page_count={@listing.page_count} on.change={@page = value}/>
+  }
+}
+
+view DiscussionRow(summary: Summary) {
+  <li>
+    <Avatar name={summary.author}/>
+    <div>
+      <h2><a href="/discussions/{summary.id}">{summary.title}</a></h2>
+      <p class="byline">
+        <span>{summary.author}</span>
+        <RoleBadge role={summary.author_role}/>
+        <span class="replies">{summary.reply_count.with_noun("reply", "replies")}</span>
+        <RelativeTime at={summary.last_posted_at} is_past={true}/>
+      </p>
+    </div>
+  </li>
+}

@@ -1,0 +1,57 @@
+// The list of discussions, and starting one.
+import server/backend { Now, User }
+import ../share/roles { Role }
+import ./access
+import ./state { Body, Post, State, Title, Writing }
+
+pub data Opening { title: Title, body: Body }
+
+pub data Summary {
+  key id: Int,
+  title: Text,
+  author: Text,
+  author_role: Role,
+  reply_count: Int,
+  last_posted_at: Moment,
+}
+
+pub data Listing { discussions: List<Summary>, page: Size, page_count: Size }
+
+const page_size = 20
+
+// The discussions with the latest posts come first. A page that's out of range gives the nearest.
+export query list(_user: User, db: State, page: Int) -> Listing {
+  var all = List<Summary>()
+  for id in 1..=db.discussion_count() {
+    if summarize(db, id) is some(summary) { all.push(summary) }
+  }
+
+  all.sort_by(summary => (summary.last_posted_at, summary.id))
+  all.reverse()
+  page_count = max(1, all.size.ceil_div(page_size))
+  shown = page.clamp(1, page_count)
+  discussions = all[(shown - 1) * page_size..min(shown * page_size, all.size)]
+  Listing { discussions, page: shown, page_count }
+}
+
+fn summarize(db: State, id: Int) -> Summary? {
+  posts = db.posts.all().under(id).values()
+  (opening, latest) = (try posts.first(), try posts.last())
+  Summary {
+    id,
+    title: try opening.writing.title,
+    author: db.name_of(opening.author_id),
+    author_role: opening.author_role,
+    reply_count: posts.size - 1,
+    last_posted_at: latest.written_at,
+  }
+}
+
+// Returns the new discussion's id.
+export mutation start(user: User, edit db: State, now: Now, opening: Opening) -> Int {
+  id = db.discussion_count() + 1
+  writing = Writing { title: opening.title, body: opening.body }
+  post = Post { author_id: user.id, author_role: access.role_of(user), written_at: now, writing }
+  db.posts.insert((id, 1), post)
+  id
+}

@@ -1,0 +1,52 @@
+import calls { ExportCall }
+import test_tabs { css }
+import server/scenarios { anonymous, kill, start }
+import ./main { play }
+import ./people { panel_member, researcher }
+
+with scenarios
+
+pub fn starting(title: Title, body: Body) -> ExportCall<Int> {
+  Server.discussions.start(Opening { title, body })
+}
+
+test "a discussion that's started is listed first, with its author's role" with test_tabs {
+  play(() => {
+    tab = researcher("ada").open_tab("/")
+    expect tab.is_visible("No discussions yet")
+    _ = panel_member("bola").send(starting("Clinic days", "Is Friday good?"))
+    tab.click("Start a discussion")
+    tab.type("Title", "Home visits")
+    tab.type("Message", "May we visit you at home?")
+    tab.click("Post")
+    tab.visit("/")
+    expect tab.texts(css(".discussions h2")) == ["Home visits", "Clinic days"]
+    expect tab.texts(css(".discussions .role")) == ["Researcher", "Panel member"]
+  })
+}
+
+test "a discussion is started once, even if it's sent again after a restart" {
+  play(() => {
+    ada = researcher("ada")
+    same_call = ada.with_header("idempotency-key", "k1")
+    expect same_call.send(starting("Visits", "Hello")) == 1
+    kill()
+    start([])
+    expect same_call.send(starting("Visits", "Hello")) == 1
+    expect ada.send(Server.discussions.list(1)).discussions.size == 1
+    expect anonymous().send(Server.discussions.list(1)) fails e and e.kind is :signed_out
+  })
+}
+
+test "the second page starts where the first one ends" with test_tabs {
+  play(() => {
+    ada = researcher("ada")
+    for number in 1..=22 { _ = ada.send(starting("Plan {number}", "Hello")) }
+    tab = ada.open_tab("/")
+    expect tab.texts(css(".discussions h2")).last() == "Plan 3"
+    tab.click("Next page")
+    expect tab.texts(css(".discussions h2")) == ["Plan 2", "Plan 1"]
+    expect ada.send(Server.discussions.list(Int.max_value())).page == 2
+    expect ada.send(Server.discussions.list(-1)).page == 1
+  })
+}
