@@ -30,3 +30,10 @@ fieldset[name=code] { display: contents }
 .discussions h2 a { color: inherit; text-decoration: none }
 .discussions h2 a:hover { text-decoration: underline }
 textarea.long { min-height: 12rem }
+.back { display: inline-flex; align-items: center; gap: .35rem; justify-self: start; font-size: .9em; text-decoration: none }
+.shell h1 { overflow-wrap: anywhere }
+.post { display: grid; gap: .75rem; scroll-margin-top: 5rem }
+.post:target { border-color: var(--primary) }
+.post > header { display: flex; align-items: center; gap: .7rem }
+.post strong { color: var(--foreground); font-size: 1.1em }
+.body { white-space: pre-wrap; overflow-wrap: anywhere; font-size: 1.06em; line-height: 1.75 }

@@ -13,6 +13,8 @@ test "each route keeps users apart" with scenarios {
     :shared("/_calls/account/join"),
     :shared("/_calls/reset/*"),
     :shared("/_calls/discussions/*"),
+    :shared("/_calls/posts/in_discussion"),
+    :shared("/_calls/posts/reply"),
   ])
 }
 

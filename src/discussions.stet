@@ -1,8 +1,8 @@
 // The list of discussions, and starting one.
 import server/backend { Now, User }
 import ../share/roles { Role }
-import ./access
-import ./state { Body, Post, State, Title, Writing }
+import ./posts
+import ./state { Body, State, Title, Writing }
 
 pub data Opening { title: Title, body: Body }
 
@@ -35,14 +35,14 @@ export query list(_user: User, db: State, page: Int) -> Listing {
 }
 
 fn summarize(db: State, id: Int) -> Summary? {
-  posts = db.posts.all().under(id).values()
-  (opening, latest) = (try posts.first(), try posts.last())
+  thread = db.posts.all().under(id).values()
+  (opening, latest) = (try thread.first(), try thread.last())
   Summary {
     id,
     title: try opening.writing.title,
     author: db.name_of(opening.author_id),
     author_role: opening.author_role,
-    reply_count: posts.size - 1,
+    reply_count: thread.size - 1,
     last_posted_at: latest.written_at,
   }
 }
@@ -50,8 +50,6 @@ fn summarize(db: State, id: Int) -> Summary? {
 // Returns the new discussion's id.
 export mutation start(user: User, edit db: State, now: Now, opening: Opening) -> Int {
   id = db.discussion_count() + 1
-  writing = Writing { title: opening.title, body: opening.body }
-  post = Post { author_id: user.id, author_role: access.role_of(user), written_at: now, writing }
-  db.posts.insert((id, 1), post)
+  posts.add(edit db, user, now, (id, 1), Writing { title: opening.title, body: opening.body })
   id
 }

@@ -4,6 +4,7 @@ import calls { CallError }
 import site
 import ./layout { Layout }
 import ./account_screen
+import ./discussion_screen
 import ./home_screen
 import ./new_discussion_screen
 import ./people_screen

@@ -1,0 +1,37 @@
+// One discussion: its posts, and the form to reply.
+import drafts
+import editing { Draft }
+import icons { Icon }
+import ../../src/posts { Body }
+import ./layout { Shell }
+import ./post_card { PostCard }
+
+view Discussion(id: Int) at "/discussions/{id}" in Shell {
+  live all_posts = await Server.posts.in_discussion(id)
+  live title = @all_posts.first()?.writing.title else ""
+
+  <title>{@title}</title>
+  <a class="back" href="/"><Icon name={icons.arrow_left}/>"All discussions"</a>
+  <h1>{@title}</h1>
+  <div class="stack">
+    for post in @all_posts { <PostCard post={post}/> }
+  </div>
+  <ReplyForm discussion={id}/>
+}
+
+view ReplyForm(discussion: Int) {
+  var draft = Draft<Body>.blank()
+
+  <form
+    edits={edit @draft}
+    key={discussion}
+    on.submit={
+      await Server.posts.reply(discussion, form)
+      form.reset()
+    }
+  >
+    <div><label>"Your reply" <textarea value={edit @draft} required></textarea></label></div>
+    <drafts.Autosave name="reply"/>
+    <footer><button class="primary">"Post reply"</button></footer>
+  </form>
+}
