@@ -37,3 +37,5 @@ textarea.long { min-height: 12rem }
 .post > header { display: flex; align-items: center; gap: .7rem }
 .post strong { color: var(--foreground); font-size: 1.1em }
 .body { white-space: pre-wrap; overflow-wrap: anywhere; font-size: 1.06em; line-height: 1.75 }
+.post > footer { display: flex; flex-wrap: wrap; gap: .25rem }
+.post.removed { border-style: dashed; background: none; box-shadow: none }

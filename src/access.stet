@@ -12,3 +12,16 @@ pub fn discussion(db: State, _user: User, id: Int) -> List<Post> {
   if posts.is_empty() { fail calls.not_found("There's no such discussion.") }
   posts
 }
+
+pub type PostAction = rewrite | remove
+
+// The page is sent these answers too, so it offers only what the server would allow.
+pub fn may_change(user: User, post: Post, action: PostAction) -> Bool {
+  post.author_id == user.id or (action is :remove and role_of(user) is :coordinator)
+}
+
+pub fn post_to_change(db: State, user: User, place: (Int, Int), action: PostAction) -> Post {
+  post = db.posts.get(place) else fail calls.not_found("There's no such post.")
+  if not may_change(user, post, action) { fail calls.forbidden("That isn't your post.") }
+  post
+}

@@ -1,9 +1,12 @@
+import calls { Edit, Seen }
 import server/access_test { Customer }
-import server/scenarios { anonymous }
+import server/scenarios { TestClient, anonymous }
 import server/two_worlds
 import ./account { joined, signed_in }
+import ./discussions { starting }
 import ./main { play }
 import ./people { invited }
+import ./posts { Writing }
 
 // This fails if a user can see or change what's another's, or use what's not for their role. It
 // finds each export by itself.
@@ -45,6 +48,7 @@ fn set_up_users(name: Str) -> Customer {
   expect signed_out.post("/_calls/sign_out", "").status() == 204
   (researcher, _) = invited("researcher-{name}", :researcher)
   (leaver, leaver_id) = invited("left-{name}", :coordinator)
+  change_own_post(user, name)
   Customer {
     people: [user],
     staff: [copy admin, copy researcher],
@@ -52,4 +56,17 @@ fn set_up_users(name: Str) -> Customer {
     refused: [(signed_out, only_when_signed_in), (researcher, "/_calls/people/*")],
     leavers: [(leaver, admin.new_call(Server.people.set_disabled(leaver_id, true)))],
   }
+}
+
+// The test can't make up these calls, since a post's place and its text have to agree.
+fn change_own_post(author: TestClient, name: Str) {
+  draft = Writing { title: "Visits", body: "A draft by {name}" }
+  final = Writing { ..draft, body: "A question from {name}" }
+  id = author.send(starting("Visits", draft.body))
+  _ = author.send(Server.posts.rewrite(id, 1, Edit.of(draft, final)))
+  author.send(Server.posts.reply(id, "A slip by {name}"))
+  author.send(Server.posts.remove(id, 2, Seen.of(Writing {
+    title: none,
+    body: "A slip by {name}",
+  })))
 }

@@ -8,7 +8,7 @@ pub data Opening { title: Title, body: Body }
 
 pub data Summary {
   key id: Int,
-  title: Text,
+  title: Text?,  // none if the first post has been removed
   author: Text,
   author_role: Role,
   reply_count: Int,
@@ -34,15 +34,17 @@ export query list(_user: User, db: State, page: Int) -> Listing {
   Listing { discussions, page: shown, page_count }
 }
 
+// Returns none if all of the discussion's posts have been removed.
 fn summarize(db: State, id: Int) -> Summary? {
   thread = db.posts.all().under(id).values()
-  (opening, latest) = (try thread.first(), try thread.last())
+  opening = try thread.first()
+  latest = try thread.last_where(post => post.writing is not none)
   Summary {
     id,
-    title: try opening.writing.title,
+    title: opening.writing?.title,
     author: db.name_of(opening.author_id),
     author_role: opening.author_role,
-    reply_count: thread.size - 1,
+    reply_count: thread[1..].count(post => post.writing is not none),
     last_posted_at: latest.written_at,
   }
 }

@@ -1,4 +1,5 @@
 // The posts in one discussion.
+import calls { Edit, Seen }
 import server/backend { Now, User }
 import ../share/roles { Role }
 import ./access
@@ -12,7 +13,10 @@ pub data ShownPost {
   author: Text,
   author_role: Role,
   written_at: Moment,
-  writing: Writing,
+  writing: Writing?,  // none if it has been removed
+  is_edited: Bool,
+  may_edit: Bool,
+  may_remove: Bool,
 }
 
 // The first post opened the discussion, and the rest are its replies, oldest first.
@@ -25,6 +29,9 @@ export query in_discussion(user: User, db: State, discussion: Int) -> List<Shown
       author_role: post.author_role,
       written_at: post.written_at,
       writing: post.writing,
+      is_edited: post.is_edited,
+      may_edit: access.may_change(user, post, :rewrite),
+      may_remove: access.may_change(user, post, :remove),
     })
   }
 
@@ -40,4 +47,39 @@ export mutation reply(user: User, edit db: State, now: Now, discussion: Int, bod
 pub fn add(edit db: State, user: User, now: Moment, place: (Int, Int), writing: Writing) {
   author_role = access.role_of(user)
   db.posts.insert(place, Post { author_id: user.id, author_role, written_at: now, writing })
+}
+
+export mutation rewrite(
+  user: User,
+  edit db: State,
+  discussion: Int,
+  position: Int,
+  change: Edit<Writing>,
+) -> Writing {
+  post = access.post_to_change(db, user, (discussion, position), :rewrite)
+  saved = post.writing else fail calls.invalid("That post has been removed.")
+  writing = change.over(saved)
+  if (writing.title is none) != (saved.title is none) {
+    fail calls.invalid("A discussion needs a title, and a reply can't have one.")
+  }
+
+  if writing != saved {
+    db.posts.put((discussion, position), Post { ..post, writing, is_edited: true })
+  }
+
+  writing
+}
+
+// The post's place is kept, so that its replies still make sense.
+export mutation remove(
+  user: User,
+  edit db: State,
+  discussion: Int,
+  position: Int,
+  seen: Seen<Writing>,
+) {
+  post = access.post_to_change(db, user, (discussion, position), :remove)
+  saved = post.writing else return
+  seen.check_unchanged(saved)
+  db.posts.put((discussion, position), Post { ..post, writing: none })
 }

@@ -1,6 +1,7 @@
 import tasks
 import test_tabs { css }
 import server/scenarios { becomes_true, wait }
+import ./account { signed_in }
 import ./discussions { starting }
 import ./main { play }
 import ./people { panel_member, researcher }
@@ -54,5 +55,69 @@ test "a discussion that doesn't exist can't be read or replied to" with test_tab
     ada = researcher("ada")
     expect ada.open_tab("/discussions/7").is_visible("There's no such discussion.")
     expect ada.send(Server.posts.reply(each(-1, 0, 1), "Hello")) fails e and e.kind is :not_found
+  })
+}
+
+test "an author edits their post, and removes it once they've confirmed" with test_tabs {
+  play(() => {
+    ada = researcher("ada")
+    tab = ada.open_tab("/discussions/{ada.send(starting("Visits", "May we vist?"))}")
+    tab.click("Edit post 1")
+    tab.type("Title", "Home visits")
+    tab.type("Message", "May we visit?")
+    tab.click("Save")
+    expect tab.texts(css("h1")) == ["Home visits"] and tab.is_visible("edited")
+    expect tab.texts(css(".post .body")) == ["May we visit?"]
+
+    tab.click("Remove post 1")
+    tab.click("Keep it")
+    expect tab.is_visible("May we visit?")
+    tab.click("Remove post 1")
+    tab.click("Remove it")
+    expect tab.is_visible("This post has been removed.") and not tab.is_visible("May we visit?")
+    tab.click("All discussions")
+    expect tab.is_visible("No discussions yet")
+  })
+}
+
+test "a coordinator can remove anyone's post, but nobody else's can be edited" with test_tabs {
+  play(() => {
+    (ada, bola, coordinator) = (researcher("ada"), panel_member("bola"), signed_in("admin"))
+    id = bola.send(starting("My aunt", "She lives at 4 Oke Road."))
+    ada.send(Server.posts.reply(id, "Thank you."))
+    seen = Writing { title: "My aunt", body: "She lives at 4 Oke Road." }
+    rewriting = Server.posts.rewrite(id, 1, Edit.of(seen, Writing { ..seen, body: "Hello" }))
+    expect ada.send(rewriting) fails e and e.message == "That isn't your post."
+    expect coordinator.send(rewriting) fails e and e.message == "That isn't your post."
+    expect ada.send(Server.posts.remove(id, 1, Seen.of(seen))) fails e and e.kind is :forbidden
+    expect not ada.open_tab("/discussions/1").is_visible("Remove post 1")
+
+    tab = coordinator.open_tab("/discussions/1")
+    expect not tab.is_visible("Edit post 1")
+    tab.click("Remove post 1")
+    tab.click("Remove it")
+    expect bola.send(rewriting) fails e and e.message == "That post has been removed."
+    tab.click("All discussions")
+    expect tab.texts(css(".discussions h2")) == ["Replies to a removed post"]
+    expect tab.texts(css(".replies")) == ["1 reply"]
+  })
+}
+
+test "a post that has changed isn't edited or removed from a screen that's behind" {
+  play(() => {
+    ada = researcher("ada")
+    id = ada.send(starting("Visits", "First"))
+    (first, second) =
+      (Writing { title: "Visits", body: "First" }, Writing { title: "Visits", body: "Second" })
+    _ = ada.send(Server.posts.rewrite(id, 1, Edit.of(first, second)))
+
+    late_edit = Edit.of(first, Writing { ..first, body: "Third" })
+    expect ada.send(Server.posts.rewrite(id, 1, late_edit)) fails e
+      and e.code == "changed_elsewhere"
+    expect ada.send(Server.posts.remove(id, 1, Seen.of(first))) fails e
+      and e.code == "changed_elsewhere"
+
+    no_title = Edit.of(second, Writing { ..second, title: none })
+    expect ada.send(Server.posts.rewrite(id, 1, no_title)) fails e and e.kind is :invalid
   })
 }

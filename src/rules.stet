@@ -25,5 +25,17 @@ pub State is saved_state.Stored {
     )
     kept_authors = tx.keeps_rule("nobody posts in someone else's name or role", is_own_post)
     proved require kept_authors
+
+    only_own_words = posts.all_changes(before.posts, (_, old_post, new_post) => {
+      previous = old_post else return true
+      current = new_post else return false
+      previous.author_id == tx.user_id or (role is :coordinator and current.writing is none)
+    })
+
+    kept_own_words = tx.keeps_rule(
+      "only its author changes a post, though a coordinator may remove it",
+      only_own_words,
+    )
+    proved require kept_own_words
   }
 }

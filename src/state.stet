@@ -20,8 +20,13 @@ pub type Body = Text
 // Only the post that opens a discussion has a title.
 pub data Writing { title: Title?, body: Body }
 
-// `author_role` is the one that they had when they wrote it.
-pub data Post { author_id: Text, author_role: Role, written_at: Moment, writing: Writing }
+pub data Post {
+  author_id: Text,
+  author_role: Role,  // as it was when they wrote it
+  written_at: Moment,
+  writing: Writing?,  // none once it has been removed
+  is_edited: Bool = false,
+}
 
 pub type State {
   // By user id. Show these to others, and not email addresses.

@@ -13,6 +13,8 @@ fn post_by(author_id: Str, body: Body, title: Title? = none) -> Post {
   Post { author_id, author_role: role_for(author_id), written_at: Moment.epoch(), writing }
 }
 
+fn removed(post: Post) -> Post { Post { ..post, writing: none } }
+
 fn sample_state() -> State {
   var sample = State {}
   sample.posts.insert((1, 1), post_by("ada", "Half of the cohort gets a placebo.", title: "Plans"))
@@ -42,4 +44,14 @@ test "nobody posts in someone else's name or role" {
 
   in_disguise = Post { ..post_by("ada", "Hello"), author_role: :panel }
   expect broken_rule("ada", db => db.posts.put((1, 2), in_disguise)) == rule
+}
+
+test "only its author changes a post, though a coordinator may remove it" {
+  rule = "only its author changes a post, though a coordinator may remove it"
+  reworded = post_by("ada", "Everyone gets the medicine.", title: "Plans")
+  expect broken_rule("ada", db => db.posts.put((1, 1), reworded)) is none
+  expect broken_rule(each("bola", "chidi"), db => db.posts.put((1, 1), reworded)) == rule
+  expect broken_rule("chidi", db => db.posts.put((1, 1), removed(reworded))) is none
+  expect broken_rule("bola", db => db.posts.put((1, 1), removed(reworded))) == rule
+  expect broken_rule("ada", db => db.posts.remove((1, 1))) == rule
 }

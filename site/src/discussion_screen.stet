@@ -3,18 +3,18 @@ import drafts
 import editing { Draft }
 import icons { Icon }
 import ../../src/posts { Body }
-import ./layout { Shell }
+import ./layout { Shell, untitled }
 import ./post_card { PostCard }
 
 view Discussion(id: Int) at "/discussions/{id}" in Shell {
   live all_posts = await Server.posts.in_discussion(id)
-  live title = @all_posts.first()?.writing.title else ""
+  live title = @all_posts.first()?.writing?.title else untitled
 
   <title>{@title}</title>
   <a class="back" href="/"><Icon name={icons.arrow_left}/>"All discussions"</a>
   <h1>{@title}</h1>
   <div class="stack">
-    for post in @all_posts { <PostCard post={post}/> }
+    for post in @all_posts { <PostCard discussion={id} post={post}/> }
   </div>
   <ReplyForm discussion={id}/>
 }

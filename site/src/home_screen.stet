@@ -4,7 +4,7 @@ import icons { Icon }
 import extra/data_table/pagination { Pagination }
 import widgets/relative_time { RelativeTime }
 import ../../src/discussions { Summary }
-import ./layout { Empty, RoleBadge, Shell }
+import ./layout { Empty, RoleBadge, Shell, untitled }
 
 view Home(edit page: Int = 1) at "/" in Shell {
   live listing = await Server.discussions.list(@page)
@@ -35,7 +35,7 @@ view DiscussionRow(summary: Summary) {
   <li>
     <Avatar name={summary.author}/>
     <div>
-      <h2><a href="/discussions/{summary.id}">{summary.title}</a></h2>
+      <h2><a href="/discussions/{summary.id}">{summary.title else untitled}</a></h2>
       <p class="byline">
         <span>{summary.author}</span>
         <RoleBadge role={summary.author_role}/>

@@ -3,9 +3,13 @@ import avatar { Avatar }
 import drafts
 import icons { Icon }
 import router
+import widgets/dialog
 import ../../share/roles { Role }
 import ../../src/account
 import ./sign_in { SignInAgain }
+
+// Stands in for the title of a discussion whose first post is gone.
+pub const untitled = "Replies to a removed post"
 
 // Goes around every screen.
 pub view Layout(children: view()) {
@@ -56,6 +60,7 @@ pub view Shell(children: view()) in Layout {
       children()
       <drafts.UnsavedDrafts/>
     </main>
+    <dialog.ConfirmDialog/>
   </div>
 }
 

@@ -1,19 +1,109 @@
-// One post in a discussion.
+// One post in a discussion, with what its reader may do to it.
 import avatar { Avatar }
+import calls
+import editing { Draft }
+import icons { Icon }
+import widgets/dialog
 import widgets/relative_time { RelativeTime }
-import ../../src/posts { ShownPost }
-import ./layout { RoleBadge }
+import ../../src/posts { ShownPost, Writing }
+import ./layout { Field, RoleBadge }
 
-pub view PostCard(post: ShownPost) {
-  <article class="card post" id="post-{post.position}">
-    <header>
-      <Avatar name={post.author}/>
-      <p class="byline">
-        <strong>{post.author}</strong>
-        <RoleBadge role={post.author_role}/>
-        <RelativeTime at={post.written_at} is_past={true}/>
-      </p>
-    </header>
-    <p class="body">{post.writing.body}</p>
+pub view PostCard(discussion: Int, post: ShownPost) {
+  var is_editing = false
+
+  <article
+    class="card post"
+    class.removed={post.writing is none}
+    id="post-{post.position}"
+    tabindex="-1"
+  >
+    if post.writing is some(writing) {
+      <Byline post={post}/>
+      if @is_editing {
+        <PostEditor
+          discussion={discussion}
+          position={post.position}
+          writing={writing}
+          on.close={@is_editing = false}
+        />
+      } else {
+        <p class="body">{writing.body}</p>
+        <footer>
+          if post.may_edit {
+            <button
+              class="ghost small"
+              aria-label="Edit post {post.position}"
+              on.click={@is_editing = true}
+            >
+              <Icon name={icons.pencil}/>
+              "Edit"
+            </button>
+          }
+          if post.may_remove {
+            <RemoveButton discussion={discussion} position={post.position} writing={writing}/>
+          }
+        </footer>
+      }
+    } else {
+      <p class="muted">"This post has been removed."</p>
+    }
   </article>
+}
+
+view Byline(post: ShownPost) {
+  <header>
+    <Avatar name={post.author}/>
+    <p class="byline">
+      <strong>{post.author}</strong>
+      <RoleBadge role={post.author_role}/>
+      <RelativeTime at={post.written_at} is_past={true}/>
+      if post.is_edited { <span>"edited"</span> }
+    </p>
+  </header>
+}
+
+view PostEditor(discussion: Int, position: Int, writing: Writing, on.close) {
+  var draft = Draft.of(writing)
+
+  <form
+    edits={edit @draft}
+    key={position}
+    on.submit={
+      await Server.posts.rewrite(discussion, position, form)
+      on.close()
+    }
+  >
+    if writing.title is not none { <Field label="Title" value={edit @draft.title} required/> }
+    <div>
+      <label>"Message" <textarea value={edit @draft.body} required autofocus></textarea></label>
+    </div>
+    <footer>
+      <button type="button" on.click={on.close()}>"Cancel"</button>
+      <button class="primary">"Save"</button>
+    </footer>
+  </form>
+}
+
+view RemoveButton(discussion: Int, position: Int, writing: Writing) {
+  live decision = calls.deciding_on(writing)
+
+  <button
+    class="ghost small"
+    aria-label="Remove post {position}"
+    on.click={
+      is_sure = await dialog.confirm(
+        "Remove this post?",
+        detail: "It can't be brought back. Any replies will stay.",
+        accept: "Remove it",
+        decline: "Keep it",
+        is_destructive: true,
+      )
+      if is_sure {
+        await Server.posts.remove(discussion, position, @decision.seen)
+      }
+    }
+  >
+    <Icon name={icons.trash_2}/>
+    "Remove"
+  </button>
 }
