@@ -1,0 +1,80 @@
+// What counts as a word. The server blocks by this and the page draws by it, so they always agree.
+import unicode
+
+// A word's key, which is the same however the word is capitalised. Only `key` should make one.
+pub type Word = Text
+
+// A stretch of text as it was written. It's a word, or else what lies between two words.
+pub data Piece { text: Text, word: Word? }
+
+// Anything longer is taken for a code or a slip, and can't be marked.
+const longest_word = 100
+
+// The pieces have all of the text, in order.
+pub fn split(text: Str) -> List<Piece> {
+  chars = text.char_list()
+  var pieces = List<Piece>(), start = 0
+  while start < chars.size {
+    is_word = starts_word(chars[start])
+    end = if is_word { end_of_word(chars, start) } else { end_of_gap(chars, start) }
+    var written = ""
+    for char in chars[start..end] { written.push_char(char) }
+    word = if is_word { key(written) } else { "" }
+    is_markable = is_word and word.char_count() <= longest_word
+    pieces.push(Piece { text: written, word: if is_markable { word } else { none } })
+    start = end
+  }
+
+  pieces
+}
+
+// Every word in the text, in order, with repeats.
+pub fn all_in(text: Str) -> List<Word> { split(text).filter_map(piece => piece.word) }
+
+// Accents are kept, since they tell Yoruba and Igbo words apart. A final 's is dropped, so that
+// "the placebo's effect" uses the word "placebo".
+pub fn key(spelling: Str) -> Word {
+  var visible = ""
+  for char in spelling.chars {
+    if is_apostrophe(char) {
+      visible.add("'")
+    } else if not unicode.is_default_ignorable(char) {
+      visible.push_char(char)
+    }
+  }
+
+  var word = unicode.name_key(visible)
+  while word.ends_with("'s") { word.truncate(word.size - 2) }
+  word
+}
+
+// Keyboards differ over which of these they type.
+fn is_apostrophe(char: Char) -> Bool { char is '\'' | '’' | 'ʼ' }
+
+fn starts_word(char: Char) -> Bool { continues_word(char) and unicode.mark_category(char) is none }
+
+fn continues_word(char: Char) -> Bool {
+  unicode.is_word_char(char) and not is_apostrophe(char) and not unicode.is_default_ignorable(char)
+}
+
+// An apostrophe or an invisible character, such as a soft hyphen that was pasted from a document,
+// is only part of a word if more of the word follows it.
+fn end_of_word(chars: [Char], start: Int) -> Int {
+  var end = start + 1
+  for at in start + 1..chars.size {
+    char = chars[at]
+    if continues_word(char) {
+      end = at + 1
+    } else if not (unicode.is_default_ignorable(char) or (is_apostrophe(char) and at == end)) {
+      break
+    }
+  }
+
+  end
+}
+
+fn end_of_gap(chars: [Char], start: Int) -> Int {
+  var end = start + 1
+  while end < chars.size and not starts_word(chars[end]) { end += 1 }
+  end
+}
