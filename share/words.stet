@@ -31,6 +31,13 @@ pub fn split(text: Str) -> List<Piece> {
 // Every word in the text, in order, with repeats.
 pub fn all_in(text: Str) -> List<Word> { split(text).filter_map(piece => piece.word) }
 
+// How many times each word is in the text.
+pub fn counts_in(text: Str) -> Map<Word, Size> {
+  var counts = Map<Word, Size>()
+  for word in all_in(text) { counts.get_or_insert(word, 0) += 1 }
+  counts
+}
+
 // Accents are kept, since they tell Yoruba and Igbo words apart. A final 's is dropped, so that
 // "the placebo's effect" uses the word "placebo".
 pub fn key(spelling: Str) -> Word {

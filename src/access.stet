@@ -2,9 +2,29 @@
 import calls
 import server/backend { User }
 import ../share/roles { Role }
+import ../share/words { Word }
 import ./state { Post, State }
 
 pub fn role_of(user: User) -> Role { roles.with_rank(user.role) }
+
+// Only this module can make one of these, so code that takes one can't skip the check.
+pub check PanelMember { pub readonly id: Text }
+
+pub fn as_panel_member(user: User) -> PanelMember {
+  claim succeeds == (user.role < Role.researcher.rank())
+  claim if succeeds { result.id == user.id }
+
+  if role_of(user) is not :panel { fail calls.forbidden("Only panel members can do that.") }
+  PanelMember { id: user.id }
+}
+
+// The words that the user has marked, with their spellings. A researcher has none.
+pub fn own_marks(db: State, user: User) -> Map<Word, Text> {
+  var spellings = Map<Word, Text>()
+  if role_of(user) is not :panel { return spellings }
+  for word, mark in db.marks_by(PanelMember { id: user.id }) { spellings[word] = mark.spelling }
+  spellings
+}
 
 // Everyone who has an account may read every discussion.
 pub fn discussion(db: State, _user: User, id: Int) -> List<Post> {

@@ -5,8 +5,9 @@ import server/two_worlds
 import ./account { joined, signed_in }
 import ./discussions { starting }
 import ./main { play }
-import ./people { invited }
+import ./people { invited, panel_member }
 import ./posts { Writing }
+import ./marks { new_study }
 
 // This fails if a user can see or change what's another's, or use what's not for their role. It
 // finds each export by itself.
@@ -18,6 +19,7 @@ test "each route keeps users apart" with scenarios {
     :shared("/_calls/discussions/*"),
     :shared("/_calls/posts/in_discussion"),
     :shared("/_calls/posts/reply"),
+    :shared_input("/_calls/marks/*", "written"),  // Words come from everyone's posts.
   ])
 }
 
@@ -26,12 +28,43 @@ test "each route keeps users apart" with scenarios {
 test "only a coordinator can tell what a member's email address is" with scenarios {
   set_time_limit(5m)
   two_worlds.run(play, worlds => {
-    (admin, (bo, _)) = (signed_in("admin"), invited("bo"))
+    (admin, bo) = (signed_in("admin"), new_study().bola)
+    bo.send(Server.marks.add("cohort"))
     _ = worlds.secretly_either(
       owner: admin,
       outsiders: [bo, anonymous()],
       () => admin.post_call(Server.people.invite("Ann", "ann@example.com", :panel)),
       () => admin.post_call(Server.people.invite("Ann", "amy@example.com", :panel)),
+    )
+  })
+}
+
+test "nobody else can tell that one person has marked a word" with scenarios {
+  set_time_limit(5m)
+  two_worlds.run(play, worlds => {
+    study = new_study()
+    study.dayo.send(Server.marks.add("mri"))
+    _ = worlds.secretly(
+      owner: study.bola,
+      outsiders: [study.ada, signed_in("admin"), anonymous()],
+      () => study.bola.post_call(Server.marks.add("cohort")),
+    )
+  })
+}
+
+test "nobody else can tell who blocked a word, or how many marked it" with scenarios {
+  set_time_limit(5m)
+  two_worlds.run(play, worlds => {
+    (study, efe, femi) = (new_study(), panel_member("efe"), panel_member("femi"))
+    study.dayo.send(Server.marks.add("cohort"))
+    _ = worlds.secretly_either(
+      owner: study.bola,
+      outsiders: [study.ada, signed_in("admin"), study.dayo],
+      () => study.bola.post_call(Server.marks.add("cohort")),
+      () => {
+        efe.send(Server.marks.add("Cohort"))
+        femi.post_call(Server.marks.add("COHORT"))
+      },
     )
   })
 }
@@ -49,11 +82,12 @@ fn set_up_users(name: Str) -> Customer {
   (researcher, _) = invited("researcher-{name}", :researcher)
   (leaver, leaver_id) = invited("left-{name}", :coordinator)
   change_own_post(user, name)
+  user.send(Server.marks.add(name))
   Customer {
     people: [user],
     staff: [copy admin, copy researcher],
     staff_only: ["/_calls/people/*"],
-    refused: [(signed_out, only_when_signed_in), (researcher, "/_calls/people/*")],
+    refused: [(signed_out, only_when_signed_in), (researcher, "/_calls/people/* /_calls/marks/*")],
     leavers: [(leaver, admin.new_call(Server.people.set_disabled(leaver_id, true)))],
   }
 }

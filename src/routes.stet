@@ -4,6 +4,8 @@ import server/http
 import ./account
 import ./account_mail
 import ./discussions
+import ./glossary
+import ./marks
 import ./people
 import ./posts
 import ./reset
@@ -20,6 +22,8 @@ pub fn config() -> http.Config {
 pub fn add(edit router: backend.Router) {
   account.add_routes(edit router)
   discussions.add_routes(edit router)
+  glossary.add_routes(edit router)
+  marks.add_routes(edit router)
   people.add_routes(edit router)
   posts.add_routes(edit router)
   reset.add_routes(edit router)

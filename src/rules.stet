@@ -9,7 +9,7 @@ pub State is saved_state.Stored {
 
   fn rules(before: State, after: State, edit tx: saved_state.Tx) {
     // A new table won't compile until it's listed here.
-    State { names, posts } = after
+    State { names, posts, marks, terms } = after
     role = roles.with_rank(tx.role)
 
     only_own_name = names.all_changes(before.names, (id, _, _) => id == tx.user_id)
@@ -37,5 +37,27 @@ pub State is saved_state.Stored {
       only_own_words,
     )
     proved require kept_own_words
+
+    only_own_marks =
+      marks.all_changes(before.marks, (key, _, _) => key.1 == tx.user_id and role is :panel)
+    kept_own_marks =
+      tx.keeps_rule("only a panel member marks a word, in their own name", only_own_marks)
+    proved require kept_own_marks
+
+    // A word has one row for each member who marked it, so these count people.
+    blocks_at_two = marks.all_changes(before.marks, (key, _, mark) => {
+      mark is none or marks.count_under(key.0) < 2 or terms.has(key.0)
+    })
+
+    kept_blocks_at_two =
+      tx.keeps_rule("a word is blocked once two people have marked it", blocks_at_two)
+    proved require kept_blocks_at_two
+
+    needs_two = terms.all_changes(before.terms, (word, old_term, _) => {
+      old_term is none and marks.count_under(word) >= 2
+    })
+
+    kept_needs_two = tx.keeps_rule("a block takes two people's marks, and isn't erased", needs_two)
+    proved require kept_needs_two
   }
 }

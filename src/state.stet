@@ -1,11 +1,14 @@
 // What the server saves. Rows are held in memory, and each change is synced to a log on disk before
 // the reply is sent. rules.stet has the rules that every change has to follow.
 part rules
+part saved_marks
 
 import server/members
 import server/saved_state
 import server/store
 import ../share/roles { Role }
+import ../share/words { Word }
+import ./access { PanelMember }
 
 // A form shows the message that follows each `where`.
 pub type UserName = Text
@@ -20,6 +23,8 @@ pub type Body = Text
 // Only the post that opens a discussion has a title.
 pub data Writing { title: Title?, body: Body }
 
+pub fn Writing.text(self) -> Text { "{@title else ""}\n{@body}" }
+
 pub data Post {
   author_id: Text,
   author_role: Role,  // as it was when they wrote it
@@ -28,12 +33,39 @@ pub data Post {
   is_edited: Bool = false,
 }
 
+// Finds the posts that have a word, and totals its uses.
+pub data PostIndexes { word: store.Index<Word> }
+
+pub PostIndexes is store.Indexes<(Int, Int), Post> {
+  fn add_keys(edit self, _place: (Int, Int), post: Post) {
+    writing = post.writing else return
+    for word, count in words.counts_in(writing.text()) { @word.add_amount(word, count) }
+  }
+}
+
+// One panel member's mark on one word.
+pub data Mark { spelling: Text }
+
+data MarkIndexes { member: store.Index<Text> }
+
+MarkIndexes is store.Indexes<(Word, Text), Mark> {
+  fn add_keys(edit self, key: (Word, Text), _mark: Mark) { @member.add(key.1) }
+}
+
+// A word that two panel members have marked. It doesn't say who, how many or when.
+pub data Term { spelling: Text }
+
 pub type State {
   // By user id. Show these to others, and not email addresses.
   pub names: store.Table<Text, UserName> = store.Table(),
 
   // By discussion and position in it. Both count from 1, with no gaps.
-  pub posts: store.Table<(Int, Int), Post> = store.Table(),
+  pub posts: store.Table<(Int, Int), Post, store.InMemory, PostIndexes> = store.Table(),
+
+  // By word and member. The field is private, since a `Private` row would still show its key and
+  // its owner, and those are the secret.
+  marks: store.Table<(Word, Text), Mark, store.InMemory, MarkIndexes> = store.Table(),
+  pub terms: store.Table<Word, Term> = store.Table(),
 }
 
 pub State is store.Tables

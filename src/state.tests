@@ -15,9 +15,18 @@ fn post_by(author_id: Str, body: Body, title: Title? = none) -> Post {
 
 fn removed(post: Post) -> Post { Post { ..post, writing: none } }
 
+fn mark(edit db: State, word: Word, member_id: Str) {
+  db.marks.put((word, member_id), Mark { spelling: word })
+}
+
+fn block(edit db: State, word: Word) { db.terms.put(word, Term { spelling: word }) }
+
+// Bola has marked "cohort", and "placebo" is blocked.
 fn sample_state() -> State {
   var sample = State {}
   sample.posts.insert((1, 1), post_by("ada", "Half of the cohort gets a placebo.", title: "Plans"))
+  mark(edit sample, "cohort", "bola")
+  block(edit sample, "placebo")
   sample
 }
 
@@ -54,4 +63,26 @@ test "only its author changes a post, though a coordinator may remove it" {
   expect broken_rule("chidi", db => db.posts.put((1, 1), removed(reworded))) is none
   expect broken_rule("bola", db => db.posts.put((1, 1), removed(reworded))) == rule
   expect broken_rule("ada", db => db.posts.remove((1, 1))) == rule
+}
+
+test "only a panel member marks a word, in their own name" {
+  rule = "only a panel member marks a word, in their own name"
+  expect broken_rule("dayo", db => mark(edit db, "half", "dayo")) is none
+  expect broken_rule("dayo", db => mark(edit db, "half", "bola")) == rule
+  expect broken_rule("ada", db => mark(edit db, "half", "ada")) == rule
+  expect broken_rule("chidi", db => mark(edit db, "half", "chidi")) == rule
+  expect broken_rule("dayo", db => db.marks.remove(("cohort", "bola"))) == rule
+}
+
+test "a word is blocked by its second mark, and no sooner" {
+  expect broken_rule("dayo", db => mark(edit db, "cohort", "dayo"))
+    == "a word is blocked once two people have marked it"
+
+  rule = "a block takes two people's marks, and isn't erased"
+  expect broken_rule("bola", db => block(edit db, "cohort")) == rule
+  expect broken_rule("ada", db => db.terms.remove("placebo")) == rule
+  expect broken_rule("dayo", db => {
+    mark(edit db, "cohort", "dayo")
+    block(edit db, "cohort")
+  }) is none
 }

@@ -1,0 +1,20 @@
+// The words that have been blocked, as everyone sees them.
+import server/backend { User }
+import ../share/vocabulary { Entry, Vocabulary }
+import ../share/words { Word }
+import ./access
+import ./state { State }
+
+export query for_reader(user: User, db: State) -> Vocabulary {
+  Vocabulary {
+    entries: entries(db),
+    is_on_panel: access.role_of(user) is :panel,
+    own_marks: access.own_marks(db, user),
+  }
+}
+
+fn entries(db: State) -> Map<Word, Entry> {
+  var found = Map<Word, Entry>()
+  for row in db.terms.all() { found[row.key()] = Entry { spelling: row.value().spelling } }
+  found
+}

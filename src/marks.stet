@@ -1,0 +1,21 @@
+// Marking a word as unfamiliar, and taking that back.
+import calls
+import server/backend { User }
+import ../share/words
+import ./access
+import ./state { State }
+import ./usage
+
+// The word may be in any capitals.
+export mutation add(user: User, edit db: State, written: Text) {
+  member = access.as_panel_member(user)
+  word = words.key(written)
+  spelling = usage.plainest_spelling(db, word)
+    else fail calls.invalid("That word isn't in any post now, so it can't be marked.")
+
+  db.add_mark(member, word, spelling)
+}
+
+export mutation take_back(user: User, edit db: State, written: Text) {
+  db.remove_mark(access.as_panel_member(user), words.key(written))
+}

@@ -1,0 +1,119 @@
+import tasks
+import server/scenarios { TestClient, anonymous, kill, start }
+import ./account { signed_in }
+import ./discussions { starting }
+import ./main { play }
+import ./people { invited, panel_member, researcher }
+import ./glossary
+import ./posts
+
+with scenarios
+
+// Ada is a researcher, and Bola and Dayo are on the panel.
+pub data Study { ada: TestClient, bola: TestClient, dayo: TestClient }
+
+// Ada has started discussion 1, and nothing is marked.
+pub fn new_study() -> Study {
+  study = Study { ada: researcher("ada"), bola: panel_member("bola"), dayo: panel_member("dayo") }
+  _ = study.ada.send(starting("Placebo plans", "Half of the cohort gets a placebo, then an MRI."))
+  study
+}
+
+pub fn Study.block(self, word: Str) {
+  @bola.send(Server.marks.add(word))
+  @dayo.send(Server.marks.add(word))
+}
+
+// The spellings of the blocked words, in alphabetical order.
+pub fn Study.blocked(self) -> List<Text> {
+  known = @ada.send(Server.glossary.for_reader())
+  known.entries.keys()
+    .filter(word => known.is_blocked(word))
+    .map(word => known.entries[word].spelling)
+}
+
+fn own_marks(reader: TestClient) -> List<Text> {
+  reader.send(Server.glossary.for_reader()).own_marks.keys()
+}
+
+test "one person marking a word twice counts once, and a second person blocks it" {
+  play(() => {
+    study = new_study()
+    for written in ["placebo", "placebo", "PLACEBO", "Placebo’s"] {
+      study.bola.send(Server.marks.add(written))
+    }
+
+    study.dayo.send(Server.marks.add("mri"))
+    expect study.blocked().is_empty()
+    expect own_marks(study.bola) == ["placebo"] and own_marks(study.dayo) == ["mri"]
+    expect own_marks(study.ada).is_empty()
+
+    study.dayo.send(Server.marks.add("Placebo"))
+    study.bola.send(Server.marks.add("mri"))
+    expect study.blocked() == ["MRI", "placebo"]
+  })
+}
+
+test "marks of a word and of a longer one aren't added together" {
+  play(() => {
+    study = new_study()
+    study.ada.send(Server.posts.reply(1, "Placebos are harmless."))
+    study.bola.send(Server.marks.add("placebos"))
+    study.dayo.send(Server.marks.add("placebo"))
+    expect study.blocked().is_empty()
+  })
+}
+
+test "a mark that's taken back doesn't count, but a block stays" {
+  play(() => {
+    study = new_study()
+    study.bola.send(Server.marks.add("cohort"))
+    study.bola.send(Server.marks.take_back("Cohort"))
+    study.dayo.send(Server.marks.add("cohort"))
+    expect study.blocked().is_empty() and own_marks(study.bola).is_empty()
+
+    study.bola.send(Server.marks.add("cohort"))
+    study.bola.send(Server.marks.take_back("cohort"))
+    expect own_marks(study.dayo) == ["cohort"]
+    study.dayo.send(Server.marks.take_back("cohort"))
+    expect study.blocked() == ["cohort"]
+  })
+}
+
+test "only a panel member can mark a word, and only one that's in a post" {
+  play(() => {
+    study = new_study()
+    marking = Server.marks.add("placebo")
+    expect anonymous().send(marking) fails e and e.kind is :signed_out
+    for outsider in [copy study.ada, signed_in("admin")] {
+      expect outsider.send(marking) fails e and e.message == "Only panel members can do that."
+    }
+
+    for written in ["", "place", "a placebo", "x".repeat(20_000)] {
+      expect study.bola.send(Server.marks.add(written)) fails e and e.kind is :invalid
+    }
+  })
+}
+
+test "two people who mark a word at the same moment block it" {
+  play(() => {
+    simulate(only: [], () => {
+      study = new_study()
+      markers = [copy study.bola, copy study.dayo, copy study.bola]
+      replies = tasks.map_index(3, i => markers[i].post_call(Server.marks.add("cohort")))
+      expect replies.all(reply => reply.status() == 200) and study.blocked() == ["cohort"]
+    })
+  })
+}
+
+test "a mark still counts after a restart, and after its maker has left" {
+  play(() => {
+    (study, (efe, efe_id)) = (new_study(), invited("efe"))
+    efe.send(Server.marks.add("cohort"))
+    signed_in("admin").send(Server.people.set_disabled(efe_id, true))
+    kill()
+    start([])
+    study.dayo.send(Server.marks.add("cohort"))
+    expect study.blocked() == ["cohort"]
+  })
+}

@@ -1,0 +1,27 @@
+// Who marked which word, which is the forum's main secret. Apart from the rules, only these
+// functions touch that table, and each takes a PanelMember, which a researcher can't get.
+part of state
+
+const marks_to_block = 2
+
+// The member's own marks, in alphabetical order.
+pub fn State.marks_by(self, member: PanelMember) -> Map<Word, Mark> {
+  claim every word, _ in result { @marks.has((word, member.id)) }
+
+  var own = Map<Word, Mark>()
+  for row in @marks.all_with_key(it => it.member, member.id) { own[row.key().0] = row.value() }
+  own
+}
+
+// Marking a word again only replaces the member's row, so it can't count twice.
+pub fn State.add_mark(edit self, member: PanelMember, word: Word, spelling: Text) {
+  @marks.put((word, member.id), Mark { spelling })
+  if @marks.count_under(word) >= marks_to_block and not @terms.has(word) {
+    @terms.insert(word, Term { spelling })
+  }
+}
+
+// A word that's blocked stays blocked.
+pub fn State.remove_mark(edit self, member: PanelMember, word: Word) {
+  @marks.remove((word, member.id))
+}
