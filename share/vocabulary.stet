@@ -11,3 +11,11 @@ pub data Vocabulary {
 }
 
 pub fn Vocabulary.is_blocked(self, word: Word) -> Bool { @entries.has(word) }
+
+pub fn Vocabulary.spelling_of(self, word: Word) -> Text { @entries.get(word)?.spelling else word }
+
+// The words in a draft that would stop this reader from posting it, each once.
+pub fn Vocabulary.forbidden_in(self, draft: Str) -> List<Word> {
+  if @is_on_panel { return [] }
+  words.counts_in(draft).keys().filter(word => @is_blocked(word))
+}

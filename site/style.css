@@ -39,3 +39,8 @@ textarea.long { min-height: 12rem }
 .body { white-space: pre-wrap; overflow-wrap: anywhere; font-size: 1.06em; line-height: 1.75 }
 .post > footer { display: flex; flex-wrap: wrap; gap: .25rem }
 .post.removed { border-style: dashed; background: none; box-shadow: none }
+
+/* Words */
+.blocked-warning:empty { display: contents }
+.blocked-warning .stack { --gap: .4rem }
+.blocked-warning ul { padding: 0; list-style: none }

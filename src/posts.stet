@@ -3,6 +3,7 @@ import calls { Edit, Seen }
 import server/backend { Now, User }
 import ../share/roles { Role }
 import ./access
+import ./blocking
 import ./state { Post, State }
 
 pub type Body = state.Body
@@ -45,6 +46,7 @@ export mutation reply(user: User, edit db: State, now: Now, discussion: Int, bod
 
 // Every new post is saved by this, whether it opens a discussion or replies to one.
 pub fn add(edit db: State, user: User, now: Moment, place: (Int, Int), writing: Writing) {
+  blocking.check_post(db, user, writing)
   author_role = access.role_of(user)
   db.posts.insert(place, Post { author_id: user.id, author_role, written_at: now, writing })
 }
@@ -64,6 +66,7 @@ export mutation rewrite(
   }
 
   if writing != saved {
+    blocking.check_post(db, user, writing)
     db.posts.put((discussion, position), Post { ..post, writing, is_edited: true })
   }
 

@@ -59,5 +59,18 @@ pub State is saved_state.Stored {
 
     kept_needs_two = tx.keeps_rule("a block takes two people's marks, and isn't erased", needs_two)
     proved require kept_needs_two
+
+    no_blocked_words = role is :panel
+      or posts.all_new_values(
+        before.posts,
+        post => post.writing,
+        saved => {
+          writing = saved else return true
+          words.all_in(writing.text()).all(word => not before.is_blocked(word))
+        },
+      )
+    kept_no_blocked_words =
+      tx.keeps_rule("a researcher can't post a blocked word", no_blocked_words)
+    proved require kept_no_blocked_words
   }
 }

@@ -84,6 +84,8 @@ pub const store_options: saved_state.Options = saved_state.Options {
 
 pub fn State.name_of(self, user_id: Str) -> Text { @names.get(user_id) else "" }
 
+pub fn State.is_blocked(self, word: Word) -> Bool { @terms.has(word) }
+
 pub fn State.discussion_count(self) -> Int {
   @posts.all().reversed().limit(1).keys().first()?.0 else 0
 }

@@ -86,3 +86,14 @@ test "a word is blocked by its second mark, and no sooner" {
     block(edit db, "cohort")
   }) is none
 }
+
+test "a researcher can't post a blocked word" {
+  rule = "a researcher can't post a blocked word"
+  author = each("ada", "chidi")
+  expect broken_rule(author, db => db.posts.put((1, 2), post_by(author, "A Placebo."))) == rule
+  expect broken_rule(author, db => db.posts.put((2, 1), post_by(author, "Hi", title: "Placebo")))
+    == rule
+  expect broken_rule("ada", db => db.posts.put((1, 1), post_by("ada", "placebo"))) == rule
+  expect broken_rule(author, db => db.posts.put((1, 2), post_by(author, "Cohort placebos"))) is none
+  expect broken_rule("bola", db => db.posts.put((1, 2), post_by("bola", "Placebo?"))) is none
+}

@@ -2,25 +2,30 @@
 import drafts
 import editing { Draft }
 import icons { Icon }
+import ../../share/vocabulary { Vocabulary }
+import ../../src/glossary
 import ../../src/posts { Body }
+import ./blocked_warning { BlockedWarning }
 import ./layout { Shell, untitled }
 import ./post_card { PostCard }
 
 view Discussion(id: Int) at "/discussions/{id}" in Shell {
   live all_posts = await Server.posts.in_discussion(id)
+  live known = await Server.glossary.for_reader()
   live title = @all_posts.first()?.writing?.title else untitled
 
   <title>{@title}</title>
   <a class="back" href="/"><Icon name={icons.arrow_left}/>"All discussions"</a>
   <h1>{@title}</h1>
   <div class="stack">
-    for post in @all_posts { <PostCard discussion={id} post={post}/> }
+    for post in @all_posts { <PostCard discussion={id} post={post} known={@known}/> }
   </div>
-  <ReplyForm discussion={id}/>
+  <ReplyForm discussion={id} known={@known}/>
 }
 
-view ReplyForm(discussion: Int) {
+view ReplyForm(discussion: Int, known: Vocabulary) {
   var draft = Draft<Body>.blank()
+  live blocked = known.forbidden_in(@draft.text())
 
   <form
     edits={edit @draft}
@@ -31,7 +36,10 @@ view ReplyForm(discussion: Int) {
     }
   >
     <div><label>"Your reply" <textarea value={edit @draft} required></textarea></label></div>
+    <BlockedWarning blocked={@blocked} known={known}/>
     <drafts.Autosave name="reply"/>
-    <footer><button class="primary">"Post reply"</button></footer>
+    <footer>
+      <button class="primary" disabled={not @blocked.is_empty()}>"Post reply"</button>
+    </footer>
   </form>
 }

@@ -3,10 +3,14 @@ import drafts
 import editing { Draft }
 import router
 import ../../src/discussions { Opening }
+import ../../src/glossary
+import ./blocked_warning { BlockedWarning }
 import ./layout { Field, Shell }
 
 view NewDiscussion() at "/discussions/new" in Shell {
+  live known = await Server.glossary.for_reader()
   var draft = Draft<Opening>.blank()
+  live blocked = @known.forbidden_in("{@draft.title.text()} {@draft.body.text()}")
 
   <title>"Start a discussion"</title>
   <h1>"Start a discussion"</h1>
@@ -24,6 +28,7 @@ view NewDiscussion() at "/discussions/new" in Shell {
     <div>
       <label>"Message" <textarea class="long" value={edit @draft.body} required></textarea></label>
     </div>
+    <BlockedWarning blocked={@blocked} known={@known}/>
     <drafts.Autosave name="new discussion"/>
     <footer>
       <button
@@ -35,7 +40,7 @@ view NewDiscussion() at "/discussions/new" in Shell {
       >
         "Cancel"
       </button>
-      <button class="primary">"Post"</button>
+      <button class="primary" disabled={not @blocked.is_empty()}>"Post"</button>
     </footer>
   </form>
 }

@@ -5,10 +5,12 @@ import editing { Draft }
 import icons { Icon }
 import widgets/dialog
 import widgets/relative_time { RelativeTime }
+import ../../share/vocabulary { Vocabulary }
 import ../../src/posts { ShownPost, Writing }
+import ./blocked_warning { BlockedWarning }
 import ./layout { Field, RoleBadge }
 
-pub view PostCard(discussion: Int, post: ShownPost) {
+pub view PostCard(discussion: Int, post: ShownPost, known: Vocabulary) {
   var is_editing = false
 
   <article
@@ -24,6 +26,7 @@ pub view PostCard(discussion: Int, post: ShownPost) {
           discussion={discussion}
           position={post.position}
           writing={writing}
+          known={known}
           on.close={@is_editing = false}
         />
       } else {
@@ -62,8 +65,9 @@ view Byline(post: ShownPost) {
   </header>
 }
 
-view PostEditor(discussion: Int, position: Int, writing: Writing, on.close) {
+view PostEditor(discussion: Int, position: Int, writing: Writing, known: Vocabulary, on.close) {
   var draft = Draft.of(writing)
+  live blocked = known.forbidden_in("{@draft.title.text()} {@draft.body.text()}")
 
   <form
     edits={edit @draft}
@@ -77,9 +81,10 @@ view PostEditor(discussion: Int, position: Int, writing: Writing, on.close) {
     <div>
       <label>"Message" <textarea value={edit @draft.body} required autofocus></textarea></label>
     </div>
+    <BlockedWarning blocked={@blocked} known={known}/>
     <footer>
       <button type="button" on.click={on.close()}>"Cancel"</button>
-      <button class="primary">"Save"</button>
+      <button class="primary" disabled={not @blocked.is_empty()}>"Save"</button>
     </footer>
   </form>
 }

@@ -1,0 +1,26 @@
+// Tells a researcher, as they type, which words the server would refuse.
+import icons { Icon }
+import ../../share/vocabulary { Vocabulary }
+import ../../share/words { Word }
+
+pub view BlockedWarning(blocked: List<Word>, known: Vocabulary) {
+  <div role="status" class="blocked-warning">
+    if not blocked.is_empty() {
+      <div class="alert warning">
+        <Icon name={icons.hand}/>
+        <div class="stack">
+          <p>
+            if blocked.size == 1 {
+              "The panel doesn't know this word yet. Say it another way, or explain it first."
+            } else {
+              "The panel doesn't know these words yet. Say them another way, or explain them first."
+            }
+          </p>
+          <ul class="row">
+            for word in blocked { <li><strong>{known.spelling_of(word)}</strong></li> }
+          </ul>
+        </div>
+      </div>
+    }
+  </div>
+}

@@ -1,0 +1,33 @@
+// Refuses a text that has a blocked word in it.
+import calls
+import server/backend { User }
+import ../share/roles { Role }
+import ../share/words { Word }
+import ./access
+import ./state { State, Writing }
+
+// Panel members may use any word, since they need to be able to ask about one.
+pub fn check_post(db: State, user: User, writing: Writing) {
+  // The rules would hold even if every post were refused, so this says exactly which are.
+  claim fails
+    == (user.role >= Role.researcher.rank()
+      and any word in words.all_in(writing.text()) { db.is_blocked(word) })
+
+  if access.role_of(user) is not :panel { check_text(db, writing.text()) }
+}
+
+pub fn check_text(db: State, text: Str) {
+  blocked = words.all_in(text).filter(word => db.is_blocked(word))
+  if not blocked.is_empty() {
+    fail calls.invalid(
+      "You can't use {quoted(db, blocked)} until a panel member has approved an explanation."
+    )
+  }
+}
+
+// Names each word once, as in “MRI” or “cohort”.
+fn quoted(db: State, blocked: [Word]) -> Text {
+  var names = List<Text>()
+  for word in Set.of(blocked) { names.push("“{db.terms.get(word)?.spelling else word}”") }
+  names.join(" or ")
+}

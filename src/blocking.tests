@@ -1,0 +1,119 @@
+import calls { Edit }
+import tasks
+import test_tabs { css }
+import server/scenarios { wait }
+import ./account { signed_in }
+import ./discussions { starting }
+import ./main { play }
+import ./marks { new_study }
+import ./posts
+
+with scenarios
+
+const refusal = "You can't use “placebo” until a panel member has approved an explanation."
+
+test "a researcher can't use a blocked word, in any capitals, but the panel can" {
+  play(() => {
+    study = new_study()
+    study.block("placebo")
+    for body in ["placebo", "A PLACEBO.", "It's (Placebo)-controlled", "the placebo’s effect"] {
+      for writer in [copy study.ada, signed_in("admin")] {
+        expect writer.send(Server.posts.reply(1, body)) fails e and e.message == refusal
+        expect writer.send(starting("News", body)) fails e and e.message == refusal
+        expect writer.send(starting(body, "News")) fails e and e.message == refusal
+      }
+
+      study.bola.send(Server.posts.reply(1, body))
+    }
+
+    expect study.ada.send(Server.posts.in_discussion(1)).size == 5
+  })
+}
+
+test "only whole words are blocked, and only after two marks" {
+  play(() => {
+    study = new_study()
+    study.block("placebo")
+    study.bola.send(Server.marks.add("cohort"))
+    study.ada.send(Server.posts.reply(1, "The cohort will place placebos by the nonplacebo box."))
+    _ = study.ada.send(starting("A place", "bo"))
+  })
+}
+
+test "a refusal names each blocked word once" {
+  play(() => {
+    study = new_study()
+    for word in ["placebo", "mri"] { study.block(word) }
+    expect study.ada.send(Server.posts.reply(1, "An mri, a placebo and another MRI")) fails e
+      and e.message.starts_with("You can't use “MRI” or “placebo” until")
+  })
+}
+
+test "an edit can't bring in a blocked word, but can take one out" {
+  play(() => {
+    study = new_study()
+    study.block("placebo")
+    was = study.ada.send(Server.posts.in_discussion(1))[0].writing else never
+    plain = Writing { title: "Plans", body: "Half of you get a dummy pill." }
+    _ = study.ada.send(Server.posts.rewrite(1, 1, Edit.of(was, plain)))
+    expect study.ada.send(Server.posts.rewrite(1, 1, Edit.of(plain, was))) fails e
+      and e.message == refusal
+  })
+}
+
+test "a post that races the second mark is either saved or refused, with the reason" {
+  play(() => {
+    simulate(only: [], () => {
+      study = new_study()
+      study.bola.send(Server.marks.add("placebo"))
+      replies = tasks.map_index(2, i => match i {
+        0 => study.ada.post_call(Server.posts.reply(1, "A placebo is safe."))
+        else => study.dayo.post_call(Server.marks.add("placebo"))
+      })
+
+      is_saved = study.ada.send(Server.posts.in_discussion(1)).size == 2
+      expect if is_saved { replies[0].status() == 200 } else { replies[0].contains(refusal) }
+      expect study.blocked() == ["placebo"]
+    })
+  })
+}
+
+test "each form warns a researcher as they type, and doesn't warn the panel" with test_tabs {
+  play(() => {
+    study = new_study()
+    for word in ["placebo", "mri"] { study.block(word) }
+    warned = css(".blocked-warning li")
+
+    tab = study.ada.open_tab("/discussions/new")
+    tab.type("Title", "The mri")
+    tab.type("Message", "No placebos, and no PLACEBO or MRI.")
+    expect tab.texts(warned) == ["MRI", "placebo"] and tab.is_disabled("Post")
+
+    tab.visit("/discussions/1")
+    tab.type("Your reply", "It's a Placebo.")
+    expect tab.texts(warned) == ["placebo"] and tab.is_disabled("Post reply")
+    tab.type("Your reply", "It's a dummy pill.")
+    expect tab.count(warned) == 0 and tab.is_enabled("Post reply")
+    tab.click("Edit post 1")
+    expect tab.texts(warned) == ["placebo", "MRI"] and tab.is_disabled("Save")
+
+    bolas_tab = study.bola.open_tab("/discussions/1")
+    bolas_tab.type("Your reply", "What's a placebo?")
+    expect bolas_tab.count(warned) == 0 and bolas_tab.is_enabled("Post reply")
+  })
+}
+
+test "a word that's blocked while a reply is on its way stops it, and the typing stays"
+    with test_tabs {
+  play(() => {
+    study = new_study()
+    tab = study.ada.open_tab("/discussions/1")
+    tab.type("Your reply", "A placebo is safe.")
+    tab.set_network(:late_request(2s))
+    tab.click("Post reply")
+    study.block("placebo")
+    wait(10s)
+    expect tab.is_visible(refusal) and tab.value("Your reply") == "A placebo is safe."
+    expect tab.count(css(".post")) == 1
+  })
+}
