@@ -31,6 +31,16 @@ pub fn split(text: Str) -> List<Piece> {
 // Every word in the text, in order, with repeats.
 pub fn all_in(text: Str) -> List<Word> { split(text).filter_map(piece => piece.word) }
 
+// Each word in the text once, with how it's first written there.
+pub fn distinct_in(text: Str) -> List<(Word, Text)> {
+  var seen = Set<Word>(), found = List<(Word, Text)>()
+  for piece in split(text) {
+    if piece.word is some(word) and seen.add(word) { found.push((word, piece.text)) }
+  }
+
+  found
+}
+
 // How many times each word is in the text.
 pub fn counts_in(text: Str) -> Map<Word, Size> {
   var counts = Map<Word, Size>()

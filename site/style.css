@@ -8,6 +8,8 @@
   --spacing: 4.25px;
   --radius: 10px;
   --font-heading: "Iowan Old Style", Charter, Georgia, "Noto Serif", serif;
+  --blocked: light-dark(#fdeec2, #493a12);
+  --blocked-line: light-dark(#9a5b00, #f0b84a);
 }
 
 .sign-in { width: 100%; max-width: 24rem; margin-inline: auto }
@@ -44,3 +46,18 @@ textarea.long { min-height: 12rem }
 .blocked-warning:empty { display: contents }
 .blocked-warning .stack { --gap: .4rem }
 .blocked-warning ul { padding: 0; list-style: none }
+.hint, .secrecy { display: flex; align-items: center; gap: .5rem; color: var(--muted-foreground); font-size: .9em }
+.hint svg, .secrecy svg { flex: none }
+.tappable { cursor: pointer }
+.word { border-radius: .25em; box-decoration-break: clone; text-underline-offset: .25em }
+@media (hover: hover) { .tappable:hover > .word { background: var(--accent); box-shadow: 0 0 0 .15em var(--accent) } }
+
+/* Each state has a shape as well as a color. */
+.word.marked { text-decoration: underline dotted .14em var(--primary-text) }
+.word.blocked { padding-inline: .15em; background: var(--blocked); text-decoration: underline wavy .07em var(--blocked-line) }
+
+.word-dialog h2 { font-size: 1.9em; overflow-wrap: anywhere }
+.word-picker { width: 40rem }
+.choices { display: flex; flex-wrap: wrap; gap: .5rem; max-height: 50dvh; padding: .2rem; overflow-y: auto }
+.choices button { min-height: 2.75rem; max-width: 100%; overflow: hidden }
+.choices button[aria-pressed=true] { background: var(--primary); color: var(--primary-foreground); text-decoration: underline dotted }

@@ -1,5 +1,6 @@
 import tasks
-import server/scenarios { TestClient, anonymous, kill, start }
+import test_tabs { css }
+import server/scenarios { TestClient, anonymous, becomes_true, kill, start }
 import ./account { signed_in }
 import ./discussions { starting }
 import ./main { play }
@@ -115,5 +116,56 @@ test "a mark still counts after a restart, and after its maker has left" {
     start([])
     study.dayo.send(Server.marks.add("cohort"))
     expect study.blocked() == ["cohort"]
+  })
+}
+
+// ## Through the page
+
+test "two panel members tap a word, and the researcher sees only that it's blocked" with test_tabs {
+  play(() => {
+    study = new_study()
+    [ada, bola, dayo] =
+      [study.ada, study.bola, study.dayo].map(it => it.open_tab("/discussions/1")) else never
+    bola.click(css(".word", text: "placebo"))
+    bola.click("I don't know this word")
+    expect bola.texts(css(".word.marked")) == ["Placebo", "placebo"]
+    expect bola.count(css(".word.blocked")) == 0 and dayo.count(css(".word.marked")) == 0
+
+    dayo.click(css("h1 .word", text: "Placebo"))
+    dayo.click("I don't know this word")
+    expect becomes_true(5s, () => ada.texts(css(".word.blocked")) == ["Placebo", "placebo"])
+    expect ada.count(css(".word.marked")) == 0 and not ada.is_visible("Mark words in post 1")
+    expect ada.texts(css(".body")) == ["Half of the cohort gets a placebo, then an MRI."]
+
+    ada.click(css(".body .word"))
+    expect ada.is_visible("Close") and not ada.is_visible("I don't know this word")
+  })
+}
+
+test "a word that was tapped by mistake can be unmarked" with test_tabs {
+  play(() => {
+    tab = new_study().bola.open_tab("/discussions/1")
+    tab.click(css(".word", text: "cohort"))
+    tab.click("I don't know this word")
+    tab.click(css(".word", text: "cohort"))
+    tab.click("Take back my mark")
+    expect tab.count(css(".word.marked")) == 0
+  })
+}
+
+test "a post's words can be marked from a list, which has each of them once" with test_tabs {
+  play(() => {
+    study = new_study()
+    tab = study.bola.open_tab("/discussions/1")
+    tab.click("Mark words in post 1")
+    expect tab.texts(css(".choices button")).join(" ")
+      == "a an cohort gets Half MRI of Placebo plans the then"
+    for word in ["cohort", "MRI", "plans", "plans"] {
+      tab.click(css(".choices button", text: word))
+    }
+
+    expect tab.texts(css(".choices [aria-pressed=true]")) == ["cohort", "MRI"]
+    tab.click("Done")
+    expect own_marks(study.bola) == ["cohort", "mri"]
   })
 }

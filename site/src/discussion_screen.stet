@@ -8,19 +8,38 @@ import ../../src/posts { Body }
 import ./blocked_warning { BlockedWarning }
 import ./layout { Shell, untitled }
 import ./post_card { PostCard }
+import ./prose { Prose }
+import ./word_dialog { WordDialog }
 
 view Discussion(id: Int) at "/discussions/{id}" in Shell {
   live all_posts = await Server.posts.in_discussion(id)
   live known = await Server.glossary.for_reader()
-  live title = @all_posts.first()?.writing?.title else untitled
+  live title = @all_posts.first()?.writing?.title
+  var picked: Text? = none
 
-  <title>{@title}</title>
+  <title>{@title else untitled}</title>
   <a class="back" href="/"><Icon name={icons.arrow_left}/>"All discussions"</a>
-  <h1>{@title}</h1>
+  <h1>
+    if @title is some(title) {
+      <Prose text={title} known={@known} on.pick={@picked = value}/>
+    } else {
+      {untitled}
+    }
+  </h1>
+  if @known.is_on_panel {
+    <p class="hint">
+      <Icon name={icons.pointer}/>"Tap any word that you don't know. Your name is never shown."
+    </p>
+  }
   <div class="stack">
-    for post in @all_posts { <PostCard discussion={id} post={post} known={@known}/> }
+    for post in @all_posts {
+      <PostCard discussion={id} post={post} known={@known} on.pick={@picked = value}/>
+    }
   </div>
   <ReplyForm discussion={id} known={@known}/>
+  if @picked is some(written) {
+    <WordDialog written={written} known={@known} on.close={@picked = none}/>
+  }
 }
 
 view ReplyForm(discussion: Int, known: Vocabulary) {

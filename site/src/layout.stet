@@ -4,6 +4,7 @@ import drafts
 import icons { Icon }
 import router
 import widgets/dialog
+import widgets/toasts
 import ../../share/roles { Role }
 import ../../src/account
 import ./sign_in { SignInAgain }
@@ -61,6 +62,7 @@ pub view Shell(children: view()) in Layout {
       <drafts.UnsavedDrafts/>
     </main>
     <dialog.ConfirmDialog/>
+    <toasts.ToastList/>
   </div>
 }
 

@@ -9,8 +9,10 @@ import ../../share/vocabulary { Vocabulary }
 import ../../src/posts { ShownPost, Writing }
 import ./blocked_warning { BlockedWarning }
 import ./layout { Field, RoleBadge }
+import ./prose { Prose }
+import ./word_dialog { WordPicker }
 
-pub view PostCard(discussion: Int, post: ShownPost, known: Vocabulary) {
+pub view PostCard(discussion: Int, post: ShownPost, known: Vocabulary, on.pick: Text) {
   var is_editing = false
 
   <article
@@ -30,8 +32,11 @@ pub view PostCard(discussion: Int, post: ShownPost, known: Vocabulary) {
           on.close={@is_editing = false}
         />
       } else {
-        <p class="body">{writing.body}</p>
+        <p class="body"><Prose text={writing.body} known={known} on.pick={on.pick(value)}/></p>
         <footer>
+          if known.is_on_panel {
+            <MarkButton position={post.position} writing={writing} known={known}/>
+          }
           if post.may_edit {
             <button
               class="ghost small"
@@ -87,6 +92,22 @@ view PostEditor(discussion: Int, position: Int, writing: Writing, known: Vocabul
       <button class="primary" disabled={not @blocked.is_empty()}>"Save"</button>
     </footer>
   </form>
+}
+
+view MarkButton(position: Int, writing: Writing, known: Vocabulary) {
+  var is_open = false
+
+  <button class="ghost small" aria-label="Mark words in post {position}" on.click={@is_open = true}>
+    <Icon name={icons.highlighter}/>
+    "Mark words"
+  </button>
+  if @is_open {
+    <WordPicker
+      text="{writing.title else ""} {writing.body}"
+      known={known}
+      on.close={@is_open = false}
+    />
+  }
 }
 
 view RemoveButton(discussion: Int, position: Int, writing: Writing) {
