@@ -1,5 +1,6 @@
 // The rules that every change has to follow, whichever mutation, job or sign-up made it. If one is
-// broken, nothing is saved. state.tests breaks each of them on purpose.
+// broken, nothing is saved. Each `proved require` has `stet prove` show that no mutation ever
+// breaks that rule, and state.tests breaks each of them on purpose.
 part of state
 
 pub State is saved_state.Stored {
@@ -8,69 +9,101 @@ pub State is saved_state.Stored {
   staff_role = Role.coordinator.rank()  // The lowest rank for an export that takes `Staff`.
 
   fn rules(before: State, after: State, edit tx: saved_state.Tx) {
-    // A new table won't compile until it's listed here.
-    State { names, posts, marks, terms } = after
-    role = roles.with_rank(tx.role)
+    // A new table won't compile until it's listed here, as a reminder to give it a rule.
+    State { names, posts: _, marks: _, terms: _ } = after
+    actor = Actor { id: tx.user_id, role: roles.with_rank(tx.role) }
 
-    only_own_name = names.all_changes(before.names, (id, _, _) => id == tx.user_id)
+    only_own_name = names.all_changes(before.names, (id, _, _) => id == actor.id)
     tx.guard_rule(
       "only a coordinator can set someone else's name",
-      only_own_name or role is :coordinator,
+      only_own_name or actor.role is :coordinator,
     )
 
-    is_own_post = posts.all_new_values(
-      before.posts,
-      post => (post.author_id, post.author_role),
-      author => author == (tx.user_id, role),
+    kept_authors = tx.keeps_rule(
+      "nobody posts in someone else's name or role",
+      posts_as_self(before, after, actor),
     )
-    kept_authors = tx.keeps_rule("nobody posts in someone else's name or role", is_own_post)
     proved require kept_authors
-
-    only_own_words = posts.all_changes(before.posts, (_, old_post, new_post) => {
-      previous = old_post else return true
-      current = new_post else return false
-      previous.author_id == tx.user_id or (role is :coordinator and current.writing is none)
-    })
 
     kept_own_words = tx.keeps_rule(
       "only its author changes a post, though a coordinator may remove it",
-      only_own_words,
+      changes_own_posts(before, after, actor),
     )
     proved require kept_own_words
 
-    only_own_marks =
-      marks.all_changes(before.marks, (key, _, _) => key.1 == tx.user_id and role is :panel)
-    kept_own_marks =
-      tx.keeps_rule("only a panel member marks a word, in their own name", only_own_marks)
+    kept_own_marks = tx.keeps_rule(
+      "only a panel member marks a word, in their own name",
+      changes_own_marks(before, after, actor),
+    )
     proved require kept_own_marks
 
-    // A word has one row for each member who marked it, so these count people.
-    blocks_at_two = marks.all_changes(before.marks, (key, _, mark) => {
-      mark is none or marks.count_under(key.0) < 2 or terms.has(key.0)
-    })
-
-    kept_blocks_at_two =
-      tx.keeps_rule("a word is blocked once two people have marked it", blocks_at_two)
+    kept_blocks_at_two = tx.keeps_rule(
+      "a word is blocked once two people have marked it",
+      blocks_at_two(before, after),
+    )
     proved require kept_blocks_at_two
 
-    needs_two = terms.all_changes(before.terms, (word, old_term, _) => {
-      old_term is none and marks.count_under(word) >= 2
-    })
-
-    kept_needs_two = tx.keeps_rule("a block takes two people's marks, and isn't erased", needs_two)
+    kept_needs_two = tx.keeps_rule(
+      "a block takes two people's marks, and isn't erased",
+      blocks_only_at_two(before, after),
+    )
     proved require kept_needs_two
 
-    no_blocked_words = role is :panel
-      or posts.all_new_values(
-        before.posts,
-        post => post.writing,
-        saved => {
-          writing = saved else return true
-          words.all_in(writing.text()).all(word => not before.is_blocked(word))
-        },
-      )
-    kept_no_blocked_words =
-      tx.keeps_rule("a researcher can't post a blocked word", no_blocked_words)
-    proved require kept_no_blocked_words
+    kept_blocks = tx.keeps_rule(
+      "a researcher can't post a blocked word",
+      actor.role is :panel or posts_no_blocked_word(before, after),
+    )
+    proved require kept_blocks
   }
+}
+
+// Whoever is making the change.
+data Actor { id: Text, role: Role }
+
+// ## Posts
+
+fn posts_as_self(before: State, after: State, actor: Actor) -> Bool {
+  after.posts.all_new_values(
+    before.posts,
+    post => (post.author_id, post.author_role),
+    author => author == (actor.id, actor.role),
+  )
+}
+
+fn changes_own_posts(before: State, after: State, actor: Actor) -> Bool {
+  after.posts.all_changes(before.posts, (_, old_post, new_post) => {
+    previous = old_post else return true
+    current = new_post else return false
+    previous.author_id == actor.id or (actor.role is :coordinator and current.writing is none)
+  })
+}
+
+fn posts_no_blocked_word(before: State, after: State) -> Bool {
+  after.posts.all_new_values(
+    before.posts,
+    post => post.writing,
+    saved => {
+      writing = saved else return true
+      words.all_in(writing.text()).all(word => not before.is_blocked(word))
+    },
+  )
+}
+
+// ## Marks
+// A word has one row for each member who marked it, so a count of rows is a count of people.
+
+fn changes_own_marks(before: State, after: State, actor: Actor) -> Bool {
+  after.marks.all_changes(before.marks, (key, _, _) => key.1 == actor.id and actor.role is :panel)
+}
+
+fn blocks_at_two(before: State, after: State) -> Bool {
+  after.marks.all_changes(before.marks, (key, _, mark) => {
+    mark is none or after.marks.count_under(key.0) < 2 or after.terms.has(key.0)
+  })
+}
+
+fn blocks_only_at_two(before: State, after: State) -> Bool {
+  after.terms.all_changes(before.terms, (word, old_term, _) => {
+    old_term is none and after.marks.count_under(word) >= 2
+  })
 }
