@@ -9,7 +9,7 @@ pub view Prose(text: Str, known: Vocabulary, on.pick: Text) {
 
   for i, piece in @pieces key i {
     if piece.word is some(word) and (known.is_on_panel or known.entries.has(word)) {
-      <span class="tappable" on.click={on.pick(piece.text)}>
+      <span class="tappable" role="presentation" on.click={on.pick(piece.text)}>
         <KnownWord written={piece.text} word={word} known={known}/>
       </span>
     } else {
