@@ -18,6 +18,16 @@ pub fn as_panel_member(user: User) -> PanelMember {
   PanelMember { id: user.id }
 }
 
+// A coordinator is one too.
+pub check Researcher { pub readonly id: Text }
+
+pub fn as_researcher(user: User) -> Researcher {
+  claim succeeds == (user.role >= Role.researcher.rank())
+
+  if role_of(user) is :panel { fail calls.forbidden("Only researchers can do that.") }
+  Researcher { id: user.id }
+}
+
 // The words that the user has marked, with their spellings. A researcher has none.
 pub fn own_marks(db: State, user: User) -> Map<Word, Text> {
   var spellings = Map<Word, Text>()

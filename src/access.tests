@@ -86,7 +86,7 @@ fn set_up_users(name: Str) -> Customer {
   Customer {
     people: [user],
     staff: [copy admin, copy researcher],
-    staff_only: ["/_calls/people/*"],
+    staff_only: ["/_calls/people/*", "/_calls/explanations/*"],
     refused: [(signed_out, only_when_signed_in), (researcher, "/_calls/people/* /_calls/marks/*")],
     leavers: [(leaver, admin.new_call(Server.people.set_disabled(leaver_id, true)))],
   }

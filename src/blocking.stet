@@ -16,7 +16,17 @@ pub fn check_post(db: State, user: User, writing: Writing) {
   if access.role_of(user) is not :panel { check_text(db, writing.text()) }
 }
 
-pub fn check_text(db: State, text: Str) {
+pub fn check_explanation(db: State, word: Word, text: Str) {
+  claim fails == any used in words.all_in(text) { used == word or db.is_blocked(used) }
+
+  if words.all_in(text).has(word) {
+    fail calls.invalid("An explanation can't use the word that it explains.")
+  }
+
+  check_text(db, text)
+}
+
+fn check_text(db: State, text: Str) {
   blocked = words.all_in(text).filter(word => db.is_blocked(word))
   if not blocked.is_empty() {
     fail calls.invalid(

@@ -4,6 +4,7 @@ import server/http
 import ./account
 import ./account_mail
 import ./discussions
+import ./explanations
 import ./glossary
 import ./marks
 import ./people
@@ -22,6 +23,7 @@ pub fn config() -> http.Config {
 pub fn add(edit router: backend.Router) {
   account.add_routes(edit router)
   discussions.add_routes(edit router)
+  explanations.add_routes(edit router)
   glossary.add_routes(edit router)
   marks.add_routes(edit router)
   people.add_routes(edit router)

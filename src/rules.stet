@@ -10,7 +10,7 @@ pub State is saved_state.Stored {
 
   fn rules(before: State, after: State, edit tx: saved_state.Tx) {
     // A new table won't compile until it's listed here, as a reminder to give it a rule.
-    State { names, posts: _, marks: _, terms: _ } = after
+    State { names, posts: _, marks: _, terms: _, proposals: _ } = after
     actor = Actor { id: tx.user_id, role: roles.with_rank(tx.role) }
 
     only_own_name = names.all_changes(before.names, (id, _, _) => id == actor.id)
@@ -54,6 +54,18 @@ pub State is saved_state.Stored {
       actor.role is :panel or posts_no_blocked_word(before, after),
     )
     proved require kept_blocks
+
+    kept_proposers = tx.keeps_rule(
+      "only a researcher writes an explanation, in their own name",
+      proposes_as_researcher(before, after, actor),
+    )
+    proved require kept_proposers
+
+    kept_plain = tx.keeps_rule(
+      "an explanation has neither its own word nor a blocked one",
+      explains_plainly(before, after),
+    )
+    proved require kept_plain
   }
 }
 
@@ -106,4 +118,25 @@ fn blocks_only_at_two(before: State, after: State) -> Bool {
   after.terms.all_changes(before.terms, (word, old_term, _) => {
     old_term is none and after.marks.count_under(word) >= 2
   })
+}
+
+// ## Explanations
+
+fn proposes_as_researcher(before: State, after: State, actor: Actor) -> Bool {
+  after.proposals.all_new_values(
+    before.proposals,
+    proposal => (proposal.author_id, proposal.text),
+    written => written.0 == actor.id and actor.role is not :panel,
+  )
+}
+
+fn explains_plainly(before: State, after: State) -> Bool {
+  after.proposals.all_changes(before.proposals, (word, old_proposal, new_proposal) => {
+    proposal = new_proposal else return true
+    old_proposal?.text == proposal.text or is_plain(before, word, proposal.text)
+  })
+}
+
+fn is_plain(db: State, word: Word, text: Str) -> Bool {
+  words.all_in(text).all(used => used != word and not db.is_blocked(used))
 }

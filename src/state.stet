@@ -20,6 +20,10 @@ pub type Title = Text
 pub type Body = Text
   where not it.is_blank() and it.char_count() <= 5_000, "Write a message of up to 5,000 characters."
 
+// An explanation is shown in the middle of sentences, so it has to be short.
+pub type Wording = Text
+  where not it.is_blank() and it.char_count() <= 200, "Explain it in up to 200 characters."
+
 // Only the post that opens a discussion has a title.
 pub data Writing { title: Title?, body: Body }
 
@@ -55,6 +59,9 @@ MarkIndexes is store.Indexes<(Word, Text), Mark> {
 // A word that two panel members have marked. It doesn't say who, how many or when.
 pub data Term { spelling: Text }
 
+// An explanation that hasn't been approved.
+pub data Proposal { text: Wording, author_id: Text }
+
 pub type State {
   // By user id. Show these to others, and not email addresses.
   pub names: store.Table<Text, UserName> = store.Table(),
@@ -66,6 +73,7 @@ pub type State {
   // its owner, and those are the secret.
   marks: store.Table<(Word, Text), Mark, store.InMemory, MarkIndexes> = store.Table(),
   pub terms: store.Table<Word, Term> = store.Table(),
+  pub proposals: store.Table<Word, Proposal> = store.Table(),
 }
 
 pub State is store.Tables

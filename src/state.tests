@@ -21,12 +21,18 @@ fn mark(edit db: State, word: Word, member_id: Str) {
 
 fn block(edit db: State, word: Word) { db.terms.put(word, Term { spelling: word }) }
 
-// Bola has marked "cohort", and "placebo" is blocked.
+fn propose(edit db: State, word: Word, text: Wording, author_id: Str = "ada") {
+  db.proposals.put(word, Proposal { text, author_id })
+}
+
+// Bola has marked "cohort". "MRI" and "placebo" are blocked, and Ada has proposed an explanation of
+// "placebo".
 fn sample_state() -> State {
   var sample = State {}
   sample.posts.insert((1, 1), post_by("ada", "Half of the cohort gets a placebo.", title: "Plans"))
   mark(edit sample, "cohort", "bola")
-  block(edit sample, "placebo")
+  for word in ["mri", "placebo"] { block(edit sample, word) }
+  propose(edit sample, "placebo", "A dummy pill.")
   sample
 }
 
@@ -96,4 +102,19 @@ test "a researcher can't post a blocked word" {
   expect broken_rule("ada", db => db.posts.put((1, 1), post_by("ada", "placebo"))) == rule
   expect broken_rule(author, db => db.posts.put((1, 2), post_by(author, "Cohort placebos"))) is none
   expect broken_rule("bola", db => db.posts.put((1, 2), post_by("bola", "Placebo?"))) is none
+}
+
+test "only a researcher writes an explanation, in their own name" {
+  rule = "only a researcher writes an explanation, in their own name"
+  word = each("mri", "placebo")
+  expect broken_rule("ada", db => propose(edit db, word, "Plain words.")) is none
+  expect broken_rule("bola", db => propose(edit db, word, "Plain words.", author_id: "bola"))
+    == rule
+  expect broken_rule(each("bola", "chidi"), db => propose(edit db, word, "Plain words.")) == rule
+}
+
+test "an explanation has neither its own word nor a blocked one" {
+  rule = "an explanation has neither its own word nor a blocked one"
+  expect broken_rule("ada", db => propose(edit db, "mri", each("An MRI.", "No Placebo."))) == rule
+  expect broken_rule("ada", db => propose(edit db, "mri", "A scan of the cohort.")) is none
 }

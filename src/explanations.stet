@@ -1,0 +1,31 @@
+// Writing an explanation, which researchers do. reviews.stet has the panel's side.
+import calls { Edit }
+import server/backend { User }
+import ../share/words { Word }
+import ./access
+import ./blocking
+import ./state { Proposal, State }
+
+pub type Wording = state.Wording
+
+// What a researcher goes on from, if they write about this word again.
+pub fn latest_wording(db: State, word: Word) -> Wording? { db.proposals.get(word)?.text }
+
+// `change` begins from the latest wording, so one researcher can't overwrite another's unseen.
+export mutation propose(
+  user: User,
+  edit db: State,
+  word: Text,
+  change: Edit<Wording?>,
+) -> Wording? {
+  researcher = access.as_researcher(user)
+  if not db.terms.has(word) {
+    fail calls.not_found("The panel hasn't asked about that word.")
+  }
+
+  text =
+    change.over(latest_wording(db, word)) else fail calls.invalid("Write an explanation first.")
+  blocking.check_explanation(db, word, text)
+  db.proposals.put(word, Proposal { text, author_id: researcher.id })
+  text
+}
