@@ -1,8 +1,8 @@
 // What one reader knows about the forum's words, which is all that the page needs to draw a text.
 import ./words { Word }
 
-// A word that two panel members have marked.
-pub data Entry { spelling: Text }
+// A word that two panel members have marked. It's blocked until it has an approved explanation.
+pub data Entry { spelling: Text, explanation: Text? }
 
 pub data Vocabulary {
   entries: Map<Word, Entry>,
@@ -10,7 +10,9 @@ pub data Vocabulary {
   own_marks: Map<Word, Text>,  // with their spellings. It's empty for a researcher.
 }
 
-pub fn Vocabulary.is_blocked(self, word: Word) -> Bool { @entries.has(word) }
+pub fn Vocabulary.is_blocked(self, word: Word) -> Bool {
+  @entries.get(word) is some(entry) and entry.explanation is none
+}
 
 pub fn Vocabulary.spelling_of(self, word: Word) -> Text { @entries.get(word)?.spelling else word }
 

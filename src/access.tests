@@ -4,10 +4,12 @@ import server/scenarios { TestClient, anonymous }
 import server/two_worlds
 import ./account { joined, signed_in }
 import ./discussions { starting }
+import ./explanations { proposing }
 import ./main { play }
 import ./people { invited, panel_member }
 import ./posts { Writing }
-import ./marks { new_study }
+import ./reviews { approving, dummy, sending_back, study_with_proposal }
+import ./marks { Study }
 
 // This fails if a user can see or change what's another's, or use what's not for their role. It
 // finds each export by itself.
@@ -19,54 +21,118 @@ test "each route keeps users apart" with scenarios {
     :shared("/_calls/discussions/*"),
     :shared("/_calls/posts/in_discussion"),
     :shared("/_calls/posts/reply"),
+    :shared("/_calls/reviews/*"),
+    :shared_reply("/_calls/glossary/*"),
     :shared_input("/_calls/marks/*", "written"),  // Words come from everyone's posts.
   ])
 }
 
-// The test above lets a `:shared` route send anything. This one plays a scene twice, changing only
-// a secret, and fails if any route then sends an outsider something different.
-test "only a coordinator can tell what a member's email address is" with scenarios {
+// The test above lets a `:shared` route send anything. Each of these plays a scene twice, changing
+// only a secret, and fails if any route then sends an outsider something different.
+
+test "no researcher can tell that one person has marked a word" with scenarios {
   set_time_limit(5m)
   two_worlds.run(play, worlds => {
-    (admin, bo) = (signed_in("admin"), new_study().bola)
-    bo.send(Server.marks.add("cohort"))
-    _ = worlds.secretly_either(
-      owner: admin,
-      outsiders: [bo, anonymous()],
-      () => admin.post_call(Server.people.invite("Ann", "ann@example.com", :panel)),
-      () => admin.post_call(Server.people.invite("Ann", "amy@example.com", :panel)),
+    study = study_with_proposal()
+    outsiders = [copy study.ada, signed_in("admin"), anonymous()]
+    _ = worlds.secretly(
+      owner: study.bola,
+      outsiders: outsiders,
+      () => study.bola.post_call(Server.marks.add("cohort")),
     )
+    try_deciding(study, outsiders)
   })
 }
 
-test "nobody else can tell that one person has marked a word" with scenarios {
+// By marking the word too, Dayo would block it, and so learn that someone else had marked it.
+test "nor can another panel member, without marking the word themselves" with scenarios {
   set_time_limit(5m)
-  two_worlds.run(play, worlds => {
-    study = new_study()
-    study.dayo.send(Server.marks.add("mri"))
-    _ = worlds.secretly(
-      owner: study.bola,
-      outsiders: [study.ada, signed_in("admin"), anonymous()],
-      () => study.bola.post_call(Server.marks.add("cohort")),
-    )
-  })
+  two_worlds.run(
+    play,
+    worlds => {
+      study = study_with_proposal()
+      _ = worlds.secretly(
+        owner: study.bola,
+        outsiders: [copy study.dayo],
+        () => study.bola.post_call(Server.marks.add("cohort")),
+      )
+      try_deciding(study, [copy study.dayo])
+    },
+    except: ["POST /_calls/marks/add"],
+  )
 }
 
 test "nobody else can tell who blocked a word, or how many marked it" with scenarios {
   set_time_limit(5m)
   two_worlds.run(play, worlds => {
-    (study, efe, femi) = (new_study(), panel_member("efe"), panel_member("femi"))
+    (study, efe, femi) = (study_with_proposal(), panel_member("efe"), panel_member("femi"))
+    outsiders = [copy study.ada, signed_in("admin"), copy study.dayo]
     study.dayo.send(Server.marks.add("cohort"))
     _ = worlds.secretly_either(
       owner: study.bola,
-      outsiders: [study.ada, signed_in("admin"), study.dayo],
+      outsiders: outsiders,
       () => study.bola.post_call(Server.marks.add("cohort")),
       () => {
         efe.send(Server.marks.add("Cohort"))
         femi.post_call(Server.marks.add("COHORT"))
       },
     )
+    try_deciding(study, outsiders)
   })
+}
+
+test "nobody else can tell who approved an explanation or sent it back" with scenarios {
+  set_time_limit(5m)
+  decision = if each(true, false) {
+    approving("placebo", dummy)
+  } else {
+    sending_back("placebo", dummy)
+  }
+
+  two_worlds.run(play, worlds => {
+    (study, efe) = (study_with_proposal(), panel_member("efe"))
+    outsiders = [copy study.ada, signed_in("admin"), copy study.dayo]
+    _ = worlds.secretly_either(
+      owner: study.bola,
+      outsiders: outsiders,
+      () => {
+        // The comparison needs the worlds to differ for Bola, and not even she is shown who
+        // decided.
+        study.bola.send(Server.marks.take_back("placebo"))
+        study.bola.post_call(decision)
+      },
+      () => efe.post_call(decision),
+    )
+    try_deciding(study, outsiders)
+  })
+}
+
+test "only a coordinator can tell what a member's email address is" with scenarios {
+  set_time_limit(5m)
+  two_worlds.run(play, worlds => {
+    (admin, study) = (signed_in("admin"), study_with_proposal())
+    outsiders = [copy study.ada, copy study.bola, anonymous()]
+    _ = worlds.secretly_either(
+      owner: admin,
+      outsiders: outsiders,
+      () => admin.post_call(Server.people.invite("Ann", "ann@example.com", :panel)),
+      () => admin.post_call(Server.people.invite("Ann", "amy@example.com", :panel)),
+    )
+    try_deciding(study, outsiders)
+  })
+}
+
+// The comparison can't make up these calls, since a word and its explanation have to agree.
+fn try_deciding(study: Study, outsiders: [TestClient]) {
+  for word in ["mri", "half"] {
+    study.block(word)
+    _ = study.ada.send(proposing(word, "Plain words."))
+  }
+
+  for outsider in outsiders {
+    _ = outsider.post_call(sending_back("mri", "Plain words."))
+    _ = outsider.post_call(approving("half", "Plain words."))
+  }
 }
 
 // What may be used is listed after `except`, so that a route that's added later is refused too.
@@ -75,6 +141,9 @@ const only_when_signed_in = """
   /_calls/sign_out
   """
 
+const not_for_researchers =
+  "/_calls/people/* /_calls/marks/* /_calls/reviews/* except /_calls/reviews/waiting"
+
 // This is called for each of two users, on one server.
 fn set_up_users(name: Str) -> Customer {
   (user, signed_out, admin) = (joined(name), joined("old-{name}"), signed_in("admin"))
@@ -82,12 +151,13 @@ fn set_up_users(name: Str) -> Customer {
   (researcher, _) = invited("researcher-{name}", :researcher)
   (leaver, leaver_id) = invited("left-{name}", :coordinator)
   change_own_post(user, name)
-  user.send(Server.marks.add(name))
+  for marker in [copy user, panel_member("friend-{name}")] { marker.send(Server.marks.add(name)) }
+  _ = researcher.send(proposing(name, "A wading bird."))
   Customer {
     people: [user],
     staff: [copy admin, copy researcher],
     staff_only: ["/_calls/people/*", "/_calls/explanations/*"],
-    refused: [(signed_out, only_when_signed_in), (researcher, "/_calls/people/* /_calls/marks/*")],
+    refused: [(signed_out, only_when_signed_in), (researcher, not_for_researchers)],
     leavers: [(leaver, admin.new_call(Server.people.set_disabled(leaver_id, true)))],
   }
 }

@@ -26,6 +26,11 @@ pub fn check_explanation(db: State, word: Word, text: Str) {
   check_text(db, text)
 }
 
+pub fn is_usable_explanation(db: State, word: Word, text: Str) -> Bool {
+  check_explanation(db, word, text) catch _ { return false }
+  true
+}
+
 fn check_text(db: State, text: Str) {
   blocked = words.all_in(text).filter(word => db.is_blocked(word))
   if not blocked.is_empty() {
@@ -38,6 +43,6 @@ fn check_text(db: State, text: Str) {
 // Names each word once, as in “MRI” or “cohort”.
 fn quoted(db: State, blocked: [Word]) -> Text {
   var names = List<Text>()
-  for word in Set.of(blocked) { names.push("“{db.terms.get(word)?.spelling else word}”") }
+  for word in Set.of(blocked) { names.push("“{db.spelling_of(word)}”") }
   names.join(" or ")
 }

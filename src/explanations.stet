@@ -9,7 +9,9 @@ import ./state { Proposal, State }
 pub type Wording = state.Wording
 
 // What a researcher goes on from, if they write about this word again.
-pub fn latest_wording(db: State, word: Word) -> Wording? { db.proposals.get(word)?.text }
+pub fn latest_wording(db: State, word: Word) -> Wording? {
+  db.proposals.get(word)?.text else db.explanations.get(word)?.text
+}
 
 // `change` begins from the latest wording, so one researcher can't overwrite another's unseen.
 export mutation propose(
@@ -25,6 +27,10 @@ export mutation propose(
 
   text =
     change.over(latest_wording(db, word)) else fail calls.invalid("Write an explanation first.")
+  if db.explanations.get(word)?.text == text {
+    fail calls.invalid("That's already the approved explanation.")
+  }
+
   blocking.check_explanation(db, word, text)
   db.proposals.put(word, Proposal { text, author_id: researcher.id })
   text

@@ -15,6 +15,9 @@ export query for_reader(user: User, db: State) -> Vocabulary {
 
 fn entries(db: State) -> Map<Word, Entry> {
   var found = Map<Word, Entry>()
-  for row in db.terms.all() { found[row.key()] = Entry { spelling: row.value().spelling } }
+  for word, term in db.terms.all().to_map() {
+    found[word] = Entry { spelling: term.spelling, explanation: db.explanations.get(word)?.text }
+  }
+
   found
 }

@@ -10,7 +10,7 @@ pub State is saved_state.Stored {
 
   fn rules(before: State, after: State, edit tx: saved_state.Tx) {
     // A new table won't compile until it's listed here, as a reminder to give it a rule.
-    State { names, posts: _, marks: _, terms: _, proposals: _ } = after
+    State { names, posts: _, marks: _, terms: _, proposals: _, explanations: _ } = after
     actor = Actor { id: tx.user_id, role: roles.with_rank(tx.role) }
 
     only_own_name = names.all_changes(before.names, (id, _, _) => id == actor.id)
@@ -66,6 +66,12 @@ pub State is saved_state.Stored {
       explains_plainly(before, after),
     )
     proved require kept_plain
+
+    kept_approvals = tx.keeps_rule(
+      "only a panel member approves, and only what someone else has proposed",
+      approves_as_panel(before, after, actor),
+    )
+    proved require kept_approvals
   }
 }
 
@@ -131,9 +137,31 @@ fn proposes_as_researcher(before: State, after: State, actor: Actor) -> Bool {
 }
 
 fn explains_plainly(before: State, after: State) -> Bool {
-  after.proposals.all_changes(before.proposals, (word, old_proposal, new_proposal) => {
-    proposal = new_proposal else return true
-    old_proposal?.text == proposal.text or is_plain(before, word, proposal.text)
+  when_written = after.proposals.all_changes(
+    before.proposals,
+    (word, old_proposal, new_proposal) => {
+      proposal = new_proposal else return true
+      old_proposal?.text == proposal.text or is_plain(before, word, proposal.text)
+    },
+  )
+
+  when_approved = after.explanations.all_changes(before.explanations, (word, _, approved) => {
+    explanation = approved else return true
+    is_plain(before, word, explanation.text)
+  })
+
+  when_written and when_approved
+}
+
+// This is the only way that an explanation is added or changed, and none is ever removed.
+fn approves_as_panel(before: State, after: State, actor: Actor) -> Bool {
+  after.explanations.all_changes(before.explanations, (word, _, approved) => {
+    explanation = approved else return false
+    proposal = before.proposals.get(word) else return false
+    actor.role is :panel
+      and actor.id != proposal.author_id
+      and proposal.concern is none
+      and explanation == Explanation { text: proposal.text, author_id: proposal.author_id }
   })
 }
 

@@ -6,6 +6,7 @@ part saved_marks
 import server/members
 import server/saved_state
 import server/store
+import ../share/concerns { Concern }
 import ../share/roles { Role }
 import ../share/words { Word }
 import ./access { PanelMember }
@@ -59,8 +60,11 @@ MarkIndexes is store.Indexes<(Word, Text), Mark> {
 // A word that two panel members have marked. It doesn't say who, how many or when.
 pub data Term { spelling: Text }
 
-// An explanation that hasn't been approved.
-pub data Proposal { text: Wording, author_id: Text }
+// An explanation that hasn't been approved. It has a `concern` if it has been sent back.
+pub data Proposal { text: Wording, author_id: Text, concern: Concern? = none }
+
+// One that has been approved. It doesn't say by whom.
+pub data Explanation { text: Wording, author_id: Text }
 
 pub type State {
   // By user id. Show these to others, and not email addresses.
@@ -74,6 +78,7 @@ pub type State {
   marks: store.Table<(Word, Text), Mark, store.InMemory, MarkIndexes> = store.Table(),
   pub terms: store.Table<Word, Term> = store.Table(),
   pub proposals: store.Table<Word, Proposal> = store.Table(),
+  pub explanations: store.Table<Word, Explanation> = store.Table(),
 }
 
 pub State is store.Tables
@@ -92,7 +97,11 @@ pub const store_options: saved_state.Options = saved_state.Options {
 
 pub fn State.name_of(self, user_id: Str) -> Text { @names.get(user_id) else "" }
 
-pub fn State.is_blocked(self, word: Word) -> Bool { @terms.has(word) }
+pub fn State.is_blocked(self, word: Word) -> Bool {
+  @terms.has(word) and not @explanations.has(word)
+}
+
+pub fn State.spelling_of(self, word: Word) -> Text { @terms.get(word)?.spelling else word }
 
 pub fn State.discussion_count(self) -> Int {
   @posts.all().reversed().limit(1).keys().first()?.0 else 0

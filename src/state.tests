@@ -25,14 +25,22 @@ fn propose(edit db: State, word: Word, text: Wording, author_id: Str = "ada") {
   db.proposals.put(word, Proposal { text, author_id })
 }
 
+fn approve(edit db: State, word: Word, text: Wording, author_id: Str = "ada") {
+  db.explanations.put(word, Explanation { text, author_id })
+}
+
 // Bola has marked "cohort". "MRI" and "placebo" are blocked, and Ada has proposed an explanation of
-// "placebo".
+// "placebo". "Trial" has been explained. The other proposals are ones that can't be approved.
 fn sample_state() -> State {
   var sample = State {}
   sample.posts.insert((1, 1), post_by("ada", "Half of the cohort gets a placebo.", title: "Plans"))
   mark(edit sample, "cohort", "bola")
-  for word in ["mri", "placebo"] { block(edit sample, word) }
+  for word in ["mri", "placebo", "trial", "scan", "dose", "gene"] { block(edit sample, word) }
   propose(edit sample, "placebo", "A dummy pill.")
+  approve(edit sample, "trial", "A test.")
+  propose(edit sample, "scan", "An MRI.")
+  propose(edit sample, "dose", "An amount.", author_id: "bola")
+  sample.proposals.put("gene", Proposal { text: "DNA.", author_id: "ada", concern: :hard_words })
   sample
 }
 
@@ -116,5 +124,18 @@ test "only a researcher writes an explanation, in their own name" {
 test "an explanation has neither its own word nor a blocked one" {
   rule = "an explanation has neither its own word nor a blocked one"
   expect broken_rule("ada", db => propose(edit db, "mri", each("An MRI.", "No Placebo."))) == rule
-  expect broken_rule("ada", db => propose(edit db, "mri", "A scan of the cohort.")) is none
+  expect broken_rule("ada", db => propose(edit db, "mri", "A trial for the cohort.")) is none
+  expect broken_rule("bola", db => approve(edit db, "scan", "An MRI.")) == rule
+}
+
+test "only a panel member approves, and only what someone else has proposed" {
+  rule = "only a panel member approves, and only what someone else has proposed"
+  expect broken_rule("bola", db => approve(edit db, "placebo", "A dummy pill.")) is none
+  expect broken_rule(each("ada", "chidi"), db => approve(edit db, "placebo", "A dummy pill."))
+    == rule
+  expect broken_rule("bola", db => approve(edit db, each("placebo", "mri"), "Other words.")) == rule
+  expect broken_rule("bola", db => approve(edit db, "dose", "An amount.", author_id: "bola"))
+    == rule
+  expect broken_rule("bola", db => approve(edit db, "gene", "DNA.")) == rule
+  expect broken_rule("bola", db => db.explanations.remove("trial")) == rule
 }

@@ -1,0 +1,76 @@
+// Approving an explanation or sending it back, which panel members do. Who did it isn't saved,
+// since it's often someone who marked the word.
+import calls { Seen }
+import server/backend { User }
+import ../share/concerns { Concern }
+import ../share/words { Word }
+import ./access { PanelMember }
+import ./blocking
+import ./state { Explanation, Proposal, State }
+
+// What the member read. A decision is refused if a researcher has rewritten it since.
+pub data Review { word: Word, text: Text }
+
+pub data Waiting {
+  review: Review,
+  spelling: Text,
+  author: Text,
+  replaces: Text?,  // the word's approved explanation, if it has one already
+}
+
+// The explanations that this member could approve now, in alphabetical order.
+export query waiting(user: User, db: State) -> List<Waiting> {
+  var found = List<Waiting>()
+  if access.role_of(user) is not :panel { return found }
+  member = access.as_panel_member(user)
+  for word, proposal in db.proposals.all().to_map() {
+    if refusal(db, member, word, proposal) is not none { continue }
+    found.push(Waiting {
+      review: Review { word, text: proposal.text },
+      spelling: db.spelling_of(word),
+      author: db.name_of(proposal.author_id),
+      replaces: db.explanations.get(word)?.text,
+    })
+  }
+
+  found
+}
+
+export mutation approve(user: User, edit db: State, seen: Seen<Review>) {
+  Proposal { text, author_id, .. } = to_decide(db, access.as_panel_member(user), seen)
+  db.explanations.put(seen.value.word, Explanation { text, author_id })
+  db.proposals.remove(seen.value.word)
+}
+
+export mutation send_back(user: User, edit db: State, seen: Seen<Review>, concern: Concern) {
+  proposal = to_decide(db, access.as_panel_member(user), seen)
+  db.proposals.put(seen.value.word, Proposal { ..proposal, concern })
+}
+
+fn to_decide(db: State, member: PanelMember, seen: Seen<Review>) -> Proposal {
+  claim if succeeds { result.text == seen.value.text }
+
+  word = seen.value.word
+  proposal = db.proposals.get(word) else fail calls.invalid(
+    if db.explanations.has(word) {
+      "Another panel member has just approved an explanation of this word."
+    } else {
+      "That word has no explanation to check."
+    }
+  )
+
+  seen.check_unchanged(Review { word, text: proposal.text })
+  if refusal(db, member, word, proposal) is some(reason) { fail calls.invalid(reason) }
+  proposal
+}
+
+// Why the member can't decide on this proposal, or none if they can.
+fn refusal(db: State, member: PanelMember, word: Word, proposal: Proposal) -> Str? {
+  if proposal.author_id == member.id { return "You wrote this, so someone else has to check it." }
+  if proposal.concern is not none { return "This has already been sent back to the researchers." }
+  if not blocking.is_usable_explanation(db, word, proposal.text) {
+    return "This uses a word that has been blocked since, so the researchers must reword it."
+  }
+
+  none
+}

@@ -1,0 +1,158 @@
+import calls { ExportCall }
+import tasks
+import server/scenarios { TestClient, kill, start }
+import ./account { signed_in }
+import ./explanations { Wording, proposing }
+import ./main { play }
+import ./marks { Study, new_study }
+import ./people { invited }
+import ./posts
+import ./glossary
+
+with scenarios
+
+pub fn approving(word: Str, text: Str) -> ExportCall<()> {
+  Server.reviews.approve(Seen.of(Review { word, text }))
+}
+
+pub fn sending_back(word: Str, text: Str) -> ExportCall<()> {
+  Server.reviews.send_back(Seen.of(Review { word, text }), :needs_example)
+}
+
+// Takes a word that's in a post all the way to an approved explanation.
+pub fn explain(study: Study, word: Str, text: Wording) {
+  study.block(word)
+  _ = study.ada.send(proposing(word, text))
+  study.bola.send(approving(word, text))
+}
+
+pub const dummy = "A dummy pill."
+
+// Ada has proposed `dummy` for "placebo".
+pub fn study_with_proposal() -> Study {
+  study = new_study()
+  study.block("placebo")
+  _ = study.ada.send(proposing("placebo", dummy))
+  study
+}
+
+fn queue(member: TestClient) -> List<Text> {
+  member.send(Server.reviews.waiting()).map(item => item.review.text)
+}
+
+fn approved(study: Study, word: Str) -> Text? {
+  study.ada.send(Server.glossary.for_reader()).entries.get(word)?.explanation
+}
+
+test "an approval lifts the block on that word alone, and for good" {
+  play(() => {
+    study = study_with_proposal()
+    study.block("cohort")
+    expect approved(study, "placebo") is none and queue(study.dayo) == [dummy]
+    study.dayo.send(approving("placebo", dummy))
+    kill()
+    start([])
+    study.block("placebo")
+    expect approved(study, "placebo") == dummy and queue(study.bola).is_empty()
+    expect study.blocked() == ["cohort"]
+    study.ada.send(Server.posts.reply(1, "The placebo is ready."))
+    _ = study.ada.send(proposing("cohort", "The people who get a placebo or the real pill."))
+  })
+}
+
+test "researchers can't decide, and nor can the author once they're on the panel" {
+  play(() => {
+    (study, (efe, efe_id), coordinator) =
+      (new_study(), invited("efe", :researcher), signed_in("admin"))
+    study.block("placebo")
+    _ = efe.send(proposing("placebo", dummy))
+    for outsider in [copy study.ada, copy efe, copy coordinator] {
+      expect outsider.send(approving("placebo", dummy)) fails e and e.kind is :forbidden
+      expect outsider.send(sending_back("placebo", dummy)) fails e and e.kind is :forbidden
+      expect queue(outsider).is_empty()
+    }
+
+    coordinator.send(Server.people.set_role(efe_id, :panel))
+    expect queue(efe).is_empty() and queue(study.bola) == [dummy]
+    expect efe.send(approving("placebo", dummy)) fails e and e.message.starts_with("You wrote this")
+  })
+}
+
+test "an explanation that has been rewritten isn't approved unread" {
+  play(() => {
+    study = study_with_proposal()
+    _ = study.ada.send(proposing("placebo", "An inert comparator.", was: dummy))
+    expect study.bola.send(approving("placebo", dummy)) fails e and e.code == "changed_elsewhere"
+    expect study.bola.send(sending_back("placebo", dummy)) fails e and e.code == "changed_elsewhere"
+    expect study.blocked() == ["placebo"]
+  })
+}
+
+test "an explanation waits while one of its words is blocked" {
+  play(() => {
+    study = study_with_proposal()
+    study.ada.send(Server.posts.reply(1, "It's a dummy."))
+    study.block("dummy")
+    expect queue(study.bola).is_empty()
+    expect study.bola.send(approving("placebo", dummy)) fails e
+      and e.message.contains("blocked since")
+
+    explain(study, "dummy", "Not real.")
+    expect queue(study.bola) == [dummy]
+    study.bola.send(approving("placebo", dummy))
+  })
+}
+
+test "an explanation that's sent back can't be approved until it's sent again" {
+  play(() => {
+    study = study_with_proposal()
+    study.bola.send(sending_back("placebo", dummy))
+    expect queue(study.dayo).is_empty() and study.blocked() == ["placebo"]
+    expect study.dayo.send(approving("placebo", dummy)) fails e and e.message.contains("sent back")
+    _ = study.ada.send(proposing("placebo", dummy, was: dummy))
+    study.dayo.send(approving("placebo", dummy))
+  })
+}
+
+test "the approved wording stays until a new one is approved" {
+  play(() => {
+    study = new_study()
+    explain(study, "placebo", dummy)
+    expect study.ada.send(proposing("placebo", dummy, was: dummy)) fails e
+      and e.message == "That's already the approved explanation."
+
+    _ = study.ada.send(proposing("placebo", "A sugar pill.", was: dummy))
+    expect approved(study, "placebo") == dummy and study.blocked().is_empty()
+    study.dayo.send(approving("placebo", "A sugar pill."))
+    expect approved(study, "placebo") == "A sugar pill."
+  })
+}
+
+test "of two members who decide at the same moment, one does and the other is told" {
+  play(() => {
+    simulate(only: [], () => {
+      study = study_with_proposal()
+      replies = tasks.map_index(2, i => match i {
+        0 => study.bola.post_call(approving("placebo", dummy))
+        else => study.dayo.post_call(sending_back("placebo", dummy))
+      })
+
+      if replies[0].status() == 200 {
+        expect approved(study, "placebo") == dummy and replies[1].contains("has just approved")
+      } else {
+        expect study.blocked() == ["placebo"] and replies[1].status() == 200
+        expect replies[0].contains("already been sent back")
+      }
+    })
+  })
+}
+
+test "an approval is saved whole, even if the server crashes or its disk fails" {
+  play(() => {
+    study = study_with_proposal()
+    same_call = study.bola.with_header("idempotency-key", "first-approval")
+    _ = simulate(() => same_call.post_call(approving("placebo", dummy)))
+    same_call.send(approving("placebo", dummy))
+    expect approved(study, "placebo") == dummy and queue(study.dayo).is_empty()
+  })
+}
