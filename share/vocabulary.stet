@@ -14,6 +14,8 @@ pub fn Vocabulary.is_blocked(self, word: Word) -> Bool {
   @entries.get(word) is some(entry) and entry.explanation is none
 }
 
+pub fn Vocabulary.explanation_of(self, word: Word) -> Text? { @entries.get(word)?.explanation }
+
 pub fn Vocabulary.spelling_of(self, word: Word) -> Text { @entries.get(word)?.spelling else word }
 
 // The words in a draft that would stop this reader from posting it, each once.

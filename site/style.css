@@ -8,6 +8,8 @@
   --spacing: 4.25px;
   --radius: 10px;
   --font-heading: "Iowan Old Style", Charter, Georgia, "Noto Serif", serif;
+  --gloss: light-dark(#e2f3e9, #173527);
+  --gloss-text: light-dark(#14503a, #b5e6cb);
   --blocked: light-dark(#fdeec2, #493a12);
   --blocked-line: light-dark(#9a5b00, #f0b84a);
 }
@@ -55,6 +57,9 @@ textarea.long { min-height: 12rem }
 /* Each state has a shape as well as a color. */
 .word.marked { text-decoration: underline dotted .14em var(--primary-text) }
 .word.blocked { padding-inline: .15em; background: var(--blocked); text-decoration: underline wavy .07em var(--blocked-line) }
+.word.explained { color: var(--primary-text); font-weight: 600; text-decoration: none }
+.gloss { padding: .12em .35em; border-radius: .35em; box-decoration-break: clone; background: var(--gloss); color: var(--gloss-text); font: 400 clamp(.85rem, .88em, 1rem) var(--font-sans); letter-spacing: 0; white-space: normal }
+.meaning { font-size: 1.15em; line-height: 1.6; overflow-wrap: anywhere }
 
 .word-dialog h2 { font-size: 1.9em; overflow-wrap: anywhere }
 .word-picker { width: 40rem }

@@ -8,7 +8,7 @@ import ../../src/posts { Body }
 import ./blocked_warning { BlockedWarning }
 import ./layout { Shell, untitled }
 import ./post_card { PostCard }
-import ./prose { Prose }
+import ./prose { TappableProse }
 import ./word_dialog { WordDialog }
 
 view Discussion(id: Int) at "/discussions/{id}" in Shell {
@@ -21,7 +21,7 @@ view Discussion(id: Int) at "/discussions/{id}" in Shell {
   <a class="back" href="/"><Icon name={icons.arrow_left}/>"All discussions"</a>
   <h1>
     if @title is some(title) {
-      <Prose text={title} known={@known} on.pick={@picked = value}/>
+      <TappableProse text={title} known={@known} on.pick={@picked = value}/>
     } else {
       {untitled}
     }

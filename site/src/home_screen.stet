@@ -3,11 +3,15 @@ import avatar { Avatar }
 import icons { Icon }
 import extra/data_table/pagination { Pagination }
 import widgets/relative_time { RelativeTime }
+import ../../share/vocabulary { Vocabulary }
 import ../../src/discussions { Summary }
+import ../../src/glossary
 import ./layout { Empty, RoleBadge, Shell, untitled }
+import ./prose { Prose }
 
 view Home(edit page: Int = 1) at "/" in Shell {
   live listing = await Server.discussions.list(@page)
+  live known = await Server.glossary.for_reader()
 
   <title>"Discussions"</title>
   <header>
@@ -24,18 +28,18 @@ view Home(edit page: Int = 1) at "/" in Shell {
     <Empty title="No discussions yet">"Share a plan or ask a question to get things going."</Empty>
   }
   <ul class="list discussions">
-    for summary in @listing.discussions { <DiscussionRow summary={summary}/> }
+    for summary in @listing.discussions { <DiscussionRow summary={summary} known={@known}/> }
   </ul>
   if @listing.page_count > 1 {
     <Pagination page={@listing.page} page_count={@listing.page_count} on.change={@page = value}/>
   }
 }
 
-view DiscussionRow(summary: Summary) {
+view DiscussionRow(summary: Summary, known: Vocabulary) {
   <li>
     <Avatar name={summary.author}/>
     <div>
-      <h2><a href="/discussions/{summary.id}">{summary.title else untitled}</a></h2>
+      <h2><a href="/discussions/{summary.id}"><Prose text={summary.title else untitled} known={known}/></a></h2>
       <p class="byline">
         <span>{summary.author}</span>
         <RoleBadge role={summary.author_role}/>

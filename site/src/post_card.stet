@@ -9,7 +9,7 @@ import ../../share/vocabulary { Vocabulary }
 import ../../src/posts { ShownPost, Writing }
 import ./blocked_warning { BlockedWarning }
 import ./layout { Field, RoleBadge }
-import ./prose { Prose }
+import ./prose { TappableProse }
 import ./word_dialog { WordPicker }
 
 pub view PostCard(discussion: Int, post: ShownPost, known: Vocabulary, on.pick: Text) {
@@ -32,7 +32,7 @@ pub view PostCard(discussion: Int, post: ShownPost, known: Vocabulary, on.pick: 
           on.close={@is_editing = false}
         />
       } else {
-        <p class="body"><Prose text={writing.body} known={known} on.pick={on.pick(value)}/></p>
+        <p class="body"><TappableProse text={writing.body} known={known} on.pick={on.pick(value)}/></p>
         <footer>
           if known.is_on_panel {
             <MarkButton position={post.position} writing={writing} known={known}/>

@@ -1,10 +1,23 @@
-// Draws what someone wrote, with what the reader knows about each of its words.
+// Draws what someone wrote, with each approved explanation beside its word. Every screen shows
+// people's writing through one of these views.
 import ../../share/vocabulary { Vocabulary }
 import ../../share/words { Word }
 
-// For text whose words can be tapped. `on.pick` is sent the word as it's written there. The words
+pub view Prose(text: Str, known: Vocabulary) {
+  live pieces = words.split(text)
+
+  for i, piece in @pieces key i {
+    if piece.word is some(word) and (known.entries.has(word) or known.own_marks.has(word)) {
+      <KnownWord written={piece.text} word={word} known={known}/>
+    } else {
+      {piece.text}
+    }
+  }
+}
+
+// For a post, whose words can be tapped. `on.pick` is sent the word as it's written there. The words
 // aren't buttons, since a screen reader would then stop at each. WordPicker serves the keyboard.
-pub view Prose(text: Str, known: Vocabulary, on.pick: Text) {
+pub view TappableProse(text: Str, known: Vocabulary, on.pick: Text) {
   live pieces = words.split(text)
 
   for i, piece in @pieces key i {
@@ -19,11 +32,18 @@ pub view Prose(text: Str, known: Vocabulary, on.pick: Text) {
 }
 
 view KnownWord(written: Str, word: Word, known: Vocabulary) {
+  live explanation = known.explanation_of(word)
+
   <span
     class="word"
     class.blocked={known.is_blocked(word)}
+    class.explained={@explanation is not none}
     class.marked={known.own_marks.has(word)}
   >
     {written}
   </span>
+  if @explanation is some(explanation) {
+    " "
+    <span class="gloss">"({explanation})"</span>
+  }
 }

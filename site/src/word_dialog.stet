@@ -5,6 +5,7 @@ import widgets/toasts
 import ../../share/vocabulary { Vocabulary }
 import ../../share/words
 import ../../src/marks
+import ./prose { Prose }
 
 pub view WordDialog(written: Text, known: Vocabulary, on.close) {
   live word = words.key(written)
@@ -25,7 +26,9 @@ pub view WordDialog(written: Text, known: Vocabulary, on.close) {
       }
     >
       <h2>{written}</h2>
-      if known.is_blocked(@word) {
+      if known.explanation_of(@word) is some(explanation) {
+        <p class="meaning"><Prose text={explanation} known={known}/></p>
+      } else if known.is_blocked(@word) {
         <p>
           "The panel has asked for this word to be explained. Until it is, researchers can't use it again."
         </p>
