@@ -66,3 +66,10 @@ textarea.long { min-height: 12rem }
 .choices { display: flex; flex-wrap: wrap; gap: .5rem; max-height: 50dvh; padding: .2rem; overflow-y: auto }
 .choices button { min-height: 2.75rem; max-width: 100%; overflow: hidden }
 .choices button[aria-pressed=true] { background: var(--primary); color: var(--primary-foreground); text-decoration: underline dotted }
+
+/* The ranking */
+.headword { font-family: var(--font-heading); font-size: 1.15em; font-weight: 600; overflow-wrap: anywhere }
+.uses { display: flex; align-items: center; gap: .7rem; min-width: 9rem }
+.uses .number { min-width: 2ch; text-align: end }
+.track { flex: 1; height: .55rem }
+.track > span { display: block; height: 100%; border-radius: 1rem; background: var(--blocked-line) }

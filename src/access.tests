@@ -156,7 +156,7 @@ fn set_up_users(name: Str) -> Customer {
   Customer {
     people: [user],
     staff: [copy admin, copy researcher],
-    staff_only: ["/_calls/people/*", "/_calls/explanations/*"],
+    staff_only: ["/_calls/people/*", "/_calls/explanations/*", "/_calls/ranking/*"],
     refused: [(signed_out, only_when_signed_in), (researcher, not_for_researchers)],
     leavers: [(leaver, admin.new_call(Server.people.set_disabled(leaver_id, true)))],
   }

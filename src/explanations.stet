@@ -1,6 +1,7 @@
 // Writing an explanation, which researchers do. reviews.stet has the panel's side.
 import calls { Edit }
 import server/backend { User }
+import ../share/progress { Progress }
 import ../share/words { Word }
 import ./access
 import ./blocking
@@ -11,6 +12,14 @@ pub type Wording = state.Wording
 // What a researcher goes on from, if they write about this word again.
 pub fn latest_wording(db: State, word: Word) -> Wording? {
   db.proposals.get(word)?.text else db.explanations.get(word)?.text
+}
+
+pub fn progress_of(db: State, word: Word) -> Progress {
+  text = latest_wording(db, word) else return :unwritten
+  proposal = db.proposals.get(word)
+  if proposal?.concern is not none { return :sent_back }
+  if not blocking.is_usable_explanation(db, word, text) { return :has_blocked_word }
+  if proposal is none { :approved } else { :with_panel }
 }
 
 // `change` begins from the latest wording, so one researcher can't overwrite another's unseen.

@@ -10,7 +10,7 @@ import ./usage
 export mutation add(user: User, edit db: State, written: Text) {
   member = access.as_panel_member(user)
   word = words.key(written)
-  spelling = usage.plainest_spelling(db, word)
+  spelling = usage.usual_spelling(db, word)
     else fail calls.invalid("That word isn't in any post now, so it can't be marked.")
 
   db.add_mark(member, word, spelling)

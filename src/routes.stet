@@ -9,6 +9,7 @@ import ./glossary
 import ./marks
 import ./people
 import ./posts
+import ./ranking
 import ./reset
 import ./reviews
 import ./state { database }
@@ -29,6 +30,7 @@ pub fn add(edit router: backend.Router) {
   marks.add_routes(edit router)
   people.add_routes(edit router)
   posts.add_routes(edit router)
+  ranking.add_routes(edit router)
   reset.add_routes(edit router)
   reviews.add_routes(edit router)
   backend.add_sign_out(edit router, database)

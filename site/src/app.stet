@@ -8,6 +8,7 @@ import ./discussion_screen
 import ./home_screen
 import ./new_discussion_screen
 import ./people_screen
+import ./ranking_screen
 import ./reset_screens
 import ./sign_in { SignInForm }
 

@@ -39,7 +39,11 @@ view DiscussionRow(summary: Summary, known: Vocabulary) {
   <li>
     <Avatar name={summary.author}/>
     <div>
-      <h2><a href="/discussions/{summary.id}"><Prose text={summary.title else untitled} known={known}/></a></h2>
+      <h2>
+        <a href="/discussions/{summary.id}">
+          <Prose text={summary.title else untitled} known={known}/>
+        </a>
+      </h2>
       <p class="byline">
         <span>{summary.author}</span>
         <RoleBadge role={summary.author_role}/>

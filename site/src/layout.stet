@@ -2,11 +2,11 @@
 import avatar { Avatar }
 import drafts
 import icons { Icon }
-import router
 import widgets/dialog
 import widgets/toasts
 import ../../share/roles { Role }
 import ../../src/account
+import ./navigation { Navigation }
 import ./sign_in { SignInAgain }
 
 // Stands in for the title of a discussion whose first post is gone.
@@ -30,25 +30,13 @@ pub view Entrance(children: view()) in Layout { <main class="flow narrow">childr
 // Goes around the screens that need an account.
 pub view Shell(children: view()) in Layout {
   live me = await Server.account.me()
-  live section = router.segments().first() else "discussions"
 
   task live { await Server.follow_changes() }
 
   <div class="shell side">
     <header>
       <a class="brand" href="/"><Icon name={icons.speech}/>"Words We Don't Know"</a>
-      <nav aria-label="Main">
-        <a href="/" aria-current={if @section == "discussions" { "page" }}>
-          <Icon name={icons.messages_square}/>
-          "Discussions"
-        </a>
-        if @me.role is :coordinator {
-          <a href="/people" aria-current={if @section == "people" { "page" }}>
-            <Icon name={icons.users}/>
-            "People"
-          </a>
-        }
-      </nav>
+      <Navigation role={@me.role}/>
       <div class="row me">
         <a href="/account" aria-label="Your account">
           <Avatar name={@me.name}/>

@@ -32,7 +32,9 @@ pub view PostCard(discussion: Int, post: ShownPost, known: Vocabulary, on.pick: 
           on.close={@is_editing = false}
         />
       } else {
-        <p class="body"><TappableProse text={writing.body} known={known} on.pick={on.pick(value)}/></p>
+        <p class="body">
+          <TappableProse text={writing.body} known={known} on.pick={on.pick(value)}/>
+        </p>
         <footer>
           if known.is_on_panel {
             <MarkButton position={post.position} writing={writing} known={known}/>

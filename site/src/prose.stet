@@ -15,8 +15,9 @@ pub view Prose(text: Str, known: Vocabulary) {
   }
 }
 
-// For a post, whose words can be tapped. `on.pick` is sent the word as it's written there. The words
-// aren't buttons, since a screen reader would then stop at each. WordPicker serves the keyboard.
+// For a post, whose words can be tapped. `on.pick` is sent the word as it's written there. The
+// words aren't buttons, since a screen reader would then stop at each. WordPicker serves the
+// keyboard.
 pub view TappableProse(text: Str, known: Vocabulary, on.pick: Text) {
   live pieces = words.split(text)
 

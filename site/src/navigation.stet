@@ -1,0 +1,41 @@
+// The links to the screens that suit someone's role, with a count where work is waiting for them.
+import icons { Icon }
+import router
+import ../../share/roles { Role }
+import ../../src/ranking
+
+pub view Navigation(role: Role) {
+  live section = router.segments().first() else "discussions"
+
+  <nav aria-label="Main">
+    <a href="/" aria-current={if @section == "discussions" { "page" }}>
+      <Icon name={icons.messages_square}/>
+      "Discussions"
+    </a>
+    if role is not :panel { <RankingLink is_current={@section == "to-explain"}/> }
+    if role is :coordinator {
+      <a href="/people" aria-current={if @section == "people" { "page" }}>
+        <Icon name={icons.users}/>
+        "People"
+      </a>
+    }
+  </nav>
+}
+
+view RankingLink(is_current: Bool) {
+  live worklist = Server.ranking.worklist()
+
+  <a href="/to-explain" aria-current={if is_current { "page" }}>
+    <Icon name={icons.list_ordered}/>
+    "To explain"
+    if @worklist is some(work) {
+      <Count
+        count={(work.unexplained + work.to_reword).count(it => it.progress.needs_researcher())}
+      />
+    }
+  </a>
+}
+
+view Count(count: Int) {
+  if count > 0 { <span class="badge warning count">"{count}"</span> }
+}

@@ -1,0 +1,44 @@
+// The researchers' list of words to explain. Nothing here depends on who marked a word, or on how
+// many did.
+import fields
+import server/backend { User }
+import ../share/progress { Progress }
+import ../share/words { Word }
+import ./access
+import ./explanations
+import ./state { State }
+
+// `uses` counts every use, and `post_count` the posts that those are in.
+pub data Ranked { word: Word, spelling: Text, uses: Size, post_count: Int, progress: Progress }
+
+pub Ranked is fields.Fields
+
+// `to_reword` has the explained words whose explanations use a word that has been blocked since.
+pub data Worklist { unexplained: List<Ranked>, to_reword: List<Ranked> }
+
+export query worklist(user: User, db: State) -> Worklist {
+  _ = access.as_researcher(user)
+  all = most_used_first(db.terms.all().keys().map(word => describe(db, word)))
+  Worklist {
+    unexplained: all.filter(it => db.is_blocked(it.word)),
+    to_reword: all.filter(it => not db.is_blocked(it.word) and it.progress.needs_researcher()),
+  }
+}
+
+fn describe(db: State, word: Word) -> Ranked {
+  Ranked {
+    word,
+    spelling: db.spelling_of(word),
+    uses: db.posts.sum_by(it => it.word, word),
+    post_count: db.posts.count_by(it => it.word, word),
+    progress: explanations.progress_of(db, word),
+  }
+}
+
+// The sort is stable, so ties stay in the table's order, which is alphabetical.
+fn most_used_first(rows: [Ranked]) -> List<Ranked> {
+  claim is_permutation(result, rows)
+  claim every i in 1..result.size { result[i - 1].uses >= result[i].uses }
+
+  rows.sorted_by(row => -row.uses)
+}
