@@ -73,3 +73,10 @@ textarea.long { min-height: 12rem }
 .uses .number { min-width: 2ch; text-align: end }
 .track { flex: 1; height: .55rem }
 .track > span { display: block; height: 100%; border-radius: 1rem; background: var(--blocked-line) }
+
+/* One word */
+.excerpts { display: grid; gap: 1rem; margin: 0; padding: 0; list-style: none }
+.excerpt { margin: 0; padding-inline-start: 1rem; border-inline-start: 3px solid var(--border); color: inherit; line-height: 1.7; overflow-wrap: anywhere }
+.excerpt > a { display: block; width: fit-content; font-size: .875em }
+.eyebrow { color: var(--muted-foreground); font: 600 .8em var(--font-sans); letter-spacing: .04em; text-transform: uppercase }
+.preview { overflow-wrap: anywhere; line-height: 1.7 }

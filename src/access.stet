@@ -43,6 +43,17 @@ pub fn discussion(db: State, _user: User, id: Int) -> List<Post> {
   posts
 }
 
+// Everyone may know of a word that two people have marked. One that has a single mark gets the same
+// answer as one that has none.
+pub fn term(db: State, _user: User, written: Str) -> Word {
+  word = words.key(written)
+  if not db.terms.has(word) {
+    fail calls.not_found("The panel hasn't asked about that word.")
+  }
+
+  word
+}
+
 pub type PostAction = rewrite | remove
 
 // The page is sent these answers too, so it offers only what the server would allow.

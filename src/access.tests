@@ -22,7 +22,7 @@ test "each route keeps users apart" with scenarios {
     :shared("/_calls/posts/in_discussion"),
     :shared("/_calls/posts/reply"),
     :shared("/_calls/reviews/*"),
-    :shared_reply("/_calls/glossary/*"),
+    :shared("/_calls/glossary/*"),
     :shared_input("/_calls/marks/*", "written"),  // Words come from everyone's posts.
   ])
 }

@@ -26,14 +26,11 @@ pub fn progress_of(db: State, word: Word) -> Progress {
 export mutation propose(
   user: User,
   edit db: State,
-  word: Text,
+  written: Text,
   change: Edit<Wording?>,
 ) -> Wording? {
   researcher = access.as_researcher(user)
-  if not db.terms.has(word) {
-    fail calls.not_found("The panel hasn't asked about that word.")
-  }
-
+  word = access.term(db, user, written)
   text =
     change.over(latest_wording(db, word)) else fail calls.invalid("Write an explanation first.")
   if db.explanations.get(word)?.text == text {

@@ -16,3 +16,29 @@ pub fn usual_spelling(db: State, word: Word) -> Text? {
 
   counts.keys().min_by(it => (-counts[it], it.size, it.char_list().count(unicode.is_upper)))
 }
+
+// A post's first use of a word, with a little of what's around it.
+pub data Excerpt { discussion: Int, position: Int, author: Text, text: Text }
+
+// From the newest discussions first.
+pub fn excerpts(db: State, word: Word, limit: Int) -> List<Excerpt> {
+  db.posts.all_with_key(it => it.word, word).reversed().limit(limit).map(row => {
+    ((discussion, position), post) = (row.key(), row.value())
+    text = post.writing.map(writing => around(word, writing.body) else writing.title else "")
+    Excerpt { discussion, position, author: db.name_of(post.author_id), text: text else "" }
+  })
+}
+
+// Words and the gaps between them take turns, so this is about eight words.
+const pieces_on_each_side = 16
+
+fn around(word: Word, text: Str) -> Text? {
+  pieces = words.split(text)
+  at = try pieces.find_where(piece => piece.word == word)
+  (start, end) = (max(0, at - pieces_on_each_side), min(pieces.size, at + 1 + pieces_on_each_side))
+  middle = pieces[start..end].map(piece => piece.text).join("")
+  "{if start > 0 { "…" } else { "" }}{middle}{if end < pieces.size { "…" } else { "" }}"
+}
+
+expect around("b", "a, B!") == "a, B!" and around("b", "a bb") is none
+expect around("x", "0 1 2 3 4 5 6 7 8 x 1 2 3 4 5 6 7 8 9") == "…1 2 3 4 5 6 7 8 x 1 2 3 4 5 6 7 8…"

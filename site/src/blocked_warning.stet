@@ -1,4 +1,5 @@
-// Tells a researcher, as they type, which words the server would refuse.
+// Tells a researcher, as they type, which words the server would refuse. Each links to the
+// screen where it can be explained.
 import icons { Icon }
 import ../../share/vocabulary { Vocabulary }
 import ../../share/words { Word }
@@ -17,7 +18,9 @@ pub view BlockedWarning(blocked: List<Word>, known: Vocabulary) {
             }
           </p>
           <ul class="row">
-            for word in blocked { <li><strong>{known.spelling_of(word)}</strong></li> }
+            for word in blocked {
+              <li><a href="/words/{word}">{known.spelling_of(word)}</a></li>
+            }
           </ul>
         </div>
       </div>

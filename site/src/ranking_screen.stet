@@ -1,8 +1,8 @@
 // The researchers' list of blocked words, with the most used first.
 import extra/data_table
-import ../../share/progress { Progress }
 import ../../src/ranking { Ranked }
 import ./layout { Empty, Shell }
+import ./word_parts { ProgressBadge }
 
 view Ranking() at "/to-explain" in Shell {
   live worklist = await Server.ranking.worklist()
@@ -72,15 +72,4 @@ view RankingTable(rows: List<Ranked>) {
       }
     }
   </data_table.Table>
-}
-
-pub view ProgressBadge(progress: Progress) {
-  <span
-    class="badge progress"
-    class.warning={progress is :sent_back | :has_blocked_word}
-    class.primary={progress is :with_panel}
-    class.success={progress is :approved}
-  >
-    {progress.label}
-  </span>
 }

@@ -48,6 +48,10 @@ pub view WordDialog(written: Text, known: Vocabulary, on.close) {
           <button class.primary={not @is_marked}>
             if @is_marked { "Take back my mark" } else { "I don't know this word" }
           </button>
+        } else {
+          <a class="button primary" href="/words/{@word}">
+            if known.is_blocked(@word) { "Explain this word" } else { "Improve the explanation" }
+          </a>
         }
       </footer>
     </form>

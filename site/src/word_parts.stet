@@ -1,0 +1,25 @@
+// What the screens about words share.
+import ../../share/progress { Progress }
+import ../../share/vocabulary { Vocabulary }
+import ../../src/usage { Excerpt }
+import ./prose { Prose }
+
+pub view ProgressBadge(progress: Progress) {
+  <span
+    class="badge progress"
+    class.warning={progress is :sent_back | :has_blocked_word}
+    class.primary={progress is :with_panel}
+    class.success={progress is :approved}
+  >
+    {progress.label}
+  </span>
+}
+
+pub view Quotation(excerpt: Excerpt, known: Vocabulary) {
+  <blockquote class="excerpt">
+    <p><Prose text={excerpt.text} known={known}/></p>
+    <a href="/discussions/{excerpt.discussion}#post-{excerpt.position}">
+      "From {excerpt.author}'s post"
+    </a>
+  </blockquote>
+}
