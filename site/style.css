@@ -80,3 +80,7 @@ textarea.long { min-height: 12rem }
 .excerpt > a { display: block; width: fit-content; font-size: .875em }
 .eyebrow { color: var(--muted-foreground); font: 600 .8em var(--font-sans); letter-spacing: .04em; text-transform: uppercase }
 .preview { overflow-wrap: anywhere; line-height: 1.7 }
+
+/* Checking an explanation */
+.review > h2 { font-size: 1.6em; overflow-wrap: anywhere }
+.proposed { display: grid; gap: .3rem; padding: 1rem 1.1rem; border-radius: var(--radius); background: var(--muted) }

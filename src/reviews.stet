@@ -7,6 +7,7 @@ import ../share/words { Word }
 import ./access { PanelMember }
 import ./blocking
 import ./state { Explanation, Proposal, State }
+import ./usage { Excerpt }
 
 // What the member read. A decision is refused if a researcher has rewritten it since.
 pub data Review { word: Word, text: Text }
@@ -15,6 +16,7 @@ pub data Waiting {
   review: Review,
   spelling: Text,
   author: Text,
+  excerpt: Excerpt?,
   replaces: Text?,  // the word's approved explanation, if it has one already
 }
 
@@ -29,6 +31,7 @@ export query waiting(user: User, db: State) -> List<Waiting> {
       review: Review { word, text: proposal.text },
       spelling: db.spelling_of(word),
       author: db.name_of(proposal.author_id),
+      excerpt: usage.excerpts(db, word, 1).first(),
       replaces: db.explanations.get(word)?.text,
     })
   }

@@ -1,6 +1,7 @@
 import calls { ExportCall }
 import tasks
-import server/scenarios { TestClient, kill, start }
+import test_tabs { css }
+import server/scenarios { TestClient, becomes_true, kill, start, wait }
 import ./account { signed_in }
 import ./explanations { Wording, proposing }
 import ./main { play }
@@ -154,5 +155,55 @@ test "an approval is saved whole, even if the server crashes or its disk fails" 
     _ = simulate(() => same_call.post_call(approving("placebo", dummy)))
     same_call.send(approving("placebo", dummy))
     expect approved(study, "placebo") == dummy and queue(study.dayo).is_empty()
+  })
+}
+
+// ## Through the page
+
+test "a panel member approves one explanation and sends another back" with test_tabs {
+  play(() => {
+    study = study_with_proposal()
+    study.block("mri")
+    _ = study.ada.send(proposing("mri", "Magnetic resonance imaging."))
+    tab = study.bola.open_tab("/")
+    expect tab.texts(css("nav .count")) == ["2"]
+    tab.click(css("nav a[href='/to-check']"))
+    expect tab.texts(css(".review h2")) == ["MRI", "placebo"]
+    expect tab.texts(css(".review .meaning")) == ["Magnetic resonance imaging.", dummy]
+
+    tab.click("That's clear, approve it: placebo")
+    expect tab.texts(css(".review h2")) == ["MRI"] and tab.texts(css("nav .count")) == ["1"]
+    tab.click("Not clear yet: MRI")
+    tab.click("It's too long")
+    tab.click("Send it back")
+    expect tab.is_visible("Nothing to check") and tab.count(css("nav .count")) == 0
+    expect approved(study, "placebo") == dummy and study.blocked() == ["MRI"]
+    expect study.ada.send(Server.glossary.details("mri")).concern == :too_long
+  })
+}
+
+test "Approve is stopped once if the explanation changed while it was on the screen"
+    with test_tabs {
+  play(() => {
+    study = study_with_proposal()
+    tab = study.bola.open_tab("/to-check")
+    _ = study.ada.send(proposing("placebo", "An inert comparator.", was: dummy))
+    expect becomes_true(5s, () => tab.is_visible("An inert comparator."))
+    wait(2s)
+    tab.click("That's clear, approve it: placebo")
+    expect tab.has_text(css("body"), "has changed since") and study.blocked() == ["placebo"]
+    tab.click("That's clear, approve it: placebo")
+    expect approved(study, "placebo") == "An inert comparator."
+  })
+}
+
+test "a new wording is shown with the one that it would replace" with test_tabs {
+  play(() => {
+    study = new_study()
+    explain(study, "placebo", dummy)
+    _ = study.ada.send(proposing("placebo", "A sugar pill.", was: dummy))
+    tab = study.dayo.open_tab("/to-check")
+    expect tab.texts(css(".meaning")) == ["A sugar pill."]
+    expect tab.is_visible("It would replace: “A dummy pill.”")
   })
 }

@@ -10,6 +10,7 @@ import ./new_discussion_screen
 import ./people_screen
 import ./ranking_screen
 import ./reset_screens
+import ./review_screen
 import ./sign_in { SignInForm }
 import ./word_screen
 

@@ -3,6 +3,7 @@ import icons { Icon }
 import router
 import ../../share/roles { Role }
 import ../../src/ranking
+import ../../src/reviews
 
 pub view Navigation(role: Role) {
   live section = router.segments().first() else "discussions"
@@ -12,7 +13,11 @@ pub view Navigation(role: Role) {
       <Icon name={icons.messages_square}/>
       "Discussions"
     </a>
-    if role is not :panel { <RankingLink is_current={@section == "to-explain"}/> }
+    if role is :panel {
+      <ReviewsLink is_current={@section == "to-check"}/>
+    } else {
+      <RankingLink is_current={@section == "to-explain"}/>
+    }
     if role is :coordinator {
       <a href="/people" aria-current={if @section == "people" { "page" }}>
         <Icon name={icons.users}/>
@@ -20,6 +25,16 @@ pub view Navigation(role: Role) {
       </a>
     }
   </nav>
+}
+
+view ReviewsLink(is_current: Bool) {
+  live waiting = Server.reviews.waiting()
+
+  <a href="/to-check" aria-current={if is_current { "page" }}>
+    <Icon name={icons.badge_check}/>
+    "To check"
+    <Count count={@waiting?.size else 0}/>
+  </a>
 }
 
 view RankingLink(is_current: Bool) {
