@@ -47,7 +47,6 @@ textarea.long { min-height: 12rem }
 /* Words */
 .blocked-warning:empty { display: contents }
 .blocked-warning .stack { --gap: .4rem }
-.blocked-warning ul { padding: 0; list-style: none }
 .hint, .secrecy { display: flex; align-items: center; gap: .5rem; color: var(--muted-foreground); font-size: .9em }
 .hint svg, .secrecy svg { flex: none }
 .tappable { cursor: pointer }
@@ -84,3 +83,15 @@ textarea.long { min-height: 12rem }
 /* Checking an explanation */
 .review > h2 { font-size: 1.6em; overflow-wrap: anywhere }
 .proposed { display: grid; gap: .3rem; padding: 1rem 1.1rem; border-radius: var(--radius); background: var(--muted) }
+
+/* Lists of words */
+.word-list { margin: 0 }
+.word-list:empty, .list:empty { display: none }
+.word-list > div { display: grid; grid-template-columns: 11rem 1fr; align-items: baseline; gap: .2rem 1.5rem; padding-block: .9rem }
+.word-list > div + div { border-top: 1px solid var(--border) }
+.word-list dt a { text-decoration: none }
+.word-list dd, .my-words p { margin: 0; line-height: 1.7; overflow-wrap: anywhere }
+.my-words .headword { display: block }
+.chips { padding: 0; list-style: none }
+.chips a { display: block; padding: .3rem .8rem; border-radius: 1rem; background: var(--blocked); color: var(--foreground); overflow-wrap: anywhere }
+@media (width < 40rem) { .word-list > div { grid-template-columns: 1fr } }

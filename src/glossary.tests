@@ -40,3 +40,53 @@ test "a new wording isn't shown beside the word before it's approved" with test_
     expect tab.texts(css("dialog .meaning")) == ["A group."]
   })
 }
+
+test "the word list has the approved explanations in order, and can be searched" with test_tabs {
+  play(() => {
+    study = new_study()
+    tab = study.dayo.open_tab("/words")
+    expect tab.is_visible("No words yet")
+    study.bola.send(Server.posts.reply(1, "Our ọpọlọ?"))
+    explain(study, "placebo", dummy)
+    explain(study, "ọpọlọ", "The brain.")
+    explain(study, "cohort", "Those who get a placebo, or don't.")
+    study.block("mri")
+    _ = study.ada.send(proposing("mri", "A scan."))
+    study.dayo.send(Server.marks.add("half"))
+
+    tab.reload()
+    expect tab.texts(css("dt")) == ["cohort", "ọpọlọ", "placebo"]
+    expect tab.texts(css("dd"))
+      == ["Those who get a placebo (A dummy pill.), or don't.", "The brain.", dummy]
+    expect tab.texts(css(".chips li")) == ["MRI"]
+
+    tab.type("Find a word", "OPOLO")
+    expect tab.texts(css("dt")) == ["ọpọlọ"] and tab.count(css(".chips li")) == 0
+    tab.type("Find a word", "pill")
+    expect tab.texts(css("dt")) == ["placebo"]
+    tab.type("Find a word", "half")
+    expect tab.is_visible("No word matches that")
+  })
+}
+
+test "a panel member sees what has become of each word that they marked" with test_tabs {
+  play(() => {
+    study = new_study()
+    explain(study, "placebo", dummy)
+    study.block("mri")
+    study.bola.send(Server.marks.add("cohort"))
+    study.dayo.send(Server.marks.add("half"))
+
+    tab = study.bola.open_tab("/")
+    tab.click("My words")
+    expect tab.texts(css(".my-words .headword")) == ["cohort", "MRI", "placebo"]
+    expect tab.texts(css(".my-words p")) == [
+      "Waiting for one more panel member to mark it.",
+      "The researchers have been asked to explain it.",
+      dummy,
+    ]
+
+    tab.click("Unmark cohort")
+    expect tab.texts(css(".my-words .headword")) == ["MRI", "placebo"]
+  })
+}

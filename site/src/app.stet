@@ -12,6 +12,7 @@ import ./ranking_screen
 import ./reset_screens
 import ./review_screen
 import ./sign_in { SignInForm }
+import ./word_list_screens
 import ./word_screen
 
 // The page's settings.

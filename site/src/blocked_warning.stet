@@ -17,7 +17,7 @@ pub view BlockedWarning(blocked: List<Word>, known: Vocabulary) {
               "The panel doesn't know these words yet. Say them another way, or explain them first."
             }
           </p>
-          <ul class="row">
+          <ul class="row chips">
             for word in blocked {
               <li><a href="/words/{word}">{known.spelling_of(word)}</a></li>
             }

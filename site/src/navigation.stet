@@ -15,9 +15,17 @@ pub view Navigation(role: Role) {
     </a>
     if role is :panel {
       <ReviewsLink is_current={@section == "to-check"}/>
+      <a href="/my-words" aria-current={if @section == "my-words" { "page" }}>
+        <Icon name={icons.highlighter}/>
+        "My words"
+      </a>
     } else {
       <RankingLink is_current={@section == "to-explain"}/>
     }
+    <a href="/words" aria-current={if @section == "words" { "page" }}>
+      <Icon name={icons.book_open}/>
+      "Word list"
+    </a>
     if role is :coordinator {
       <a href="/people" aria-current={if @section == "people" { "page" }}>
         <Icon name={icons.users}/>

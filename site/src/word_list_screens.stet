@@ -1,0 +1,109 @@
+// The list of all the explained words, and a panel member's list of the words that they've marked.
+import icons { Icon }
+import text_search
+import ../../share/vocabulary { Vocabulary }
+import ../../share/words { Word }
+import ../../src/glossary
+import ../../src/marks
+import ./layout { Empty, Shell }
+import ./prose { Prose }
+
+view WordList(edit search: Text = "") at "/words" in Shell {
+  live known = await Server.glossary.for_reader()
+  live found = alphabetical(@known.entries.keys()).filter(word => matches(@known, word, @search))
+  live explained = @found.filter(word => not @known.is_blocked(word))
+  live blocked = @found.filter(word => @known.is_blocked(word))
+
+  <title>"Word list"</title>
+  <header>
+    <hgroup>
+      <h1>"Word list"</h1>
+      <p>"The study's hard words, in explanations that the panel has approved."</p>
+    </hgroup>
+  </header>
+  if @known.entries.is_empty() {
+    <Empty title="No words yet">
+      "A word is listed here once two panel members have marked it."
+    </Empty>
+  } else {
+    <input type="search" aria-label="Find a word" placeholder="Find a word" value={edit @search}/>
+    if @found.is_empty() {
+      <Empty title="No word matches that">"Try just its first few letters."</Empty>
+    }
+  }
+  <dl class="word-list">
+    for word in @explained {
+      <div>
+        <dt><a class="headword" href="/words/{word}">{@known.spelling_of(word)}</a></dt>
+        <dd><Prose text={@known.explanation_of(word) else ""} known={@known}/></dd>
+      </div>
+    }
+  </dl>
+  if not @blocked.is_empty() {
+    <section>
+      <h2>"Waiting for an explanation"</h2>
+      <ul class="row chips">
+        for word in @blocked {
+          <li><a href="/words/{word}">{@known.spelling_of(word)}</a></li>
+        }
+      </ul>
+    </section>
+  }
+}
+
+// Without this, a word that begins with an accented letter would come after Z.
+fn alphabetical(unsorted: [Word]) -> List<Word> {
+  unsorted.sorted_by(word => text_search.fold(word))
+}
+
+fn matches(known: Vocabulary, word: Word, search: Str) -> Bool {
+  text_search.contains(
+    "{known.spelling_of(word)} {known.explanation_of(word) else ""}",
+    search.trim(),
+  )
+}
+
+view MyWords() at "/my-words" in Shell {
+  live known = await Server.glossary.for_reader()
+
+  <title>"My words"</title>
+  <header>
+    <hgroup>
+      <h1>"My words"</h1>
+      <p>"The words that you've marked. Only you can see this list."</p>
+    </hgroup>
+  </header>
+  if @known.own_marks.is_empty() {
+    <Empty title="You haven't marked any words">
+      "Panel members can tap any word in a post to mark it."
+    </Empty>
+  }
+  <ul class="list my-words" tabindex="-1">
+    for word in alphabetical(@known.own_marks.keys()) { <MarkedWord word={word} known={@known}/> }
+  </ul>
+}
+
+view MarkedWord(word: Word, known: Vocabulary) {
+  live spelling = known.own_marks.get(word) else word
+
+  <li>
+    <div>
+      <span class="headword">{@spelling}</span>
+      if known.explanation_of(word) is some(explanation) {
+        <p><Prose text={explanation} known={known}/></p>
+      } else if known.is_blocked(word) {
+        <p class="status warning">"The researchers have been asked to explain it."</p>
+      } else {
+        <p class="status">"Waiting for one more panel member to mark it."</p>
+      }
+    </div>
+    <button
+      class="ghost small"
+      aria-label="Unmark {@spelling}"
+      on.click={await Server.marks.take_back(word)}
+    >
+      <Icon name={icons.undo_2}/>
+      "Unmark"
+    </button>
+  </li>
+}
