@@ -95,3 +95,8 @@ textarea.long { min-height: 12rem }
 .chips { padding: 0; list-style: none }
 .chips a { display: block; padding: .3rem .8rem; border-radius: 1rem; background: var(--blocked); color: var(--foreground); overflow-wrap: anywhere }
 @media (width < 40rem) { .word-list > div { grid-template-columns: 1fr } }
+
+/* People */
+.invitation { display: grid; grid-template-columns: repeat(auto-fit, minmax(12rem, 1fr)); align-items: start; gap: 1rem }
+.people > li > div { overflow-wrap: anywhere }
+.you { min-width: 2.4rem; font-size: .875em; text-align: center }

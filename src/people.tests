@@ -1,4 +1,4 @@
-import test_tabs { open_tab }
+import test_tabs { css }
 import server/scenarios { TestClient, anonymous, checkpoint }
 import ./account { mailed_code, signed_in }
 import ./main { play }
@@ -34,9 +34,11 @@ test "a coordinator invites another, demotes them, and disables them" with scena
 
     ann = signed_in("ann")
     expect ann.send(Server.people.list()).size == 2
-    office.click("Make ann@example.com researcher")
+    office.click("Change ann@example.com")
+    office.click("Make a researcher")
     expect ann.send(Server.people.list()) fails e and e.kind is :forbidden
-    office.click("Disable ann@example.com")
+    office.click("Change ann@example.com")
+    office.click("Disable")
     expect ann.send(Server.people.list()) fails e and e.kind is :signed_out
   })
 }
@@ -59,5 +61,20 @@ test "a coordinator can disable another, even the first, but not themselves" wit
     ann.send(Server.people.set_disabled(id_of(ann, "admin"), true))
     expect first.send(Server.people.list()) fails e and e.kind is :signed_out
     expect ann.send(Server.people.set_disabled(ann_id, true)) fails e and e.kind is :forbidden
+  })
+}
+
+test "the coordinator is warned while the panel is too small to hide in" with scenarios, test_tabs {
+  play(() => {
+    coordinator = signed_in("admin")
+    for name in ["bola", "dayo", "efe"] { _ = panel_member(name) }
+    _ = researcher("ada")
+    coordinator.send(Server.people.set_disabled(invited("femi").1, true))
+    coordinator.send(Server.people.invite("gbenga", "gbenga@example.com", :panel))
+    tab = coordinator.open_tab("/people")
+    expect tab.has_text(css(".alert"), "The panel has 3 active members.")
+    _ = panel_member("hauwa")
+    tab.reload()
+    expect tab.count(css(".alert")) == 0
   })
 }

@@ -1,73 +1,98 @@
 // The coordinators' list of accounts. For anyone else the query is refused, and they get the error
 // page.
-import ../../src/people { Person }
+import avatar { Avatar }
+import icons { Icon }
+import widgets/menus { Menu, MenuItem }
+import widgets/toasts
 import ../../share/roles { Role }
-import ./layout { Field, Shell }
+import ../../src/people { Person }
+import ./layout { Field, RoleBadge, Shell }
+
+// In a smaller panel, a block says too much about who marked the word.
+const least_private_panel = 4
 
 view PeopleScreen() at "/people" in Shell {
   live everyone = await Server.people.list()
+  live panel_size =
+    @everyone.count(it => it.role is :panel and not it.is_invited and not it.is_disabled)
 
   <title>"People"</title>
-  <h1>"People"</h1>
-  <ul class="list">
-    for person in @everyone { <PersonRow person={person}/> }
+  <header>
+    <hgroup>
+      <h1>"People"</h1>
+      <p>"Only those whom you invite can read the forum."</p>
+    </hgroup>
+  </header>
+  if @panel_size < least_private_panel {
+    <p class="alert warning">
+      "The panel has {@panel_size.with_noun("active member", "active members")}. With fewer than {least_private_panel}, researchers could guess who marked a word."
+    </p>
+  }
+  <InvitationForm/>
+  <ul class="list people">
+    for person in @everyone.sorted_by(it => (-it.role.rank(), it.name[..])) {
+      <PersonRow person={person}/>
+    }
   </ul>
-  <h2>"Invite someone"</h2>
+}
+
+view InvitationForm() {
   <form
     class="card"
     on.submit={
       await Server.people.invite(form)
       form.reset()
+      toasts.show("We've emailed them a link.", kind: :success)
     }
   >
-    <Field label="Their name" name="name" required autocomplete="off"/>
-    <Field label="Their email" name="email" type="email" required autocomplete="off"/>
-    <label>
-      "Their role"
-      <select name="role">
-        for role in Role.all key role {
-          <option value={role}>{role.title()}</option>
-        }
-      </select>
-    </label>
-    <p class="muted">"A coordinator can demote or disable any other, including you."</p>
-    <button class="primary">"Invite"</button>
+    <h2>"Invite someone"</h2>
+    <div class="invitation">
+      <Field label="Their name" name="name" required autocomplete="off"/>
+      <Field label="Their email" name="email" type="email" required autocomplete="off"/>
+      <label>
+        "Their role"
+        <select name="role">
+          for role in Role.all key role {
+            <option value={role}>{role.title()}</option>
+          }
+        </select>
+      </label>
+    </div>
+    <p class="hint">
+      "A coordinator is a researcher who can also change anyone's role, including yours."
+    </p>
+    <footer><button class="primary">"Invite"</button></footer>
   </form>
 }
 
 view PersonRow(person: Person) {
   <li tabindex="-1">
-    <div>
-      "{person.name} ({person.email})"
-      <small>
-        {person.role.name}
-        if person.is_invited { ", invited" }
-      </small>
-    </div>
+    <Avatar name={person.name}/>
+    <div>{person.name} <small>{person.email}</small></div>
+    if person.is_invited { <span class="badge warning">"Invited"</span> }
+    if person.is_disabled { <span class="badge danger">"Disabled"</span> }
+    <RoleBadge role={person.role}/>
     if person.may_change {
-      for role in Role.all.filter(it => it != person.role) key role {
-        <button
-          aria-label="Make {person.email} {role.name}"
-          on.click={await Server.people.set_role(person.id, role)}
-        >
-          "Make {role.name}"
-        </button>
-      }
-      verb = if person.is_disabled { "Enable" } else { "Disable" }
-      <button
-        aria-label="{verb} {person.email}"
-        on.click={await Server.people.set_disabled(person.id, not person.is_disabled)}
-      >
-        {verb}
-      </button>
-      if person.is_invited {
-        <button
-          aria-label="Delete {person.email}"
-          on.click={await Server.people.withdraw(person.id)}
-        >
-          "Delete"
-        </button>
-      }
+      <PersonMenu person={person}/>
+    } else {
+      <span class="you muted">"You"</span>
     }
   </li>
+}
+
+view PersonMenu(person: Person) {
+  <Menu class="ghost icon" aria-label="Change {person.email}">
+    view label() { <Icon name={icons.ellipsis}/> }
+    for role in Role.all.filter(it => it != person.role) key role {
+      <MenuItem on.click={Server.people.set_role(person.id, role)}>
+        "Make a {role.title().lower_ascii()}"
+      </MenuItem>
+    }
+    <MenuItem on.click={Server.people.set_disabled(person.id, not person.is_disabled)}>
+      if person.is_disabled { "Enable" } else { "Disable" }
+    </MenuItem>
+    if person.is_invited {
+      <MenuItem on.click={Server.people.withdraw(person.id)}>"Withdraw the invitation"</MenuItem>
+    }
+  </Menu>
 }
