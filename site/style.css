@@ -15,6 +15,10 @@
 }
 
 .sign-in { width: 100%; max-width: 24rem; margin-inline: auto }
+.welcome { display: grid; grid-template-columns: repeat(auto-fit, minmax(min(100%, 20rem), 1fr)); align-content: center; align-items: center; gap: 2.5rem 4rem; max-width: 62rem; min-height: 100dvh; margin-inline: auto; padding: 2rem 1.25rem }
+.welcome h1 { font-size: clamp(2rem, 5vw, 2.7rem); line-height: 1.1 }
+.welcome > div > svg { width: 3rem; height: 3rem; color: var(--primary-text) }
+.lead { font-size: 1.2em }
 .signed-out { visibility: hidden }
 .sign-in-again { width: 26rem; border: 0; background: none; box-shadow: none }
 .sign-in-again[open] { display: grid; gap: 1rem }

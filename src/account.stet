@@ -1,5 +1,5 @@
 // Joining, signing in, and a user's own account.
-import calls
+import calls { Edit }
 import server/backend { Password, Session, User }
 import ../share/joining { anyone_may_join }
 import ./access
@@ -14,6 +14,13 @@ pub data Me { name: UserName, role: Role }
 export query me(user: User, db: State) -> Me {
   name = db.names.get(user.id) else panic("every account is made with a name")
   Me { name, role: access.role_of(user) }
+}
+
+// The first coordinator needs this, since the server's settings don't give their name.
+export mutation rename(user: User, edit db: State, change: Edit<UserName>) -> UserName {
+  name = change.over(me(user, db).name)
+  db.names.put(user.id, name)
+  name
 }
 
 // The page calls this twice: the first call mails a code, and the second brings it. Without that, a
