@@ -27,25 +27,36 @@
 fieldset[name=code] { display: contents }
 
 /* The frame */
-.shell > main { max-width: 52rem }
+.shell > main { max-width: 54rem }
+.shell form { max-width: none }
+.shell form > p, .shell form > footer { margin-block: 0 }
+.shell form > footer { padding-top: 0; border: 0 }
+nav .count { min-width: 1.4rem; justify-content: center; padding-inline: .35rem; border-radius: 1rem; background: var(--primary); color: var(--primary-foreground); font-weight: 600 }
+.role.researcher { background: light-dark(#e4ebfa, #222d49); color: light-dark(#27428a, #b9c9f5) }
+.me { flex-wrap: wrap }
+.me span { white-space: normal; overflow-wrap: anywhere }
 .me > a { display: flex; align-items: center; gap: .6rem; color: inherit; text-decoration: none }
 .me small { display: block; color: var(--muted-foreground) }
 
 /* Discussions */
 .byline { display: flex; flex-wrap: wrap; align-items: center; gap: .2rem .7rem; color: var(--muted-foreground); font-size: .875em }
 .discussions > li { align-items: start; flex-wrap: nowrap; padding-block: 1rem }
-.discussions h2 { margin-bottom: .3rem; font-size: 1.2em; overflow-wrap: anywhere }
+.discussions h2 { font-family: var(--font-heading); margin-bottom: .3rem; font-size: 1.3em; overflow-wrap: anywhere }
 .discussions h2 a { color: inherit; text-decoration: none }
 .discussions h2 a:hover { text-decoration: underline }
 textarea.long { min-height: 12rem }
 .back { display: inline-flex; align-items: center; gap: .35rem; justify-self: start; font-size: .9em; text-decoration: none }
 .shell h1 { overflow-wrap: anywhere }
+.opening { --gap: .7rem }
+.opening h1 { margin: 0; text-wrap: wrap }
 .post { display: grid; gap: .75rem; scroll-margin-top: 5rem }
+.post > * { margin: 0 }
 .post:target { border-color: var(--primary) }
 .post > header { display: flex; align-items: center; gap: .7rem }
 .post strong { color: var(--foreground); font-size: 1.1em }
 .body { white-space: pre-wrap; overflow-wrap: anywhere; font-size: 1.06em; line-height: 1.75 }
-.post > footer { display: flex; flex-wrap: wrap; gap: .25rem }
+.post > footer { display: flex; flex-wrap: wrap; gap: .25rem; margin: -.25rem -.5rem -.5rem; padding: 0; color: var(--muted-foreground) }
+.post > footer:empty { display: none }
 .post.removed { border-style: dashed; background: none; box-shadow: none }
 
 /* Words */
@@ -54,17 +65,22 @@ textarea.long { min-height: 12rem }
 .hint, .secrecy { display: flex; align-items: center; gap: .5rem; color: var(--muted-foreground); font-size: .9em }
 .hint svg, .secrecy svg { flex: none }
 .tappable { cursor: pointer }
-.word { border-radius: .25em; box-decoration-break: clone; text-underline-offset: .25em }
+.word, .key span { border-radius: .25em; box-decoration-break: clone; text-underline-offset: .25em }
 @media (hover: hover) { .tappable:hover > .word { background: var(--accent); box-shadow: 0 0 0 .15em var(--accent) } }
 
 /* Each state has a shape as well as a color. */
-.word.marked { text-decoration: underline dotted .14em var(--primary-text) }
-.word.blocked { padding-inline: .15em; background: var(--blocked); text-decoration: underline wavy .07em var(--blocked-line) }
-.word.explained { color: var(--primary-text); font-weight: 600; text-decoration: none }
+.word.marked, .as-marked { text-decoration: underline dotted .14em var(--primary-text) }
+.word.blocked, .as-blocked { padding-inline: .15em; background: var(--blocked); text-decoration: underline wavy .07em var(--blocked-line) }
+.word.explained, .as-explained { color: var(--primary-text); font-weight: 600; text-decoration: none }
 .gloss { padding: .12em .35em; border-radius: .35em; box-decoration-break: clone; background: var(--gloss); color: var(--gloss-text); font: 400 clamp(.85rem, .88em, 1rem) var(--font-sans); letter-spacing: 0; white-space: normal }
 .meaning { font-size: 1.15em; line-height: 1.6; overflow-wrap: anywhere }
 
-.word-dialog h2 { font-size: 1.9em; overflow-wrap: anywhere }
+.key, .key ul { display: flex; flex-wrap: wrap; gap: .4rem 1.2rem; margin: 0; padding: 0; list-style: none }
+.key { font-size: .9em }
+.key p { display: flex; flex-basis: 100%; align-items: center; gap: .5rem }
+.key svg { flex: none }
+
+.word-dialog h2 { font-family: var(--font-heading); font-size: 1.9em; overflow-wrap: anywhere }
 .word-picker { width: 40rem }
 .choices { display: flex; flex-wrap: wrap; gap: .5rem; max-height: 50dvh; padding: .2rem; overflow-y: auto }
 .choices button { min-height: 2.75rem; max-width: 100%; overflow: hidden }
@@ -75,17 +91,18 @@ textarea.long { min-height: 12rem }
 .uses { display: flex; align-items: center; gap: .7rem; min-width: 9rem }
 .uses .number { min-width: 2ch; text-align: end }
 .track { flex: 1; height: .55rem }
-.track > span { display: block; height: 100%; border-radius: 1rem; background: var(--blocked-line) }
+.track > span { display: block; height: 100%; border-radius: 1rem; background: light-dark(#e0a526, #c9962e) }
 
 /* One word */
 .excerpts { display: grid; gap: 1rem; margin: 0; padding: 0; list-style: none }
 .excerpt { margin: 0; padding-inline-start: 1rem; border-inline-start: 3px solid var(--border); color: inherit; line-height: 1.7; overflow-wrap: anywhere }
+.excerpt > p { margin: 0 }
 .excerpt > a { display: block; width: fit-content; font-size: .875em }
 .eyebrow { color: var(--muted-foreground); font: 600 .8em var(--font-sans); letter-spacing: .04em; text-transform: uppercase }
 .preview { overflow-wrap: anywhere; line-height: 1.7 }
 
 /* Checking an explanation */
-.review > h2 { font-size: 1.6em; overflow-wrap: anywhere }
+.review > h2 { font-family: var(--font-heading); font-size: 1.7em; overflow-wrap: anywhere }
 .proposed { display: grid; gap: .3rem; padding: 1rem 1.1rem; border-radius: var(--radius); background: var(--muted) }
 
 /* Lists of words */
@@ -98,9 +115,10 @@ textarea.long { min-height: 12rem }
 .my-words .headword { display: block }
 .chips { padding: 0; list-style: none }
 .chips a { display: block; padding: .3rem .8rem; border-radius: 1rem; background: var(--blocked); color: var(--foreground); overflow-wrap: anywhere }
+.alert .chips a { background: var(--card) }
 @media (width < 40rem) { .word-list > div { grid-template-columns: 1fr } }
 
 /* People */
-.invitation { display: grid; grid-template-columns: repeat(auto-fit, minmax(12rem, 1fr)); align-items: start; gap: 1rem }
+.invitation { display: grid; grid-template-columns: repeat(auto-fit, minmax(11rem, 1fr)); align-items: start; gap: 1rem }
+.people > li { align-items: center; column-gap: .6rem }
 .people > li > div { overflow-wrap: anywhere }
-.you { min-width: 2.4rem; font-size: .875em; text-align: center }

@@ -10,6 +10,7 @@ import ./layout { Shell, untitled }
 import ./post_card { PostCard }
 import ./prose { TappableProse }
 import ./word_dialog { WordDialog }
+import ./word_key { WordKey }
 
 view Discussion(id: Int) at "/discussions/{id}" in Shell {
   live all_posts = await Server.posts.in_discussion(id)
@@ -18,19 +19,17 @@ view Discussion(id: Int) at "/discussions/{id}" in Shell {
   var picked: Text? = none
 
   <title>{@title else untitled}</title>
-  <a class="back" href="/"><Icon name={icons.arrow_left}/>"All discussions"</a>
-  <h1>
-    if @title is some(title) {
-      <TappableProse text={title} known={@known} on.pick={@picked = value}/>
-    } else {
-      {untitled}
-    }
-  </h1>
-  if @known.is_on_panel {
-    <p class="hint">
-      <Icon name={icons.pointer}/>"Tap any word that you don't know. Your name is never shown."
-    </p>
-  }
+  <div class="stack opening">
+    <a class="back" href="/"><Icon name={icons.arrow_left}/>"All discussions"</a>
+    <h1>
+      if @title is some(title) {
+        <TappableProse text={title} known={@known} on.pick={@picked = value}/>
+      } else {
+        {untitled}
+      }
+    </h1>
+    <WordKey is_on_panel={@known.is_on_panel}/>
+  </div>
   <div class="stack">
     for post in @all_posts {
       <PostCard discussion={id} post={post} known={@known} on.pick={@picked = value}/>
@@ -47,6 +46,7 @@ view ReplyForm(discussion: Int, known: Vocabulary) {
   live blocked = known.forbidden_in(@draft.text())
 
   <form
+    class="card"
     edits={edit @draft}
     key={discussion}
     on.submit={

@@ -42,7 +42,10 @@ pub view Shell(children: view()) in Layout {
           <Avatar name={@me.name}/>
           <span class="wide-only">{@me.name} <small>{@me.role.title()}</small></span>
         </a>
-        <button class="ghost small" on.click={Server.sign_out("/")}>"Sign out"</button>
+        <button class="ghost small" aria-label="Sign out" on.click={Server.sign_out("/")}>
+          <Icon name={icons.log_out}/>
+          <span class="wide-only">"Sign out"</span>
+        </button>
       </div>
     </header>
     <main class="flow">
@@ -59,7 +62,7 @@ pub view Shell(children: view()) in Layout {
 pub view Field(label: Str, ...input) {<div><label>{label} <input .../></label></div>}
 
 pub view RoleBadge(role: Role) {
-  <span class="badge role" class.primary={role is not :panel}>{role.title()}</span>
+  <span class="badge role" class.researcher={role is not :panel}>{role.title()}</span>
 }
 
 // Takes the place of a list that has nothing in it.

@@ -60,5 +60,5 @@ view RankingLink(is_current: Bool) {
 }
 
 view Count(count: Int) {
-  if count > 0 { <span class="badge warning count">"{count}"</span> }
+  if count > 0 { <span class="badge count">"{count}"</span> }
 }

@@ -72,11 +72,7 @@ view PersonRow(person: Person) {
     if person.is_invited { <span class="badge warning">"Invited"</span> }
     if person.is_disabled { <span class="badge danger">"Disabled"</span> }
     <RoleBadge role={person.role}/>
-    if person.may_change {
-      <PersonMenu person={person}/>
-    } else {
-      <span class="you muted">"You"</span>
-    }
+    if person.may_change { <PersonMenu person={person}/> }
   </li>
 }
 

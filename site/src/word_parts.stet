@@ -7,8 +7,7 @@ import ./prose { Prose }
 pub view ProgressBadge(progress: Progress) {
   <span
     class="badge progress"
-    class.warning={progress is :sent_back | :has_blocked_word}
-    class.primary={progress is :with_panel}
+    class.warning={progress.needs_researcher()}
     class.success={progress is :approved}
   >
     {progress.label}

@@ -16,14 +16,13 @@ view WordScreen(written: Text) at "/words/{written}" in Shell {
   live details = await Server.glossary.details(written)
   live known = await Server.glossary.for_reader()
   live spelling = @known.spelling_of(@details.word)
+  live times = if @details.uses == 1 { "once" } else { @details.uses.with_noun("time", "times") }
 
   <title>{@spelling}</title>
   <header>
     <hgroup>
       <h1>{@spelling}</h1>
-      <p>
-        "Used {@details.uses.with_noun("time", "times")}, in {@details.post_count.with_noun("post", "posts")}"
-      </p>
+      <p>"Used {@times}, in {@details.post_count.with_noun("post", "posts")}"</p>
     </hgroup>
     <ProgressBadge progress={@details.progress}/>
   </header>

@@ -1,0 +1,18 @@
+// Says what the colours and lines on a post's words mean.
+import icons { Icon }
+
+pub view WordKey(is_on_panel: Bool) {
+  <div class="key">
+    if is_on_panel {
+      <p>
+        <Icon name={icons.pointer}/>
+        <strong>"Tap any word that you don't know. Your name is never shown."</strong>
+      </p>
+    }
+    <ul>
+      if is_on_panel { <li><span class="as-marked">"You marked it"</span></li> }
+      <li><span class="as-blocked">"Waiting to be explained"</span></li>
+      <li><span class="as-explained">"Explained"</span></li>
+    </ul>
+  </div>
+}
