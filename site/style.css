@@ -44,6 +44,9 @@ nav .count { min-width: 1.4rem; justify-content: center; padding-inline: .35rem;
 .discussions h2 { font-family: var(--font-heading); margin-bottom: .3rem; font-size: 1.3em; overflow-wrap: anywhere }
 .discussions h2 a { color: inherit; text-decoration: none }
 .discussions h2 a:hover { text-decoration: underline }
+.first-words { margin-bottom: .5rem; line-height: 1.7; overflow-wrap: anywhere }
+.reminder { display: flex; flex-wrap: wrap; align-items: center; justify-content: space-between; gap: .6rem 1rem; padding-block: .8rem }
+.reminder > * { margin: 0 }
 textarea.long { min-height: 12rem }
 .back { display: inline-flex; align-items: center; gap: .35rem; justify-self: start; font-size: .9em; text-decoration: none }
 .shell h1 { overflow-wrap: anywhere }

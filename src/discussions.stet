@@ -3,12 +3,14 @@ import server/backend { Now, User }
 import ../share/roles { Role }
 import ./posts
 import ./state { Body, State, Title, Writing }
+import ./usage
 
 pub data Opening { title: Title, body: Body }
 
 pub data Summary {
   key id: Int,
   title: Text?,  // none if the first post has been removed
+  preview: Text,
   author: Text,
   author_role: Role,
   reply_count: Int,
@@ -42,6 +44,7 @@ fn summarize(db: State, id: Int) -> Summary? {
   Summary {
     id,
     title: opening.writing?.title,
+    preview: usage.first_words(opening.writing?.body else ""),
     author: db.name_of(opening.author_id),
     author_role: opening.author_role,
     reply_count: thread[1..].count(post => post.writing is not none),

@@ -3,6 +3,7 @@ import test_tabs { css }
 import server/scenarios { anonymous, kill, start }
 import ./main { play }
 import ./people { panel_member, researcher }
+import ./reviews { explain, study_with_proposal }
 
 with scenarios
 
@@ -48,5 +49,22 @@ test "the second page starts where the first one ends" with test_tabs {
     expect tab.texts(css(".discussions h2")) == ["Plan 2", "Plan 1"]
     expect ada.send(Server.discussions.list(Int.max_value())).page == 2
     expect ada.send(Server.discussions.list(-1)).page == 1
+  })
+}
+
+test "the first screen previews each discussion, and says what's waiting for each person"
+    with test_tabs {
+  play(() => {
+    study = study_with_proposal()
+    explain(study, "cohort", "A group.")
+    study.bola.send(Server.posts.reply(1, "Then what? Then an MRI? Then?"))
+    for word in ["gets", "half", "mri", "then"] { study.block(word) }
+
+    tab = study.ada.open_tab("/")
+    expect tab.texts(css(".first-words"))
+      == ["Half of the cohort (A group.) gets a placebo, then an MRI."]
+    expect tab.texts(css(".reminder li")) == ["Then", "MRI", "gets"]
+    expect study.bola.open_tab("/")
+      .is_visible("The researchers would like you to check 1 explanation.")
   })
 }

@@ -1,6 +1,6 @@
 // How and where a word is used in the posts.
 import unicode
-import ../share/words { Word }
+import ../share/words { Piece, Word }
 import ./state { State }
 
 // How to show the word by itself, or none if no post has it. That's its commonest spelling in its
@@ -35,10 +35,22 @@ const pieces_on_each_side = 16
 fn around(word: Word, text: Str) -> Text? {
   pieces = words.split(text)
   at = try pieces.find_where(piece => piece.word == word)
-  (start, end) = (max(0, at - pieces_on_each_side), min(pieces.size, at + 1 + pieces_on_each_side))
+  stretch(pieces, max(0, at - pieces_on_each_side), min(pieces.size, at + 1 + pieces_on_each_side))
+}
+
+// About the first 24 words. None is cut in two, which could turn it into another word.
+pub fn first_words(text: Str) -> Text {
+  pieces = words.split(text)
+  stretch(pieces, 0, min(pieces.size, 47))
+}
+
+fn stretch(pieces: [Piece], start: Int, end: Int) -> Text {
   middle = pieces[start..end].map(piece => piece.text).join("")
   "{if start > 0 { "…" } else { "" }}{middle}{if end < pieces.size { "…" } else { "" }}"
 }
 
 expect around("b", "a, B!") == "a, B!" and around("b", "a bb") is none
 expect around("x", "0 1 2 3 4 5 6 7 8 x 1 2 3 4 5 6 7 8 9") == "…1 2 3 4 5 6 7 8 x 1 2 3 4 5 6 7 8…"
+
+expect first_words("Hello.") == "Hello."
+  and first_words("ab ".repeat(30)) == "ab ".repeat(23) + "ab…"

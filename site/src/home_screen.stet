@@ -6,6 +6,8 @@ import widgets/relative_time { RelativeTime }
 import ../../share/vocabulary { Vocabulary }
 import ../../src/discussions { Summary }
 import ../../src/glossary
+import ../../src/ranking
+import ../../src/reviews
 import ./layout { Empty, RoleBadge, Shell, untitled }
 import ./prose { Prose }
 
@@ -24,6 +26,7 @@ view Home(edit page: Int = 1) at "/" in Shell {
       "Start a discussion"
     </a>
   </header>
+  if @known.is_on_panel { <CheckingReminder/> } else { <ExplainingReminder/> }
   if @listing.discussions.is_empty() {
     <Empty title="No discussions yet">"Share a plan or ask a question to get things going."</Empty>
   }
@@ -32,6 +35,36 @@ view Home(edit page: Int = 1) at "/" in Shell {
   </ul>
   if @listing.page_count > 1 {
     <Pagination page={@listing.page} page_count={@listing.page_count} on.change={@page = value}/>
+  }
+}
+
+view CheckingReminder() {
+  live waiting = Server.reviews.waiting()
+  live count = @waiting?.size else 0
+
+  if @count > 0 {
+    <div class="card reminder">
+      <p>
+        "The researchers would like you to check {@count.with_noun("explanation", "explanations")}."
+      </p>
+      <a class="button" href="/to-check">"Check now"</a>
+    </div>
+  }
+}
+
+view ExplainingReminder() {
+  live worklist = Server.ranking.worklist()
+  live to_do = (@worklist?.unexplained else []).filter(it => it.progress.needs_researcher())
+
+  if not @to_do.is_empty() {
+    <div class="card reminder">
+      <p>"The most used words that still need explaining:"</p>
+      <ul class="row chips">
+        for row in @to_do[..min(3, @to_do.size)] key row.word {
+          <li><a href="/words/{row.word}">{row.spelling}</a></li>
+        }
+      </ul>
+    </div>
   }
 }
 
@@ -44,6 +77,7 @@ view DiscussionRow(summary: Summary, known: Vocabulary) {
           <Prose text={summary.title else untitled} known={known}/>
         </a>
       </h2>
+      <p class="first-words"><Prose text={summary.preview} known={known}/></p>
       <p class="byline">
         <span>{summary.author}</span>
         <RoleBadge role={summary.author_role}/>
