@@ -1,6 +1,7 @@
 // The list of discussions, and starting one.
 import server/backend { Now, User }
 import ../share/roles { Role }
+import ./access
 import ./posts
 import ./state { Body, State, Title, Writing }
 import ./usage
@@ -22,25 +23,34 @@ pub data Listing { discussions: List<Summary>, page: Size, page_count: Size }
 const page_size = 20
 
 // The discussions with the latest posts come first. A page that's out of range gives the nearest.
-export query list(_user: User, db: State, page: Int) -> Listing {
-  var all = List<Summary>()
+export query list(user: User, db: State, page: Int) -> Listing {
+  var active = List<(Moment, Int)>()
   for id in 1..=db.discussion_count() {
-    if summarize(db, id) is some(summary) { all.push(summary) }
+    if latest_post_time(db, id) is some(time) { active.push((time, id)) }
   }
 
-  all.sort_by(summary => (summary.last_posted_at, summary.id))
-  all.reverse()
-  page_count = max(1, all.size.ceil_div(page_size))
+  active.sort()
+  active.reverse()
+  page_count = max(1, active.size.ceil_div(page_size))
   shown = page.clamp(1, page_count)
-  discussions = all[(shown - 1) * page_size..min(shown * page_size, all.size)]
+  on_page = active[(shown - 1) * page_size..min(shown * page_size, active.size)]
+  discussions = on_page.map(((time, id)) => summarize(db, user, id, time))
   Listing { discussions, page: shown, page_count }
 }
 
 // Returns none if all of the discussion's posts have been removed.
-fn summarize(db: State, id: Int) -> Summary? {
-  thread = db.posts.all().under(id).values()
-  opening = try thread.first()
-  latest = try thread.last_where(post => post.writing is not none)
+fn latest_post_time(db: State, id: Int) -> Moment? {
+  for row in db.posts.all().under(id).reversed() {
+    post = row.value()
+    if post.writing is not none { return post.written_at }
+  }
+
+  none
+}
+
+fn summarize(db: State, user: User, id: Int, last_posted_at: Moment) -> Summary {
+  thread = access.discussion(db, user, id)
+  opening = thread[0]
   Summary {
     id,
     title: opening.writing?.title,
@@ -48,7 +58,7 @@ fn summarize(db: State, id: Int) -> Summary? {
     author: db.name_of(opening.author_id),
     author_role: opening.author_role,
     reply_count: thread[1..].count(post => post.writing is not none),
-    last_posted_at: latest.written_at,
+    last_posted_at,
   }
 }
 

@@ -1,4 +1,4 @@
-import calls { ExportCall }
+import calls { ExportCall, Seen }
 import test_tabs { css }
 import server/scenarios { anonymous, kill, start }
 import ./main { play }
@@ -66,5 +66,16 @@ test "the first screen previews each discussion, and says what's waiting for eac
     expect tab.texts(css(".reminder li")) == ["Then", "MRI", "gets"]
     expect study.bola.open_tab("/")
       .is_visible("The researchers would like you to check 1 explanation.")
+  })
+}
+
+test "a reply that's removed no longer counts, or keeps its discussion on top" {
+  play(() => {
+    ada = researcher("ada")
+    for title in ["Older", "Newer"] { _ = ada.send(starting(title, "Hello")) }
+    ada.send(Server.posts.reply(1, "Oops"))
+    ada.send(Server.posts.remove(1, 2, Seen.of(Writing { title: none, body: "Oops" })))
+    listed = ada.send(Server.discussions.list(1)).discussions
+    expect listed.map(it => (it.id, it.reply_count)) == [(2, 0), (1, 0)]
   })
 }

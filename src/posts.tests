@@ -4,6 +4,7 @@ import server/scenarios { becomes_true, wait }
 import ./account { signed_in }
 import ./discussions { starting }
 import ./main { play }
+import ./marks { new_study }
 import ./people { panel_member, researcher }
 
 with scenarios
@@ -119,5 +120,22 @@ test "a post that has changed isn't edited or removed from a screen that's behin
 
     no_title = Edit.of(second, Writing { ..second, title: none })
     expect ada.send(Server.posts.rewrite(id, 1, no_title)) fails e and e.kind is :invalid
+  })
+}
+
+test "the longest posts are saved, whether they have many words or one" with test_tabs {
+  play(() => {
+    study = new_study()
+    study.block("placebo")
+    many_words = List.filled_by(2_500, i => "{Char(0x2_0000 + i)} ").join("")
+    for body in [many_words, "𠀀".repeat(5_000)] { study.ada.send(Server.posts.reply(1, body)) }
+    expect study.ada.send(Server.posts.reply(1, "a ".repeat(2_496) + "placebo")) fails e
+      and e.message.contains("“placebo”")
+
+    tab = study.bola.open_tab("/discussions/1")
+    expect tab.count(css("#post-2 .word")) == 2_500
+    tab.paste("Your reply", "a".repeat(5_001))
+    tab.click("Post reply")
+    expect tab.is_visible("Write a message of up to 5,000 characters.")
   })
 }
