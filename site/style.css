@@ -31,7 +31,7 @@ fieldset[name=code] { display: contents }
 .shell form { max-width: none }
 .shell form > p, .shell form > footer { margin-block: 0 }
 .shell form > footer { padding-top: 0; border: 0 }
-nav .count { min-width: 1.4rem; justify-content: center; padding-inline: .35rem; border-radius: 1rem; background: var(--primary); color: var(--primary-foreground); font-weight: 600 }
+nav .count { min-width: 1.6rem; justify-content: center; padding-inline: .35rem; border-radius: 1rem; background: var(--primary); color: var(--primary-foreground); font-weight: 600 }
 .role.researcher { background: light-dark(#e4ebfa, #222d49); color: light-dark(#27428a, #b9c9f5) }
 .me { flex-wrap: wrap }
 .me span { white-space: normal; overflow-wrap: anywhere }
@@ -40,9 +40,10 @@ nav .count { min-width: 1.4rem; justify-content: center; padding-inline: .35rem;
 
 /* Discussions */
 .byline { display: flex; flex-wrap: wrap; align-items: center; gap: .2rem .7rem; color: var(--muted-foreground); font-size: .875em }
-.discussions > li { align-items: start; flex-wrap: nowrap; padding-block: 1rem }
+.discussions > li { position: relative; align-items: start; flex-wrap: nowrap; padding-block: 1rem }
 .discussions h2 { font-family: var(--font-heading); margin-bottom: .3rem; font-size: 1.3em; overflow-wrap: anywhere }
 .discussions h2 a { color: inherit; text-decoration: none }
+.discussions h2 a::after { position: absolute; inset: 0; content: "" }
 .discussions h2 a:hover { text-decoration: underline }
 .first-words { margin-bottom: .5rem; line-height: 1.7; overflow-wrap: anywhere }
 .reminder { display: flex; flex-wrap: wrap; align-items: center; justify-content: space-between; gap: .6rem 1rem; padding-block: .8rem }
@@ -55,7 +56,7 @@ textarea.long { min-height: 12rem }
 .post { display: grid; gap: .75rem; scroll-margin-top: 5rem }
 .post > * { margin: 0 }
 .post:target { border-color: var(--primary) }
-.post > header { display: flex; align-items: center; gap: .7rem }
+.post > header { display: flex; flex-wrap: nowrap; align-items: center; gap: .7rem }
 .post strong { color: var(--foreground); font-size: 1.1em }
 .body { white-space: pre-wrap; overflow-wrap: anywhere; font-size: 1.06em; line-height: 1.75 }
 .post > footer { display: flex; flex-wrap: wrap; gap: .25rem; margin: -.25rem -.5rem -.5rem; padding: 0; color: var(--muted-foreground) }
@@ -90,6 +91,8 @@ textarea.long { min-height: 12rem }
 .choices button[aria-pressed=true] { background: var(--primary); color: var(--primary-foreground); text-decoration: underline dotted }
 
 /* The ranking */
+.stats { grid-template-columns: repeat(3, 1fr); column-gap: 1rem }
+.stats dt { font-size: .875em }
 .headword { font-family: var(--font-heading); font-size: 1.15em; font-weight: 600; overflow-wrap: anywhere }
 .uses { display: flex; align-items: center; gap: .7rem; min-width: 9rem }
 .uses .number { min-width: 2ch; text-align: end }
@@ -116,6 +119,8 @@ textarea.long { min-height: 12rem }
 .word-list dt a { text-decoration: none }
 .word-list dd, .my-words p { margin: 0; line-height: 1.7; overflow-wrap: anywhere }
 .my-words .headword { display: block }
+.my-words .status { color: var(--muted-foreground); font-size: .9em }
+.my-words .understood { color: var(--primary-text) }
 .chips { padding: 0; list-style: none }
 .chips a { display: block; padding: .3rem .8rem; border-radius: 1rem; background: var(--blocked); color: var(--foreground); overflow-wrap: anywhere }
 .alert .chips a { background: var(--card) }
@@ -125,3 +130,4 @@ textarea.long { min-height: 12rem }
 .invitation { display: grid; grid-template-columns: repeat(auto-fit, minmax(11rem, 1fr)); align-items: start; gap: 1rem }
 .people > li { align-items: center; column-gap: .6rem }
 .people > li > div { overflow-wrap: anywhere }
+.people .row { --gap: .2rem .5rem; justify-content: start }

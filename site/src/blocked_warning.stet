@@ -12,9 +12,9 @@ pub view BlockedWarning(blocked: List<Word>, known: Vocabulary) {
         <div class="stack">
           <p>
             if blocked.size == 1 {
-              "The panel doesn't know this word yet. Say it another way, or explain it first."
+              "This word is blocked until the panel approves an explanation. Reword, or explain it:"
             } else {
-              "The panel doesn't know these words yet. Say them another way, or explain them first."
+              "These words are blocked until the panel approves explanations. Reword, or explain them:"
             }
           </p>
           <ul class="row chips">

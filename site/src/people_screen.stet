@@ -68,10 +68,15 @@ view InvitationForm() {
 view PersonRow(person: Person) {
   <li tabindex="-1">
     <Avatar name={person.name}/>
-    <div>{person.name} <small>{person.email}</small></div>
-    if person.is_invited { <span class="badge warning">"Invited"</span> }
-    if person.is_disabled { <span class="badge danger">"Disabled"</span> }
-    <RoleBadge role={person.role}/>
+    <div>
+      <div class="row">
+        {person.name}
+        <RoleBadge role={person.role}/>
+        if person.is_invited { <span class="badge warning">"Invited"</span> }
+        if person.is_disabled { <span class="badge danger">"Disabled"</span> }
+      </div>
+      <small>{person.email}</small>
+    </div>
     if person.may_change { <PersonMenu person={person}/> }
   </li>
 }

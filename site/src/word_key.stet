@@ -10,6 +10,7 @@ pub view WordKey(is_on_panel: Bool) {
       </p>
     }
     <ul>
+      <li class="muted">"What the colours mean:"</li>
       if is_on_panel { <li><span class="as-marked">"You marked it"</span></li> }
       <li><span class="as-blocked">"Waiting to be explained"</span></li>
       <li><span class="as-explained">"Explained"</span></li>

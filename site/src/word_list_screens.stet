@@ -18,7 +18,7 @@ view WordList(edit search: Text = "") at "/words" in Shell {
   <header>
     <hgroup>
       <h1>"Word list"</h1>
-      <p>"The study's hard words, in explanations that the panel has approved."</p>
+      <p>"The study's hard words, explained in ways that the panel has approved."</p>
     </hgroup>
   </header>
   if @known.entries.is_empty() {
@@ -90,7 +90,7 @@ view MarkedWord(word: Word, known: Vocabulary) {
     <div>
       <span class="headword">{@spelling}</span>
       if known.explanation_of(word) is some(explanation) {
-        <p><Prose text={explanation} known={known}/></p>
+        <p class="understood"><Prose text={explanation} known={known}/></p>
       } else if known.is_blocked(word) {
         <p class="status warning">"The researchers have been asked to explain it."</p>
       } else {
