@@ -4,7 +4,7 @@ import server/scenarios { TestClient, anonymous }
 import server/two_worlds
 import ./account { joined, signed_in }
 import ./discussions { starting }
-import ./explanations { proposing }
+import ./explanations { Wording, proposing }
 import ./main { play }
 import ./people { invited, panel_member }
 import ./posts { Writing }
@@ -124,7 +124,7 @@ test "only a coordinator can tell what a member's email address is" with scenari
 
 // The comparison can't make up these calls, since a word and its explanation have to agree.
 fn try_deciding(study: Study, outsiders: [TestClient]) {
-  for word in ["mri", "half"] {
+  for word in ["mri", "half", "gets"] {
     study.block(word)
     _ = study.ada.send(proposing(word, "Plain words."))
   }
@@ -132,6 +132,7 @@ fn try_deciding(study: Study, outsiders: [TestClient]) {
   for outsider in outsiders {
     _ = outsider.post_call(sending_back("mri", "Plain words."))
     _ = outsider.post_call(approving("half", "Plain words."))
+    _ = outsider.post_call(Server.explanations.withdraw("gets", Seen<Wording>.of("Plain words.")))
   }
 }
 

@@ -1,5 +1,5 @@
 // Writing an explanation, which researchers do. reviews.stet has the panel's side.
-import calls { Edit }
+import calls { Edit, Seen }
 import server/backend { User }
 import ../share/progress { Progress }
 import ../share/words { Word }
@@ -40,4 +40,15 @@ export mutation propose(
   blocking.check_explanation(db, word, text)
   db.proposals.put(word, Proposal { text, author_id: researcher.id })
   text
+}
+
+// The word goes back to its approved explanation, or to having none.
+export mutation withdraw(user: User, edit db: State, written: Text, seen: Seen<Wording>) {
+  _ = access.as_researcher(user)
+  word = access.term(db, user, written)
+  proposal =
+    db.proposals.get(word) else fail calls.invalid("That has already been approved or withdrawn.")
+
+  seen.check_unchanged(proposal.text)
+  db.proposals.remove(word)
 }

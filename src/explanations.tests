@@ -5,7 +5,7 @@ import ./main { play }
 import ./marks { new_study }
 import ./people { researcher }
 import ./posts
-import ./reviews { approving, dummy, sending_back, study_with_proposal }
+import ./reviews { approving, dummy, explain, sending_back, study_with_proposal }
 
 with scenarios
 
@@ -137,5 +137,25 @@ test "a word with tone marks or an apostrophe has a screen too" with test_tabs {
     tab.type("Your explanation", "Plain words.")
     tab.click("Send to the panel")
     expect tab.texts(css(".progress")) == ["With the panel"]
+  })
+}
+
+test "a new wording that the panel didn't like can be withdrawn, leaving the old" with test_tabs {
+  play(() => {
+    study = new_study()
+    explain(study, "placebo", dummy)
+    _ = study.ada.send(proposing("placebo", "An inert pill.", was: dummy))
+    study.bola.send(sending_back("placebo", "An inert pill."))
+    withdrawing = Server.explanations.withdraw("placebo", Seen<Wording>.of(dummy))
+    expect study.bola.send(withdrawing) fails e and e.kind is :forbidden
+    expect study.ada.send(withdrawing) fails e and e.code == "changed_elsewhere"
+
+    tab = study.ada.open_tab("/words/placebo")
+    expect tab.texts(css("nav .count")) == ["1"]
+    tab.click("Withdraw")
+    tab.click("Withdraw it")
+    expect tab.texts(css(".progress")) == ["Approved"] and tab.count(css("nav .count")) == 0
+    expect tab.value("Your explanation") == dummy and not tab.is_visible("Withdraw")
+    expect study.ada.send(withdrawing) fails e and e.message.contains("already been approved")
   })
 }

@@ -31,6 +31,7 @@ pub data Details {
   word: Word,
   progress: Progress,
   latest_wording: Wording?,
+  proposed: Wording?,  // the latest wording, unless that has been approved
   author: Text?,
   concern: Concern?,
   uses: Size,
@@ -46,6 +47,7 @@ export query details(user: User, db: State, written: Text) -> Details {
     word,
     progress: explanations.progress_of(db, word),
     latest_wording: explanations.latest_wording(db, word),
+    proposed: proposal?.text,
     author: author_id.map(id => db.name_of(id)),
     concern: proposal?.concern,
     uses: db.posts.sum_by(it => it.word, word),
