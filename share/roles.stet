@@ -13,6 +13,10 @@ pub table Role.rank(self) -> Int {
 }
 
 pub fn with_rank(rank: Int) -> Role {
+  claim every role: Role {
+    if rank == role.rank() { result == role }
+  }
+
   if rank >= Role.coordinator.rank() { return :coordinator }
   if rank >= Role.researcher.rank() { :researcher } else { :panel }
 }

@@ -30,6 +30,9 @@ pub fn as_researcher(user: User) -> Researcher {
 
 // The words that the user has marked, with their spellings. A researcher has none.
 pub fn own_marks(db: State, user: User) -> Map<Word, Text> {
+  claim every word, _ in result { db.has_marked(user.id, word) }
+  claim if user.role >= Role.researcher.rank() { result.is_empty() }
+
   var spellings = Map<Word, Text>()
   if role_of(user) is not :panel { return spellings }
   for word, mark in db.marks_by(PanelMember { id: user.id }) { spellings[word] = mark.spelling }

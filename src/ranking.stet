@@ -17,10 +17,28 @@ pub Ranked is fields.Fields
 pub data Worklist { unexplained: List<Ranked>, to_reword: List<Ranked> }
 
 export query worklist(user: User, db: State) -> Worklist {
+  claim if succeeds {
+    every row in result.unexplained { db.is_blocked(row.word) }
+  }
+
+  claim if succeeds {
+    every word: Word {
+      if db.is_blocked(word) {
+        any row in result.unexplained { row.word == word }
+      }
+    }
+  }
+
+  claim if succeeds {
+    every i in 1..result.unexplained.size {
+      result.unexplained[i - 1].uses >= result.unexplained[i].uses
+    }
+  }
+
   _ = access.as_researcher(user)
-  all = most_used_first(db.terms.all().keys().map(word => describe(db, word)))
+  all = db.terms.all().keys().map(word => describe(db, word))
   Worklist {
-    unexplained: all.filter(it => db.is_blocked(it.word)),
+    unexplained: most_used_first(all.filter(it => db.is_blocked(it.word))),
     to_reword: all.filter(it => not db.is_blocked(it.word) and it.progress.needs_researcher()),
   }
 }

@@ -40,6 +40,11 @@ export query waiting(user: User, db: State) -> List<Waiting> {
 }
 
 export mutation approve(user: User, edit db: State, seen: Seen<Review>) {
+  claim if succeeds {
+    db.explanations.row(seen.value.word)?.text == seen.value.text
+      and not db.is_blocked(seen.value.word)
+  }
+
   Proposal { text, author_id, .. } = to_decide(db, access.as_panel_member(user), seen)
   db.explanations.put(seen.value.word, Explanation { text, author_id })
   db.proposals.remove(seen.value.word)
@@ -51,8 +56,6 @@ export mutation send_back(user: User, edit db: State, seen: Seen<Review>, concer
 }
 
 fn to_decide(db: State, member: PanelMember, seen: Seen<Review>) -> Proposal {
-  claim if succeeds { result.text == seen.value.text }
-
   word = seen.value.word
   proposal = db.proposals.get(word) else fail calls.invalid(
     if db.explanations.has(word) {

@@ -1,12 +1,17 @@
 // Who marked which word, which is the forum's main secret. Apart from the rules, only these
-// functions touch that table, and each takes a PanelMember, which a researcher can't get.
+// functions touch that table, and those that read or change a mark take a PanelMember, which a
+// researcher can't get.
 part of state
 
 const marks_to_block = 2
 
+pub spec fn State.has_marked(self, member_id: Str, word: Word) -> Bool {
+  @marks.row((word, member_id)) is not none
+}
+
 // The member's own marks, in alphabetical order.
 pub fn State.marks_by(self, member: PanelMember) -> Map<Word, Mark> {
-  claim every word, _ in result { @marks.has((word, member.id)) }
+  claim every word, _ in result { @has_marked(member.id, word) }
 
   var own = Map<Word, Mark>()
   for row in @marks.all_with_key(it => it.member, member.id) { own[row.key().0] = row.value() }
@@ -15,6 +20,8 @@ pub fn State.marks_by(self, member: PanelMember) -> Map<Word, Mark> {
 
 // Marking a word again only replaces the member's row, so it can't count twice.
 pub fn State.add_mark(edit self, member: PanelMember, word: Word, spelling: Text) {
+  claim @has_marked(member.id, word)
+
   @marks.put((word, member.id), Mark { spelling })
   if @marks.count_under(word) >= marks_to_block and not @terms.has(word) {
     @terms.insert(word, Term { spelling })
@@ -24,4 +31,11 @@ pub fn State.add_mark(edit self, member: PanelMember, word: Word, spelling: Text
 // A word that's blocked stays blocked.
 pub fn State.remove_mark(edit self, member: PanelMember, word: Word) {
   @marks.remove((word, member.id))
+}
+
+// This is for the proofs in secrecy.stet.
+pub fn State.with_marks_of(self, other: State) -> State {
+  var swapped = copy self
+  swapped.marks = copy other.marks
+  swapped
 }

@@ -98,6 +98,9 @@ pub const store_options: saved_state.Options = saved_state.Options {
 pub fn State.name_of(self, user_id: Str) -> Text { @names.get(user_id) else "" }
 
 pub fn State.is_blocked(self, word: Word) -> Bool {
+  // The rules and the code both call this, so only this claim would notice a mistake in it.
+  claim result == (@terms.row(word) is not none and @explanations.row(word) is none)
+
   @terms.has(word) and not @explanations.has(word)
 }
 
