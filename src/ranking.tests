@@ -1,6 +1,6 @@
 import calls { Edit, Seen }
 import test_tabs { css }
-import server/scenarios { becomes_true }
+import server/scenarios { wait }
 import ./explanations { proposing }
 import ./main { play }
 import ./marks { new_study }
@@ -17,18 +17,20 @@ test "blocked words are ranked by their uses, and not by their posts or marks" w
     expect tab.is_visible("No words are blocked")
 
     study.ada.send(Server.posts.reply(1, "MRI, mri and the MRI's noise. No placebos. Half, half."))
-    study.bola.send(Server.posts.reply(1, "Cohort? Noise?"))
-    for word in ["placebo", "cohort", "mri", "gets"] { study.block(word) }
+    study.bola.send(Server.posts.reply(1, "Cohort? Noise? Dose, dose, dose?"))
+    for word in ["placebo", "cohort", "mri", "gets", "dose"] { study.block(word) }
     study.bola.send(Server.marks.add("half"))
     explain(study, "noise", "Sound.")
+    _ = study.ada.send(proposing("placebo", dummy))
+    study.bola.send(sending_back("placebo", dummy))
     _ = study.ada.send(proposing("cohort", "A group."))
 
-    expect becomes_true(5s, () => tab.is_visible(css(".progress", text: "With the panel")))
-    expect tab.texts(css(".ranking .headword")) == ["MRI", "cohort", "placebo", "gets"]
-    expect tab.texts(css(".ranking .uses")) == ["4", "2", "2", "1"]
-    expect tab.texts(css(".ranking .post-count")) == ["2", "2", "1", "1"]
-    expect tab.texts(css(".stats dd")) == ["4", "3", "1"]
-    expect tab.texts(css("nav .count")) == ["3"]
+    wait(5s)
+    expect tab.texts(css(".ranking .headword")) == ["MRI", "dose", "cohort", "placebo", "gets"]
+    expect tab.texts(css(".ranking .uses")) == ["4", "3", "2", "2", "1"]
+    expect tab.texts(css(".ranking .post-count")) == ["2", "1", "2", "1", "1"]
+    expect tab.texts(css(".stats dd")) == ["5", "4", "1"]
+    expect tab.texts(css("nav .count")) == ["4"]
     expect tab.attribute(css("tr:has(a[href='/words/gets']) .track span"), "style") == "width: 25%;"
   })
 }

@@ -170,6 +170,8 @@ test "a panel member approves one explanation and sends another back" with test_
     tab.click(css("nav a[href='/to-check']"))
     expect tab.texts(css(".review h2")) == ["MRI", "placebo"]
     expect tab.texts(css(".review .meaning")) == ["Magnetic resonance imaging.", dummy]
+    expect tab.texts(css(".review .excerpt p")).first()
+      == "…of the cohort gets a placebo, then an MRI."
 
     tab.click("That's clear, approve it: placebo")
     expect tab.texts(css(".review h2")) == ["MRI"] and tab.texts(css("nav .count")) == ["1"]
