@@ -31,7 +31,7 @@ A coordinator is a researcher too, so every rule about researchers binds them.
 - A word is blocked as soon as two people have marked it, and never sooner.
 
 ### Blocking
-- A researcher can't post a blocked word, in a title, a reply or an edit.
+- A researcher can't post a blocked word, in a title, a message or a reply. An edit counts as a new post, so it has to take out any blocked words.
 - Blocking matches whole words, whatever their capitals.
 - A blocked word stays blocked until a panel member approves an explanation of it.
 
@@ -39,7 +39,7 @@ A coordinator is a researcher too, so every rule about researchers binds them.
 - Only a researcher writes an explanation, and only a panel member approves it. Nobody approves their own, even after a change of role.
 - An explanation can't contain its own word, or another that is still blocked. That's checked when it's written, and again when it's approved.
 - What's approved is exactly the text that the panel member read.
-- An approved explanation appears beside its word everywhere, in old posts too. One that isn't approved never does.
+- An approved explanation appears beside its word everywhere, in old posts too, except inside another that's being shown that way. One that isn't approved never does.
 
 ### Posts
 - Nobody posts in someone else's name, or changes someone else's words.
@@ -52,8 +52,11 @@ A coordinator is a researcher too, so every rule about researchers binds them.
 - Taking a mark back doesn't lift a block. Nor does removing the post, or the marker's leaving the panel.
 - Marking a word that's already explained keeps it in "My words", and doesn't block it again.
 - The ranking counts every use in every title and post, by anyone. Ties go in alphabetical order.
-- Only a word that has been blocked can be explained. It has one proposed explanation at a time, which any researcher may rewrite.
+- Only a word that has been blocked can be explained. It has one proposed explanation at a time, which any researcher may rewrite or withdraw.
 - An explanation is sent back with one of a few set reasons, since a note could give its writer away. It can't be approved until a researcher sends it again.
 - A new wording for an explained word needs approval too, and the old one stays until then.
 - A removed post leaves a gap that says so, and its replies stay. A discussion with nothing left in it isn't listed.
+- A word is listed under its commonest spelling, such as "MRI", as that was when it was blocked.
+- Discussions are listed by their latest post, 20 to a page.
+- People can change their own name, and their old posts then show the new one.
 - A title has up to 120 characters, a post 5,000 and an explanation 200.
