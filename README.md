@@ -14,7 +14,7 @@ Open http://127.0.0.1:8081 and sign in with those. You're the coordinator, and i
 - No researcher saves a post or an edit that has a blocked word, and that check refuses no other post.
 - When an explanation is written, and again when it's approved, it has neither its own word nor a blocked one.
 - Nobody posts in another's name or changes another's post, except that a coordinator can remove one.
-- The discussions, the ranking, the word list, a word's screen and the review queue send a researcher the same replies whoever has marked what, given which words are blocked or explained. Only one function reads out marks, and it gives a reader none but their own.
+- The discussions, the ranking, the word list, a word's screen and the review queue send a researcher the same replies whoever has marked what, given which words are blocked or explained. The query that lists marks gives a reader none but their own.
 - The ranking that's sent has all the blocked words and no others, with the highest count first.
 
 ## What's only tested
