@@ -53,14 +53,15 @@ pub fn counts_in(text: Str) -> Map<Word, Size> {
 pub fn key(spelling: Str) -> Word {
   var visible = ""
   for char in spelling.chars {
-    if is_apostrophe(char) {
-      visible.add("'")
-    } else if not unicode.is_default_ignorable(char) {
-      visible.push_char(char)
-    }
+    if not unicode.is_default_ignorable(char) { visible.push_char(char) }
   }
 
-  var word = unicode.name_key(visible)
+  // The capitals go first, since folding "ŉ" brings in an apostrophe.
+  var word = ""
+  for char in unicode.name_key(visible).chars {
+    word.push_char(if is_apostrophe(char) { '\'' } else { char })
+  }
+
   while word.ends_with("'s") { word.truncate(word.size - 2) }
   word
 }
@@ -77,12 +78,15 @@ fn continues_word(char: Char) -> Bool {
 // An apostrophe or an invisible character, such as a soft hyphen that was pasted from a document,
 // is only part of a word if more of the word follows it.
 fn end_of_word(chars: [Char], start: Int) -> Int {
-  var end = start + 1
+  var end = start + 1, is_after_apostrophe = false
   for at in start + 1..chars.size {
     char = chars[at]
     if continues_word(char) {
       end = at + 1
-    } else if not (unicode.is_default_ignorable(char) or (is_apostrophe(char) and at == end)) {
+      is_after_apostrophe = false
+    } else if is_apostrophe(char) and not is_after_apostrophe {
+      is_after_apostrophe = true
+    } else if not unicode.is_default_ignorable(char) {
       break
     }
   }

@@ -26,6 +26,12 @@ test "tone marks count, however they were typed" {
 test "what's pasted from a document can't disguise a word" {
   expect all_in("pla\u{ad}ce\u{200b}bo\u{200d} e\u{fb03}cacy\u{a0}trial")
     == ["placebo", "efficacy", "trial"]
+  expect all_in("ma\u{ad}'aikata ma'\u{ad}aikata") == ["ma'aikata", "ma'aikata"]
+}
+
+// A word's screen is found by its key, so this word could once be blocked but never explained.
+test "a letter that folds to an apostrophe has a key that finds it" {
+  expect key("aŉa") == "a'na" and key(key("aŉa")) == "a'na"
 }
 
 test "a word has at most 100 characters" {
@@ -60,4 +66,99 @@ table Gap | written: Str {
 test "a text has just the words that it was built from" (parts: List<(Gap, Spelling)>) {
   text = parts.map(((gap, spelling)) => "{gap.written}{spelling.written}").join("")
   expect all_in(text) == parts.map(((_, spelling)) => Text(spelling.word))
+}
+
+// ## A plain reading of NOTES.md
+// This shares no code with words.stet, on purpose. The check on a post and the rule that backs it
+// both get their words from there, so only this would notice a slip.
+
+pub fn plain_words(text: Str) -> List<Text> {
+  // Invisible characters don't count.
+  chars = text.char_list().filter(char => not unicode.is_default_ignorable(char))
+
+  // A word is a run of letters and digits, with their accents and any apostrophes inside it.
+  var spaced = ""
+  for at, char in chars {
+    follows_word = not spaced.is_empty() and not spaced.ends_with(" ")
+    is_followed = chars.get(at + 1).map(kind_of) is some(:letter_or_digit | :accent)
+    is_in_word = match kind_of(char) {
+      :letter_or_digit => true
+      :accent => follows_word
+      :apostrophe => follows_word and is_followed
+      :other => false
+    }
+
+    spaced.push_char(if is_in_word { char } else { ' ' })
+  }
+
+  spaced.words().list().map(plain_key).filter(word => word.char_count() <= 100)
+}
+
+type Kind = letter_or_digit | accent | apostrophe | other
+
+fn kind_of(char: Char) -> Kind {
+  if "'’ʼ".char_list().has(char) { return :apostrophe }
+  match unicode.category(char).label {
+    "Lu" | "Ll" | "Lt" | "Lm" | "Lo" | "Nd" | "Nl" => :letter_or_digit
+    "Mn" | "Mc" | "Me" => :accent
+    else => :other
+  }
+}
+
+// Capitals don't count, nor how an accent or an apostrophe was typed, nor a final 's.
+fn plain_key(written: Str) -> Text {
+  folded = unicode.nfc(unicode.fold_full(unicode.nfd(written))).replace("’", "'").replace("ʼ", "'")
+  var parts = folded.split('\'').list()
+  while parts.size > 1 and parts.last() == "s" { _ = parts.pop() }
+  parts.join("'")
+}
+
+fn expect_plain_reading(text: Str) {
+  expect (text, all_in(text)) == (text, plain_words(text))
+  expect split(text).map(piece => piece.text).join("") == text
+
+  // The page sends back a word as it was written, or as its key, and both have to find it.
+  for piece in split(text) {
+    if piece.word is some(word) { expect (key(piece.text), key(word)) == (word, word) }
+  }
+}
+
+test "any text has the words that a plain reading finds" (text: Text) { expect_plain_reading(text) }
+
+// One of each kind of character that the splitting tells apart.
+const tricky = ["a", "S", "1", "'", "’", "\u{301}", "\u{ad}", " "]
+
+test "so does every text of up to five tricky characters" {
+  var texts: List<Text> = [""]
+  for _ in 0..5 {
+    texts = texts.flat_map(start => tricky.map(last => "{start}{last}"))
+    for text in texts { expect_plain_reading(text) }
+  }
+}
+
+fn every_character() -> List<Char> {
+  var found = List<Char>()
+  for code in 0..=0x10_ffff {
+    if Char.of(code) is some(char) and unicode.category(char).label is not ("Cn" | "Co") {
+      found.push(char)
+    }
+  }
+
+  found
+}
+
+test "so does every character, by itself and inside a word" {
+  set_time_limit(2m)
+  for char in every_character() { expect_plain_reading("{char} a{char}b") }
+}
+
+// Only Turkish pairs a dotless ı with I.
+test "no letter but a dotless ı makes another word when its capitals are changed" {
+  set_time_limit(2m)
+  escapes = every_character().filter(char => {
+    word = "a{char}b"
+    all_in(unicode.upper(word)) != all_in(word) or all_in(unicode.lower(word)) != all_in(word)
+  })
+
+  expect escapes == ['ı']
 }
