@@ -9,21 +9,30 @@ import ./state { State, Writing }
 // Panel members may use any word, since they need to be able to ask about one.
 pub fn check_post(db: State, user: User, writing: Writing) {
   // The rules would hold even if every post were refused, so this says exactly which are.
-  claim fails
-    == (user.role >= Role.researcher.rank()
-      and any word in words.all_in(writing.text()) { db.is_blocked(word) })
+  claim fails == is_stopped(db, user, writing)
 
-  if access.role_of(user) is not :panel { check_text(db, writing.text()) }
+  if access.role_of(user) is :panel { return }
+  check_words(db, words.all_in(writing.title else "") + words.all_in(writing.body))
+}
+
+pub spec fn is_stopped(db: State, user: User, writing: Writing) -> Bool {
+  user.role >= Role.researcher.rank()
+    and (has_blocked_word(db, writing.title else "") or has_blocked_word(db, writing.body))
+}
+
+spec fn has_blocked_word(db: State, text: Str) -> Bool {
+  any word in words.all_in(text) { db.is_blocked(word) }
 }
 
 pub fn check_explanation(db: State, word: Word, text: Str) {
   claim fails == any used in words.all_in(text) { used == word or db.is_blocked(used) }
 
-  if words.all_in(text).has(word) {
+  found = words.all_in(text)
+  if found.has(word) {
     fail calls.invalid("An explanation can't use the word that it explains.")
   }
 
-  check_text(db, text)
+  check_words(db, found)
 }
 
 pub fn is_usable_explanation(db: State, word: Word, text: Str) -> Bool {
@@ -31,8 +40,8 @@ pub fn is_usable_explanation(db: State, word: Word, text: Str) -> Bool {
   true
 }
 
-fn check_text(db: State, text: Str) {
-  blocked = words.all_in(text).filter(word => db.is_blocked(word))
+fn check_words(db: State, used: [Word]) {
+  blocked = used.filter(word => db.is_blocked(word))
   if not blocked.is_empty() {
     fail calls.invalid(
       "You can't use {quoted(db, blocked)} until a panel member has approved an explanation."

@@ -102,7 +102,8 @@ fn posts_no_blocked_word(before: State, after: State) -> Bool {
     post => post.writing,
     saved => {
       writing = saved else return true
-      words.all_in(writing.text()).all(word => not before.is_blocked(word))
+      words.all_in(writing.title else "").all(word => not before.is_blocked(word))
+        and words.all_in(writing.body).all(word => not before.is_blocked(word))
     },
   )
 }

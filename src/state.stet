@@ -28,6 +28,8 @@ pub type Wording = Text
 // Only the post that opens a discussion has a title.
 pub data Writing { title: Title?, body: Body }
 
+// For counting and spelling words. Blocking reads the title and the body themselves, so that a slip
+// here can't let a word through.
 pub fn Writing.text(self) -> Text { "{@title else ""}\n{@body}" }
 
 pub data Post {

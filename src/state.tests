@@ -1,6 +1,8 @@
 // These tests break each rule in rules.stet on purpose. The mutations never do, so nothing else
 // would notice if a rule were weakened or removed.
 
+import ../share/words { plain_words }
+
 // Ada is a researcher and Chidi is the coordinator. Everyone else is on the panel.
 table role_for(user_id: Str) -> Role {
   "ada"   => :researcher
@@ -138,4 +140,9 @@ test "only a panel member approves, and only what someone else has proposed" {
     == rule
   expect broken_rule("bola", db => approve(edit db, "gene", "DNA.")) == rule
   expect broken_rule("bola", db => db.explanations.remove("trial")) == rule
+}
+
+test "a post's text has the words of its title, and then those of its body" (writing: Writing) {
+  expect words.all_in(writing.text())
+    == plain_words(writing.title else "") + plain_words(writing.body)
 }
