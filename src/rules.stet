@@ -14,10 +14,11 @@ pub State is saved_state.Stored {
     actor = Actor { id: tx.user_id, role: roles.with_rank(tx.role) }
 
     only_own_name = names.all_changes(before.names, (id, _, _) => id == actor.id)
-    tx.guard_rule(
+    kept_names = tx.keeps_rule(
       "only a coordinator can set someone else's name",
       only_own_name or actor.role is :coordinator,
     )
+    proved require kept_names
 
     kept_authors = tx.keeps_rule(
       "nobody posts in someone else's name or role",
@@ -61,6 +62,18 @@ pub State is saved_state.Stored {
     )
     proved require kept_proposers
 
+    kept_concerns = tx.keeps_rule(
+      "only a panel member sends back an explanation, and only someone else's",
+      sends_back_as_panel(before, after, actor),
+    )
+    proved require kept_concerns
+
+    kept_proposals = tx.keeps_rule(
+      "a proposal stays until it's approved, or a researcher withdraws it",
+      removes_settled_proposals(before, after, actor),
+    )
+    proved require kept_proposals
+
     kept_plain = tx.keeps_rule(
       "an explanation has neither its own word nor a blocked one",
       explains_plainly(before, after),
@@ -72,6 +85,23 @@ pub State is saved_state.Stored {
       approves_as_panel(before, after, actor),
     )
     proved require kept_approvals
+
+    kept_terms = tx.keeps_rule(
+      "only a word that has been blocked is explained",
+      proposes_for_terms(before, after),
+    )
+    proved require kept_terms
+
+    // Leaves out the tests that break a rule on purpose. package.stet lets no other code skip this.
+    if not tx.skips_proof {
+      proved require if before.explains_only_terms() { after.explains_only_terms() }
+    }
+  }
+
+  // This walks the rows at a start, when `before` is empty. After that, the rules keep it true.
+  fn invariants(before: State, after: State, edit checks: saved_state.Checks) {
+    are_terms = before.terms.size() > 0 or after.has_term_for_each_explanation()
+    checks.guard_rule("every saved explanation is of a word that has been blocked", are_terms)
   }
 }
 
@@ -129,12 +159,33 @@ fn blocks_only_at_two(before: State, after: State) -> Bool {
 
 // ## Explanations
 
+// Clearing a concern is sending the explanation again, so it counts as writing it.
 fn proposes_as_researcher(before: State, after: State, actor: Actor) -> Bool {
-  after.proposals.all_new_values(
-    before.proposals,
-    proposal => (proposal.author_id, proposal.text),
-    written => written.0 == actor.id and actor.role is not :panel,
-  )
+  after.proposals.all_changes(before.proposals, (_, old_proposal, new_proposal) => {
+    proposal = new_proposal else return true
+    is_only_sent_back = old_proposal is some(previous)
+      and proposal.concern is not none
+      and (proposal.author_id, proposal.text) == (previous.author_id, previous.text)
+
+    is_only_sent_back or (proposal.author_id == actor.id and actor.role is not :panel)
+  })
+}
+
+fn sends_back_as_panel(before: State, after: State, actor: Actor) -> Bool {
+  after.proposals.all_changes(before.proposals, (_, old_proposal, new_proposal) => {
+    if new_proposal?.concern is none { return true }
+    previous = old_proposal else return false
+    actor.role is :panel and actor.id != previous.author_id and previous.concern is none
+  })
+}
+
+fn removes_settled_proposals(before: State, after: State, actor: Actor) -> Bool {
+  after.proposals.all_changes(before.proposals, (word, old_proposal, new_proposal) => {
+    if new_proposal is not none or actor.role is not :panel { return true }
+    previous = old_proposal else return true
+    after.explanations.get(word)
+      == Explanation { text: previous.text, author_id: previous.author_id }
+  })
 }
 
 fn explains_plainly(before: State, after: State) -> Bool {
@@ -166,6 +217,30 @@ fn approves_as_panel(before: State, after: State, actor: Actor) -> Bool {
   })
 }
 
+// Otherwise a word could be explained ahead of time, and then no marks would block it.
+fn proposes_for_terms(before: State, after: State) -> Bool {
+  after.proposals.all_changes(before.proposals, (word, old_proposal, _) => {
+    old_proposal is not none or before.terms.has(word)
+  })
+}
+
 fn is_plain(db: State, word: Word, text: Str) -> Bool {
   words.all_in(text).all(used => used != word and not db.is_blocked(used))
+}
+
+// ## What's true of all the rows
+
+pub spec fn State.explains_only_terms(self) -> Bool {
+  every word: Word {
+    if @proposals.row(word) is not none or @explanations.row(word) is not none {
+      @terms.row(word) is not none
+    }
+  }
+}
+
+fn State.has_term_for_each_explanation(self) -> Bool {
+  claim if result { @explains_only_terms() }
+
+  @proposals.all().keys().all(word => @terms.has(word))
+    and @explanations.all().keys().all(word => @terms.has(word))
 }

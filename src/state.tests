@@ -146,3 +146,56 @@ test "a post's text has the words of its title, and then those of its body" (wri
   expect words.all_in(writing.text())
     == plain_words(writing.title else "") + plain_words(writing.body)
 }
+
+fn send_back(edit db: State, word: Word, concern: Concern? = :unclear) {
+  _ = db.proposals.update(word, proposal => { proposal.concern = concern })
+}
+
+test "only a panel member sends back an explanation, and only someone else's" {
+  rule = "only a panel member sends back an explanation, and only someone else's"
+  expect broken_rule("bola", db => send_back(edit db, "placebo")) is none
+  expect broken_rule(each("ada", "chidi"), db => send_back(edit db, "placebo")) == rule
+  expect broken_rule("bola", db => send_back(edit db, each("dose", "gene"))) == rule
+  expect broken_rule("ada", db => {
+    propose(edit db, "mri", "A picture.")
+    send_back(edit db, "mri")
+  }) == rule
+}
+
+test "only a researcher sends an explanation again, and sending it back can't reword it" {
+  rule = "only a researcher writes an explanation, in their own name"
+  expect broken_rule("ada", db => send_back(edit db, "gene", concern: none)) is none
+  expect broken_rule(each("bola", "chidi"), db => send_back(edit db, "gene", concern: none)) == rule
+  expect broken_rule("bola", db => {
+    propose(edit db, "placebo", "Other words.")
+    send_back(edit db, "placebo")
+  }) == rule
+}
+
+test "a proposal stays until it's approved, or a researcher withdraws it" {
+  expect broken_rule(each("ada", "chidi"), db => db.proposals.remove("placebo")) is none
+  expect broken_rule("bola", db => db.proposals.remove(each("placebo", "dose", "gene")))
+    == "a proposal stays until it's approved, or a researcher withdraws it"
+  expect broken_rule("bola", db => {
+    approve(edit db, "placebo", "A dummy pill.")
+    db.proposals.remove("placebo")
+  }) is none
+}
+
+test "only a word that has been blocked is explained" {
+  expect broken_rule("ada", db => propose(edit db, each("mri", "trial"), "Plain words.")) is none
+  expect broken_rule("ada", db => propose(edit db, each("cohort", "half"), "Plain words."))
+    == "only a word that has been blocked is explained"
+}
+
+test "a server doesn't start on an explanation of a word that was never blocked" {
+  var db = sample_state()
+  expect db.has_term_for_each_explanation()
+  if each(true, false) {
+    propose(edit db, "half", "A part.")
+  } else {
+    approve(edit db, "half", "A part.")
+  }
+
+  expect not db.has_term_for_each_explanation()
+}
