@@ -32,6 +32,10 @@ pub State is saved_state.Stored {
     )
     proved require kept_own_words
 
+    kept_removals =
+      tx.keeps_rule("a removed post stays removed", leaves_removed_posts(before, after))
+    proved require kept_removals
+
     kept_own_marks = tx.keeps_rule(
       "only a panel member marks a word, in their own name",
       changes_own_marks(before, after, actor),
@@ -122,8 +126,13 @@ fn changes_own_posts(before: State, after: State, actor: Actor) -> Bool {
   after.posts.all_changes(before.posts, (_, old_post, new_post) => {
     previous = old_post else return true
     current = new_post else return false
-    previous.author_id == actor.id or (actor.role is :coordinator and current.writing is none)
+    previous.author_id == actor.id
+      or (actor.role is :coordinator and current == Post { ..previous, writing: none })
   })
+}
+
+fn leaves_removed_posts(before: State, after: State) -> Bool {
+  after.posts.all_old_rows(before.posts, post => post.writing is not none)
 }
 
 fn posts_no_blocked_word(before: State, after: State) -> Bool {

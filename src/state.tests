@@ -36,6 +36,7 @@ fn approve(edit db: State, word: Word, text: Wording, author_id: Str = "ada") {
 fn sample_state() -> State {
   var sample = State {}
   sample.posts.insert((1, 1), post_by("ada", "Half of the cohort gets a placebo.", title: "Plans"))
+  sample.posts.insert((3, 1), removed(post_by("bola", "My aunt's address", title: "Visits")))
   mark(edit sample, "cohort", "bola")
   for word in ["mri", "placebo", "trial", "scan", "dose", "gene"] { block(edit sample, word) }
   propose(edit sample, "placebo", "A dummy pill.")
@@ -79,6 +80,12 @@ test "only its author changes a post, though a coordinator may remove it" {
   expect broken_rule("chidi", db => db.posts.put((1, 1), removed(reworded))) is none
   expect broken_rule("bola", db => db.posts.put((1, 1), removed(reworded))) == rule
   expect broken_rule("ada", db => db.posts.remove((1, 1))) == rule
+  expect broken_rule("chidi", db => db.posts.put((1, 1), removed(post_by("chidi", "Mine")))) == rule
+}
+
+test "not even its author can bring back a post that has been removed" {
+  expect broken_rule("bola", db => db.posts.put((3, 1), post_by("bola", "Again", title: "Visits")))
+    == "a removed post stays removed"
 }
 
 test "only a panel member marks a word, in their own name" {
