@@ -19,6 +19,7 @@ import ./state { database, State }
 
 // The only code that can read out marks is access.own_marks, which gives a reader just their own.
 claim never uses State.marks_by except [access.own_marks]
+claim never uses State.with_marks_of
 
 fn main() {
   system.private_file_modes()  // so that this machine's other users can't read what it saves

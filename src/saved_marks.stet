@@ -33,8 +33,15 @@ pub fn State.remove_mark(edit self, member: PanelMember, word: Word) {
   @marks.remove((word, member.id))
 }
 
-// This is for the proofs in secrecy.stet.
+// This is for the proofs in secrecy.stet, which would say nothing if it swapped nothing.
 pub fn State.with_marks_of(self, other: State) -> State {
+  claim identical(result, State { ..self, marks: other.marks })
+  claim every member_id: Text {
+    every word: Word {
+      result.has_marked(member_id, word) == other.has_marked(member_id, word)
+    }
+  }
+
   var swapped = copy self
   swapped.marks = copy other.marks
   swapped

@@ -206,3 +206,11 @@ test "a server doesn't start on an explanation of a word that was never blocked"
 
   expect not db.has_term_for_each_explanation()
 }
+
+test "the proofs of secrecy swap all of the marks, and nothing else" {
+  var other = State {}
+  mark(edit other, "half", "dayo")
+  swapped = sample_state().with_marks_of(other)
+  expect swapped.marks.all().keys() == [("half", "dayo")]
+  expect swapped.is_blocked("placebo") and swapped.posts.size() == 2
+}
