@@ -7,6 +7,8 @@ import ./state { Post, State }
 
 pub fn role_of(user: User) -> Role { roles.with_rank(user.role) }
 
+pub spec fn is_on_panel(user: User) -> Bool { user.role < Role.researcher.rank() }
+
 // Only this module can make one of these, so code that takes one can't skip the check.
 pub check PanelMember { pub readonly id: Text }
 

@@ -25,7 +25,7 @@ spec fn has_blocked_word(db: State, text: Str) -> Bool {
 }
 
 pub fn check_explanation(db: State, word: Word, text: Str) {
-  claim fails == any used in words.all_in(text) { used == word or db.is_blocked(used) }
+  claim succeeds == can_explain(db, word, text)
 
   found = words.all_in(text)
   if found.has(word) {
@@ -35,7 +35,13 @@ pub fn check_explanation(db: State, word: Word, text: Str) {
   check_words(db, found)
 }
 
+pub spec fn can_explain(db: State, word: Word, text: Str) -> Bool {
+  every used in words.all_in(text) { used != word and not db.is_blocked(used) }
+}
+
 pub fn is_usable_explanation(db: State, word: Word, text: Str) -> Bool {
+  claim result == can_explain(db, word, text)
+
   check_explanation(db, word, text) catch _ { return false }
   true
 }

@@ -29,6 +29,21 @@ export mutation propose(
   written: Text,
   change: Edit<Wording?>,
 ) -> Wording? {
+  spec key = words.key(written)
+  claim if change.over(latest_wording(old db, key)) returns some(text) {
+    succeeds
+      == (not access.is_on_panel(user)
+        and (old db).terms.row(key) is not none
+        and (old db).explanations.row(key)?.text != text
+        and blocking.can_explain(old db, key, text))
+  }
+
+  claim if succeeds {
+    change.over(latest_wording(old db, key)) returns some(text)
+      and db.proposals.row(key) == Proposal { text, author_id: user.id }
+      and db.proposals.differs_only_at((old db).proposals, key)
+  }
+
   researcher = access.as_researcher(user)
   word = access.term(db, user, written)
   text =
@@ -44,6 +59,15 @@ export mutation propose(
 
 // The word goes back to its approved explanation, or to having none.
 export mutation withdraw(user: User, edit db: State, written: Text, seen: Seen<Wording>) {
+  spec key = words.key(written)
+  claim succeeds
+    == (not access.is_on_panel(user)
+      and (old db).terms.row(key) is not none
+      and (old db).proposals.row(key)?.text == seen.value)
+  claim if succeeds {
+    db.proposals.row(key) is none and db.proposals.differs_only_at((old db).proposals, key)
+  }
+
   _ = access.as_researcher(user)
   word = access.term(db, user, written)
   proposal =

@@ -20,12 +20,41 @@ pub data Waiting {
   replaces: Text?,  // the word's approved explanation, if it has one already
 }
 
+spec fn may_decide(db: State, user: User, review: Review) -> Bool {
+  access.is_on_panel(user)
+    and db.proposals.row(review.word) is some(proposal)
+    and proposal.text == review.text
+    and proposal.author_id != user.id
+    and proposal.concern is none
+    and blocking.can_explain(db, review.word, review.text)
+}
+
 // The explanations that this member could approve now, in alphabetical order.
 export query waiting(user: User, db: State) -> List<Waiting> {
+  claim succeeds
+  claim if succeeds {
+    every item in result { may_decide(db, user, item.review) }
+  }
+
+  claim if succeeds {
+    every review: Review {
+      if may_decide(db, user, review) {
+        any item in result { item.review == review }
+      }
+    }
+  }
+
   var found = List<Waiting>()
   if access.role_of(user) is not :panel { return found }
   member = access.as_panel_member(user)
-  for word, proposal in db.proposals.all().to_map() {
+  proposals = db.proposals.all().to_map()
+  for word, proposal in proposals {
+    invariant every review: Review {
+      if may_decide(db, user, review) and not _rest.has(review.word) {
+        any item in found { item.review == review }
+      }
+    }
+
     if refusal(db, member, word, proposal) is not none { continue }
     found.push(Waiting {
       review: Review { word, text: proposal.text },
@@ -40,6 +69,12 @@ export query waiting(user: User, db: State) -> List<Waiting> {
 }
 
 export mutation approve(user: User, edit db: State, seen: Seen<Review>) {
+  claim succeeds == may_decide(old db, user, seen.value)
+  claim if succeeds { db.proposals.row(seen.value.word) is none }
+  claim if succeeds {
+    db.explanations.differs_only_at((old db).explanations, seen.value.word)
+  }
+
   claim if succeeds {
     db.explanations.row(seen.value.word)?.text == seen.value.text
       and not db.is_blocked(seen.value.word)
@@ -51,6 +86,10 @@ export mutation approve(user: User, edit db: State, seen: Seen<Review>) {
 }
 
 export mutation send_back(user: User, edit db: State, seen: Seen<Review>, concern: Concern) {
+  claim succeeds == may_decide(old db, user, seen.value)
+  claim if succeeds { db.proposals.row(seen.value.word)?.concern == concern }
+  claim identical(db.explanations, (old db).explanations)
+
   proposal = to_decide(db, access.as_panel_member(user), seen)
   db.proposals.put(seen.value.word, Proposal { ..proposal, concern })
 }
