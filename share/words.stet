@@ -43,6 +43,9 @@ pub fn distinct_in(text: Str) -> List<(Word, Text)> {
 
 // How many times each word is in the text.
 pub fn counts_in(text: Str) -> Map<Word, Size> {
+  claim every word: Word { result.has(word) == all_in(text).has(word) }
+  claim every word, count in result { count == all_in(text).count(it => it == word) }
+
   var counts = Map<Word, Size>()
   for word in all_in(text) { counts.get_or_insert(word, 0) += 1 }
   counts

@@ -8,6 +8,10 @@ import ./usage
 
 // The word may be in any capitals.
 export mutation add(user: User, edit db: State, written: Text) {
+  spec key = words.key(written)
+  claim succeeds == (access.is_on_panel(user) and usage.is_in_a_post(old db, key))
+  claim if succeeds { db.has_marked(user.id, key) }
+
   member = access.as_panel_member(user)
   word = words.key(written)
   spelling = usage.usual_spelling(db, word)
@@ -17,5 +21,8 @@ export mutation add(user: User, edit db: State, written: Text) {
 }
 
 export mutation take_back(user: User, edit db: State, written: Text) {
+  claim succeeds == access.is_on_panel(user)
+  claim if succeeds { not db.has_marked(user.id, words.key(written)) }
+
   db.remove_mark(access.as_panel_member(user), words.key(written))
 }

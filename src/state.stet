@@ -40,13 +40,28 @@ pub data Post {
   is_edited: Bool = false,
 }
 
+pub spec fn Post.has_word(self, word: Word) -> Bool {
+  @writing is some(writing) and words.all_in(writing.text()).has(word)
+}
+
 // Finds the posts that have a word, and totals its uses.
 pub data PostIndexes { word: store.Index<Word> }
 
 pub PostIndexes is store.Indexes<(Int, Int), Post> {
   fn add_keys(edit self, _place: (Int, Int), post: Post) {
+    claim every word: Word {
+      @word.has(word) == ((old @word).has(word) or post.has_word(word))
+    }
+
     writing = post.writing else return
-    for word, count in words.counts_in(writing.text()) { @word.add_amount(word, count) }
+    counts = words.counts_in(writing.text())
+    for word, count in counts {
+      invariant every other: Word {
+        @word.has(other) == ((old @word).has(other) or (counts.has(other) and not _rest.has(other)))
+      }
+
+      @word.add_amount(word, count)
+    }
   }
 }
 

@@ -1,20 +1,37 @@
 // How and where a word is used in the posts.
 import unicode
 import ../share/words { Piece, Word }
-import ./state { State }
+import ./state { Post, State }
 
 // How to show the word by itself, or none if no post has it. That's its commonest spelling in its
 // first posts, and in a tie the plainest, so "placebo" beats "Placebo's". It doesn't depend on
 // which post the word was marked in, since that could hint at who marked it.
 pub fn usual_spelling(db: State, word: Word) -> Text? {
+  claim (result is not none) == is_in_a_post(db, word)
+
+  commonest_spelling(db.posts.all_with_key(it => it.word, word).limit(20).values(), word)
+}
+
+pub spec fn is_in_a_post(db: State, word: Word) -> Bool {
+  any place: (Int, Int) { db.posts.row(place) is some(post) and post.has_word(word) }
+}
+
+fn commonest_spelling(posts: [Post], word: Word) -> Text? {
+  claim (result is not none) == any post in posts { post.has_word(word) }
+
   var counts = Map<Text, Int>()
-  for post in db.posts.all_with_key(it => it.word, word).limit(20).values() {
-    for piece in words.split(post.writing?.text() else "") {
-      if piece.word == word { counts.get_or_insert(piece.text, 0) += 1 }
-    }
+  for spelling in posts.flat_map(post => spellings_in(post, word)) {
+    counts.get_or_insert(spelling, 0) += 1
   }
 
   counts.keys().min_by(it => (-counts[it], it.size, it.char_list().count(unicode.is_upper)))
+}
+
+fn spellings_in(post: Post, word: Word) -> List<Text> {
+  claim result.is_empty() == not post.has_word(word)
+
+  writing = post.writing else return []
+  words.split(writing.text()).filter(piece => piece.word == word).map(piece => piece.text)
 }
 
 // A post's first use of a word, with a little of what's around it.
