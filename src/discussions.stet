@@ -2,6 +2,7 @@
 import server/backend { Now, User }
 import ../share/roles { Role }
 import ./access
+import ./blocking
 import ./posts
 import ./state { Body, State, Title, Writing }
 import ./usage
@@ -64,6 +65,10 @@ fn summarize(db: State, user: User, id: Int, last_posted_at: Moment) -> Summary 
 
 // Returns the new discussion's id.
 export mutation start(user: User, edit db: State, now: Now, opening: Opening) -> Int {
+  spec writing = Writing { title: opening.title, body: opening.body }
+  claim fails == blocking.is_stopped(old db, user, writing)
+  claim if succeeds { db.posts.row((result, 1))?.writing == writing }
+
   id = db.discussion_count() + 1
   posts.add(edit db, user, now, (id, 1), Writing { title: opening.title, body: opening.body })
   id

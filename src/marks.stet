@@ -1,9 +1,9 @@
 // Marking a word as unfamiliar, and taking that back.
 import calls
 import server/backend { User }
-import ../share/words
+import ../share/words { Word }
 import ./access
-import ./state { State }
+import ./state { State, Term }
 import ./usage
 
 // The word may be in any capitals.
@@ -11,6 +11,16 @@ export mutation add(user: User, edit db: State, written: Text) {
   spec key = words.key(written)
   claim succeeds == (access.is_on_panel(user) and usage.is_in_a_post(old db, key))
   claim if succeeds { db.has_marked(user.id, key) }
+
+  // Outside the marks, all that it can leave is a blocked word, spelled as it is in the posts.
+  claim db.differs_only_in_marks_and_terms(old db)
+  claim every other: Word {
+    other == key or db.terms.row(other) == (old db).terms.row(other)
+  }
+
+  claim db.terms.row(key) == (old db).terms.row(key)
+    or (usage.usual_spelling(old db, key) is some(usual)
+      and db.terms.row(key) == Term { spelling: usual })
 
   member = access.as_panel_member(user)
   word = words.key(written)

@@ -40,6 +40,11 @@ export query in_discussion(user: User, db: State, discussion: Int) -> List<Shown
 }
 
 export mutation reply(user: User, edit db: State, now: Now, discussion: Int, body: Body) {
+  spec size = (old db).posts.count_under(discussion)
+  spec writing = Writing { title: none, body }
+  claim succeeds == (size > 0 and not blocking.is_stopped(old db, user, writing))
+  claim if succeeds { db.posts.row((discussion, size + 1))?.writing == writing }
+
   position = access.discussion(db, user, discussion).size + 1
   add(edit db, user, now, (discussion, position), Writing { title: none, body })
 }
@@ -58,6 +63,17 @@ export mutation rewrite(
   position: Int,
   change: Edit<Writing>,
 ) -> Writing {
+  spec place = (discussion, position)
+  claim if (old db).posts.row(place) is some(was)
+      and was.writing is some(before)
+      and change.over(before) returns after {
+    succeeds
+        == (was.author_id == user.id
+          and (after.title is none) == (before.title is none)
+          and (after == before or not blocking.is_stopped(old db, user, after)))
+      and if succeeds { db.posts.row(place)?.writing == after }
+  }
+
   post = access.post_to_change(db, user, (discussion, position), :rewrite)
   saved = post.writing else fail calls.invalid("That post has been removed.")
   writing = change.over(saved)

@@ -9,6 +9,10 @@ pub spec fn State.has_marked(self, member_id: Str, word: Word) -> Bool {
   @marks.row((word, member_id)) is not none
 }
 
+pub spec fn State.differs_only_in_marks_and_terms(self, was: State) -> Bool {
+  identical(self, State { ..was, marks: @marks, terms: @terms })
+}
+
 // The member's own marks, in alphabetical order.
 pub fn State.marks_by(self, member: PanelMember) -> Map<Word, Mark> {
   claim every word, _ in result { @has_marked(member.id, word) }

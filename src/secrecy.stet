@@ -13,6 +13,7 @@ import ./posts
 import ./ranking
 import ./reviews { Review }
 import ./state { Body, State, Wording, Writing }
+import ./usage
 
 type Outcome<T> = replied(T) | refused(CallError) | failed(error.Error)
 
@@ -225,6 +226,13 @@ pub fn marking_hides_marks(db: State, other: State, user: User, written: Text) -
   before = effect(db, (edit draft) => marks.add(user, edit draft, written))
   after = effect(db.with_marks_of(other), (edit draft) => marks.add(user, edit draft, written))
   proof_only(identical(before.reply, after.reply))
+}
+
+// marks.add claims that this spelling is all that it saves with a blocked word.
+pub fn spelling_hides_marks(db: State, other: State, word: Text) -> Bool fails nothing {
+  claim result
+
+  usage.usual_spelling(db, word) == usage.usual_spelling(db.with_marks_of(other), word)
 }
 
 // ## Who decided
