@@ -19,7 +19,19 @@ pub fn Vocabulary.explanation_of(self, word: Word) -> Text? { @entries.get(word)
 pub fn Vocabulary.spelling_of(self, word: Word) -> Text { @entries.get(word)?.spelling else word }
 
 // The words in a draft that would stop this reader from posting it, each once.
-pub fn Vocabulary.forbidden_in(self, draft: Str) -> List<Word> {
-  if @is_on_panel { return [] }
-  words.counts_in(draft).keys().filter(word => @is_blocked(word))
+pub fn Vocabulary.forbidden_in(self, body: Str, title: Str = "") -> List<Word> {
+  claim every word: Word {
+    result.has(word)
+      == (not @is_on_panel
+        and @is_blocked(word)
+        and (words.all_in(title).has(word) or words.all_in(body).has(word)))
+  }
+
+  var found = List<Word>()
+  if @is_on_panel { return found }
+  for word in Set.of(words.all_in(title) + words.all_in(body)) {
+    if @is_blocked(word) { found.push(word) }
+  }
+
+  found
 }

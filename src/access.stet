@@ -32,7 +32,10 @@ pub fn as_researcher(user: User) -> Researcher {
 
 // The words that the user has marked, with their spellings. A researcher has none.
 pub fn own_marks(db: State, user: User) -> Map<Word, Text> {
-  claim every word, _ in result { db.has_marked(user.id, word) }
+  claim every word: Word {
+    result.has(word) == (is_on_panel(user) and db.has_marked(user.id, word))
+  }
+
   claim if user.role >= Role.researcher.rank() { result.is_empty() }
 
   var spellings = Map<Word, Text>()

@@ -5,11 +5,30 @@ import ../share/progress { Progress }
 import ../share/vocabulary { Entry, Vocabulary }
 import ../share/words { Word }
 import ./access
+import ./blocking
 import ./explanations { Wording }
-import ./state { State }
+import ./state { State, Writing }
 import ./usage { Excerpt }
 
 export query for_reader(user: User, db: State) -> Vocabulary {
+  claim succeeds and result.is_on_panel == access.is_on_panel(user)
+  claim succeeds and every word: Word { result.is_blocked(word) == db.is_blocked(word) }
+
+  // It has no explanation but an approved one, and leaves none of those out.
+  claim succeeds and every word: Word {
+    if result.explanation_of(word) is some(text) { db.explanations.row(word)?.text == text }
+  }
+
+  claim if db.explains_only_terms() {
+    succeeds and every word: Word {
+      result.explanation_of(word) == db.explanations.row(word)?.text
+    }
+  }
+
+  claim succeeds and every word: Word {
+    result.own_marks.has(word) == (access.is_on_panel(user) and db.has_marked(user.id, word))
+  }
+
   Vocabulary {
     entries: entries(db),
     is_on_panel: access.role_of(user) is :panel,
@@ -24,6 +43,17 @@ fn entries(db: State) -> Map<Word, Entry> {
   }
 
   found
+}
+
+// Nothing calls this. It proves that the page warns of a draft just when the server would refuse
+// it.
+pub fn warns_of_each_refusal(db: State, user: User, writing: Writing) -> Bool fails nothing {
+  claim result
+
+  known = for_reader(user, db) catch _ { return false }
+  warned = known.forbidden_in(writing.body, title: writing.title else "")
+  blocking.check_post(db, user, writing) catch _ { return not warned.is_empty() }
+  warned.is_empty()
 }
 
 // `concern` says why the latest wording was sent back, if it was.

@@ -15,10 +15,20 @@ pub spec fn State.differs_only_in_marks_and_terms(self, was: State) -> Bool {
 
 // The member's own marks, in alphabetical order.
 pub fn State.marks_by(self, member: PanelMember) -> Map<Word, Mark> {
-  claim every word, _ in result { @has_marked(member.id, word) }
+  claim every word: Word { result.get(word) == @marks.row((word, member.id)) }
 
   var own = Map<Word, Mark>()
-  for row in @marks.all_with_key(it => it.member, member.id) { own[row.key().0] = row.value() }
+  rows = @marks.all_with_key(it => it.member, member.id).to_map()
+  prove every key, _ in rows { key.1 == member.id }
+  prove every word: Word { rows.get((word, member.id)) == @marks.row((word, member.id)) }
+  for key, mark in rows {
+    invariant every word: Word {
+      own.get(word) == if _rest.has((word, member.id)) { none } else { rows.get((word, member.id)) }
+    }
+
+    own[key.0] = mark
+  }
+
   own
 }
 

@@ -10,7 +10,7 @@ import ./layout { Field, Shell }
 view NewDiscussion() at "/discussions/new" in Shell {
   live known = await Server.glossary.for_reader()
   var draft = Draft<Opening>.blank()
-  live blocked = @known.forbidden_in("{@draft.title.text()} {@draft.body.text()}")
+  live blocked = @known.forbidden_in(@draft.body.text(), title: @draft.title.text())
 
   <title>"Start a discussion"</title>
   <h1>"Start a discussion"</h1>

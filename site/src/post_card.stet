@@ -74,7 +74,7 @@ view Byline(post: ShownPost) {
 
 view PostEditor(discussion: Int, position: Int, writing: Writing, known: Vocabulary, on.close) {
   var draft = Draft.of(writing)
-  live blocked = known.forbidden_in("{@draft.title.text()} {@draft.body.text()}")
+  live blocked = known.forbidden_in(@draft.body.text(), title: @draft.title.text())
 
   <form
     edits={edit @draft}
