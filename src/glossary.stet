@@ -80,8 +80,8 @@ export query details(user: User, db: State, written: Text) -> Details {
     proposed: proposal?.text,
     author: author_id.map(id => db.name_of(id)),
     concern: proposal?.concern,
-    uses: db.posts.sum_by(it => it.word, word),
-    post_count: db.posts.count_by(it => it.word, word),
+    uses: db.uses_of(word),
+    post_count: db.post_count_of(word),
     excerpts: usage.excerpts(db, word, 5),
   }
 }

@@ -1,6 +1,7 @@
 // The researchers' list of words to explain. Nothing here depends on who marked a word, or on how
 // many did.
 import fields
+import text_search
 import server/backend { User }
 import ../share/progress { Progress }
 import ../share/words { Word }
@@ -17,6 +18,7 @@ pub Ranked is fields.Fields
 pub data Worklist { unexplained: List<Ranked>, to_reword: List<Ranked> }
 
 export query worklist(user: User, db: State) -> Worklist {
+  claim fails == access.is_on_panel(user)
   claim if succeeds {
     every row in result.unexplained { db.is_blocked(row.word) }
   }
@@ -31,7 +33,14 @@ export query worklist(user: User, db: State) -> Worklist {
 
   claim if succeeds {
     every i in 1..result.unexplained.size {
-      result.unexplained[i - 1].uses >= result.unexplained[i].uses
+      are_in_order(result.unexplained[i - 1], result.unexplained[i])
+    }
+  }
+
+  claim if succeeds { result.unexplained.all_distinct(row => row.word) }
+  claim if succeeds {
+    every row in result.unexplained {
+      row.uses == db.uses_of(row.word) and row.post_count == db.post_count_of(row.word)
     }
   }
 
@@ -47,16 +56,22 @@ fn describe(db: State, word: Word) -> Ranked {
   Ranked {
     word,
     spelling: db.spelling_of(word),
-    uses: db.posts.sum_by(it => it.word, word),
-    post_count: db.posts.count_by(it => it.word, word),
+    uses: db.uses_of(word),
+    post_count: db.post_count_of(word),
     progress: explanations.progress_of(db, word),
   }
 }
 
-// The sort is stable, so ties stay in the table's order, which is alphabetical.
+spec fn are_in_order(first: Ranked, second: Ranked) -> Bool {
+  first.uses > second.uses
+    or (first.uses == second.uses and text_search.fold(first.word) <= text_search.fold(second.word))
+}
+
+// Ties go in alphabetical order. Without the fold, a word that begins with an accented letter would
+// come after Z.
 fn most_used_first(rows: [Ranked]) -> List<Ranked> {
   claim is_permutation(result, rows)
-  claim every i in 1..result.size { result[i - 1].uses >= result[i].uses }
+  claim every i in 1..result.size { are_in_order(result[i - 1], result[i]) }
 
-  rows.sorted_by(row => -row.uses)
+  rows.sorted_by(row => (-row.uses, text_search.fold(row.word)))
 }

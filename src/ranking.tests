@@ -35,6 +35,18 @@ test "blocked words are ranked by their uses, and not by their posts or marks" w
   })
 }
 
+test "words that tie are in alphabetical order, whatever their accents" with test_tabs {
+  play(() => {
+    study = new_study()
+    tied: List<Text> = ["àrùn", "dose", "ƙwaƙwalwa", "memory", "ọpọlọ", "scan", "zinc"]
+    study.bola.send(Server.posts.reply(1, tied.reversed().join(" ")))
+    for word in tied + ["placebo"] { study.block(word) }
+    ranked = ["placebo"] + tied
+    expect study.ada.send(Server.ranking.worklist()).unexplained.map(it => it.word) == ranked
+    expect study.ada.open_tab("/to-explain").texts(css(".ranking .headword")) == ranked
+  })
+}
+
 test "the counts follow edits and removals, and a word with no uses left stays blocked" {
   play(() => {
     study = new_study()

@@ -123,6 +123,19 @@ pub fn State.is_blocked(self, word: Word) -> Bool {
 
 pub fn State.spelling_of(self, word: Word) -> Text { @terms.get(word)?.spelling else word }
 
+// In every title and post that hasn't been removed.
+pub fn State.uses_of(self, word: Word) -> Size { @posts.sum_by(it => it.word, word) }
+
+pub fn State.post_count_of(self, word: Word) -> Int {
+  spec counted = @posts.rows_with(it => it.word, word)
+  claim result == min(counted.size(), 1 << 50)
+  claim every place: (Int, Int) {
+    counted.has(place) == (@posts.row(place) is some(post) and post.has_word(word))
+  }
+
+  @posts.count_by(it => it.word, word)
+}
+
 pub fn State.discussion_count(self) -> Int {
   @posts.all().reversed().limit(1).keys().first()?.0 else 0
 }
