@@ -1,0 +1,287 @@
+// Runs random calls on the real server and on a plain model of NOTES.md, and compares whether each
+// is accepted, and all that the readers are then sent. The model shares no code with the server.
+import calls { Edit, Seen }
+import random
+import server/scenarios { Reply, TestClient, kill, start }
+import ../share/words { plain_words }
+import ./account { signed_in }
+import ./discussions { starting }
+import ./explanations { Wording, proposing }
+import ./glossary
+import ./main { play }
+import ./marks
+import ./people { invited, panel_member, researcher }
+import ./posts { Writing }
+import ./ranking
+import ./reviews { approving, sending_back }
+
+// Efe starts on the panel, and changes sides.
+type Person = ada | bola | dayo | efe | coordinator
+
+// There are few words, so that the steps often meet. They're in alphabetical order.
+const alphabet: List<Text> = ["dose", "ma'aikata", "ọpọlọ", "scan", "scans"]
+
+const spellings: List<Text> = [
+  "dose", "Dose’s", "Maʼaikata", "ọpọlọ", "ỌPỌLỌ", "scan", "SCAN", "scans",
+]
+
+data ModelPost { discussion: Int, position: Int, author: Person, writing: Writing? }
+data ModelProposal { text: Wording, author: Person, is_sent_back: Bool = false }
+
+data Model {
+  is_efe_on_panel: Bool = true,
+  posts: List<ModelPost> = [],
+  marks: Set<(Person, Text)> = Set(),
+  asked_about: Set<Text> = Set(),
+  proposals: Map<Text, ModelProposal> = Map(),
+  approved: Map<Text, Wording> = Map(),
+}
+
+fn Model.is_on_panel(self, who: Person) -> Bool {
+  who is :bola | :dayo or (who is :efe and @is_efe_on_panel)
+}
+
+fn Model.is_blocked(self, word: Text) -> Bool { @asked_about.has(word) and not @approved.has(word) }
+
+fn words_of(writing: Writing?) -> List<Text> {
+  plain_words(writing?.title else "") + plain_words(writing?.body else "")
+}
+
+fn Model.uses(self, word: Text) -> Int {
+  @posts.sum(post => words_of(post.writing).count(used => used == word))
+}
+
+fn Model.may_post(self, who: Person, writing: Writing) -> Bool {
+  @is_on_panel(who) or not words_of(writing).any(word => @is_blocked(word))
+}
+
+fn Model.is_plain(self, word: Text, text: Str) -> Bool {
+  not plain_words(text).any(used => used == word or @is_blocked(used))
+}
+
+fn Model.may_decide(self, who: Person, word: Text) -> Bool {
+  proposal = @proposals.get(word) else return false
+  @is_on_panel(who)
+    and proposal.author != who
+    and not proposal.is_sent_back
+    and @is_plain(word, proposal.text)
+}
+
+// ## The steps
+
+type Action =
+  | start
+  | reply
+  | rewrite
+  | remove
+  | mark
+  | take_back
+  | propose
+  | withdraw
+  | approve
+  | send_back
+
+// Each action takes what it needs from here.
+data Step { who: Person, action: Action, written: Text, title: Text, text: Text, post_index: Int }
+
+fn any_text(edit rng: random.Rng) -> Text {
+  var text = "Well"
+  for _ in 0..rng.below(3) {
+    text.add("{[" ", "-", ",\n"][rng.below(3)]}{spellings[rng.below(spellings.size)]}")
+  }
+
+  text
+}
+
+fn any_step(edit rng: random.Rng, model: Model, action: Action) -> Step {
+  Step {
+    who: Person.all[rng.below(Person.all.size)],
+    action,
+    written: spellings[rng.below(spellings.size)],
+    title: any_text(edit rng),
+    text: any_text(edit rng),
+    post_index: rng.below(max(1, model.posts.size)),
+  }
+}
+
+// Left to chance, few runs would get as far as an approval. So marks and explanations come more
+// often, and this looks for a step that's allowed as often as for one that's refused.
+fn next_step(edit rng: random.Rng, model: Model) -> Step {
+  actions = Action.all[..] + [Action.mark, :mark, :propose, :propose, :approve]
+  action = if model.posts.is_empty() { :start } else { actions[rng.below(actions.size)] }
+  var step = any_step(edit rng, model, action)
+  should_be_allowed = rng.below(2) == 0
+  for _ in 0..30 {
+    var trial = copy model
+    if trial.apply(step) == should_be_allowed { break }
+    step = any_step(edit rng, model, action)
+  }
+
+  step
+}
+
+const step_count = 150
+
+test "the steps reach every action, both allowed and refused" {
+  var seen = Map<(Action, Bool), Int>()
+  for seed in 0..10 {
+    var rng = random.new(u64(seed)), model = Model {}
+    for _ in 0..step_count {
+      step = next_step(edit rng, model)
+      seen.get_or_insert((step.action, model.apply(step)), 0) += 1
+    }
+  }
+
+  expect seen.size == 2 * Action.all.size and seen.all((_, count) => count >= 5)
+}
+
+// Returns whether the step is allowed, and changes nothing if it isn't.
+fn Model.apply(edit self, step: Step) -> Bool {
+  Step { who, text, .. } = step
+  word = plain_words(step.written)[0]
+  match step.action {
+    :start | :reply => {
+      is_reply = step.action is :reply
+      writing = Writing { title: if is_reply { none } else { step.title }, body: text }
+      if not @may_post(who, writing) { return false }
+      discussion = if is_reply {
+        @posts[step.post_index].discussion
+      } else {
+        @posts.count(it => it.position == 1) + 1
+      }
+
+      position = @posts.count(it => it.discussion == discussion) + 1
+      @posts.push(ModelPost { discussion, position, author: who, writing })
+    }
+    :rewrite => {
+      post = copy @posts[step.post_index]
+      was = post.writing else return false
+      writing = Writing { ..was, body: text }
+      if post.author != who or (writing != was and not @may_post(who, writing)) { return false }
+      @posts[step.post_index].writing = writing
+    }
+    :remove => {
+      if @posts[step.post_index].author != who and who is not :coordinator { return false }
+      @posts[step.post_index].writing = none
+    }
+    :mark => {
+      if not @is_on_panel(who) or @uses(word) == 0 { return false }
+      _ = @marks.add((who, word))
+      if Person.all.count(it => @marks.has((it, word))) >= 2 { _ = @asked_about.add(word) }
+    }
+    :take_back => {
+      if not @is_on_panel(who) { return false }
+      _ = @marks.swap_remove((who, word))
+    }
+    :propose => {
+      if @is_on_panel(who) or not @asked_about.has(word) { return false }
+      if not @is_plain(word, text) or @approved.get(word) == text { return false }
+      @proposals[word] = ModelProposal { text, author: who }
+    }
+    :withdraw => {
+      if @is_on_panel(who) or not @proposals.has(word) { return false }
+      _ = @proposals.swap_remove(word)
+    }
+    :approve => {
+      if not @may_decide(who, word) { return false }
+      @approved[word] = @proposals[word].text
+      _ = @proposals.swap_remove(word)
+    }
+    :send_back => {
+      if not @may_decide(who, word) { return false }
+      @proposals[word].is_sent_back = true
+    }
+  }
+
+  true
+}
+
+// Sends the step from a screen that's up to date.
+fn send(client: TestClient, step: Step, model: Model) -> Reply {
+  Step { written, text, .. } = step
+  if step.action is :start { return client.post_call(starting(step.title, text)) }
+  ModelPost { discussion, position, writing, .. } = model.posts[step.post_index]
+  shown = writing else Writing { title: none, body: "Removed" }
+  word = plain_words(written)[0]
+  latest = model.proposals.get(word)?.text else model.approved.get(word)
+  proposed: Wording = model.proposals.get(word)?.text else "Nothing"
+  match step.action {
+    :start => never
+    :reply => client.post_call(Server.posts.reply(discussion, text))
+    :rewrite => client.post_call(Server.posts.rewrite(discussion, position, Edit.of(shown, Writing {
+      ..shown,
+      body: text,
+    })))
+    :remove => client.post_call(Server.posts.remove(discussion, position, Seen.of(shown)))
+    :mark => client.post_call(Server.marks.add(written))
+    :take_back => client.post_call(Server.marks.take_back(written))
+    :propose => client.post_call(proposing(written, text, was: latest))
+    :withdraw => client.post_call(Server.explanations.withdraw(written, Seen.of(proposed)))
+    :approve => client.post_call(approving(word, proposed))
+    :send_back => client.post_call(sending_back(word, proposed))
+  }
+}
+
+// ## What the readers are sent
+
+fn expect_words(client: TestClient, who: Person, model: Model) {
+  known = client.send(Server.glossary.for_reader())
+  expect known.entries.size == model.asked_about.size
+  for word in alphabet {
+    expect known.is_blocked(word) == model.is_blocked(word)
+    expect known.explanation_of(word) == model.approved.get(word)
+    expect known.own_marks.has(word) == (model.is_on_panel(who) and model.marks.has((who, word)))
+  }
+
+  expect client.send(Server.reviews.waiting()).map(it => it.review.word).sorted()
+    == alphabet.filter(word => model.may_decide(who, word)).sorted()
+}
+
+fn expect_ranking(researcher: TestClient, model: Model) {
+  ranked = alphabet.filter(word => model.is_blocked(word)).sorted_by(word => -model.uses(word))
+  expect researcher.send(Server.ranking.worklist()).unexplained
+      .map(it => (it.word, Int(it.uses), it.post_count))
+    == ranked.map(
+      word => (word, model.uses(word), Int(model.posts.count(it => words_of(it.writing).has(word))))
+    )
+}
+
+fn expect_posts(reader: TestClient, model: Model) {
+  for discussion in 1..=model.posts.count(it => it.position == 1) {
+    expect reader.send(Server.posts.in_discussion(discussion)).map(it => it.writing)
+      == model.posts.filter(it => it.discussion == discussion).map(it => it.writing)
+  }
+}
+
+test "the server agrees with a plain model of the forum" (seed: u64) with scenarios {
+  set_time_limit(5m)
+  play(() => {
+    ((efe, efe_id), coordinator) = (invited("efe"), signed_in("admin"))
+    clients = [researcher("ada"), panel_member("bola"), panel_member("dayo"), efe, copy coordinator]
+    var rng = random.new(seed), model = Model {}
+    for number in 1..=step_count {
+      step = next_step(edit rng, model)
+      client = clients[Int(step.who)]
+      status = send(client, step, model).status()
+      is_allowed = model.apply(step)
+      expect if is_allowed { status == 200 } else { status is 400 | 403 | 404 }
+
+      if number % 20 == 0 {
+        model.is_efe_on_panel = not model.is_efe_on_panel
+        coordinator.send(
+          Server.people.set_role(efe_id, if model.is_efe_on_panel { :panel } else { :researcher })
+        )
+      }
+
+      if number == 110 {
+        kill()
+        start([])
+      }
+
+      expect_words(client, step.who, model)
+      expect_ranking(coordinator, model)
+    }
+
+    expect_posts(coordinator, model)
+  })
+}
