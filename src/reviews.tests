@@ -209,3 +209,27 @@ test "a new wording is shown with the one that it would replace" with test_tabs 
     expect tab.is_visible("It would replace: “A dummy pill.”")
   })
 }
+
+test "an explanation appears beside its word in a review, an excerpt and a word's dialog"
+    with test_tabs {
+  play(() => {
+    study = new_study()
+    explain(study, "placebo", "A pill for the cohort.")
+    explain(study, "cohort", "A group.")
+    _ = study.ada.send(proposing("placebo", "The cohort's sweet.", was: "A pill for the cohort."))
+    approved_text = "A pill for the cohort (A group.)."
+    excerpt = "Half of the cohort (A group.) gets a placebo (A pill for the cohort.), then an MRI."
+
+    tab = study.dayo.open_tab("/to-check")
+    expect tab.texts(css(".meaning")) == ["The cohort's (A group.) sweet."]
+    expect tab.texts(css(".replaces")) == ["It would replace: “{approved_text}”"]
+    expect tab.texts(css(".excerpt p")) == [excerpt]
+
+    tab.visit("/words/placebo")
+    expect tab.texts(css(".meaning")) == [approved_text]
+      and tab.texts(css(".excerpt p")) == [excerpt]
+    tab.visit("/discussions/1")
+    tab.click(css(".body .word", text: "placebo"))
+    expect tab.texts(css("dialog .meaning")) == [approved_text]
+  })
+}

@@ -43,7 +43,7 @@ view ReviewCard(item: Waiting, known: Vocabulary) {
       <p class="meaning"><Prose text={item.review.text} known={known}/></p>
     </div>
     if item.replaces is some(current) {
-      <p class="muted replaces">"It would replace: “{current}”"</p>
+      <p class="muted replaces">"It would replace: “" <Prose text={current} known={known}/> "”"</p>
     }
     if @is_unclear {
       <form
