@@ -148,6 +148,25 @@ test "of two members who decide at the same moment, one does and the other is to
   })
 }
 
+test "an approval that races a rewording never approves the wording that wasn't read" {
+  play(() => {
+    study = study_with_proposal()
+    simulate(only: [], () => {
+      replies = tasks.map_index(2, i => match i {
+        0 => study.bola.post_call(approving("placebo", dummy))
+        else => study.ada.post_call(proposing("placebo", "An inert pill.", was: dummy))
+      })
+
+      expect replies[1].status() == 200 and queue(study.dayo) == ["An inert pill."]
+      if replies[0].status() == 200 {
+        expect approved(study, "placebo") == dummy
+      } else {
+        expect replies[0].contains("changed_elsewhere") and study.blocked() == ["placebo"]
+      }
+    })
+  })
+}
+
 test "an approval is saved whole, even if the server crashes or its disk fails" {
   play(() => {
     study = study_with_proposal()
