@@ -40,7 +40,8 @@ export mutation propose(
 
   claim if succeeds {
     change.over(latest_wording(old db, key)) returns some(text)
-      and db.proposals.row(key) == Proposal { text, author_id: user.id }
+      and db.proposals.row(key) is some(saved)
+      and (saved.text == text and saved.concern is none)
       and db.proposals.differs_only_at((old db).proposals, key)
   }
 
@@ -53,7 +54,14 @@ export mutation propose(
   }
 
   blocking.check_explanation(db, word, text)
-  db.proposals.put(word, Proposal { text, author_id: researcher.id })
+
+  // Words that are sent again are still their writer's, who therefore can't ever approve them.
+  author_id = match db.proposals.get(word) {
+    some(previous) if previous.text == text => previous.author_id
+    else => researcher.id
+  }
+
+  db.proposals.put(word, Proposal { text, author_id })
   text
 }
 

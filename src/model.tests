@@ -176,7 +176,8 @@ fn Model.apply(edit self, step: Step) -> Bool {
     :propose => {
       if @is_on_panel(who) or not @asked_about.has(word) { return false }
       if not @is_plain(word, text) or @approved.get(word) == text { return false }
-      @proposals[word] = ModelProposal { text, author: who }
+      author = if @proposals.get(word)?.text == text { @proposals[word].author } else { who }
+      @proposals[word] = ModelProposal { text, author }
     }
     :withdraw => {
       if @is_on_panel(who) or not @proposals.has(word) { return false }

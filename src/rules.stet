@@ -168,15 +168,16 @@ fn blocks_only_at_two(before: State, after: State) -> Bool {
 
 // ## Explanations
 
-// Clearing a concern is sending the explanation again, so it counts as writing it.
+// Any researcher may send the same words again, which clears a concern, but they keep their author.
 fn proposes_as_researcher(before: State, after: State, actor: Actor) -> Bool {
   after.proposals.all_changes(before.proposals, (_, old_proposal, new_proposal) => {
     proposal = new_proposal else return true
-    is_only_sent_back = old_proposal is some(previous)
-      and proposal.concern is not none
-      and (proposal.author_id, proposal.text) == (previous.author_id, previous.text)
-
-    is_only_sent_back or (proposal.author_id == actor.id and actor.role is not :panel)
+    if old_proposal is some(previous) and previous.text == proposal.text {
+      proposal.author_id == previous.author_id
+        and (proposal.concern is not none or actor.role is not :panel)
+    } else {
+      proposal.author_id == actor.id and actor.role is not :panel
+    }
   })
 }
 

@@ -171,8 +171,9 @@ test "only a panel member sends back an explanation, and only someone else's" {
 
 test "only a researcher sends an explanation again, and sending it back can't reword it" {
   rule = "only a researcher writes an explanation, in their own name"
-  expect broken_rule("ada", db => send_back(edit db, "gene", concern: none)) is none
-  expect broken_rule(each("bola", "chidi"), db => send_back(edit db, "gene", concern: none)) == rule
+  expect broken_rule(each("ada", "chidi"), db => send_back(edit db, "gene", concern: none)) is none
+  expect broken_rule("bola", db => send_back(edit db, "gene", concern: none)) == rule
+  expect broken_rule("chidi", db => propose(edit db, "gene", "DNA.", author_id: "chidi")) == rule
   expect broken_rule("bola", db => {
     propose(edit db, "placebo", "Other words.")
     send_back(edit db, "placebo")
