@@ -12,6 +12,8 @@ pub table Role.rank(self) -> Int {
   :coordinator => 5
 }
 
+expect Role.all.map(role => role.rank()) == [0, 1, 5]  // as saved accounts have them
+
 pub fn with_rank(rank: Int) -> Role {
   claim every role: Role {
     if rank == role.rank() { result == role }

@@ -19,8 +19,6 @@ pub fn State.marks_by(self, member: PanelMember) -> Map<Word, Mark> {
 
   var own = Map<Word, Mark>()
   rows = @marks.all_with_key(it => it.member, member.id).to_map()
-  prove every key, _ in rows { key.1 == member.id }
-  prove every word: Word { rows.get((word, member.id)) == @marks.row((word, member.id)) }
   for key, mark in rows {
     invariant every word: Word {
       own.get(word) == if _rest.has((word, member.id)) { none } else { rows.get((word, member.id)) }

@@ -1,4 +1,4 @@
-// Proofs that researchers never see who marked a word. Nothing calls these. Each calls an export,
+// Proofs that nobody is shown who else marked a word. Nothing calls these. Each calls an export,
 // swaps every mark in the store for any others at all, and shows that the reply is the same.
 import calls { CallError, Edit, Seen }
 import error
@@ -37,6 +37,17 @@ pub fn vocabulary_hides_marks(db: State, other: State, user: User) -> ProofOnly<
   swapped = db.with_marks_of(other)
   before = outcome(() => glossary.for_reader(user, db))
   after = outcome(() => glossary.for_reader(user, swapped))
+  proof_only(identical(before, after))
+}
+
+// The rest of that reply is the same for a panel member too. glossary.for_reader claims that the
+// marks in it are exactly their own.
+pub fn entries_hide_marks(db: State, other: State, user: User) -> ProofOnly<Bool> fails nothing {
+  claim result
+
+  swapped = db.with_marks_of(other)
+  before = outcome(() => glossary.for_reader(user, db).entries)
+  after = outcome(() => glossary.for_reader(user, swapped).entries)
   proof_only(identical(before, after))
 }
 

@@ -196,7 +196,7 @@ test "only a word that has been blocked is explained" {
     == "only a word that has been blocked is explained"
 }
 
-test "a server doesn't start on an explanation of a word that was never blocked" {
+test "the check at a start finds an explanation of a word that was never blocked" {
   var db = sample_state()
   expect db.has_term_for_each_explanation()
   if each(true, false) {
@@ -214,4 +214,13 @@ test "the proofs of secrecy swap all of the marks, and nothing else" {
   swapped = sample_state().with_marks_of(other)
   expect swapped.marks.all().keys() == [("half", "dayo")]
   expect swapped.is_blocked("placebo") and swapped.posts.size() == 2
+}
+
+// As at a start, no word was blocked before.
+test "and the invariants make that check" {
+  var db = State {}, tx = saved_state.fake_tx("ada", Moment.epoch())
+  approve(edit db, "half", "A part.")
+  saved_state.run_rules(db, db, edit tx)
+  expect tx.broken_rule.map(error => "{error.text()}")
+    == "every saved explanation is of a word that has been blocked"
 }
