@@ -7,6 +7,8 @@ The brief is silent on these. Each has the answer that the app gives today.
 2. **What if an approved explanation contains a word that is blocked later?** It stays, as an old post does, and researchers are asked to reword it. Taking it down would let one block undo explanations that people rely on.
 3. **What if the panel is tiny?** With only two members, a block tells researchers that both marked the word. The People screen warns the coordinator while there are fewer than four.
 4. **Can a phrase be marked?** No. A hyphen separates words, so blocking "placebo" also stops "placebo-controlled", and "double-blind" is two words to mark.
+5. **Whose is an explanation that two researchers have worked on?** Whoever last changed its words. Sending the same words again doesn't change that. So someone whose wording was lightly edited, and who then joins the panel, can approve it.
+6. **Does "everywhere" include places that hold only plain text?** No. The browser tab's title, a text box, a word's own button or heading, and the question before a withdrawal show no explanation beside a word.
 
 ## Rules that must always hold
 
@@ -38,11 +40,14 @@ A coordinator is a researcher too, so every rule about researchers binds them.
 ### Explanations
 - Only a researcher writes an explanation, and only a panel member approves it. Nobody approves their own, even after a change of role.
 - An explanation can't contain its own word, or another that is still blocked. That's checked when it's written, and again when it's approved.
+- Only a word that has been blocked can be explained.
+- Only a panel member sends an explanation back, and never their own. Only a researcher sends it again or withdraws it.
 - What's approved is exactly the text that the panel member read.
 - An approved explanation appears beside its word everywhere, in old posts too, except inside another that's being shown that way. One that isn't approved never does.
 
 ### Posts
 - Nobody posts in someone else's name, or changes someone else's words.
+- A removed post stays removed.
 
 ## Other rules that a user would notice
 - Panel members may use blocked words, as when they ask about one.
@@ -51,8 +56,8 @@ A coordinator is a researcher too, so every rule about researchers binds them.
 - Only a word that's in a post can be marked, and only if it has at most 100 characters.
 - Taking a mark back doesn't lift a block. Nor does removing the post, or the marker's leaving the panel.
 - Marking a word that's already explained keeps it in "My words", and doesn't block it again.
-- The ranking counts every use in every title and post, by anyone. Ties go in alphabetical order.
-- Only a word that has been blocked can be explained. It has one proposed explanation at a time, which any researcher may rewrite or withdraw.
+- The ranking counts every use in every title and post, by anyone. Ties go in alphabetical order, in which an accented or hooked letter goes with its plain one.
+- A word has one proposed explanation at a time, which any researcher may rewrite or withdraw.
 - An explanation is sent back with one of a few set reasons, since a note could give its writer away. It can't be approved until a researcher sends it again.
 - A new wording for an explained word needs approval too, and the old one stays until then.
 - A removed post leaves a gap that says so, and its replies stay. A discussion with nothing left in it isn't listed.

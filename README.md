@@ -7,27 +7,45 @@ A forum where the researchers on a Nigerian dementia study talk with their advis
 Open http://127.0.0.1:8081 and sign in with those. You're the coordinator, and invite everyone else on the People screen. `stet run` prints each invitation's link in place of mailing it. To see a word blocked, invite two panel members. `stet run --watch` and `stet test` need Node 22.15 or later.
 
 ## What's proved
-`stet prove` shows these for the server. They take the store and the sign-in on trust.
+`stet prove` shows these. They take the store and the sign-in on trust, and say nothing of a call that panics. A text's words are whatever share/words.stet finds in it, which is only tested.
 
+**No mutation can break these rules** (src/rules.stet), which the store also checks at each change. They're about changes, so they don't cover rows that another release saved.
 - Only a panel member marks a word, and only in their own name. A word is blocked by the second person's mark, and never sooner.
-- A word stays blocked until a panel member approves an explanation that someone else wrote, as a researcher. What's approved is the text that the member's page sent back as read.
-- No researcher saves a post or an edit that has a blocked word, and that check refuses no other post.
+- A word stays blocked until a panel member approves an explanation that someone else wrote, as a researcher.
+- No researcher saves a post or an edit that has a blocked word in its title or its message.
 - When an explanation is written, and again when it's approved, it has neither its own word nor a blocked one.
-- Nobody posts in another's name or changes another's post, except that a coordinator can remove one.
-- The discussions, the ranking, the word list, a word's screen and the review queue send a researcher the same replies whoever has marked what, given which words are blocked or explained. The query that lists marks gives a reader none but their own.
-- The ranking that's sent has all the blocked words and no others, with the highest count first.
+- Only a word that has been blocked is explained. The saved rows are checked for this one when a build first starts on them.
+- Only a panel member sends an explanation back, and never their own. Only a researcher sends it again or withdraws it, and sending it again doesn't change its author.
+- Nobody posts in another's name or changes another's post, except that a coordinator can remove one. A removed post stays removed.
+- Only a coordinator sets someone else's name.
+
+**A valid request is accepted and saved,** as long as it's sent from a screen that's up to date. That's proved of marking a word that's in a post, and taking the mark back; of starting a discussion, replying and editing; and of writing, withdrawing, approving and sending back an explanation. What's approved is the text that the member's page sent back as read.
+
+**Readers are sent the right words.**
+- Each reader is sent exactly the blocked words and the approved explanations, and no marks but all of their own.
+- From that reply, the page's `forbidden_in` finds a word in a draft post just when the server's check would refuse it. That the forms call it, and show its answer, is only tested.
+- A panel member's queue has exactly the explanations that they could approve.
+- The ranking has each blocked word once and no others, with the most used first and ties in alphabetical order. Each word's count of posts is right, and so is its count within one post. Adding those up over the posts is only tested.
+
+**Who marked a word stays secret** (src/secrecy.stet), given which words are blocked or explained.
+- The discussions, the ranking, the word list, a word's screen and the review queue send the same replies whoever has marked what, apart from a panel member's own marks.
+- So does every mutation of posts, marks and explanations, including its refusals. What those save outside the marks doesn't depend on them either, except that a mark may block its word.
+- Whichever panel member approves an explanation or sends it back, the forum's tables end up the same.
+
+These cover the exports that src/secrecy.stet names, and not one that's added later. They say nothing of timing, or of the server's log and its record of who made each call.
 
 ## What's only tested
-- **Finding the words in a title and a message,** and matching them whatever their capitals. The proofs above take whatever share/words.stet finds.
-- Counting each word's uses, and that marking, posting and approving succeed when they should.
-- That no other reply gives away who marked a word, or who approved an explanation or sent it back. src/access.tests plays each scene twice, with different people, and compares all that outsiders are sent.
-- Accounts and invitations, lost replies, restarts, and people acting at once.
-- Everything on the page, including that explanations appear beside their words.
+- **Finding the words in a text,** and matching them whatever their capitals. share/words.tests compares that with a plain reading of NOTES.md, on generated text, on every short text of tricky characters, and on every character.
+- **Each word's total of uses.** src/model.tests runs random calls on the server and on a plain model, with changes of role and a restart. It compares what's accepted, the words, the queue and the ranking.
+- That removing a post succeeds when it should. The list of discussions, the excerpts, a word's usual spelling, and how far each explanation is said to have got.
+- That the exports about accounts and people give away no marks or decisions. src/access.tests plays each scene twice, with different people, and compares all that outsiders are sent.
+- Accounts and invitations, lost replies, restarts, and people acting at once. Each race is tried in about ten orders.
+- What the page shows, including that explanations appear beside their words.
 
 ## Who has to be trusted
 - **Whoever runs the server** can tell who marked a word, from its data files, and who marked something and when, from its log. So that shouldn't be one of the researchers.
 - **Coordinators** choose who is on the panel, so could put a second account of their own there. They can also demote or disable each other.
-- A block shows at once, so a researcher who knows that just one person is reading could guess who made the second mark.
+- A block shows at once, so a researcher who knows that just one person is reading could guess who made the second mark. An open page also reloads its data after every save, so someone who watches its traffic can tell when something was saved, though not what or by whom.
 - Blocking is a reminder among colleagues. It doesn't catch a misspelling, or a look-alike letter from another alphabet.
 
 ## The code
