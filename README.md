@@ -25,7 +25,7 @@ Open http://127.0.0.1:8081 and sign in with those. You're the coordinator, and i
 - Each reader is sent exactly the blocked words and the approved explanations, and no marks but all of their own.
 - From that reply, the page's `forbidden_in` finds a word in a draft post just when the server's check would refuse it. That the forms call it, and show its answer, is only tested.
 - A panel member's queue has exactly the explanations that they could approve.
-- The ranking has each blocked word once and no others, with the most used first and ties in alphabetical order. Each word's count of posts is right, and so is its count within one post. Adding those up over the posts is only tested.
+- The ranking has each blocked word once and no others, with the most used first and ties in alphabetical order. Each word's count of posts is right. Its count of uses, which the order goes by, is only tested.
 
 **Who marked a word stays secret** (src/secrecy.stet), given which words are blocked or explained.
 - The discussions, the ranking, the word list, a word's screen and the review queue send the same replies whoever has marked what, apart from a panel member's own marks.
@@ -36,7 +36,7 @@ These cover the exports that src/secrecy.stet names, and not one that's added la
 
 ## What's only tested
 - **Finding the words in a text,** and matching them whatever their capitals. share/words.tests compares that with a plain reading of NOTES.md, on generated text, on every short text of tricky characters, and on every character.
-- **Each word's total of uses.** src/model.tests runs random calls on the server and on a plain model, with changes of role and a restart. It compares what's accepted, the words, the queue and the ranking.
+- **Each word's count of uses,** and that a title and its message are joined properly for counting and marking. src/model.tests runs random calls on the server and on a plain model, with changes of role and a restart. It compares what's accepted, the words, the queue and the ranking.
 - That removing a post succeeds when it should. The list of discussions, the excerpts, a word's usual spelling, and how far each explanation is said to have got.
 - That the exports about accounts and people give away no marks or decisions. src/access.tests plays each scene twice, with different people, and compares all that outsiders are sent.
 - Accounts and invitations, lost replies, restarts, and people acting at once. Each race is tried in about ten orders.

@@ -55,7 +55,7 @@ export mutation propose(
 
   blocking.check_explanation(db, word, text)
 
-  // Words that are sent again are still their writer's, who therefore can't ever approve them.
+  // Words that are sent again are still their writer's, so that a new role can't let them approve.
   author_id = match db.proposals.get(word) {
     some(previous) if previous.text == text => previous.author_id
     else => researcher.id
