@@ -7,6 +7,7 @@ import ./discussions { starting }
 import ./main { play }
 import ./marks { new_study }
 import ./posts
+import ./reviews { approving, dummy }
 
 with scenarios
 
@@ -115,5 +116,28 @@ test "a word that's blocked while a reply is on its way stops it, and the typing
     wait(10s)
     expect tab.is_visible(refusal) and tab.value("Your reply") == "A placebo is safe."
     expect tab.count(css(".post")) == 1
+  })
+}
+
+test "an edit that has to wait for an explanation is still there once that's approved"
+    with test_tabs {
+  play(() => {
+    study = new_study()
+    study.block("placebo")
+    tab = study.ada.open_tab("/discussions/1")
+    tab.click("Edit post 1")
+    tab.type("Message", "Only a third of you get a placebo.")
+    tab.click(css(".blocked-warning a"))
+    tab.type("Your explanation", dummy)
+    tab.click("Send to the panel")
+    tab.close()
+
+    wait(48h)
+    study.bola.send(approving("placebo", dummy))
+    later = study.ada.open_tab("/discussions/1")
+    later.click("Edit post 1")
+    expect later.value("Message") == "Only a third of you get a placebo."
+    later.click("Save")
+    expect later.texts(css(".body")) == ["Only a third of you get a placebo ({dummy})."]
   })
 }
