@@ -1,6 +1,6 @@
 import calls { Edit }
 import tasks
-import test_tabs { css }
+import test_tabs { BrowserTab, css }
 import server/scenarios { wait }
 import ./account { signed_in }
 import ./discussions { starting }
@@ -139,5 +139,45 @@ test "an edit that has to wait for an explanation is still there once that's app
     expect later.value("Message") == "Only a third of you get a placebo."
     later.click("Save")
     expect later.texts(css(".body")) == ["Only a third of you get a placebo ({dummy})."]
+  })
+}
+
+// Every form that warns of a blocked word, and so has a link that leads away from what was typed.
+table WarnedForm | path: Str          | opener: Str?  | field: Str {
+  discussion     | "/discussions/new" | none          | "Message"
+  reply          | "/discussions/1"   | none          | "Your reply"
+  post_edit      | "/discussions/1"   | "Edit post 1" | "Message"
+  explanation    | "/words/cohort"    | none          | "Your explanation"
+}
+
+fn WarnedForm.open(self, tab: BrowserTab) {
+  if @opener is some(button) { tab.click(button) }
+}
+
+type Return = by_back | by_address | in_new_tab
+
+test "whoever leaves a form to explain a word finds their writing when they return" with test_tabs {
+  (form, way) = (each(WarnedForm.all), each(Return.all))
+  play(() => {
+    study = new_study()
+    for word in ["placebo", "cohort"] { study.block(word) }
+    var tab = study.ada.open_tab(form.path)
+    form.open(tab)
+    tab.type(form.field, "Those who get a placebo.")
+    tab.click(css(".blocked-warning a", text: "placebo"))
+    expect tab.value("Your explanation") == ""
+
+    match way {
+      :by_back => tab.back()
+      :by_address => tab.visit(form.path)
+      :in_new_tab => {
+        tab.close()
+        wait(48h)
+        tab = study.ada.open_tab(form.path)
+      }
+    }
+
+    form.open(tab)
+    expect tab.value(form.field) == "Those who get a placebo."
   })
 }
