@@ -60,6 +60,7 @@ A coordinator is a researcher too, so every rule about researchers binds them.
 - A word has one proposed explanation at a time, which any researcher may rewrite or withdraw.
 - An explanation is sent back with one of a few set reasons, since a note could give its writer away. It can't be approved until a researcher sends it again.
 - A new wording for an explained word needs approval too, and the old one stays until then.
+- Unsent writing stays on its writer's device, even through a sign-out, so that it can wait for a word to be explained.
 - A removed post leaves a gap that says so, and its replies stay. A discussion with nothing left in it isn't listed.
 - A word is listed under its commonest spelling, such as "MRI", as that was when it was blocked.
 - Discussions are listed by their latest post, 20 to a page.

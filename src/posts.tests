@@ -81,6 +81,20 @@ test "an author edits their post, and removes it once they've confirmed" with te
   })
 }
 
+test "an edit that's cancelled or saved leaves no draft behind" with test_tabs {
+  (button, shown) = each(("Cancel", "May we visit?"), ("Save", "May we call?"))
+  play(() => {
+    ada = researcher("ada")
+    tab = ada.open_tab("/discussions/{ada.send(starting("Visits", "May we visit?"))}")
+    tab.click("Edit post 1")
+    tab.type("Message", "May we call?")
+    tab.click(button)
+    tab.reload()
+    tab.click("Edit post 1")
+    expect tab.value("Message") == shown and not tab.has_text(css("main"), "hasn't been saved")
+  })
+}
+
 test "a coordinator can remove anyone's post, but nobody else's can be edited" with test_tabs {
   play(() => {
     (ada, bola, coordinator) = (researcher("ada"), panel_member("bola"), signed_in("admin"))

@@ -1,5 +1,5 @@
 // Tells a researcher, as they type, which words the server would refuse. Each links to the
-// screen where it can be explained.
+// screen where it can be explained, so a form that shows this needs `drafts.Autosave` too.
 import icons { Icon }
 import ../../share/vocabulary { Vocabulary }
 import ../../share/words { Word }

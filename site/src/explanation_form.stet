@@ -1,5 +1,6 @@
 // The form in which a researcher explains a word.
 import calls
+import drafts
 import editing { Draft }
 import icons { Icon }
 import widgets/dialog
@@ -52,6 +53,7 @@ pub view ExplanationForm(details: Details, known: Vocabulary) {
         <span class="gloss">"({@typed})"</span>
       </p>
     }
+    <drafts.Autosave name="explanation"/>
     <footer>
       if details.proposed is some(text) { <WithdrawButton word={details.word} text={text}/> }
       <button class="primary" disabled={@has_own_word or not @blocked.is_empty()}>

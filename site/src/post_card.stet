@@ -1,6 +1,7 @@
 // One post in a discussion, with what its reader may do to it.
 import avatar { Avatar }
 import calls
+import drafts
 import editing { Draft }
 import icons { Icon }
 import widgets/dialog
@@ -89,8 +90,17 @@ view PostEditor(discussion: Int, position: Int, writing: Writing, known: Vocabul
       <label>"Message" <textarea value={edit @draft.body} required autofocus></textarea></label>
     </div>
     <BlockedWarning blocked={@blocked} known={known}/>
+    <drafts.Autosave name="edit of post {position}"/>
     <footer>
-      <button type="button" on.click={on.close()}>"Cancel"</button>
+      <button
+        type="button"
+        on.click={
+          form.reset()
+          on.close()
+        }
+      >
+        "Cancel"
+      </button>
       <button class="primary" disabled={not @blocked.is_empty()}>"Save"</button>
     </footer>
   </form>
