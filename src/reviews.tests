@@ -93,6 +93,21 @@ test "an explanation is still its writer's after someone else sends it again" {
   })
 }
 
+test "and it's still theirs if a stray space is added on the way" {
+  play(() => {
+    (study, (efe, efe_id)) = (new_study(), invited("efe", :researcher))
+    study.block("placebo")
+    _ = efe.send(proposing("placebo", dummy))
+    study.bola.send(sending_back("placebo", dummy))
+    _ = study.ada.send(proposing("placebo", "{dummy} ", was: dummy))
+
+    signed_in("admin").send(Server.people.set_role(efe_id, :panel))
+    expect efe.send(approving("placebo", "{dummy} ")) fails e
+      and e.message.starts_with("You wrote this")
+    expect study.dayo.send(Server.reviews.waiting()).map(item => item.author) == ["efe"]
+  })
+}
+
 test "an explanation that has been rewritten isn't approved unread" {
   play(() => {
     study = study_with_proposal()
