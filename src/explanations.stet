@@ -5,7 +5,7 @@ import ../share/progress { Progress }
 import ../share/words { Word }
 import ./access
 import ./blocking
-import ./state { Proposal, State }
+import ./state { as_read, Proposal, State }
 
 pub type Wording = state.Wording
 
@@ -22,6 +22,10 @@ pub fn progress_of(db: State, word: Word) -> Progress {
   if proposal is none { :approved } else { :with_panel }
 }
 
+spec fn is_approved_already(db: State, word: Word, text: Str) -> Bool {
+  db.explanations.row(word) is some(approved) and as_read(approved.text) == as_read(text)
+}
+
 // `change` begins from the latest wording, so one researcher can't overwrite another's unseen.
 export mutation propose(
   user: User,
@@ -34,7 +38,7 @@ export mutation propose(
     succeeds
       == (not access.is_on_panel(user)
         and (old db).terms.row(key) is not none
-        and (old db).explanations.row(key)?.text != text
+        and not is_approved_already(old db, key, text)
         and blocking.can_explain(old db, key, text))
   }
 

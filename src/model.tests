@@ -59,6 +59,15 @@ fn Model.is_plain(self, word: Text, text: Str) -> Bool {
   not plain_words(text).any(used => used == word or @is_blocked(used))
 }
 
+fn Model.latest_wording(self, word: Text) -> Wording? {
+  @proposals.get(word)?.text else @approved.get(word)
+}
+
+// The steps' texts have no invisible characters, so only their spacing can go unseen.
+fn looks_like(saved: Wording?, text: Str) -> Bool {
+  saved is some(wording) and wording.words().list() == text.words().list()
+}
+
 fn Model.may_decide(self, who: Person, word: Text) -> Bool {
   proposal = @proposals.get(word) else return false
   @is_on_panel(who)
@@ -94,12 +103,20 @@ fn any_text(edit rng: random.Rng) -> Text {
 }
 
 fn any_step(edit rng: random.Rng, model: Model, action: Action) -> Step {
+  written = spellings[rng.below(spellings.size)]
+  var text = any_text(edit rng)
+
+  // An explanation is often sent again, perhaps with a stray space.
+  if model.latest_wording(plain_words(written)[0]) is some(latest) and rng.below(2) == 0 {
+    text = "{latest}{["", " ", "\n"][rng.below(3)]}"
+  }
+
   Step {
     who: Person.all[rng.below(Person.all.size)],
     action,
-    written: spellings[rng.below(spellings.size)],
+    written,
     title: any_text(edit rng),
-    text: any_text(edit rng),
+    text,
     post_index: rng.below(max(1, model.posts.size)),
   }
 }
@@ -175,8 +192,9 @@ fn Model.apply(edit self, step: Step) -> Bool {
     }
     :propose => {
       if @is_on_panel(who) or not @asked_about.has(word) { return false }
-      if not @is_plain(word, text) or @approved.get(word) == text { return false }
-      author = if @proposals.get(word)?.text == text { @proposals[word].author } else { who }
+      if not @is_plain(word, text) or looks_like(@approved.get(word), text) { return false }
+      is_resent = looks_like(@proposals.get(word)?.text, text)
+      author = if is_resent { @proposals[word].author } else { who }
       @proposals[word] = ModelProposal { text, author }
     }
     :withdraw => {
@@ -204,7 +222,6 @@ fn send(client: TestClient, step: Step, model: Model) -> Reply {
   ModelPost { discussion, position, writing, .. } = model.posts[step.post_index]
   shown = writing else Writing { title: none, body: "Removed" }
   word = plain_words(written)[0]
-  latest = model.proposals.get(word)?.text else model.approved.get(word)
   proposed: Wording = model.proposals.get(word)?.text else "Nothing"
   match step.action {
     :start => never
@@ -216,7 +233,7 @@ fn send(client: TestClient, step: Step, model: Model) -> Reply {
     :remove => client.post_call(Server.posts.remove(discussion, position, Seen.of(shown)))
     :mark => client.post_call(Server.marks.add(written))
     :take_back => client.post_call(Server.marks.take_back(written))
-    :propose => client.post_call(proposing(written, text, was: latest))
+    :propose => client.post_call(proposing(written, text, was: model.latest_wording(word)))
     :withdraw => client.post_call(Server.explanations.withdraw(written, Seen.of(proposed)))
     :approve => client.post_call(approving(word, proposed))
     :send_back => client.post_call(sending_back(word, proposed))
@@ -234,8 +251,15 @@ fn expect_words(client: TestClient, who: Person, model: Model) {
     expect known.own_marks.has(word) == (model.is_on_panel(who) and model.marks.has((who, word)))
   }
 
-  expect client.send(Server.reviews.waiting()).map(it => it.review.word).sorted()
-    == alphabet.filter(word => model.may_decide(who, word)).sorted()
+  expect client.send(Server.reviews.waiting()).map(it => (it.review.word, it.author)).sorted()
+    == alphabet
+      .filter(word => model.may_decide(who, word))
+      .map(word => (word, name_of(model.proposals[word].author)))
+      .sorted()
+}
+
+fn name_of(who: Person) -> Text {
+  if who is :coordinator { "Study coordinator" } else { who.name }
 }
 
 fn expect_ranking(researcher: TestClient, model: Model) {

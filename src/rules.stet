@@ -172,9 +172,9 @@ fn blocks_only_at_two(before: State, after: State) -> Bool {
 fn proposes_as_researcher(before: State, after: State, actor: Actor) -> Bool {
   after.proposals.all_changes(before.proposals, (_, old_proposal, new_proposal) => {
     proposal = new_proposal else return true
-    if old_proposal is some(previous) and previous.text == proposal.text {
-      proposal.author_id == previous.author_id
-        and (proposal.concern is not none or actor.role is not :panel)
+    if old_proposal is some(previous) and as_read(previous.text) == as_read(proposal.text) {
+      is_sent_back = proposal.concern is not none and proposal.text == previous.text
+      proposal.author_id == previous.author_id and (is_sent_back or actor.role is not :panel)
     } else {
       proposal.author_id == actor.id and actor.role is not :panel
     }

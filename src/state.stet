@@ -3,6 +3,7 @@
 part rules
 part saved_marks
 
+import unicode
 import server/members
 import server/saved_state
 import server/store
@@ -24,6 +25,17 @@ pub type Body = Text
 // An explanation is shown in the middle of sentences, so it has to be short.
 pub type Wording = Text
   where not it.is_blank() and it.char_count() <= 200, "Explain it in up to 200 characters."
+
+// What a reader sees of a wording. That's not how many spaces or line breaks it has between its
+// words, nor its invisible characters, nor how its accents were typed.
+pub fn as_read(wording: Str) -> Text {
+  var visible = ""
+  for char in wording.chars {
+    if not unicode.is_default_ignorable(char) { visible.push_char(char) }
+  }
+
+  unicode.words(unicode.nfc(visible)).join(" ")
+}
 
 // Only the post that opens a discussion has a title.
 pub data Writing { title: Title?, body: Body }

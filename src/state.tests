@@ -180,6 +180,44 @@ test "only a researcher sends an explanation again, and sending it back can't re
   }) == rule
 }
 
+test "an explanation that reads the same keeps its author, and only a researcher can retype it" {
+  rule = "only a researcher writes an explanation, in their own name"
+  retyped = each("A dummy pill. ", "A  dummy\npill.", "A dum\u{ad}my\u{a0}pill.")
+  expect broken_rule("chidi", db => propose(edit db, "placebo", retyped)) is none
+  expect broken_rule("chidi", db => propose(edit db, "placebo", retyped, author_id: "chidi"))
+    == rule
+  expect broken_rule("bola", db => {
+    propose(edit db, "placebo", retyped)
+    send_back(edit db, "placebo")
+  }) == rule
+}
+
+table Spacing | typed: Str {
+  one_space   | " "
+  two_spaces  | "  "
+  new_line    | "\r\n"
+  tab         | "\t"
+  no_break    | "\u{a0}"
+  pasted      | "\u{200e} \u{ad}"
+}
+
+table Part   | typed: Str    | shown: Str {
+  plain      | "pill"        | "pill"
+  capital    | "Pill"        | "Pill"
+  with_stop  | "pill."       | "pill."
+  hyphenated | "dum\u{ad}my" | "dummy"
+  dotted     | "o\u{323}"    | "\u{1ecd}"
+  symbol     | "<5"          | "<5"
+}
+
+test "a wording is read with all that shows in it, and nothing that doesn't" (
+  parts: List<(Spacing, Part)>,
+  last: Spacing?,
+) {
+  typed = parts.map(((spacing, part)) => "{spacing.typed}{part.typed}").join("")
+  expect as_read("{typed}{last?.typed else ""}") == parts.map(((_, part)) => part.shown).join(" ")
+}
+
 test "a proposal stays until it's approved, or a researcher withdraws it" {
   expect broken_rule(each("ada", "chidi"), db => db.proposals.remove("placebo")) is none
   expect broken_rule("bola", db => db.proposals.remove(each("placebo", "dose", "gene")))
