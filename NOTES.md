@@ -7,7 +7,7 @@ The brief is silent on these. Each has the answer that the app gives today.
 2. **What if an approved explanation contains a word that is blocked later?** It stays, as an old post does, and researchers are asked to reword it. Taking it down would let one block undo explanations that people rely on.
 3. **What if the panel is tiny?** With only two members, a block tells researchers that both marked the word. The People screen warns the coordinator while there are fewer than four.
 4. **Can a phrase be marked?** No. A hyphen separates words, so blocking "placebo" also stops "placebo-controlled", and "double-blind" is two words to mark.
-5. **Whose is an explanation that two researchers have worked on?** Whoever last changed its words. Sending the same words again doesn't change that. So someone whose wording was lightly edited, and who then joins the panel, can approve it.
+5. **Whose is an explanation that two researchers have worked on?** Whoever last changed it in a way that a reader could see, so spacing and invisible characters don't count. Someone whose wording was lightly edited, even by a full stop, can approve it if they then join the panel. The alternative is to bar everyone who has worked on it.
 6. **Does "everywhere" include places that hold only plain text?** No. The browser tab's title, a text box, a word's own button or heading, and the question before a withdrawal show no explanation beside a word.
 
 ## Rules that must always hold

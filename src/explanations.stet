@@ -53,7 +53,7 @@ export mutation propose(
   word = access.term(db, user, written)
   text =
     change.over(latest_wording(db, word)) else fail calls.invalid("Write an explanation first.")
-  if db.explanations.get(word)?.text == text {
+  if db.explanations.get(word) is some(approved) and as_read(approved.text) == as_read(text) {
     fail calls.invalid("That's already the approved explanation.")
   }
 
@@ -61,7 +61,7 @@ export mutation propose(
 
   // Words that are sent again are still their writer's, so that a new role can't let them approve.
   author_id = match db.proposals.get(word) {
-    some(previous) if previous.text == text => previous.author_id
+    some(previous) if as_read(previous.text) == as_read(text) => previous.author_id
     else => researcher.id
   }
 
