@@ -1,10 +1,12 @@
 import test_tabs { css }
 import server/scenarios { becomes_true }
+import ./account { signed_in }
 import ./explanations { proposing }
 import ./main { play }
 import ./marks { new_study }
+import ./people
 import ./posts
-import ./reviews { approving, dummy, explain, study_with_proposal }
+import ./reviews { approving, dummy, explain, sending_back, study_with_proposal }
 
 with scenarios
 
@@ -88,5 +90,40 @@ test "a panel member sees what has become of each word that they marked" with te
 
     tab.click("Unmark cohort")
     expect tab.texts(css(".my-words .headword")) == ["MRI", "placebo"]
+  })
+}
+
+test "every alphabetical list puts an accented or hooked letter with its plain one" with test_tabs {
+  play(() => {
+    study = new_study()
+    ordered: List<Text> = ["àrùn", "dose", "ƙwaƙwalwa", "Memory", "ọpọlọ", "zinc"]
+    study.bola.send(Server.posts.reply(1, ordered.reversed().join(" ")))
+    for word in ordered { explain(study, words.key(word), "Half of it.") }
+    for word in ordered {
+      _ = study.ada.send(proposing(word, "Plain.", was: "Half of it."))
+    }
+
+    tab = study.bola.open_tab("/discussions/1")
+    tab.click("Mark words in post 2")
+    expect tab.texts(css(".choices button")) == ordered
+    for (path, listed) in [
+      ("/to-check", ".review h2"), ("/my-words", ".headword"), ("/words", "dt"),
+    ] {
+      tab.visit(path)
+      expect tab.texts(css(listed)) == ordered
+    }
+
+    for word in ordered { study.bola.send(sending_back(words.key(word), "Plain.")) }
+    expect study.ada.open_tab("/to-explain").texts(css(".to-reword a")) == ordered
+
+    coordinator = signed_in("admin")
+    for i, name in ["Zainab", "Ọlá", "Ɗanjuma"] {
+      coordinator.send(Server.people.invite(name, "member{i}@example.com", :panel))
+    }
+
+    expect coordinator.open_tab("/people")
+        .texts(css(".people small"))
+        .map(it => Text(it.cut('@').0))
+      == ["admin", "ada", "bola", "member2", "dayo", "member1", "member0"]
   })
 }
