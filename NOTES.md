@@ -56,7 +56,8 @@ A coordinator is a researcher too, so every rule about researchers binds them.
 - Only a word that's in a post can be marked, and only if it has at most 100 characters.
 - Taking a mark back doesn't lift a block. Nor does removing the post, or the marker's leaving the panel.
 - Marking a word that's already explained keeps it in "My words", and doesn't block it again.
-- The ranking counts every use in every title and post, by anyone. Ties go in alphabetical order, in which an accented or hooked letter goes with its plain one.
+- The ranking counts every use in every title and post, by anyone. Ties go in alphabetical order.
+- In any alphabetical list of words or people, an accented or hooked letter goes with its plain one.
 - A word has one proposed explanation at a time, which any researcher may rewrite or withdraw.
 - An explanation is sent back with one of a few set reasons, since a note could give its writer away. It can't be approved until a researcher sends it again.
 - A new wording for an explained word needs approval too, and the old one stays until then.

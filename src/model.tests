@@ -251,11 +251,10 @@ fn expect_words(client: TestClient, who: Person, model: Model) {
     expect known.own_marks.has(word) == (model.is_on_panel(who) and model.marks.has((who, word)))
   }
 
-  expect client.send(Server.reviews.waiting()).map(it => (it.review.word, it.author)).sorted()
+  expect client.send(Server.reviews.waiting()).map(it => (it.review.word, it.author))
     == alphabet
       .filter(word => model.may_decide(who, word))
       .map(word => (word, name_of(model.proposals[word].author)))
-      .sorted()
 }
 
 fn name_of(who: Person) -> Text {

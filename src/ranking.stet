@@ -48,7 +48,9 @@ export query worklist(user: User, db: State) -> Worklist {
   all = db.terms.all().keys().map(word => describe(db, word))
   Worklist {
     unexplained: most_used_first(all.filter(it => db.is_blocked(it.word))),
-    to_reword: all.filter(it => not db.is_blocked(it.word) and it.progress.needs_researcher()),
+    to_reword: all
+      .filter(it => not db.is_blocked(it.word) and it.progress.needs_researcher())
+      .sorted_by(it => text_search.fold(it.word)),
   }
 }
 

@@ -1,6 +1,7 @@
 // Approving an explanation or sending it back, which panel members do. Who did it isn't saved,
 // since it's often someone who marked the word.
 import calls { Seen }
+import text_search
 import server/backend { User }
 import ../share/concerns { Concern }
 import ../share/words { Word }
@@ -65,7 +66,7 @@ export query waiting(user: User, db: State) -> List<Waiting> {
     })
   }
 
-  found
+  found.sorted_by(item => text_search.fold(item.review.word))
 }
 
 export mutation approve(user: User, edit db: State, seen: Seen<Review>) {

@@ -13,7 +13,7 @@ pub spec fn State.differs_only_in_marks_and_terms(self, was: State) -> Bool {
   identical(self, State { ..was, marks: @marks, terms: @terms })
 }
 
-// The member's own marks, in alphabetical order.
+// The member's own marks.
 pub fn State.marks_by(self, member: PanelMember) -> Map<Word, Mark> {
   claim every word: Word { result.get(word) == @marks.row((word, member.id)) }
 

@@ -2,6 +2,7 @@
 // page.
 import avatar { Avatar }
 import icons { Icon }
+import text_search
 import widgets/menus { Menu, MenuItem }
 import widgets/toasts
 import ../../share/roles { Role }
@@ -30,7 +31,7 @@ view PeopleScreen() at "/people" in Shell {
   }
   <InvitationForm/>
   <ul class="list people">
-    for person in @everyone.sorted_by(it => (-it.role.rank(), it.name[..])) {
+    for person in @everyone.sorted_by(it => (-it.role.rank(), text_search.fold(it.name))) {
       <PersonRow person={person}/>
     }
   </ul>

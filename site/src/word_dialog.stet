@@ -1,5 +1,6 @@
 // What opens when a word is tapped: how the word stands, and for the panel, the button to mark it.
 import icons { Icon }
+import text_search
 import widgets/dialog
 import widgets/toasts
 import ../../share/vocabulary { Vocabulary }
@@ -61,7 +62,7 @@ pub view WordDialog(written: Text, known: Vocabulary, on.close) {
 // Lists a post's words as large buttons, for the keyboard or for anyone who finds a word hard to
 // tap.
 pub view WordPicker(text: Text, known: Vocabulary, on.close) {
-  live choices = words.distinct_in(text).sorted_by(choice => choice.0)
+  live choices = words.distinct_in(text).sorted_by(choice => text_search.fold(choice.0))
 
   <dialog.Dialog aria-label="Mark words" class="word-picker stack" on.close={on.close()}>
     <h2>"Which words don't you know?"</h2>
