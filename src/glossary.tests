@@ -127,3 +127,16 @@ test "every alphabetical list puts an accented or hooked letter with its plain o
       == ["admin", "ada", "bola", "member2", "dayo", "member1", "member0"]
   })
 }
+
+test "a stray space at either end of an explanation isn't shown in its brackets" with test_tabs {
+  play(() => {
+    study = new_study()
+    explain(study, "cohort", "\nA group. ")
+    expect study.bola.open_tab("/discussions/1").texts(css(".gloss")) == ["(A group.)"]
+    expect study.ada.open_tab("/words/cohort").texts(css(".preview .gloss")) == ["(A group.)"]
+
+    _ = study.ada.send(proposing("cohort", "Everyone.", was: "\nA group. "))
+    expect study.bola.open_tab("/to-check").texts(css(".replaces"))
+      == ["It would replace: “A group.”"]
+  })
+}
