@@ -3,6 +3,7 @@ import calls
 import drafts
 import editing { Draft }
 import icons { Icon }
+import unicode
 import widgets/dialog
 import widgets/toasts
 import ../../share/vocabulary { Vocabulary }
@@ -50,7 +51,7 @@ pub view ExplanationForm(details: Details, known: Vocabulary) {
         <span class="muted">"Once it's approved, readers will see: "</span>
         <span class="word explained">{known.spelling_of(details.word)}</span>
         " "
-        <span class="gloss">"({@typed})"</span>
+        <span class="gloss">"({unicode.trim(@typed)})"</span>
       </p>
     }
     <drafts.Autosave name="explanation"/>

@@ -1,5 +1,6 @@
 // Draws what someone wrote, with each approved explanation beside its word. Every screen shows
 // people's writing through one of these views.
+import unicode
 import ../../share/vocabulary { Vocabulary }
 import ../../share/words { Word }
 
@@ -45,6 +46,6 @@ view KnownWord(written: Str, word: Word, known: Vocabulary) {
   </span>
   if @explanation is some(explanation) {
     " "
-    <span class="gloss">"({explanation})"</span>
+    <span class="gloss">"({unicode.trim(explanation)})"</span>
   }
 }

@@ -1,6 +1,7 @@
 // Where the panel checks the researchers' explanations.
 import calls
 import icons { Icon }
+import unicode
 import widgets/toasts
 import ../../share/concerns { Concern }
 import ../../share/vocabulary { Vocabulary }
@@ -43,7 +44,9 @@ view ReviewCard(item: Waiting, known: Vocabulary) {
       <p class="meaning"><Prose text={item.review.text} known={known}/></p>
     </div>
     if item.replaces is some(current) {
-      <p class="muted replaces">"It would replace: “" <Prose text={current} known={known}/> "”"</p>
+      <p class="muted replaces">
+        "It would replace: “" <Prose text={unicode.trim(current)} known={known}/> "”"
+      </p>
     }
     if @is_unclear {
       <form
