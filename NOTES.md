@@ -9,6 +9,10 @@ The brief is silent on these. Each has the answer that the app gives today.
 4. **Can a phrase be marked?** No. A hyphen separates words, so blocking "placebo" also stops "placebo-controlled", and "double-blind" is two words to mark.
 5. **Whose is an explanation that two researchers have worked on?** Whoever last changed it in a way that a reader could see, so spacing and invisible characters don't count. Someone whose wording was lightly edited, even by a full stop, can approve it if they then join the panel. The alternative is to bar everyone who has worked on it.
 6. **Does "everywhere" include places that hold only plain text?** No. The browser tab's title, a text box, a word's own button or heading, and the question before a withdrawal show no explanation beside a word.
+7. **Is "Pick's" the same word as "pick"?** It is, since a final 's is dropped so that "placebo's" can't slip past a block. So marking "Pick's", the disease, blocks "pick", and its explanation then appears in "please pick a day". The alternative is for a marked word that ends in 's to match only itself, which needs a migration.
+8. **May two people have the same name?** They may, and anyone can change theirs. So one panel member can take another's name, and readers can't tell their posts apart. The alternatives are to refuse a name that's in use, or to let only a coordinator change names.
+9. **Should a block catch a word that only looks the same?** It doesn't. Styled letters such as "𝗽𝗹𝗮𝗰𝗲𝗯𝗼", an opening quote for an apostrophe as in "ma‘aikata", and a word that touches a digit as in "1️⃣placebo" all get through. Catching them needs a migration.
+10. **Did a live server block a word with "ŉ" before saved/0002?** The app assumes not, since no Nigerian keyboard has that letter, and has no migration for it. Such a word would stay in the ranking, but would stop no post, and couldn't be explained or unmarked.
 
 ## Rules that must always hold
 
@@ -46,7 +50,7 @@ A coordinator is a researcher too, so every rule about researchers binds them.
 - An approved explanation appears beside its word everywhere, in old posts too, except inside another that's being shown that way. One that isn't approved never does.
 
 ### Posts
-- Nobody posts in someone else's name, or changes someone else's words.
+- Nobody posts from someone else's account, or changes someone else's words.
 - A removed post stays removed.
 
 ## Other rules that a user would notice
@@ -63,7 +67,7 @@ A coordinator is a researcher too, so every rule about researchers binds them.
 - A new wording for an explained word needs approval too, and the old one stays until then.
 - Unsent writing stays on its writer's device, even through a sign-out, so that it can wait for a word to be explained.
 - A removed post leaves a gap that says so, and its replies stay. A discussion with nothing left in it isn't listed.
-- A word is listed under its commonest spelling, such as "MRI", as that was when it was blocked.
+- A word is listed under its commonest spelling, such as "MRI", in the first 20 posts that had it when it was blocked.
 - Discussions are listed by their latest post, 20 to a page.
 - People can change their own name, and their old posts then show the new one.
 - A title has up to 120 characters, a post 5,000 and an explanation 200.

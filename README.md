@@ -11,13 +11,13 @@ Open http://127.0.0.1:8081 and sign in with those. You're the coordinator, and i
 
 **No mutation can break these rules** (src/rules.stet), which the store also checks at each change. They're about changes, so they don't cover rows that another release saved.
 - Only a panel member marks a word, and only in their own name. A word is blocked by the second person's mark, and never sooner.
-- A word stays blocked until a panel member approves an explanation that someone else wrote, as a researcher.
+- A word stays blocked until a panel member approves an explanation whose author is someone else. Its author is the researcher who last changed how it reads, so an earlier writer can approve it.
 - No researcher saves a post or an edit that has a blocked word in its title or its message.
 - When an explanation is written, and again when it's approved, it has neither its own word nor a blocked one.
 - Only a word that has been blocked is explained. The saved rows are checked for this one when a build first starts on them.
-- Only a panel member sends an explanation back, and never their own. Only a researcher sends it again or withdraws it, and sending it again doesn't change its author.
-- Nobody posts in another's name or changes another's post, except that a coordinator can remove one. A removed post stays removed.
-- Only a coordinator sets someone else's name.
+- Only a panel member sends an explanation back, and never their own. Only a researcher sends it again or withdraws it, and if it reads the same, it keeps its author.
+- Nobody posts from another's account or changes another's post, except that a coordinator can remove one. A removed post stays removed.
+- Only a coordinator sets someone else's name. Nothing stops two accounts from having the same one.
 
 **A valid request is accepted and saved,** as long as it's sent from a screen that's up to date. That's proved of marking a word that's in a post, and taking the mark back; of starting a discussion, replying and editing; and of writing, withdrawing, approving and sending back an explanation. What's approved is the text that the member's page sent back as read.
 
@@ -28,7 +28,7 @@ Open http://127.0.0.1:8081 and sign in with those. You're the coordinator, and i
 - The ranking has each blocked word once and no others, with the most used first and ties in alphabetical order. Each word's count of posts is right. Its count of uses, which the order goes by, is only tested.
 
 **Who marked a word stays secret** (src/secrecy.stet), given which words are blocked or explained.
-- The discussions, the ranking, the word list, a word's screen and the review queue send the same replies whoever has marked what, apart from a panel member's own marks.
+- The discussions, the ranking, the word list, a word's screen and the review queue send the same replies whoever has marked what, apart from a panel member's own marks. That the spellings of those give nothing away is only tested.
 - So does every mutation of posts, marks and explanations, including its refusals. What those save outside the marks doesn't depend on them either, except that a mark may block its word.
 - Whichever panel member approves an explanation or sends it back, the forum's tables end up the same.
 
@@ -36,17 +36,18 @@ These cover the exports that src/secrecy.stet names, and not one that's added la
 
 ## What's only tested
 - **Finding the words in a text,** and matching them whatever their capitals. share/words.tests compares that with a plain reading of NOTES.md, on generated text, on every short text of tricky characters, and on every character.
-- **Each word's count of uses,** and that a title and its message are joined properly for counting and marking. src/model.tests runs random calls on the server and on a plain model, with changes of role and a restart. It compares what's accepted, the words, the queue and the ranking.
+- **Whether two explanations read the same,** which is when they differ only in spacing, invisible characters or how an accent was typed.
+- **Each word's count of uses,** and that a title and its message are joined properly for counting and marking. src/model.tests runs random calls on the server and on a plain model, with changes of role and a restart. It compares what's accepted, the words, the queue with its order and authors, and the ranking.
 - That removing a post succeeds when it should. The list of discussions, the excerpts, a word's usual spelling, and how far each explanation is said to have got.
 - That the exports about accounts and people give away no marks or decisions. src/access.tests plays each scene twice, with different people, and compares all that outsiders are sent.
 - Accounts and invitations, lost replies, restarts, and people acting at once. Each race is tried in about ten orders.
-- What the page shows, including that explanations appear beside their words.
+- What the page shows, including that explanations appear beside their words, and that a form keeps its writing while a word is explained.
 
 ## Who has to be trusted
 - **Whoever runs the server** can tell who marked a word, from its data files, and who marked something and when, from its log. So that shouldn't be one of the researchers.
 - **Coordinators** choose who is on the panel, so could put a second account of their own there. They can also demote or disable each other.
-- A block shows at once, so a researcher who knows that just one person is reading could guess who made the second mark. An open page also reloads its data after every save, so someone who watches its traffic can tell when something was saved, though not what or by whom.
-- Blocking is a reminder among colleagues. It doesn't catch a misspelling, or a look-alike letter from another alphabet.
+- A block shows at once, so a researcher who knows that just one person is reading could guess who made the second mark.
+- Blocking is a reminder among colleagues. It doesn't catch a misspelling, or a look-alike such as a styled letter or one from another alphabet.
 
 ## The code
 - src/ is the server. Start with state.stet (the data), rules.stet (what every change must keep) and access.stet (who may do what).
@@ -62,5 +63,5 @@ For a hosting service, run `stet release --verify --target x86_64-linux-gnu` and
 - HOST=0.0.0.0 serves other machines, and PORT is 8080 by default. HOSTS lists the names that people call it by, separated by commas, such as notes.example.com or a router's nas.lan or nas.fritz.box. The server refuses any other, apart from an address or a local name such as localhost.
 - STET_BEHIND_PROXY=https says that a proxy in front of it handles TLS. With no proxy, as on a local network, set it to `none`. Passwords and cookies then travel unencrypted.
 - DATA is the folder that it saves in, which has to be on a disk that lasts. After the first start, set DATA_THERE=1, so that it won't start empty if that disk is missing. Back it up with `out/backup --from FOLDER --to NEW_FOLDER`, and never with cp.
-- ADMIN_EMAIL and ADMIN_PASSWORD add a coordinator. Use an address that's yours, since its mail can reset the password. If no coordinator can sign in, a new address adds another.
+- ADMIN_EMAIL and ADMIN_PASSWORD add a coordinator. Use the coordinator's own address, since its mail can reset the password. A coordinator is a researcher, so shouldn't be whoever runs the server. If no coordinator can sign in, a new address adds another.
 - SMTP is the mail relay's HOST:PORT, and SMTP_LOGIN is user:password@HOST if it needs a login. MAIL_FROM is the sender's address, and SITE_URL is where a mail's links lead. Nobody can be invited until they're set.
