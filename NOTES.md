@@ -3,16 +3,11 @@
 ## Open questions
 The brief is silent on these. Each has the answer that the app gives today.
 
-1. **Should researchers see a word that only one person has marked?** They don't. A lone mark, just after someone has replied, would point at that person. So the "unexplained words" that are ranked are the blocked ones.
-2. **What if an approved explanation contains a word that is blocked later?** It stays, as an old post does, and researchers are asked to reword it. Taking it down would let one block undo explanations that people rely on.
-3. **What if the panel is tiny?** With only two members, a block tells researchers that both marked the word. The People screen warns the coordinator while there are fewer than four.
-4. **Can a phrase be marked?** No. A hyphen separates words, so blocking "placebo" also stops "placebo-controlled", and "double-blind" is two words to mark.
-5. **Whose is an explanation that two researchers have worked on?** Whoever last changed it in a way that a reader could see, so spacing and invisible characters don't count. Someone whose wording was lightly edited, even by a full stop, can approve it if they then join the panel. The alternative is to bar everyone who has worked on it.
-6. **Does "everywhere" include places that hold only plain text?** No. The browser tab's title, a text box, a word's own button or heading, and the question before a withdrawal show no explanation beside a word.
-7. **Is "Pick's" the same word as "pick"?** It is, since a final 's is dropped so that "placebo's" can't slip past a block. So marking "Pick's", the disease, blocks "pick", and its explanation then appears in "please pick a day". The alternative is for a marked word that ends in 's to match only itself, which needs a migration.
-8. **May two people have the same name?** They may, and anyone can change theirs. So one panel member can take another's name, and readers can't tell their posts apart. The alternatives are to refuse a name that's in use, or to let only a coordinator change names.
-9. **Should a block catch a word that only looks the same?** It doesn't. Styled letters such as "𝗽𝗹𝗮𝗰𝗲𝗯𝗼", an opening quote for an apostrophe as in "ma‘aikata", and a word that touches a digit as in "1️⃣placebo" all get through. Catching them needs a migration.
-10. **Did a live server block a word with "ŉ" before saved/0002?** The app assumes not, since no Nigerian keyboard has that letter, and has no migration for it. Such a word would stay in the ranking, but would stop no post, and couldn't be explained or unmarked.
+1. **Can a phrase be marked?** Not for now, the owner says. A hyphen separates words, so blocking "placebo" also stops "placebo-controlled", and "double-blind" is two words to mark.
+2. **Whose is an explanation that two researchers have worked on?** Whoever last changed it in a way that a reader could see, so spacing and invisible characters don't count. Someone whose wording was lightly edited, even by a full stop, can approve it if they then join the panel. The alternative is to bar everyone who has worked on it.
+3. **Is "Pick's" the same word as "pick"?** It is, since a final 's is dropped so that "placebo's" can't slip past a block. So marking "Pick's", the disease, blocks "pick", and its explanation then appears in "please pick a day". The alternative is for a marked word that ends in 's to match only itself, which needs a migration.
+4. **May two people have the same name?** They may, and anyone can change theirs. So one panel member can take another's name, and readers can't tell their posts apart. The alternatives are to refuse a name that's in use, or to let only a coordinator change names.
+5. **Should a block catch an opening quote that's typed for an apostrophe?** It doesn't, so "ma‘aikata" gets through.
 
 ## Rules that must always hold
 
@@ -32,6 +27,8 @@ A coordinator is a researcher too, so every rule about researchers binds them.
 
 ### Marks
 - Nobody is shown who else marked a word, or how many did. Nor are they shown who approved an explanation or sent it back, since that's often someone who marked it.
+- A lone mark is hidden from researchers, so the "unexplained words" that are ranked are the blocked ones.
+- No researcher may read the server's log or its data, which show who marked a word.
 - Only a panel member can mark a word, and only in their own name.
 - One person marking a word twice counts once, whichever post it's in and however it's capitalised.
 - A word is blocked as soon as two people have marked it, and never sooner.
@@ -47,7 +44,7 @@ A coordinator is a researcher too, so every rule about researchers binds them.
 - Only a word that has been blocked can be explained.
 - Only a panel member sends an explanation back, and never their own. Only a researcher sends it again or withdraws it.
 - What's approved is exactly the text that the panel member read.
-- An approved explanation appears beside its word everywhere, in old posts too, except inside another that's being shown that way. One that isn't approved never does.
+- An approved explanation appears beside its word everywhere, in old posts too, except inside another that's being shown that way, or in a place that holds only plain text. One that isn't approved never does.
 
 ### Posts
 - Nobody posts from someone else's account, or changes someone else's words.
@@ -65,6 +62,9 @@ A coordinator is a researcher too, so every rule about researchers binds them.
 - A word has one proposed explanation at a time, which any researcher may rewrite or withdraw.
 - An explanation is sent back with one of a few set reasons, since a note could give its writer away. It can't be approved until a researcher sends it again.
 - A new wording for an explained word needs approval too, and the old one stays until then.
+- An approved explanation stays when one of its words is blocked later, and researchers are asked to reword it.
+- The places that hold only plain text, and so show no explanation, are the browser tab's title, a text box, a word's own button or heading, and the question before a withdrawal.
+- The People screen warns the coordinator while the panel has fewer than four active members. A smaller panel can still mark words.
 - Unsent writing stays on its writer's device, even through a sign-out, so that it can wait for a word to be explained.
 - A removed post leaves a gap that says so, and its replies stay. A discussion with nothing left in it isn't listed.
 - A word is listed under its commonest spelling, such as "MRI", in the first 20 posts that had it when it was blocked.

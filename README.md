@@ -44,10 +44,13 @@ These cover the exports that src/secrecy.stet names, and not one that's added la
 - What the page shows, including that explanations appear beside their words, and that a form keeps its writing while a word is explained.
 
 ## Who has to be trusted
-- **Whoever runs the server** can tell who marked a word, from its data files, and who marked something and when, from its log. So that shouldn't be one of the researchers.
+- **Whoever runs the server** can tell who marked a word, from its data files, and who marked something and when, from its log. So no researcher may read either, and the app can't enforce that.
 - **Coordinators** choose who is on the panel, so could put a second account of their own there. They can also demote or disable each other.
-- A block shows at once, so a researcher who knows that just one person is reading could guess who made the second mark.
-- Blocking is a reminder among colleagues. It doesn't catch a misspelling, or a look-alike such as a styled letter or one from another alphabet.
+- A block shows at once, so a researcher who knows that just one person is reading could guess who made the second mark. In a panel of two, a block shows that both marked the word, and the app only warns of that.
+
+## Limits
+- Blocking is a reminder among colleagues. It doesn't catch a misspelling, styled letters as in "𝗽𝗹𝗮𝗰𝗲𝗯𝗼", a letter from another alphabet, or a word that touches a digit as in "1️⃣placebo".
+- A word with "ŉ" that was blocked before saved/0002 isn't migrated. It stays in the ranking, but stops no post, and can't be explained or unmarked.
 
 ## The code
 - src/ is the server. Start with state.stet (the data), rules.stet (what every change must keep) and access.stet (who may do what).
@@ -63,5 +66,5 @@ For a hosting service, run `stet release --verify --target x86_64-linux-gnu` and
 - HOST=0.0.0.0 serves other machines, and PORT is 8080 by default. HOSTS lists the names that people call it by, separated by commas, such as notes.example.com or a router's nas.lan or nas.fritz.box. The server refuses any other, apart from an address or a local name such as localhost.
 - STET_BEHIND_PROXY=https says that a proxy in front of it handles TLS. With no proxy, as on a local network, set it to `none`. Passwords and cookies then travel unencrypted.
 - DATA is the folder that it saves in, which has to be on a disk that lasts. After the first start, set DATA_THERE=1, so that it won't start empty if that disk is missing. Back it up with `out/backup --from FOLDER --to NEW_FOLDER`, and never with cp.
-- ADMIN_EMAIL and ADMIN_PASSWORD add a coordinator. Use the coordinator's own address, since its mail can reset the password. A coordinator is a researcher, so shouldn't be whoever runs the server. If no coordinator can sign in, a new address adds another.
+- ADMIN_EMAIL and ADMIN_PASSWORD add a coordinator. Use the coordinator's own address, since its mail can reset the password. A coordinator is a researcher, so mustn't be whoever runs the server. If no coordinator can sign in, a new address adds another.
 - SMTP is the mail relay's HOST:PORT, and SMTP_LOGIN is user:password@HOST if it needs a login. MAIL_FROM is the sender's address, and SITE_URL is where a mail's links lead. Nobody can be invited until they're set.
