@@ -1,0 +1,48 @@
+// Opens a forum that the release of saved/0002 wrote. src/old_forum has its data folder, from a
+// scene in which ada and efe were researchers, bola, dayo and femi were on the panel, and this
+// happened:
+// - Ada posted "We study Pick's disease. Please pick a day.", and Bola and Dayo marked "Pick's".
+// - Bola replied with just a soft hyphen.
+// - Dayo took the name "bola", Femi's became a soft hyphen, and Gbenga was invited as "ada".
+// - Ada started discussion 2, whose title is a soft hyphen. Its message is `second_message`.
+// - Bola marked "Parkinson's", and she and Dayo blocked its other long words, but not "ma‘aikata".
+// - Ada's "A disease." was approved for "Alzheimer's", and Efe's "A group." for "cohort".
+// - Efe proposed "A protein." for "amyloid", and Ada a soft hyphen for "dose".
+import server/scenarios { kill, start, write_file }
+import ./account { signed_in }
+import ./glossary
+import ./main { play }
+import ./marks { Study }
+import ./people
+import ./posts
+import ./ranking
+import ./reviews
+
+with scenarios
+
+const old_files = embed "old_forum/"
+
+const second_message = "Alzheimer’s, Parkinson's, amyloid, cohort, dose, ma'aikata and ma‘aikata."
+
+fn old_study() -> Study {
+  kill()
+  for (name, bytes) in old_files { write_file("data/{name}", bytes) }
+  start([])
+  Study { ada: signed_in("ada"), bola: signed_in("bola"), dayo: signed_in("dayo") }
+}
+
+test "an old forum's posts, names and explanations all open" {
+  play(() => {
+    study = old_study()
+    expect study.ada.send(Server.posts.in_discussion(1))
+        .map(it => (it.author, it.writing?.body else ""))
+      == [("ada", "We study Pick's disease. Please pick a day."), ("bola", "\u{ad}")]
+    opening = study.ada.send(Server.posts.in_discussion(2))[0].writing else never
+    expect opening.title == "\u{ad}" and opening.body == second_message
+    expect signed_in("admin").send(Server.people.list()).map(it => it.name).sorted()
+      == ["Study coordinator", "ada", "ada", "bola", "bola", "efe", "\u{ad}"]
+    expect study.bola.send(Server.reviews.waiting()).map(it => it.review.text)
+      == ["A protein.", "\u{ad}"]
+    expect study.bola.send(Server.glossary.for_reader()).explanation_of("cohort") == "A group."
+  })
+}
