@@ -41,6 +41,18 @@ test "only whole words are blocked, and only after two marks" {
   })
 }
 
+test "an opening quote is an apostrophe inside a word, and a quote around one" {
+  play(() => {
+    study = new_study()
+    study.bola.send(Server.posts.reply(1, "Who are the ma'aikata?"))
+    for word in ["ma'aikata", "placebo"] { study.block(word) }
+    expect study.ada.send(Server.posts.reply(1, "ma‘aikata")) fails e
+      and e.message.starts_with("You can't use “ma'aikata” until")
+    expect study.ada.send(Server.posts.reply(1, "the ‘placebo’ group")) fails e
+      and e.message == refusal
+  })
+}
+
 test "a refusal names each blocked word once" {
   play(() => {
     study = new_study()
