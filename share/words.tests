@@ -68,6 +68,12 @@ test "a text has just the words that it was built from" (parts: List<(Gap, Spell
   expect all_in(text) == parts.map(((_, spelling)) => Text(spelling.word))
 }
 
+const apostrophes = ["'", "’", "‘", "ʼ"]
+
+test "swapping one apostrophe for another changes no word, wherever it is" (parts: List<Text>) {
+  expect all_in(parts.join(each(apostrophes))) == all_in(parts.join("'"))
+}
+
 // ## A plain reading of NOTES.md
 // This shares no code with words.stet, on purpose. The check on a post and the rule that backs it
 // both get their words from there, so only this would notice a slip.
@@ -97,7 +103,7 @@ pub fn plain_words(text: Str) -> List<Text> {
 type Kind = letter_or_digit | accent | apostrophe | other
 
 fn kind_of(char: Char) -> Kind {
-  if "'’ʼ".char_list().has(char) { return :apostrophe }
+  if apostrophes.has("{char}") { return :apostrophe }
   match unicode.category(char).label {
     "Lu" | "Ll" | "Lt" | "Lm" | "Lo" | "Nd" | "Nl" => :letter_or_digit
     "Mn" | "Mc" | "Me" => :accent
@@ -107,7 +113,8 @@ fn kind_of(char: Char) -> Kind {
 
 // Capitals don't count, nor how an accent or an apostrophe was typed, nor a final 's.
 fn plain_key(written: Str) -> Text {
-  folded = unicode.nfc(unicode.fold_full(unicode.nfd(written))).replace("’", "'").replace("ʼ", "'")
+  var folded = unicode.nfc(unicode.fold_full(unicode.nfd(written)))
+  for apostrophe in apostrophes { folded = folded.replace(apostrophe, "'") }
   var parts = folded.split('\'').list()
   while parts.size > 1 and parts.last() == "s" { _ = parts.pop() }
   parts.join("'")
@@ -126,7 +133,7 @@ fn expect_plain_reading(text: Str) {
 test "any text has the words that a plain reading finds" (text: Text) { expect_plain_reading(text) }
 
 // One of each kind of character that the splitting tells apart.
-const tricky = ["a", "S", "1", "'", "’", "\u{301}", "\u{ad}", " "]
+const tricky = ["a", "S", "1", "'", "’", "‘", "\u{301}", "\u{ad}", " "]
 
 test "so does every text of up to five tricky characters" {
   var texts: List<Text> = [""]

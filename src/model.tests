@@ -22,7 +22,7 @@ type Person = ada | bola | dayo | efe | coordinator
 const alphabet: List<Text> = ["dose", "ma'aikata", "ọpọlọ", "scan", "scans"]
 
 const spellings: List<Text> = [
-  "dose", "Dose’s", "Maʼaikata", "ọpọlọ", "ỌPỌLỌ", "scan", "SCAN", "scans",
+  "dose", "Dose’s", "Maʼaikata", "ma‘aikata", "ọpọlọ", "ỌPỌLỌ", "scan", "SCAN", "scans",
 ]
 
 data ModelPost { discussion: Int, position: Int, author: Person, writing: Writing? }
