@@ -7,7 +7,6 @@ The brief is silent on these. Each has the answer that the app gives today.
 2. **Whose is an explanation that two researchers have worked on?** Whoever last changed it in a way that a reader could see, so spacing and invisible characters don't count. Someone whose wording was lightly edited, even by a full stop, can approve it if they then join the panel. The alternative is to bar everyone who has worked on it.
 3. **Is "Pick's" the same word as "pick"?** It is, since a final 's is dropped so that "placebo's" can't slip past a block. So marking "Pick's", the disease, blocks "pick", and its explanation then appears in "please pick a day". The alternative is for a marked word that ends in 's to match only itself, which needs a migration.
 4. **May two people have the same name?** They may, and anyone can change theirs. So one panel member can take another's name, and readers can't tell their posts apart. The alternatives are to refuse a name that's in use, or to let only a coordinator change names.
-5. **Should a block catch an opening quote that's typed for an apostrophe?** It doesn't, so "ma‘aikata" gets through.
 
 ## Rules that must always hold
 
@@ -52,7 +51,7 @@ A coordinator is a researcher too, so every rule about researchers binds them.
 
 ## Other rules that a user would notice
 - Panel members may use blocked words, as when they ask about one.
-- A word is a run of letters and digits, with any apostrophes inside it. "Placebo's" counts as "placebo", but "placebos" is another word.
+- A word is a run of letters and digits, with any apostrophes inside it. Any of ' ’ ‘ ʼ is an apostrophe there, and a quote around a word. "Placebo's" counts as "placebo", but "placebos" is another word.
 - Accents and tone marks count, since they tell Yoruba and Igbo words apart. Invisible characters don't.
 - Only a word that's in a post can be marked, and only if it has at most 100 characters.
 - Taking a mark back doesn't lift a block. Nor does removing the post, or the marker's leaving the panel.

@@ -70,7 +70,7 @@ pub fn key(spelling: Str) -> Word {
 }
 
 // Keyboards differ over which of these they type.
-fn is_apostrophe(char: Char) -> Bool { char is '\'' | '’' | 'ʼ' }
+fn is_apostrophe(char: Char) -> Bool { char is '\'' | '’' | '‘' | 'ʼ' }
 
 fn starts_word(char: Char) -> Bool { continues_word(char) and unicode.mark_category(char) is none }
 

@@ -15,7 +15,6 @@ import ./main { play }
 import ./marks { Study }
 import ./people
 import ./posts
-import ./ranking
 import ./reviews
 
 with scenarios
@@ -44,5 +43,11 @@ test "an old forum's posts, names and explanations all open" {
     expect study.bola.send(Server.reviews.waiting()).map(it => it.review.text)
       == ["A protein.", "\u{ad}"]
     expect study.bola.send(Server.glossary.for_reader()).explanation_of("cohort") == "A group."
+  })
+}
+
+test "an opening quote in an old post counts as an apostrophe" {
+  play(() => {
+    expect old_study().ada.send(Server.glossary.details("ma'aikata")).uses == 2
   })
 }
