@@ -1,0 +1,53 @@
+import calls { Edit }
+import test_tabs { css }
+import server/scenarios
+import ./account { UserName, signed_in }
+import ./discussions { starting }
+import ./explanations { proposing }
+import ./main { play }
+import ./marks { new_study }
+import ./people
+import ./posts { Writing }
+
+// Every field in which someone writes what others will read.
+table Field   | path: Str          | label: Str               | button: Str         | refusal: Str {
+  title       | "/discussions/new" | "Title"                  | "Post"              | "Enter a title of up to 120 characters."
+  message     | "/discussions/new" | "Message"                | "Post"              | "Write a message of up to 5,000 characters."
+  reply       | "/discussions/1"   | "Your reply"             | "Post reply"        | "Write a message of up to 5,000 characters."
+  new_title   | "/discussions/2"   | "Title"                  | "Save"              | "Enter a title of up to 120 characters."
+  new_message | "/discussions/2"   | "Message"                | "Save"              | "Write a message of up to 5,000 characters."
+  explanation | "/words/placebo"   | "Your explanation"       | "Send to the panel" | "Explain it in up to 200 characters."
+  own_name    | "/account"         | "The name on your posts" | "Change name"       | "Enter a name of up to 100 characters."
+  their_name  | "/people"          | "Their name"             | "Invite"            | "Enter a name of up to 100 characters."
+}
+
+// A zero-width space has always counted as empty.
+test "each form refuses invisible writing as it does an empty field" with scenarios, test_tabs {
+  (field, typed) = (each(Field.all), each("\u{200b}", "\u{ad} \u{ad}"))
+  play(() => {
+    new_study().block("placebo")
+    coordinator = signed_in("admin")
+    _ = coordinator.send(starting("Visits", "May we visit?"))
+    tab = coordinator.open_tab(field.path)
+    match field {
+      :title | :message => {
+        for label in ["Title", "Message"] { tab.type(label, "Hello") }
+      }
+      :new_title | :new_message => tab.click("Edit post 1")
+      :their_name => tab.type("Their email", "ann@example.com")
+      else => {}
+    }
+
+    tab.type(field.label, typed)
+    tab.click(field.button)
+    expect tab.texts(css(".field-error")) == [field.refusal]
+  })
+}
+
+test "a reply of just an emoji is accepted" with scenarios {
+  play(() => {
+    study = new_study()
+    study.bola.send(Server.posts.reply(1, "👍"))
+    expect study.ada.send(Server.posts.in_discussion(1))[1].writing?.body == "👍"
+  })
+}
