@@ -20,6 +20,10 @@ pub State is saved_state.Stored {
     )
     proved require kept_names
 
+    kept_visible =
+      tx.keeps_rule("nobody writes what shows as nothing", writes_visibly(before, after))
+    proved require kept_visible
+
     kept_authors = tx.keeps_rule(
       "nobody posts in someone else's name or role",
       posts_as_self(before, after, actor),
@@ -111,6 +115,13 @@ pub State is saved_state.Stored {
 
 // Whoever is making the change.
 data Actor { id: Text, role: Role }
+
+// An old explanation that's invisible can still be decided on, since that doesn't change its text.
+fn writes_visibly(before: State, after: State) -> Bool {
+  after.names.all_new_values(before.names, name => name, name => visible.shows(name))
+    and after.posts.all_new_values(before.posts, post => post.writing, it => it?.shows() != false)
+    and after.proposals.all_new_values(before.proposals, it => it.text, text => visible.shows(text))
+}
 
 // ## Posts
 

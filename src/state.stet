@@ -11,6 +11,7 @@ import ../share/concerns { Concern }
 import ../share/roles { Role }
 import ../share/words { Word }
 import ./access { PanelMember }
+import ./visible
 
 // A form shows the message that follows each `where`.
 pub type UserName = Text
@@ -43,6 +44,10 @@ pub data Writing { title: Title?, body: Body }
 // For counting and spelling words. Blocking reads the title and the body themselves, so that a slip
 // here can't let a word through.
 pub fn Writing.text(self) -> Text { "{@title else ""}\n{@body}" }
+
+pub fn Writing.shows(self) -> Bool {
+  visible.shows(@body) and not (@title is some(title) and not visible.shows(title))
+}
 
 pub data Post {
   author_id: Text,

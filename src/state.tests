@@ -63,6 +63,15 @@ test "only a coordinator can set someone else's name" {
     == "only a coordinator can set someone else's name"
 }
 
+test "nobody writes what shows as nothing" {
+  rule = "nobody writes what shows as nothing"
+  expect broken_rule("ada", db => db.names.put("ada", "\u{ad}")) == rule
+  expect broken_rule("ada", db => db.posts.put((1, 2), post_by("ada", "\u{ad}"))) == rule
+  expect broken_rule("ada", db => db.posts.put((2, 1), post_by("ada", "Hi", title: "\u{ad}")))
+    == rule
+  expect broken_rule("ada", db => propose(edit db, "mri", "\u{ad}")) == rule
+}
+
 test "nobody posts in someone else's name or role" {
   rule = "nobody posts in someone else's name or role"
   expect broken_rule("bola", db => db.posts.put((1, 2), post_by("bola", "Hello"))) is none

@@ -51,3 +51,25 @@ test "a reply of just an emoji is accepted" with scenarios {
     expect study.ada.send(Server.posts.in_discussion(1))[1].writing?.body == "👍"
   })
 }
+
+table Unseen  | typed: Str {
+  space       | " "
+  line        | "\r\n"
+  wide_space  | "\u{3000}"
+  soft_hyphen | "\u{ad}"
+  joiner      | "\u{200d}"
+  direction   | "\u{200e}"
+  variation   | "\u{fe0f}"
+  filler      | "\u{3164}"
+  tag         | "\u{e0041}"
+  control     | "\u{1}"
+  braille     | "\u{2800}"
+}
+
+test "any run of spaces and invisible characters shows nothing, until anything else is added" (
+  parts: List<Unseen>,
+) {
+  run = parts.map(part => part.typed).join("")
+  seen = each("a", "Ọ", ".", "👍", "\u{2801}")
+  expect not shows(run) and shows("{run}{seen}") and part_of("{run}{seen}{run}") == seen
+}
