@@ -49,6 +49,10 @@ A coordinator is a researcher too, so every rule about researchers binds them.
 - Nobody posts from someone else's account, or changes someone else's words.
 - A removed post stays removed.
 
+### What's saved
+- A title, message, explanation or name of only spaces and invisible characters is refused, as an empty one is.
+- All that an earlier release saved still opens, including invisible writing.
+
 ## Other rules that a user would notice
 - Panel members may use blocked words, as when they ask about one.
 - A word is a run of letters and digits, with any apostrophes inside it. Any of ' ’ ‘ ʼ is an apostrophe there, and a quote around a word. "Placebo's" counts as "placebo", but "placebos" is another word.
@@ -69,4 +73,5 @@ A coordinator is a researcher too, so every rule about researchers binds them.
 - A word is listed under its commonest spelling, such as "MRI", in the first 20 posts that had it when it was blocked.
 - Discussions are listed by their latest post, 20 to a page.
 - People can change their own name, and their old posts then show the new one.
+- Control characters and the blank Braille cell don't count as writing, any more than spaces do. An old post's invisible title or message has to be replaced when it's edited.
 - A title has up to 120 characters, a post 5,000 and an explanation 200.

@@ -1,11 +1,13 @@
 // Joining, signing in, and a user's own account.
 import calls { Edit }
+import error
 import server/backend { Password, Session, User }
 import ../share/joining { anyone_may_join }
 import ./access
 import ./account_mail
 import ../share/roles { Role }
 import ./state { database, State }
+import ./visible
 
 pub type UserName = state.UserName
 
@@ -19,8 +21,17 @@ export query me(user: User, db: State) -> Me {
 // The first coordinator needs this, since the server's settings don't give their name.
 export mutation rename(user: User, edit db: State, change: Edit<UserName>) -> UserName {
   name = change.over(me(user, db).name)
-  db.names.put(user.id, name)
+  set_name(edit db, user.id, name)
   name
+}
+
+// Every name is saved by this. It fails with an Error, since a sign-up can't fail with a CallError.
+pub fn set_name(edit db: State, id: Text, name: UserName) {
+  if not visible.shows(name) {
+    fail error.bad_request("Enter a name of up to 100 characters.")
+  }
+
+  db.names.put(id, name)
 }
 
 // The page calls this twice: the first call mails a code, and the second brings it. Without that, a
@@ -39,7 +50,7 @@ export mutation join(
   if not anyone_may_join { fail calls.forbidden("You need an invitation to join.") }
   account_mail.check_can_send()
   backend.sign_up_with_code(edit session, email, password, code, database, (draft, user) => {
-    draft.state.names.insert(user.id, name)
+    set_name(edit draft.state, user.id, name)
   })
 }
 

@@ -66,7 +66,7 @@ fn summarize(db: State, user: User, id: Int, last_posted_at: Moment) -> Summary 
 // Returns the new discussion's id.
 export mutation start(user: User, edit db: State, now: Now, opening: Opening) -> Int {
   spec writing = Writing { title: opening.title, body: opening.body }
-  claim fails == blocking.is_stopped(old db, user, writing)
+  claim succeeds == (writing.shows() and not blocking.is_stopped(old db, user, writing))
   claim if succeeds { db.posts.row((result, 1))?.writing == writing }
 
   id = db.discussion_count() + 1

@@ -6,6 +6,7 @@ import ../share/words { Word }
 import ./access
 import ./blocking
 import ./state { as_read, Proposal, State }
+import ./visible
 
 pub type Wording = state.Wording
 
@@ -38,6 +39,7 @@ export mutation propose(
     succeeds
       == (not access.is_on_panel(user)
         and (old db).terms.row(key) is not none
+        and visible.shows(text)
         and not is_approved_already(old db, key, text)
         and blocking.can_explain(old db, key, text))
   }
@@ -53,6 +55,7 @@ export mutation propose(
   word = access.term(db, user, written)
   text =
     change.over(latest_wording(db, word)) else fail calls.invalid("Write an explanation first.")
+  visible.check(text, "Explain it in up to 200 characters.")
   if db.explanations.get(word) is some(approved) and as_read(approved.text) == as_read(text) {
     fail calls.invalid("That's already the approved explanation.")
   }

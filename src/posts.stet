@@ -5,6 +5,7 @@ import ../share/roles { Role }
 import ./access
 import ./blocking
 import ./state { Post, State }
+import ./visible
 
 pub type Body = state.Body
 pub type Writing = state.Writing
@@ -42,7 +43,8 @@ export query in_discussion(user: User, db: State, discussion: Int) -> List<Shown
 export mutation reply(user: User, edit db: State, now: Now, discussion: Int, body: Body) {
   spec size = (old db).posts.count_under(discussion)
   spec writing = Writing { title: none, body }
-  claim succeeds == (size > 0 and not blocking.is_stopped(old db, user, writing))
+  claim succeeds
+    == (size > 0 and writing.shows() and not blocking.is_stopped(old db, user, writing))
   claim if succeeds { db.posts.row((discussion, size + 1))?.writing == writing }
 
   position = access.discussion(db, user, discussion).size + 1
@@ -51,9 +53,18 @@ export mutation reply(user: User, edit db: State, now: Now, discussion: Int, bod
 
 // Every new post is saved by this, whether it opens a discussion or replies to one.
 pub fn add(edit db: State, user: User, now: Moment, place: (Int, Int), writing: Writing) {
+  check_shows(writing)
   blocking.check_post(db, user, writing)
   author_role = access.role_of(user)
   db.posts.insert(place, Post { author_id: user.id, author_role, written_at: now, writing })
+}
+
+fn check_shows(writing: Writing) {
+  if writing.title is some(title) {
+    visible.check(title, "Enter a title of up to 120 characters.", field: "title")
+  }
+
+  visible.check(writing.body, "Write a message of up to 5,000 characters.", field: "body")
 }
 
 export mutation rewrite(
@@ -70,6 +81,7 @@ export mutation rewrite(
     succeeds
         == (was.author_id == user.id
           and (after.title is none) == (before.title is none)
+          and after.shows()
           and (after == before or not blocking.is_stopped(old db, user, after)))
       and if succeeds { db.posts.row(place)?.writing == after }
   }
@@ -81,6 +93,7 @@ export mutation rewrite(
     fail calls.invalid("A discussion needs a title, and a reply can't have one.")
   }
 
+  check_shows(writing)
   if writing != saved {
     blocking.check_post(db, user, writing)
     db.posts.put((discussion, position), Post { ..post, writing, is_edited: true })

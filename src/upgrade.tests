@@ -8,14 +8,16 @@
 // - Bola marked "Parkinson's", and she and Dayo blocked its other long words, but not "ma‘aikata".
 // - Ada's "A disease." was approved for "Alzheimer's", and Efe's "A group." for "cohort".
 // - Efe proposed "A protein." for "amyloid", and Ada a soft hyphen for "dose".
-import server/scenarios { kill, start, write_file }
-import ./account { signed_in }
+import calls { Edit, Seen }
+import server/scenarios { kill, start, wait, write_file }
+import ./account { UserName, signed_in }
+import ./explanations { proposing }
 import ./glossary
 import ./main { play }
 import ./marks { Study }
 import ./people
-import ./posts
-import ./reviews
+import ./posts { Writing }
+import ./reviews { sending_back }
 
 with scenarios
 
@@ -24,6 +26,8 @@ const old_files = embed "old_forum/"
 const second_message = "Alzheimer’s, Parkinson's, amyloid, cohort, dose, ma'aikata and ma‘aikata."
 
 fn old_study() -> Study {
+  // Every scene numbers its calls alike, so the old ones have to be too old to count as repeats.
+  wait(48h)
   kill()
   for (name, bytes) in old_files { write_file("data/{name}", bytes) }
   start([])
@@ -49,5 +53,29 @@ test "an old forum's posts, names and explanations all open" {
 test "an opening quote in an old post counts as an apostrophe" {
   play(() => {
     expect old_study().ada.send(Server.glossary.details("ma'aikata")).uses == 2
+  })
+}
+
+test "old invisible writing can be replaced, removed or sent back, but not sent again" {
+  play(() => {
+    study = old_study()
+    _ = signed_in("femi").send(Server.account.rename(Edit<UserName>.of("\u{ad}", "Femi")))
+    study.bola.send(Server.posts.remove(1, 2, Seen.of(Writing { title: none, body: "\u{ad}" })))
+
+    was = Writing { title: "\u{ad}", body: second_message }
+    expect study.ada.send(Server.posts.rewrite(2, 1, Edit.of(was, Writing {
+      ..was,
+      body: "Hi",
+    }))) fails e and e.message == "Enter a title of up to 120 characters."
+
+    _ = study.ada.send(Server.posts.rewrite(2, 1, Edit.of(was, Writing {
+      title: "Hi",
+      body: "Hi",
+    })))
+
+    study.bola.send(sending_back("dose", "\u{ad}"))
+    expect study.ada.send(proposing("dose", "\u{ad}", was: "\u{ad}")) fails e
+      and e.message == "Explain it in up to 200 characters."
+    _ = study.ada.send(proposing("dose", "An amount.", was: "\u{ad}"))
   })
 }

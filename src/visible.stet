@@ -1,4 +1,5 @@
 // Writing that shows as nothing. The saved types can't rule it out, since old rows may have it.
+import calls
 import unicode
 
 // The text without its spaces and invisible characters.
@@ -12,6 +13,11 @@ pub fn part_of(text: Str) -> Text {
 }
 
 pub fn shows(text: Str) -> Bool { not part_of(text).is_empty() }
+
+// `refusal` repeats what the text's type says of an empty one.
+pub fn check(text: Str, refusal: Str, field: Str? = none) {
+  if not shows(text) { fail calls.invalid(refusal, field: field) }
+}
 
 // U+2800 is a Braille cell with no dots.
 fn is_blank(char: Char) -> Bool {

@@ -3,10 +3,8 @@ import test_tabs { css }
 import server/scenarios
 import ./account { UserName, signed_in }
 import ./discussions { starting }
-import ./explanations { proposing }
 import ./main { play }
 import ./marks { new_study }
-import ./people
 import ./posts { Writing }
 
 // Every field in which someone writes what others will read.
@@ -40,7 +38,7 @@ test "each form refuses invisible writing as it does an empty field" with scenar
 
     tab.type(field.label, typed)
     tab.click(field.button)
-    expect tab.texts(css(".field-error")) == [field.refusal]
+    expect tab.texts(css(".field-error, .form-error")) == [field.refusal]
   })
 }
 
