@@ -1,6 +1,7 @@
+import tasks
 import test_tabs { css }
-import server/scenarios { TestClient, anonymous, checkpoint }
-import ./account { mailed_code, signed_in }
+import server/scenarios { TestClient, anonymous, checkpoint, start }
+import ./account { mailed_code, renaming, signed_in }
 import ./main { play }
 import ./people
 import ./reset
@@ -76,5 +77,98 @@ test "the coordinator is warned while the panel is too small to hide in" with sc
     _ = panel_member("hauwa")
     tab.reload()
     expect tab.count(css(".alert")) == 0
+  })
+}
+
+// ## Names
+
+pub const name_is_taken = "Someone already has that name. Add an initial or another name."
+
+fn names() -> List<Text> {
+  signed_in("admin").send(Server.people.list()).map(it => it.name).sorted()
+}
+
+test "nobody is renamed or invited to a name that someone else has" with scenarios, test_tabs {
+  play(() => {
+    (bola, dayo, coordinator) = (panel_member("bola"), panel_member("dayo"), signed_in("admin"))
+    _ = bola.send(renaming("bola", "Bola Ade"))
+
+    tab = dayo.open_tab("/account")
+    tab.type("The name on your posts", "bola  ADE")
+    tab.click("Change name")
+    expect tab.is_visible(name_is_taken)
+
+    office = coordinator.open_tab("/people")
+    office.type("Their name", "Bola Ade")
+    office.type("Their email", "ann@example.com")
+    office.click("Invite")
+    expect office.is_visible(name_is_taken)
+    expect names() == ["Bola Ade", "Study coordinator", "dayo"]
+
+    _ = dayo.send(renaming("dayo", "Bola A. Ade"))
+    _ = bola.send(renaming("Bola Ade", "BOLA ADE"))
+    expect names() == ["BOLA ADE", "Bola A. Ade", "Study coordinator"]
+  })
+}
+
+test "an invited or disabled account holds its name, and a name that's given up is free"
+    with scenarios {
+  play(() => {
+    (bola, coordinator) = (panel_member("bola"), signed_in("admin"))
+    coordinator.send(Server.people.set_disabled(invited("efe").1, true))
+    coordinator.send(Server.people.invite("Ann", "ann@example.com", :panel))
+    for name in ["Efe", "ann"] {
+      expect bola.send(renaming("bola", name)) fails e and e.message == name_is_taken
+    }
+
+    coordinator.send(Server.people.withdraw(id_of(coordinator, "ann")))
+    _ = bola.send(renaming("bola", "ann"))
+    coordinator.send(Server.people.invite("Bola", "amy@example.com", :panel))
+  })
+}
+
+test "inviting an address again sends a new link, unless it's under another's name" with scenarios {
+  play(() => {
+    (coordinator, first) = (signed_in("admin"), checkpoint())
+    coordinator.send(Server.people.invite("Ann", "ann@example.com", :panel))
+    first_code = mailed_code("ann", first)
+
+    second = checkpoint()
+    coordinator.send(Server.people.invite("Ann", "ann@example.com", :panel))
+    second_code = mailed_code("ann", second)
+    expect second_code != first_code
+
+    expect coordinator.send(
+      Server.people.invite("Study coordinator", "ann@example.com", :panel)
+    ) fails e and e.message == name_is_taken
+    anonymous().send(Server.reset.set_password(second_code, "a-password"))
+    expect signed_in("ann").send(Server.account.me()).name == "Ann"
+  })
+}
+
+test "each coordinator that the settings add gets a name that's free" with scenarios {
+  play(() => {
+    _ = panel_member("bola").send(renaming("bola", "study  COORDINATOR 2"))
+    for (login, name) in [("second", "Study coordinator 3"), ("third", "Study coordinator 4")] {
+      start(["ADMIN_EMAIL={login}@example.com"])
+      expect signed_in(login).send(Server.account.me()) == account.Me { name, role: :coordinator }
+    }
+  })
+}
+
+test "of three who ask for a name at the same moment, one gets it" with scenarios {
+  play(() => {
+    (bola, dayo, coordinator) = (panel_member("bola"), panel_member("dayo"), signed_in("admin"))
+    simulate(only: [], () => {
+      replies = tasks.map_index(3, i => match i {
+        0 => bola.post_call(renaming("bola", "Ann"))
+        1 => dayo.post_call(renaming("dayo", "Ann"))
+        else => coordinator.post_call(Server.people.invite("Ann", "ann@example.com", :panel))
+      })
+
+      expect replies.count(it => it.status() == 200) == 1
+      expect replies.count(it => it.contains(name_is_taken)) == 2
+        and names().count(it => it == "Ann") == 1
+    })
   })
 }

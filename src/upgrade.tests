@@ -10,7 +10,7 @@
 // - Efe proposed "A protein." for "amyloid", and Ada a soft hyphen for "dose".
 import calls { Edit, Seen }
 import server/scenarios { kill, start, wait, write_file }
-import ./account { UserName, signed_in }
+import ./account { renaming, signed_in }
 import ./explanations { proposing }
 import ./glossary
 import ./main { play }
@@ -59,7 +59,7 @@ test "an opening quote in an old post counts as an apostrophe" {
 test "old invisible writing can be replaced, removed or sent back, but not sent again" {
   play(() => {
     study = old_study()
-    _ = signed_in("femi").send(Server.account.rename(Edit<UserName>.of("\u{ad}", "Femi")))
+    _ = signed_in("femi").send(renaming("\u{ad}", "Femi"))
     study.bola.send(Server.posts.remove(1, 2, Seen.of(Writing { title: none, body: "\u{ad}" })))
 
     was = Writing { title: "\u{ad}", body: second_message }
