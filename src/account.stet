@@ -6,7 +6,7 @@ import ../share/joining { anyone_may_join }
 import ./access
 import ./account_mail
 import ../share/roles { Role }
-import ./state { database, State }
+import ./state { database, name_key, State }
 import ./visible
 
 pub type UserName = state.UserName
@@ -25,8 +25,19 @@ export mutation rename(user: User, edit db: State, change: Edit<UserName>) -> Us
   name
 }
 
+spec fn may_be_named(db: State, id: Text, name: Str) -> Bool {
+  visible.shows(name) and (has_name(db, id, name) or every other: Text { not has_name(db, other, name) })
+}
+
+spec fn has_name(db: State, id: Text, name: Str) -> Bool {
+  db.names.row(id) is some(saved) and name_key(saved) == name_key(name)
+}
+
 // Every name is saved by this. It fails with an Error, since a sign-up can't fail with a CallError.
 pub fn set_name(edit db: State, id: Text, name: UserName) {
+  claim succeeds == may_be_named(old db, id, name)
+  claim if succeeds { db.names.row(id) == name }
+
   if not visible.shows(name) {
     fail error.bad_request("Enter a name of up to 100 characters.")
   }

@@ -20,6 +20,10 @@ pub State is saved_state.Stored {
     )
     proved require kept_names
 
+    kept_apart =
+      tx.keeps_rule("nobody takes a name that another account has", takes_free_names(before, after))
+    proved require kept_apart
+
     kept_visible =
       tx.keeps_rule("nobody writes what shows as nothing", writes_visibly(before, after))
     proved require kept_visible
@@ -115,6 +119,15 @@ pub State is saved_state.Stored {
 
 // Whoever is making the change.
 data Actor { id: Text, role: Role }
+
+// Accounts that already share a name keep it.
+fn takes_free_names(before: State, after: State) -> Bool {
+  after.names.all_new_values(
+    before.names,
+    name => name_key(name),
+    key => after.names.count_by(it => it.name, key) == 1,
+  )
+}
 
 // An old explanation that's invisible can still be decided on, since that doesn't change its text.
 fn writes_visibly(before: State, after: State) -> Bool {

@@ -38,6 +38,17 @@ pub fn as_read(wording: Str) -> Text {
   unicode.words(unicode.nfc(visible)).join(" ")
 }
 
+// Two names are the same if they have the same key. Spaces are left out, since some are too thin to
+// see.
+pub fn name_key(name: Str) -> Text { unicode.name_key(visible.part_of(name)) }
+
+// It isn't unique, since old accounts may share a name.
+pub data NameIndexes { name: store.Index<Text> }
+
+pub NameIndexes is store.Indexes<Text, UserName> {
+  fn add_keys(edit self, _id: Text, name: UserName) { @name.add(name_key(name)) }
+}
+
 // Only the post that opens a discussion has a title.
 pub data Writing { title: Title?, body: Body }
 
@@ -102,7 +113,7 @@ pub data Explanation { text: Wording, author_id: Text }
 
 pub type State {
   // By user id. Show these to others, and not email addresses.
-  pub names: store.Table<Text, UserName> = store.Table(),
+  pub names: store.Table<Text, UserName, store.InMemory, NameIndexes> = store.Table(),
 
   // By discussion and position in it. Both count from 1, with no gaps.
   pub posts: store.Table<(Int, Int), Post, store.InMemory, PostIndexes> = store.Table(),

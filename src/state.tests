@@ -35,6 +35,7 @@ fn approve(edit db: State, word: Word, text: Wording, author_id: Str = "ada") {
 // "placebo". "Trial" has been explained. The other proposals are ones that can't be approved.
 fn sample_state() -> State {
   var sample = State {}
+  for id in ["dayo", "efe"] { sample.names.insert(id, "Dayo Ojo") }
   sample.posts.insert((1, 1), post_by("ada", "Half of the cohort gets a placebo.", title: "Plans"))
   sample.posts.insert((3, 1), removed(post_by("bola", "My aunt's address", title: "Visits")))
   mark(edit sample, "cohort", "bola")
@@ -61,6 +62,17 @@ test "only a coordinator can set someone else's name" {
   expect broken_rule(each("bola", "chidi"), db => db.names.put("bola", "Bola")) is none
   expect broken_rule("ada", db => db.names.put("bola", "Bola"))
     == "only a coordinator can set someone else's name"
+}
+
+// Dayo and Efe have shared a name since before there was this rule.
+test "nobody takes a name that another account has" {
+  rule = "nobody takes a name that another account has"
+  expect broken_rule(each("bola", "chidi"), db => db.names.put("bola", "dayo  OJO")) == rule
+  expect broken_rule("chidi", db => {
+    for id in ["ada", "bola"] { db.names.put(id, "Ann") }
+  }) == rule
+
+  expect broken_rule("efe", db => db.names.put("efe", each("DAYO OJO", "Efe"))) is none
 }
 
 test "nobody writes what shows as nothing" {
@@ -225,6 +237,23 @@ test "a wording is read with all that shows in it, and nothing that doesn't" (
 ) {
   typed = parts.map(((spacing, part)) => "{spacing.typed}{part.typed}").join("")
   expect as_read("{typed}{last?.typed else ""}") == parts.map(((_, part)) => part.shown).join(" ")
+}
+
+table Letter     | typed: Str       | plain: Str {
+  small          | "o"              | "o"
+  capital        | "O"              | "o"
+  dotted         | "\u{1ecd}"       | "ọ"
+  capital_dotted | "O\u{323}"       | "ọ"
+  parted         | "o\u{ad}\u{323}" | "ọ"
+  hooked         | "Ɗ"              | "ɗ"
+  stop           | "."              | "."
+}
+
+test "a name's key has its letters and accents, whatever their capitals, spacing or typing" (
+  parts: List<(Spacing?, Letter)>,
+) {
+  typed = parts.map(((spacing, letter)) => "{spacing?.typed else ""}{letter.typed}").join("")
+  expect name_key(typed) == parts.map(((_, letter)) => letter.plain).join("")
 }
 
 test "a proposal stays until it's approved, or a researcher withdraws it" {
