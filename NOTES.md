@@ -6,7 +6,8 @@ The brief is silent on these. Each has the answer that the app gives today.
 1. **Can a phrase be marked?** Not for now, the owner says. A hyphen separates words, so blocking "placebo" also stops "placebo-controlled", and "double-blind" is two words to mark.
 2. **Whose is an explanation that two researchers have worked on?** Whoever last changed it in a way that a reader could see, so spacing and invisible characters don't count. Someone whose wording was lightly edited, even by a full stop, can approve it if they then join the panel. The alternative is to bar everyone who has worked on it.
 3. **Is "Pick's" the same word as "pick"?** It is, since a final 's is dropped so that "placebo's" can't slip past a block. So marking "Pick's", the disease, blocks "pick", and its explanation then appears in "please pick a day". The alternative is for a marked word that ends in 's to match only itself, which needs a migration.
-4. **May two people have the same name?** They may, and anyone can change theirs. So one panel member can take another's name, and readers can't tell their posts apart. The alternatives are to refuse a name that's in use, or to let only a coordinator change names.
+4. **Is "Adeola" the same name as "Ade Ola"?** It is, since spacing makes no difference, and some spaces are too thin to see. The alternative is to ignore only how many spaces there are.
+5. **Should a name be refused if it only looks like another?** It isn't. "Sa’id" can join "Sa'id", and so can a name with a letter from another alphabet, or one that's typed backwards behind a right-to-left mark.
 
 ## Rules that must always hold
 
@@ -49,9 +50,14 @@ A coordinator is a researcher too, so every rule about researchers binds them.
 - Nobody posts from someone else's account, or changes someone else's words.
 - A removed post stays removed.
 
+### Names
+- Nobody posts in someone else's name. So a rename or an invitation is refused if another account has that name, even an invited or disabled one.
+- Capitals, spacing, invisible characters and how an accent was typed don't make a name different.
+- Accounts that already share a name keep it.
+
 ### What's saved
 - A title, message, explanation or name of only spaces and invisible characters is refused, as an empty one is.
-- All that an earlier release saved still opens, including invisible writing.
+- All that an earlier release saved still opens, including shared names and invisible writing.
 
 ## Other rules that a user would notice
 - Panel members may use blocked words, as when they ask about one.
@@ -72,6 +78,7 @@ A coordinator is a researcher too, so every rule about researchers binds them.
 - A removed post leaves a gap that says so, and its replies stay. A discussion with nothing left in it isn't listed.
 - A word is listed under its commonest spelling, such as "MRI", in the first 20 posts that had it when it was blocked.
 - Discussions are listed by their latest post, 20 to a page.
-- People can change their own name, and their old posts then show the new one.
+- People can change their own name, and their old posts then show the new one. The name that they gave up is then free, as is a withdrawn invitation's.
+- A coordinator whom the server's settings add is named "Study coordinator", or if that's taken, "Study coordinator 2" and so on.
 - Control characters and the blank Braille cell don't count as writing, any more than spaces do. An old post's invisible title or message has to be replaced when it's edited.
 - A title has up to 120 characters, a post 5,000 and an explanation 200.

@@ -26,20 +26,38 @@ export mutation rename(user: User, edit db: State, change: Edit<UserName>) -> Us
 }
 
 spec fn may_be_named(db: State, id: Text, name: Str) -> Bool {
-  visible.shows(name) and (has_name(db, id, name) or every other: Text { not has_name(db, other, name) })
+  visible.shows(name)
+    and (has_name(db, id, name) or every other: Text { not has_name(db, other, name) })
 }
 
 spec fn has_name(db: State, id: Text, name: Str) -> Bool {
   db.names.row(id) is some(saved) and name_key(saved) == name_key(name)
 }
 
+// Someone who already shares their name may keep it.
+pub fn is_name_taken(db: State, id: Text, name: Str) -> Bool {
+  claim result == (not has_name(db, id, name) and any other: Text { has_name(db, other, name) })
+  // The same again, as the store's rule counts it.
+  claim result == (not has_name(db, id, name) and db.names.count_by(it => it.name, name_key(name)) > 0)
+
+  holders = db.names.all_with_key(it => it.name, name_key(name)).keys()
+  prove holders.is_empty() or has_name(db, holders[0], name)
+  not holders.is_empty() and not holders.has(id)
+}
+
 // Every name is saved by this. It fails with an Error, since a sign-up can't fail with a CallError.
 pub fn set_name(edit db: State, id: Text, name: UserName) {
   claim succeeds == may_be_named(old db, id, name)
-  claim if succeeds { db.names.row(id) == name }
+  claim if succeeds {
+    db.names.row(id) == name and db.names.differs_only_at((old db).names, id)
+  }
 
   if not visible.shows(name) {
     fail error.bad_request("Enter a name of up to 100 characters.")
+  }
+
+  if is_name_taken(db, id, name) {
+    fail error.bad_request("Someone already has that name. Add an initial or another name.")
   }
 
   db.names.put(id, name)

@@ -19,8 +19,22 @@ pub fn add_first_admin() {
     "ADMIN_PASSWORD",
     database,
     Role.coordinator.rank(),
-    (draft, admin) => account.set_name(edit draft.state, admin.id, "Study coordinator"),
+    (draft, admin) => account.set_name(
+      edit draft.state,
+      admin.id,
+      free_name(draft.state, admin.id),
+    ),
   )
+}
+
+fn free_name(db: State, id: Text) -> UserName {
+  var name: UserName = "Study coordinator", number = 1
+  while account.is_name_taken(db, id, name) {
+    number += 1
+    name = "Study coordinator {number}"
+  }
+
+  name
 }
 
 pub data Person {

@@ -9,13 +9,13 @@
 // - Ada's "A disease." was approved for "Alzheimer's", and Efe's "A group." for "cohort".
 // - Efe proposed "A protein." for "amyloid", and Ada a soft hyphen for "dose".
 import calls { Edit, Seen }
-import server/scenarios { kill, start, wait, write_file }
-import ./account { renaming, signed_in }
+import server/scenarios { checkpoint, kill, start, wait, write_file }
+import ./account { mailed_code, renaming, signed_in }
 import ./explanations { proposing }
 import ./glossary
 import ./main { play }
 import ./marks { Study }
-import ./people
+import ./people { name_is_taken }
 import ./posts { Writing }
 import ./reviews { sending_back }
 
@@ -77,5 +77,22 @@ test "old invisible writing can be replaced, removed or sent back, but not sent 
     expect study.ada.send(proposing("dose", "\u{ad}", was: "\u{ad}")) fails e
       and e.message == "Explain it in up to 200 characters."
     _ = study.ada.send(proposing("dose", "An amount.", was: "\u{ad}"))
+  })
+}
+
+test "accounts that already share a name keep it, until they give it up" {
+  play(() => {
+    study = old_study()
+    for member in [copy study.bola, copy study.dayo] { member.send(Server.posts.reply(1, "Hello")) }
+    expect study.ada.send(Server.posts.in_discussion(1))[2..].map(it => it.author)
+      == ["bola", "bola"]
+
+    since = checkpoint()
+    signed_in("admin").send(Server.people.invite("ada", "gbenga@example.com", :panel))
+    expect not mailed_code("gbenga", since).is_empty()
+
+    _ = study.dayo.send(renaming("bola", "Bola"))
+    _ = study.dayo.send(renaming("Bola", "Dayo"))
+    expect study.dayo.send(renaming("Dayo", "bola")) fails e and e.message == name_is_taken
   })
 }
