@@ -108,6 +108,76 @@ test "and it's still theirs if a stray space is added on the way" {
   })
 }
 
+pub fn withdrawing(word: Str, text: Wording) -> ExportCall<()> {
+  Server.explanations.withdraw(word, Seen.of(text))
+}
+
+const has_proposed = "You've proposed an explanation of this word, so someone else has to check it."
+
+type Handover = adds_full_stop | withdraws_and_repeats | has_it_repeated | rewords_once_approved
+
+test "nobody decides on a word that they've proposed for, whoever's the wording is now" {
+  handover = each(Handover.all)
+  play(() => {
+    (study, (efe, efe_id)) = (new_study(), invited("efe", :researcher))
+    study.block("cohort")
+    (first, second) = if handover is :has_it_repeated {
+      (copy study.ada, copy efe)
+    } else {
+      (copy efe, copy study.ada)
+    }
+
+    _ = first.send(proposing("cohort", "A group"))
+    _ = match handover {
+      :adds_full_stop => second.send(proposing("cohort", "A group.", was: "A group"))
+      :has_it_repeated => second.send(proposing("cohort", "A group", was: "A group"))
+      :withdraws_and_repeats => {
+        second.send(withdrawing("cohort", "A group"))
+        second.send(proposing("cohort", "A group"))
+      }
+      :rewords_once_approved => {
+        study.bola.send(approving("cohort", "A group"))
+        second.send(proposing("cohort", "Everyone", was: "A group"))
+      }
+    }
+
+    signed_in("admin").send(Server.people.set_role(efe_id, :panel))
+    [text] = queue(study.bola) else never
+    expect queue(efe).is_empty()
+    for decision in [approving("cohort", text), sending_back("cohort", text)] {
+      expect efe.send(decision) fails e and e.message == has_proposed
+    }
+  })
+}
+
+test "that lasts through a restart, and leaves them the other words to check" with test_tabs {
+  play(() => {
+    (study, (efe, efe_id)) = (new_study(), invited("efe", :researcher))
+    study.ada.send(Server.posts.reply(1, "We look for amyloid."))
+    for word in ["cohort", "amyloid"] { study.block(word) }
+    _ = efe.send(proposing("cohort", "A group"))
+    study.ada.send(withdrawing("cohort", "A group"))
+    _ = study.ada.send(proposing("cohort", "A set of people"))
+    _ = study.ada.send(proposing("amyloid", "A sticky protein"))
+    kill()
+    start([])
+    signed_in("admin").send(Server.people.set_role(efe_id, :panel))
+
+    tab = efe.open_tab("/to-check")
+    expect tab.texts(css(".review h2")) == ["amyloid"] and tab.texts(css("nav .count")) == ["1"]
+    tab.click("That's clear, approve it: amyloid")
+    for decision in [
+      approving("cohort", "A set of people"),
+      sending_back("cohort", "A set of people"),
+    ] {
+      expect efe.send(decision) fails e and e.message == has_proposed
+    }
+
+    study.bola.send(approving("cohort", "A set of people"))
+    expect study.blocked().is_empty()
+  })
+}
+
 test "an explanation that has been rewritten isn't approved unread" {
   play(() => {
     study = study_with_proposal()
