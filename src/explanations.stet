@@ -51,6 +51,8 @@ export mutation propose(
       and db.proposals.differs_only_at((old db).proposals, key)
   }
 
+  claim if succeeds { db.has_proposed(user.id, key) }
+
   researcher = access.as_researcher(user)
   word = access.term(db, user, written)
   text =

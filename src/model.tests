@@ -34,6 +34,7 @@ data Model {
   marks: Set<(Person, Text)> = Set(),
   asked_about: Set<Text> = Set(),
   proposals: Map<Text, ModelProposal> = Map(),
+  proposers: Set<(Person, Text)> = Set(),
   approved: Map<Text, Wording> = Map(),
 }
 
@@ -71,7 +72,7 @@ fn looks_like(saved: Wording?, text: Str) -> Bool {
 fn Model.may_decide(self, who: Person, word: Text) -> Bool {
   proposal = @proposals.get(word) else return false
   @is_on_panel(who)
-    and proposal.author != who
+    and not @proposers.has((who, word))
     and not proposal.is_sent_back
     and @is_plain(word, proposal.text)
 }
@@ -196,6 +197,7 @@ fn Model.apply(edit self, step: Step) -> Bool {
       is_resent = looks_like(@proposals.get(word)?.text, text)
       author = if is_resent { @proposals[word].author } else { who }
       @proposals[word] = ModelProposal { text, author }
+      _ = @proposers.add((who, word))
     }
     :withdraw => {
       if @is_on_panel(who) or not @proposals.has(word) { return false }

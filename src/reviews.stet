@@ -25,7 +25,7 @@ spec fn may_decide(db: State, user: User, review: Review) -> Bool {
   access.is_on_panel(user)
     and db.proposals.row(review.word) is some(proposal)
     and proposal.text == review.text
-    and proposal.author_id != user.id
+    and not db.has_proposed(user.id, review.word)
     and proposal.concern is none
     and blocking.can_explain(db, review.word, review.text)
 }

@@ -10,7 +10,8 @@ pub State is saved_state.Stored {
 
   fn rules(before: State, after: State, edit tx: saved_state.Tx) {
     // A new table won't compile until it's listed here, as a reminder to give it a rule.
-    State { names, posts: _, marks: _, terms: _, proposals: _, explanations: _ } = after
+    State { names, posts: _, marks: _, terms: _, proposals: _, explanations: _, proposers: _ } =
+      after
     actor = Actor { id: tx.user_id, role: roles.with_rank(tx.role) }
 
     only_own_name = names.all_changes(before.names, (id, _, _) => id == actor.id)
@@ -75,7 +76,7 @@ pub State is saved_state.Stored {
     proved require kept_proposers
 
     kept_concerns = tx.keeps_rule(
-      "only a panel member sends back an explanation, and only someone else's",
+      "only a panel member sends back an explanation, and not if they've proposed one",
       sends_back_as_panel(before, after, actor),
     )
     proved require kept_concerns
@@ -93,7 +94,7 @@ pub State is saved_state.Stored {
     proved require kept_plain
 
     kept_approvals = tx.keeps_rule(
-      "only a panel member approves, and only what someone else has proposed",
+      "only a panel member approves a proposal, and not if they've proposed one",
       approves_as_panel(before, after, actor),
     )
     proved require kept_approvals
@@ -104,9 +105,20 @@ pub State is saved_state.Stored {
     )
     proved require kept_terms
 
+    kept_history = tx.keeps_rule(
+      "whoever proposes an explanation of a word is remembered for good",
+      remembers_proposers(before, after, actor),
+    )
+    proved require kept_history
+
     // Leaves out the tests that break a rule on purpose. package.stet lets no other code skip this.
     if not tx.skips_proof {
       proved require if before.explains_only_terms() { after.explains_only_terms() }
+      proved require every id: Text {
+        every word: Word {
+          if before.has_proposed(id, word) { after.has_proposed(id, word) }
+        }
+      }
     }
   }
 
@@ -205,11 +217,37 @@ fn proposes_as_researcher(before: State, after: State, actor: Actor) -> Bool {
   })
 }
 
+fn remembers_proposers(before: State, after: State, actor: Actor) -> Bool {
+  only_adds_proposers = after.proposers.all_changes(before.proposers, (key, _, row) => {
+    (word, id) = key
+    row is not none
+      and (before.has_proposed(id, word) or (id == actor.id and actor.role is not :panel))
+  })
+
+  for_proposals = after.proposals.all_changes(
+    before.proposals,
+    (word, old_proposal, new_proposal) => {
+      if old_proposal is some(previous) and not after.has_proposed(previous.author_id, word) {
+        return false
+      }
+
+      new_proposal is none or actor.role is :panel or after.has_proposed(actor.id, word)
+    },
+  )
+
+  for_explanations = after.explanations.all_changes(before.explanations, (word, replaced, _) => {
+    previous = replaced else return true
+    after.has_proposed(previous.author_id, word)
+  })
+
+  only_adds_proposers and for_proposals and for_explanations
+}
+
 fn sends_back_as_panel(before: State, after: State, actor: Actor) -> Bool {
-  after.proposals.all_changes(before.proposals, (_, old_proposal, new_proposal) => {
+  after.proposals.all_changes(before.proposals, (word, old_proposal, new_proposal) => {
     if new_proposal?.concern is none { return true }
     previous = old_proposal else return false
-    actor.role is :panel and actor.id != previous.author_id and previous.concern is none
+    actor.role is :panel and not before.has_proposed(actor.id, word) and previous.concern is none
   })
 }
 
@@ -245,7 +283,7 @@ fn approves_as_panel(before: State, after: State, actor: Actor) -> Bool {
     explanation = approved else return false
     proposal = before.proposals.get(word) else return false
     actor.role is :panel
-      and actor.id != proposal.author_id
+      and not before.has_proposed(actor.id, word)
       and proposal.concern is none
       and explanation == Explanation { text: proposal.text, author_id: proposal.author_id }
   })

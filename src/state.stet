@@ -124,6 +124,10 @@ pub type State {
   pub terms: store.Table<Word, Term> = store.Table(),
   pub proposals: store.Table<Word, Proposal> = store.Table(),
   pub explanations: store.Table<Word, Explanation> = store.Table(),
+
+  // By word and researcher. Ask `has_proposed`, since an old proposal's author may have no row
+  // here.
+  pub proposers: store.Table<(Word, Text), ()> = store.Table(),
 }
 
 pub State is store.Tables
@@ -147,6 +151,13 @@ pub fn State.is_blocked(self, word: Word) -> Bool {
   claim result == (@terms.row(word) is not none and @explanations.row(word) is none)
 
   @terms.has(word) and not @explanations.has(word)
+}
+
+// Whether they've ever proposed an explanation of the word, as far as what's saved can tell.
+pub fn State.has_proposed(self, user_id: Text, word: Word) -> Bool {
+  @proposers.has((word, user_id))
+    or @proposals.get(word)?.author_id == user_id
+    or @explanations.get(word)?.author_id == user_id
 }
 
 pub fn State.spelling_of(self, word: Word) -> Text { @terms.get(word)?.spelling else word }

@@ -27,12 +27,15 @@ fn propose(edit db: State, word: Word, text: Wording, author_id: Str = "ada") {
   db.proposals.put(word, Proposal { text, author_id })
 }
 
+fn remember(edit db: State, word: Word, user_id: Str) { db.proposers.put((word, user_id), ()) }
+
 fn approve(edit db: State, word: Word, text: Wording, author_id: Str = "ada") {
   db.explanations.put(word, Explanation { text, author_id })
 }
 
 // Bola has marked "cohort". "MRI" and "placebo" are blocked, and Ada has proposed an explanation of
 // "placebo". "Trial" has been explained. The other proposals are ones that can't be approved.
+// Femi and Chidi have proposed before, and "dose" and "trial" are from before proposers were saved.
 fn sample_state() -> State {
   var sample = State {}
   for id in ["dayo", "efe"] { sample.names.insert(id, "Dayo Ojo") }
@@ -42,9 +45,12 @@ fn sample_state() -> State {
   for word in ["mri", "placebo", "trial", "scan", "dose", "gene"] { block(edit sample, word) }
   propose(edit sample, "placebo", "A dummy pill.")
   approve(edit sample, "trial", "A test.")
+  propose(edit sample, "trial", "A study.", author_id: "chidi")
   propose(edit sample, "scan", "An MRI.")
   propose(edit sample, "dose", "An amount.", author_id: "bola")
   sample.proposals.put("gene", Proposal { text: "DNA.", author_id: "ada", concern: :hard_words })
+  for id in ["ada", "chidi", "femi"] { remember(edit sample, "placebo", id) }
+  for word in ["gene", "trial"] { remember(edit sample, word, "chidi") }
   sample
 }
 
@@ -158,14 +164,15 @@ test "an explanation has neither its own word nor a blocked one" {
   expect broken_rule("bola", db => approve(edit db, "scan", "An MRI.")) == rule
 }
 
-test "only a panel member approves, and only what someone else has proposed" {
-  rule = "only a panel member approves, and only what someone else has proposed"
+test "only a panel member approves a proposal, and not if they've proposed one" {
+  rule = "only a panel member approves a proposal, and not if they've proposed one"
   expect broken_rule("bola", db => approve(edit db, "placebo", "A dummy pill.")) is none
   expect broken_rule(each("ada", "chidi"), db => approve(edit db, "placebo", "A dummy pill."))
     == rule
   expect broken_rule("bola", db => approve(edit db, each("placebo", "mri"), "Other words.")) == rule
   expect broken_rule("bola", db => approve(edit db, "dose", "An amount.", author_id: "bola"))
     == rule
+  expect broken_rule("femi", db => approve(edit db, "placebo", "A dummy pill.")) == rule
   expect broken_rule("bola", db => approve(edit db, "gene", "DNA.")) == rule
   expect broken_rule("bola", db => db.explanations.remove("trial")) == rule
 }
@@ -179,10 +186,11 @@ fn send_back(edit db: State, word: Word, concern: Concern? = :unclear) {
   _ = db.proposals.update(word, proposal => { proposal.concern = concern })
 }
 
-test "only a panel member sends back an explanation, and only someone else's" {
-  rule = "only a panel member sends back an explanation, and only someone else's"
+test "only a panel member sends back an explanation, and not if they've proposed one" {
+  rule = "only a panel member sends back an explanation, and not if they've proposed one"
   expect broken_rule("bola", db => send_back(edit db, "placebo")) is none
   expect broken_rule(each("ada", "chidi"), db => send_back(edit db, "placebo")) == rule
+  expect broken_rule("femi", db => send_back(edit db, "placebo")) == rule
   expect broken_rule("bola", db => send_back(edit db, each("dose", "gene"))) == rule
   expect broken_rule("ada", db => {
     propose(edit db, "mri", "A picture.")
@@ -263,6 +271,22 @@ test "a proposal stays until it's approved, or a researcher withdraws it" {
   expect broken_rule("bola", db => {
     approve(edit db, "placebo", "A dummy pill.")
     db.proposals.remove("placebo")
+  }) is none
+}
+
+test "whoever proposes an explanation of a word is remembered for good" {
+  rule = "whoever proposes an explanation of a word is remembered for good"
+  expect broken_rule("ada", db => db.proposers.remove(("placebo", "femi"))) == rule
+  expect broken_rule(each("ada", "bola"), db => remember(edit db, "placebo", "bola")) == rule
+  expect broken_rule("ada", db => db.proposals.remove("dose")) == rule
+  expect broken_rule("ada", db => propose(edit db, "dose", "How much.")) == rule
+  expect broken_rule("chidi", db => propose(edit db, "dose", "An  amount.", author_id: "bola"))
+    == rule
+  expect broken_rule("bola", db => approve(edit db, "trial", "A study.", author_id: "chidi"))
+    == rule
+  expect broken_rule("ada", db => {
+    remember(edit db, "dose", "bola")
+    propose(edit db, "dose", "How much.")
   }) is none
 }
 
