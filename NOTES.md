@@ -4,10 +4,9 @@
 The brief is silent on these. Each has the answer that the app gives today.
 
 1. **Can a phrase be marked?** Not for now, the owner says. A hyphen separates words, so blocking "placebo" also stops "placebo-controlled", and "double-blind" is two words to mark.
-2. **Whose is an explanation that two researchers have worked on?** Whoever last changed it in a way that a reader could see, so spacing and invisible characters don't count. Someone whose wording was lightly edited, even by a full stop, can approve it if they then join the panel. The alternative is to bar everyone who has worked on it.
-3. **Is "Pick's" the same word as "pick"?** It is, since a final 's is dropped so that "placebo's" can't slip past a block. So marking "Pick's", the disease, blocks "pick", and its explanation then appears in "please pick a day". The alternative is for a marked word that ends in 's to match only itself, which needs a migration.
-4. **Is "Adeola" the same name as "Ade Ola"?** It is, since spacing makes no difference, and some spaces are too thin to see. The alternative is to ignore only how many spaces there are.
-5. **Should a name be refused if it only looks like another?** It isn't. "Sa’id" can join "Sa'id", and so can a name with a letter from another alphabet, or one that's typed backwards behind a right-to-left mark.
+2. **Is "Pick's" the same word as "pick"?** It is, since a final 's is dropped so that "placebo's" can't slip past a block. So marking "Pick's", the disease, blocks "pick", and its explanation then appears in "please pick a day". The alternative is for a marked word that ends in 's to match only itself, which needs a migration.
+3. **Is "Adeola" the same name as "Ade Ola"?** It is, since spacing makes no difference, and some spaces are too thin to see. The alternative is to ignore only how many spaces there are.
+4. **Should a name be refused if it only looks like another?** It isn't. "Sa’id" can join "Sa'id", and so can a name with a letter from another alphabet, or one that's typed backwards behind a right-to-left mark.
 
 ## Rules that must always hold
 
@@ -39,10 +38,11 @@ A coordinator is a researcher too, so every rule about researchers binds them.
 - A blocked word stays blocked until a panel member approves an explanation of it.
 
 ### Explanations
-- Only a researcher writes an explanation, and only a panel member approves it. Nobody approves their own, even after a change of role.
+- Only a researcher writes an explanation, and only a panel member approves it.
+- Anyone who has ever proposed an explanation of a word can't approve or send back any explanation of it, and isn't offered one to check, even after a change of role. What an earlier release saved goes by the authors that it records.
 - An explanation can't contain its own word, or another that is still blocked. That's checked when it's written, and again when it's approved.
 - Only a word that has been blocked can be explained.
-- Only a panel member sends an explanation back, and never their own. Only a researcher sends it again or withdraws it.
+- Only a panel member sends an explanation back. Only a researcher sends it again or withdraws it.
 - What's approved is exactly the text that the panel member read.
 - An approved explanation appears beside its word everywhere, in old posts too, except inside another that's being shown that way, or in a place that holds only plain text. One that isn't approved never does.
 
@@ -68,7 +68,7 @@ A coordinator is a researcher too, so every rule about researchers binds them.
 - Marking a word that's already explained keeps it in "My words", and doesn't block it again.
 - The ranking counts every use in every title and post, by anyone. Ties go in alphabetical order.
 - In any alphabetical list of words or people, an accented or hooked letter goes with its plain one.
-- A word has one proposed explanation at a time, which any researcher may rewrite or withdraw.
+- A word has one proposed explanation at a time, which any researcher may rewrite or withdraw. It's credited to whoever last changed how it reads, but sending a colleague's wording again still counts as proposing it.
 - An explanation is sent back with one of a few set reasons, since a note could give its writer away. It can't be approved until a researcher sends it again.
 - A new wording for an explained word needs approval too, and the old one stays until then.
 - An approved explanation stays when one of its words is blocked later, and researchers are asked to reword it.

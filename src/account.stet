@@ -37,8 +37,10 @@ spec fn has_name(db: State, id: Text, name: Str) -> Bool {
 // Someone who already shares their name may keep it.
 pub fn is_name_taken(db: State, id: Text, name: Str) -> Bool {
   claim result == (not has_name(db, id, name) and any other: Text { has_name(db, other, name) })
+
   // The same again, as the store's rule counts it.
-  claim result == (not has_name(db, id, name) and db.names.count_by(it => it.name, name_key(name)) > 0)
+  claim result
+    == (not has_name(db, id, name) and db.names.count_by(it => it.name, name_key(name)) > 0)
 
   holders = db.names.all_with_key(it => it.name, name_key(name)).keys()
   prove holders.is_empty() or has_name(db, holders[0], name)

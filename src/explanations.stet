@@ -64,12 +64,14 @@ export mutation propose(
 
   blocking.check_explanation(db, word, text)
 
-  // Words that are sent again are still their writer's, so that a new role can't let them approve.
+  // Words that are sent again are still their writer's, though their sender has proposed them too.
   author_id = match db.proposals.get(word) {
     some(previous) if as_read(previous.text) == as_read(text) => previous.author_id
     else => researcher.id
   }
 
+  if db.proposals.get(word) is some(previous) { db.remember_proposer(previous.author_id, word) }
+  db.remember_proposer(researcher.id, word)
   db.proposals.put(word, Proposal { text, author_id })
   text
 }
@@ -91,5 +93,6 @@ export mutation withdraw(user: User, edit db: State, written: Text, seen: Seen<W
     db.proposals.get(word) else fail calls.invalid("That has already been approved or withdrawn.")
 
   seen.check_unchanged(proposal.text)
+  db.remember_proposer(proposal.author_id, word)
   db.proposals.remove(word)
 }

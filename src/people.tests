@@ -18,7 +18,7 @@ pub fn invited(name: Str, role: Role = :panel) -> (TestClient, Text) {
 pub fn panel_member(name: Str) -> TestClient { invited(name, :panel).0 }
 pub fn researcher(name: Str) -> TestClient { invited(name, :researcher).0 }
 
-fn id_of(staff: TestClient, name: Str) -> Text {
+pub fn id_of(staff: TestClient, name: Str) -> Text {
   everyone = staff.send(Server.people.list())
   copy (everyone.first_where(it => it.email == "{name}@example.com") else panic("not listed")).id
 }

@@ -82,8 +82,10 @@ export mutation approve(user: User, edit db: State, seen: Seen<Review>) {
   }
 
   Proposal { text, author_id, .. } = to_decide(db, access.as_panel_member(user), seen)
-  db.explanations.put(seen.value.word, Explanation { text, author_id })
-  db.proposals.remove(seen.value.word)
+  word = seen.value.word
+  if db.explanations.get(word) is some(replaced) { db.remember_proposer(replaced.author_id, word) }
+  db.explanations.put(word, Explanation { text, author_id })
+  db.proposals.remove(word)
 }
 
 export mutation send_back(user: User, edit db: State, seen: Seen<Review>, concern: Concern) {
@@ -113,6 +115,10 @@ fn to_decide(db: State, member: PanelMember, seen: Seen<Review>) -> Proposal {
 // Why the member can't decide on this proposal, or none if they can.
 fn refusal(db: State, member: PanelMember, word: Word, proposal: Proposal) -> Str? {
   if proposal.author_id == member.id { return "You wrote this, so someone else has to check it." }
+  if db.has_proposed(member.id, word) {
+    return "You've proposed an explanation of this word, so someone else has to check it."
+  }
+
   if proposal.concern is not none { return "This has already been sent back to the researchers." }
   if not blocking.is_usable_explanation(db, word, proposal.text) {
     return "This uses a word that has been blocked since, so the researchers must reword it."

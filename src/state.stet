@@ -160,6 +160,12 @@ pub fn State.has_proposed(self, user_id: Text, word: Word) -> Bool {
     or @explanations.get(word)?.author_id == user_id
 }
 
+// Also call this for the author of a row that's being replaced or removed, since it may be an old
+// one.
+pub fn State.remember_proposer(edit self, user_id: Text, word: Word) {
+  @proposers.put((word, user_id), ())
+}
+
 pub fn State.spelling_of(self, word: Word) -> Text { @terms.get(word)?.spelling else word }
 
 // In every title and post that hasn't been removed.

@@ -15,9 +15,9 @@ import ./explanations { proposing }
 import ./glossary
 import ./main { play }
 import ./marks { Study }
-import ./people { name_is_taken }
+import ./people { id_of, name_is_taken }
 import ./posts { Writing }
-import ./reviews { sending_back }
+import ./reviews { approving, sending_back, withdrawing }
 
 with scenarios
 
@@ -94,5 +94,25 @@ test "accounts that already share a name keep it, until they give it up" {
     _ = study.dayo.send(renaming("bola", "Bola"))
     _ = study.dayo.send(renaming("Bola", "Dayo"))
     expect study.dayo.send(renaming("Dayo", "bola")) fails e and e.message == name_is_taken
+  })
+}
+
+test "an old author can't decide on their word, even once their wording has gone" {
+  is_withdrawn = each(true, false)
+  play(() => {
+    (study, efe, coordinator) = (old_study(), signed_in("efe"), signed_in("admin"))
+    coordinator.send(Server.people.set_role(id_of(coordinator, "efe"), :panel))
+    if is_withdrawn { study.ada.send(withdrawing("amyloid", "A protein.")) }
+    _ = study.ada.send(
+      proposing("amyloid", "Sticky.", was: if is_withdrawn { none } else { "A protein." })
+    )
+    _ = study.ada.send(proposing("cohort", "Everyone.", was: "A group."))
+    study.bola.send(approving("cohort", "Everyone."))
+    _ = study.ada.send(proposing("cohort", "All of you.", was: "Everyone."))
+
+    offered = [copy study.bola, efe].map(
+      member => member.send(Server.reviews.waiting()).map(it => it.review.word).join(" ")
+    )
+    expect offered == ["amyloid cohort dose", "dose"]
   })
 }
