@@ -1,0 +1,88 @@
+// A word that ends in 's, such as "Pick's", and its plain word.
+import test_tabs { css }
+import server/scenarios { TestClient }
+import ./discussions { starting }
+import ./explanations { proposing }
+import ./main { play }
+import ./marks { Study }
+import ./people { panel_member, researcher }
+import ./posts
+import ./ranking
+import ./reviews { approving, explain }
+
+with scenarios, test_tabs
+
+fn study_of(body: Str) -> Study {
+  study = Study { ada: researcher("ada"), bola: panel_member("bola"), dayo: panel_member("dayo") }
+  _ = study.ada.send(starting("Plans", body))
+  study
+}
+
+pub fn ranked(study: Study) -> List<Text> {
+  study.ada.send(Server.ranking.worklist()).unexplained.map(it => "{it.spelling} {it.uses}")
+}
+
+fn first_post(reader: TestClient) -> Text {
+  copy reader.open_tab("/discussions/1").texts(css(".body"))[0]
+}
+
+// What stops a researcher from replying with this, if anything does.
+pub fn refusal_of(study: Study, body: Str) -> Text? {
+  study.ada.send(Server.posts.reply(1, body)) catch e { return e.message }
+  none
+}
+
+pub fn refusal_for(spelling: Str) -> Text {
+  "You can't use “{spelling}” until a panel member has approved an explanation."
+}
+
+test "a disease is blocked and explained without its everyday word" {
+  play(() => {
+    study = study_of("We study Pick's disease. Please pick a day.")
+    study.bola.send(Server.marks.add("Pick's"))
+    study.dayo.send(Server.marks.add("PICK’S"))
+    expect ranked(study) == ["Pick's 1"]
+    expect refusal_of(study, "Pick a time") is none
+    expect refusal_of(study, "Is it pick's?") == refusal_for("Pick's")
+
+    expect study.ada.send(proposing("Pick's", "Dr Pick's dementia")) fails e
+      and e.message == "An explanation can't use the word that it explains."
+    text = "A kind of dementia, named after Dr Pick"
+    _ = study.ada.send(proposing("Pick's", text))
+    panel_member("efe").send(approving("pick's", text))
+    expect first_post(study.bola) == "We study Pick's ({text}) disease. Please pick a day."
+  })
+}
+
+test "marks of the two don't add up, but a plain word covers its 's form" {
+  play(() => {
+    (study, efe) = (study_of("The placebo's colour matches the placebo."), panel_member("efe"))
+    study.bola.send(Server.marks.add("placebo's"))
+    study.dayo.send(Server.marks.add("placebo"))
+    expect ranked(study).is_empty()
+
+    efe.send(Server.marks.add("placebo"))
+    expect ranked(study) == ["placebo 2"]
+    expect refusal_of(study, "the placebo's taste") == refusal_for("placebo")
+    _ = study.ada.send(proposing("placebo", "A dummy"))
+    efe.send(approving("placebo", "A dummy"))
+    expect first_post(study.ada) == "The placebo's (A dummy) colour matches the placebo (A dummy)."
+  })
+}
+
+test "an 's form shows its plain word's explanation until it's blocked itself" {
+  play(() => {
+    study = study_of("Sit down. We study Down's syndrome.")
+    explain(study, "down", "Lower")
+    expect first_post(study.ada) == "Sit down (Lower). We study Down's (Lower) syndrome."
+
+    study.block("Down's")
+    expect refusal_of(study, "down") is none
+      and refusal_of(study, "Down's") == refusal_for("Down's")
+    expect first_post(study.ada) == "Sit down (Lower). We study Down's syndrome."
+
+    _ = study.ada.send(proposing("Down's", "A condition"))
+    study.bola.send(approving("down's", "A condition"))
+    expect first_post(study.ada) == "Sit down (Lower). We study Down's (A condition) syndrome."
+  })
+}
