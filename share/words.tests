@@ -12,10 +12,10 @@ test "punctuation, hyphens and emoji separate words" {
     == ["placebo", "controlled", "mri", "ct", "scan", "test", "a", "b", "c"]
 }
 
-test "an apostrophe inside a word belongs to it, and a final 's is dropped" {
+test "an apostrophe inside a word belongs to it, and so does a final 's" {
   expect all_in("don't DON’T maʼaikata") == ["don't", "don't", "ma'aikata"]
-  expect all_in("Alzheimer’s PLACEBO'S carers' a''b")
-    == ["alzheimer", "placebo", "carers", "a", "b"]
+  expect all_in("Alzheimer’s PLACEBO'S carers' a''b Pick's's")
+    == ["alzheimer's", "placebo's", "carers", "a", "b", "pick's"]
 }
 
 test "tone marks count, however they were typed" {
@@ -34,7 +34,8 @@ test "a letter that folds to an apostrophe has a key that finds it" {
   expect key("aŉa") == "a'na" and key(key("aŉa")) == "a'na"
 }
 
-test "a word has at most 100 characters" {
+test "a word has at most 100 characters, besides its 's" {
+  expect all_in("a".repeat(100) + "'s").size == 1 and all_in("a".repeat(101) + "'s").is_empty()
   expect all_in("ọ".repeat(100)).size == 1 and all_in("a".repeat(101)).is_empty()
   expect all_in(each("", " … ", "\u{301}")).is_empty()
 }
@@ -47,7 +48,7 @@ test "the pieces have all of the text, and a word's key is its own key" (text: T
 table Spelling | written: Str | word: Str {
   plain        | "placebo"    | "placebo"
   shouted      | "PLACEBO"    | "placebo"
-  possessive   | "Placebo’s"  | "placebo"
+  possessive   | "Placebo’s"  | "placebo's"
   plural       | "placebos"   | "placebos"
   shortened    | "Don't"      | "don't"
   yoruba       | "Ọpọlọ"      | "ọpọlọ"
@@ -97,7 +98,10 @@ pub fn plain_words(text: Str) -> List<Text> {
     spaced.push_char(if is_in_word { char } else { ' ' })
   }
 
-  spaced.words().list().map(plain_key).filter(word => word.char_count() <= 100)
+  spaced.words()
+    .list()
+    .map(plain_key)
+    .filter(word => (word.strip_suffix("'s") else word).char_count() <= 100)
 }
 
 type Kind = letter_or_digit | accent | apostrophe | other
@@ -111,12 +115,12 @@ fn kind_of(char: Char) -> Kind {
   }
 }
 
-// Capitals don't count, nor how an accent or an apostrophe was typed, nor a final 's.
+// Capitals don't count, nor how an accent or an apostrophe was typed, nor a repeat of a final 's.
 fn plain_key(written: Str) -> Text {
   var folded = unicode.nfc(unicode.fold_full(unicode.nfd(written)))
   for apostrophe in apostrophes { folded = folded.replace(apostrophe, "'") }
   var parts = folded.split('\'').list()
-  while parts.size > 1 and parts.last() == "s" { _ = parts.pop() }
+  while parts.size > 2 and parts.last() == "s" and parts[parts.size - 2] == "s" { _ = parts.pop() }
   parts.join("'")
 }
 

@@ -19,10 +19,11 @@ import ./reviews { approving, sending_back }
 type Person = ada | bola | dayo | efe | coordinator
 
 // There are few words, so that the steps often meet. They're in alphabetical order.
-const alphabet: List<Text> = ["dose", "ma'aikata", "ọpọlọ", "scan", "scans"]
+const alphabet: List<Text> = ["dose", "dose's", "ma'aikata", "ọpọlọ", "scan", "scan's", "scans"]
 
 const spellings: List<Text> = [
-  "dose", "Dose’s", "Maʼaikata", "ma‘aikata", "ọpọlọ", "ỌPỌLỌ", "scan", "SCAN", "scans",
+  "dose", "Dose’s", "DOSE'S", "Maʼaikata", "ma‘aikata", "ọpọlọ", "ỌPỌLỌ", "scan", "SCAN", "scan's",
+  "scans",
 ]
 
 data ModelPost { discussion: Int, position: Int, author: Person, writing: Writing? }
@@ -44,20 +45,31 @@ fn Model.is_on_panel(self, who: Person) -> Bool {
 
 fn Model.is_blocked(self, word: Text) -> Bool { @asked_about.has(word) and not @approved.has(word) }
 
+// A plain word covers its 's form, and a word that ends in 's matches only itself.
+fn is_use_of(word: Text, used: Text) -> Bool { used == word or used == "{word}'s" }
+
+fn Model.is_refused(self, used: Text) -> Bool {
+  alphabet.any(word => @is_blocked(word) and is_use_of(word, used))
+}
+
 fn words_of(writing: Writing?) -> List<Text> {
   plain_words(writing?.title else "") + plain_words(writing?.body else "")
 }
 
 fn Model.uses(self, word: Text) -> Int {
-  @posts.sum(post => words_of(post.writing).count(used => used == word))
+  @posts.sum(post => words_of(post.writing).count(used => is_use_of(word, used)))
+}
+
+fn Model.post_count(self, word: Text) -> Int {
+  @posts.count(post => words_of(post.writing).any(used => is_use_of(word, used)))
 }
 
 fn Model.may_post(self, who: Person, writing: Writing) -> Bool {
-  @is_on_panel(who) or not words_of(writing).any(word => @is_blocked(word))
+  @is_on_panel(who) or not words_of(writing).any(used => @is_refused(used))
 }
 
 fn Model.is_plain(self, word: Text, text: Str) -> Bool {
-  not plain_words(text).any(used => used == word or @is_blocked(used))
+  not plain_words(text).any(used => is_use_of(word, used) or @is_refused(used))
 }
 
 fn Model.latest_wording(self, word: Text) -> Wording? {
@@ -247,6 +259,10 @@ fn send(client: TestClient, step: Step, model: Model) -> Reply {
 fn expect_words(client: TestClient, who: Person, model: Model) {
   known = client.send(Server.glossary.for_reader())
   expect known.entries.size == model.asked_about.size
+
+  // Each word is listed under a spelling of itself, and not of its other form.
+  expect known.entries.all((word, entry) => plain_words(entry.spelling) == [word])
+  expect known.own_marks.all((word, spelling) => plain_words(spelling) == [word])
   for word in alphabet {
     expect known.is_blocked(word) == model.is_blocked(word)
     expect known.explanation_of(word) == model.approved.get(word)
@@ -267,9 +283,7 @@ fn expect_ranking(researcher: TestClient, model: Model) {
   ranked = alphabet.filter(word => model.is_blocked(word)).sorted_by(word => -model.uses(word))
   expect researcher.send(Server.ranking.worklist()).unexplained
       .map(it => (it.word, Int(it.uses), it.post_count))
-    == ranked.map(
-      word => (word, model.uses(word), Int(model.posts.count(it => words_of(it.writing).has(word))))
-    )
+    == ranked.map(word => (word, model.uses(word), model.post_count(word)))
 }
 
 fn expect_posts(reader: TestClient, model: Model) {
