@@ -4,9 +4,8 @@
 The brief is silent on these. Each has the answer that the app gives today.
 
 1. **Can a phrase be marked?** Not for now, the owner says. A hyphen separates words, so blocking "placebo" also stops "placebo-controlled", and "double-blind" is two words to mark.
-2. **Is "Pick's" the same word as "pick"?** It is, since a final 's is dropped so that "placebo's" can't slip past a block. So marking "Pick's", the disease, blocks "pick", and its explanation then appears in "please pick a day". The alternative is for a marked word that ends in 's to match only itself, which needs a migration.
-3. **Is "Adeola" the same name as "Ade Ola"?** It is, since spacing makes no difference, and some spaces are too thin to see. The alternative is to ignore only how many spaces there are.
-4. **Should a name be refused if it only looks like another?** It isn't. "Sa’id" can join "Sa'id", and so can a name with a letter from another alphabet, or one that's typed backwards behind a right-to-left mark.
+2. **Is "Adeola" the same name as "Ade Ola"?** It is, since spacing makes no difference, and some spaces are too thin to see. The alternative is to ignore only how many spaces there are.
+3. **Should a name be refused if it only looks like another?** It isn't. "Sa’id" can join "Sa'id", and so can a name with a letter from another alphabet, or one that's typed backwards behind a right-to-left mark.
 
 ## Rules that must always hold
 
@@ -37,6 +36,12 @@ A coordinator is a researcher too, so every rule about researchers binds them.
 - Blocking matches whole words, whatever their capitals.
 - A blocked word stays blocked until a panel member approves an explanation of it.
 
+### Words that end in 's
+- A word's block and explanation apply to that word and its 's form, and to nothing else.
+- A word that ends in 's is marked, blocked, listed and explained with its 's, and matches only itself, whatever its capitals or apostrophe. So marks on "Pick's" and on "pick" don't add up, and two marks block "Down's" even if "down" is explained.
+- A plain word covers its 's form. "Placebo's" counts as a use of "placebo", is refused while "placebo" is blocked, and can't be in its explanation.
+- An 's form shows the plain word's explanation, unless it has ever been blocked itself. Then it shows only its own.
+
 ### Explanations
 - Only a researcher writes an explanation, and only a panel member approves it.
 - Anyone who has ever proposed an explanation of a word can't approve or send back any explanation of it, and isn't offered one to check, even after a change of role. What an earlier release saved goes by the authors that it records.
@@ -57,15 +62,15 @@ A coordinator is a researcher too, so every rule about researchers binds them.
 
 ### What's saved
 - A title, message, explanation or name of only spaces and invisible characters is refused, as an empty one is.
-- All that an earlier release saved still opens, including shared names and invisible writing.
+- All that an earlier release saved still opens, including shared names and invisible writing. Its marks, blocks and explanations stay with the plain word, and are listed without an 's.
 
 ## Other rules that a user would notice
 - Panel members may use blocked words, as when they ask about one.
-- A word is a run of letters and digits, with any apostrophes inside it. Any of ' ’ ‘ ʼ is an apostrophe there, and a quote around a word. "Placebo's" counts as "placebo", but "placebos" is another word.
+- A word is a run of letters and digits, with any apostrophes inside it. Any of ' ’ ‘ ʼ is an apostrophe there, and a quote around a word. "Placebos" is another word than "placebo", and "Pick's's" is the same as "Pick's".
 - Accents and tone marks count, since they tell Yoruba and Igbo words apart. Invisible characters don't.
-- Only a word that's in a post can be marked, and only if it has at most 100 characters.
+- Only a word that's in a post can be marked, and only if it has at most 100 characters besides its 's.
 - Taking a mark back doesn't lift a block. Nor does removing the post, or the marker's leaving the panel.
-- Marking a word that's already explained keeps it in "My words", and doesn't block it again.
+- Marking a word that's already explained keeps it in "My words", and doesn't block it again. An 's form that only borrows its explanation isn't explained in that sense.
 - The ranking counts every use in every title and post, by anyone. Ties go in alphabetical order.
 - In any alphabetical list of words or people, an accented or hooked letter goes with its plain one.
 - A word has one proposed explanation at a time, which any researcher may rewrite or withdraw. It's credited to whoever last changed how it reads, but sending a colleague's wording again still counts as proposing it.
@@ -76,7 +81,8 @@ A coordinator is a researcher too, so every rule about researchers binds them.
 - The People screen warns the coordinator while the panel has fewer than four active members. A smaller panel can still mark words.
 - Unsent writing stays on its writer's device, even through a sign-out, so that it can wait for a word to be explained.
 - A removed post leaves a gap that says so, and its replies stay. A discussion with nothing left in it isn't listed.
-- A word is listed under its commonest spelling, such as "MRI", in the first 20 posts that had it when it was blocked.
+- A word is listed under its commonest spelling, such as "MRI", in the first 20 posts that had it when it was blocked. A plain word's spelling comes from its 's form only if those have no other.
+- An 's form that has its own explanation is still refused while its plain word is blocked.
 - Discussions are listed by their latest post, 20 to a page.
 - People can change their own name, and their old posts then show the new one. The name that they gave up is then free, as is a withdrawn invitation's.
 - A coordinator whom the server's settings add is named "Study coordinator", or if that's taken, "Study coordinator 2" and so on.

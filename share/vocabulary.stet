@@ -10,6 +10,17 @@ pub data Vocabulary {
   own_marks: Map<Word, Text>,  // with their spellings. It's empty for a researcher.
 }
 
+// Whose block or explanation is shown with this word. An 's form borrows its plain word's, unless
+// it has ever been blocked itself.
+pub fn Vocabulary.shown_as(self, word: Word) -> Word {
+  claim result == word or (word == "{result}'s" and not @entries.has(word))
+  claim every plain: Word {
+    if word == "{plain}'s" and not @entries.has(word) { result == plain }
+  }
+
+  if @entries.has(word) { word } else { words.plain(word) }
+}
+
 pub fn Vocabulary.is_blocked(self, word: Word) -> Bool {
   @entries.get(word) is some(entry) and entry.explanation is none
 }
@@ -24,12 +35,12 @@ pub fn Vocabulary.forbidden_in(self, body: Str, title: Str = "") -> List<Word> {
     result.has(word)
       == (not @is_on_panel
         and @is_blocked(word)
-        and (words.all_in(title).has(word) or words.all_in(body).has(word)))
+        and (words.used_in(title).has(word) or words.used_in(body).has(word)))
   }
 
   var found = List<Word>()
   if @is_on_panel { return found }
-  for word in Set.of(words.all_in(title) + words.all_in(body)) {
+  for word in Set.of(words.used_in(title) + words.used_in(body)) {
     if @is_blocked(word) { found.push(word) }
   }
 

@@ -20,7 +20,7 @@ pub fn split(text: Str) -> List<Piece> {
     var written = ""
     for char in chars[start..end] { written.push_char(char) }
     word = if is_word { key(written) } else { "" }
-    is_markable = is_word and word.char_count() <= longest_word
+    is_markable = is_word and plain(word).char_count() <= longest_word
     pieces.push(Piece { text: written, word: if is_markable { word } else { none } })
     start = end
   }
@@ -30,6 +30,35 @@ pub fn split(text: Str) -> List<Piece> {
 
 // Every word in the text, in order, with repeats.
 pub fn all_in(text: Str) -> List<Word> { split(text).filter_map(piece => piece.word) }
+
+// The words that the text counts as using, with repeats. Blocking and counting go by this.
+pub fn used_in(text: Str) -> List<Word> {
+  // A word is used by itself and by its 's form, and by nothing else.
+  claim every word: Word {
+    result.has(word) == (all_in(text).has(word) or all_in(text).has("{word}'s"))
+  }
+
+  all_in(text).flat_map(word => uses_by(word))
+}
+
+pub fn Piece.uses(self, word: Word) -> Bool { @word is some(own) and uses_by(own).has(word) }
+
+fn uses_by(word: Word) -> List<Word> {
+  if plain(word) == word { [word] } else { [word, plain(word)] }
+}
+
+// The word without its final 's, if it has one.
+pub fn plain(word: Word) -> Word { word.strip_suffix("'s") else word }
+
+// The same for a word as it's written, so "PICK’S" gives "PICK".
+pub fn plain_spelling(spelling: Str) -> Text {
+  var rest = spelling
+  loop {
+    (front, last) = unicode.split_suffix_where(rest, char => not is_apostrophe(char))
+    if front.is_empty() or key(last) != "s" { return rest }
+    rest = unicode.split_suffix_where(front, is_apostrophe).0
+  }
+}
 
 // Each word in the text once, with how it's first written there.
 pub fn distinct_in(text: Str) -> List<(Word, Text)> {
@@ -41,18 +70,18 @@ pub fn distinct_in(text: Str) -> List<(Word, Text)> {
   found
 }
 
-// How many times each word is in the text.
+// How many times the text uses each word.
 pub fn counts_in(text: Str) -> Map<Word, Size> {
-  claim every word: Word { result.has(word) == all_in(text).has(word) }
-  claim every word, count in result { count == all_in(text).count(it => it == word) }
+  claim every word: Word { result.has(word) == used_in(text).has(word) }
+  claim every word, count in result { count == used_in(text).count(it => it == word) }
 
   var counts = Map<Word, Size>()
-  for word in all_in(text) { counts.get_or_insert(word, 0) += 1 }
+  for word in used_in(text) { counts.get_or_insert(word, 0) += 1 }
   counts
 }
 
-// Accents are kept, since they tell Yoruba and Igbo words apart. A final 's is dropped, so that
-// "the placebo's effect" uses the word "placebo".
+// Accents are kept, since they tell Yoruba and Igbo words apart. So is a final 's, since "Pick's"
+// is a disease, but only one, so that adding another doesn't get past a block.
 pub fn key(spelling: Str) -> Word {
   var visible = ""
   for char in spelling.chars {
@@ -65,7 +94,7 @@ pub fn key(spelling: Str) -> Word {
     word.push_char(if is_apostrophe(char) { '\'' } else { char })
   }
 
-  while word.ends_with("'s") { word.truncate(word.size - 2) }
+  while word.ends_with("'s's") { word.truncate(word.size - 2) }
   word
 }
 

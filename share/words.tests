@@ -173,3 +173,19 @@ test "no letter but a dotless ı makes another word when its capitals are change
 
   expect escapes == ['ı']
 }
+
+// ## 's forms
+
+test "a text uses each of its words, and the plain word of each 's form" {
+  expect used_in("Pick's, pick, PICK’S'S, picks, it's")
+    == ["pick's", "pick", "pick", "pick's", "pick", "picks", "it's", "it"]
+}
+
+test "a spelling without its 's is a spelling of the plain word" (spelling: Spelling) {
+  ending = each("", "'s", "’S", "‘s's", "\u{ad}ʼ\u{ad}s")
+  written = "{spelling.written}{ending}"
+  expect key(plain_spelling(written)) == plain(key(written))
+    and written.starts_with(plain_spelling(written))
+}
+
+expect ["s", "S's", "ma'aikata's", "aŉa's"].map(plain_spelling) == ["s", "S", "ma'aikata", "aŉa"]

@@ -12,7 +12,7 @@ pub fn check_post(db: State, user: User, writing: Writing) {
   claim fails == is_stopped(db, user, writing)
 
   if access.role_of(user) is :panel { return }
-  check_words(db, words.all_in(writing.title else "") + words.all_in(writing.body))
+  check_words(db, words.used_in(writing.title else "") + words.used_in(writing.body))
 }
 
 pub spec fn is_stopped(db: State, user: User, writing: Writing) -> Bool {
@@ -21,13 +21,13 @@ pub spec fn is_stopped(db: State, user: User, writing: Writing) -> Bool {
 }
 
 spec fn has_blocked_word(db: State, text: Str) -> Bool {
-  any word in words.all_in(text) { db.is_blocked(word) }
+  any word in words.used_in(text) { db.is_blocked(word) }
 }
 
 pub fn check_explanation(db: State, word: Word, text: Str) {
   claim succeeds == can_explain(db, word, text)
 
-  found = words.all_in(text)
+  found = words.used_in(text)
   if found.has(word) {
     fail calls.invalid("An explanation can't use the word that it explains.")
   }
@@ -36,7 +36,7 @@ pub fn check_explanation(db: State, word: Word, text: Str) {
 }
 
 pub spec fn can_explain(db: State, word: Word, text: Str) -> Bool {
-  every used in words.all_in(text) { used != word and not db.is_blocked(used) }
+  every used in words.used_in(text) { used != word and not db.is_blocked(used) }
 }
 
 pub fn is_usable_explanation(db: State, word: Word, text: Str) -> Bool {

@@ -40,7 +40,7 @@ fn own_marks(reader: TestClient) -> List<Text> {
 test "one person marking a word twice counts once, and a second person blocks it" {
   play(() => {
     study = new_study()
-    for written in ["placebo", "placebo", "PLACEBO", "Placebo’s"] {
+    for written in ["placebo", "placebo", "PLACEBO", "Placebo"] {
       study.bola.send(Server.marks.add(written))
     }
 

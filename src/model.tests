@@ -266,6 +266,8 @@ fn expect_words(client: TestClient, who: Person, model: Model) {
   for word in alphabet {
     expect known.is_blocked(word) == model.is_blocked(word)
     expect known.explanation_of(word) == model.approved.get(word)
+    shown = if model.asked_about.has(word) { word } else { Text(word.strip_suffix("'s") else word) }
+    expect known.explanation_of(known.shown_as(word)) == model.approved.get(shown)
     expect known.own_marks.has(word) == (model.is_on_panel(who) and model.marks.has((who, word)))
   }
 

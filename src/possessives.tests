@@ -86,3 +86,68 @@ test "an 's form shows its plain word's explanation until it's blocked itself" {
     expect first_post(study.ada) == "Sit down (Lower). We study Down's (A condition) syndrome."
   })
 }
+
+test "a blocked word stops its 's form, even one that has its own explanation" {
+  play(() => {
+    study = study_of("Pick's or Pick's? You pick.")
+    explain(study, "pick's", "A dementia")
+    study.block("pick")
+    expect ranked(study) == ["pick 3"] and refusal_of(study, "Pick's") == refusal_for("pick")
+    expect first_post(study.ada) == "Pick's (A dementia) or Pick's (A dementia)? You pick."
+  })
+}
+
+test "a plain word that's only there in its 's form is listed without the 's" {
+  play(() => {
+    study = study_of("The MRI’s noise.")
+    study.block("mri")
+    expect ranked(study) == ["MRI 1"]
+    expect study.ada.open_tab("/words/mri").texts(css(".excerpt p")) == ["The MRI’s noise."]
+  })
+}
+
+test "a researcher is led from an 's form to the word that stops it" {
+  play(() => {
+    study = study_of("The placebo's colour. Pick's disease. Pick a placebo.")
+    for word in ["placebo", "Pick's"] { study.block(word) }
+    tab = study.ada.open_tab("/discussions/1")
+    expect tab.texts(css(".word.blocked")) == ["placebo's", "Pick's", "placebo"]
+    tab.type("Your reply", "Pick the placebo's colour.")
+    expect tab.texts(css(".blocked-warning li")) == ["placebo"]
+    tab.type("Your reply", "Is it pick’s?")
+    expect tab.texts(css(".blocked-warning li")) == ["Pick's"]
+
+    tab.click(css(".word", text: "placebo's"))
+    tab.click("Explain this word")
+    expect tab.texts(css("h1")) == ["placebo"]
+    tab.type("Your explanation", "The placebo's a dummy.")
+    expect tab.is_disabled("Send to the panel")
+
+    tab.visit("/words/Pick's")
+    tab.type("Your explanation", "Named after Dr Pick.")
+    tab.click("Send to the panel")
+    expect tab.texts(css(".progress")) == ["With the panel"]
+  })
+}
+
+test "a panel member marks an 's form by itself, though it shows its plain word's explanation" {
+  play(() => {
+    study = study_of("Sit down. We study Down's syndrome.")
+    explain(study, "down", "Lower")
+    tab = study.bola.open_tab("/discussions/1")
+    tab.click(css(".word", text: "Down's"))
+    expect tab.texts(css("dialog .meaning")) == ["Lower"]
+    tab.click("I don't know this word")
+    tab.click(css(".word", text: "Down's"))
+    expect tab.has_text(css("dialog"), "When one more panel member does")
+
+    tab.visit("/my-words")
+    expect tab.texts(css(".my-words .headword")) == ["down", "Down's"]
+    expect tab.texts(css(".my-words p"))
+      == ["Lower", "Lower", "Waiting for one more panel member to mark it."]
+    tab.click("Unmark down")
+    tab.visit("/discussions/1")
+    tab.click("Mark words in post 1")
+    expect tab.texts(css(".choices [aria-pressed=true]")) == ["Down's"]
+  })
+}

@@ -177,8 +177,8 @@ fn posts_no_blocked_word(before: State, after: State) -> Bool {
     post => post.writing,
     saved => {
       writing = saved else return true
-      words.all_in(writing.title else "").all(word => not before.is_blocked(word))
-        and words.all_in(writing.body).all(word => not before.is_blocked(word))
+      words.used_in(writing.title else "").all(word => not before.is_blocked(word))
+        and words.used_in(writing.body).all(word => not before.is_blocked(word))
     },
   )
 }
@@ -297,7 +297,7 @@ fn proposes_for_terms(before: State, after: State) -> Bool {
 }
 
 fn is_plain(db: State, word: Word, text: Str) -> Bool {
-  words.all_in(text).all(used => used != word and not db.is_blocked(used))
+  words.used_in(text).all(used => used != word and not db.is_blocked(used))
 }
 
 // ## What's true of all the rows

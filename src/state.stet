@@ -69,7 +69,7 @@ pub data Post {
 }
 
 pub spec fn Post.has_word(self, word: Word) -> Bool {
-  @writing is some(writing) and words.all_in(writing.text()).has(word)
+  @writing is some(writing) and words.used_in(writing.text()).has(word)
 }
 
 // Finds the posts that have a word, and totals its uses.
@@ -96,6 +96,11 @@ pub PostIndexes is store.Indexes<(Int, Int), Post> {
 // One panel member's mark on one word.
 pub data Mark { spelling: Text }
 
+pub Mark is store.Row {
+  version = 2
+  fn upgrade(take old: SpellingV1) -> Mark { Mark { spelling: words.plain_spelling(old.spelling) } }
+}
+
 data MarkIndexes { member: store.Index<Text> }
 
 MarkIndexes is store.Indexes<(Word, Text), Mark> {
@@ -104,6 +109,16 @@ MarkIndexes is store.Indexes<(Word, Text), Mark> {
 
 // A word that two panel members have marked. It doesn't say who, how many or when.
 pub data Term { spelling: Text }
+
+pub Term is store.Row {
+  version = 2
+  fn upgrade(take old: SpellingV1) -> Term { Term { spelling: words.plain_spelling(old.spelling) } }
+}
+
+// A mark or a term from when every key was a plain word, though it might be spelled with an 's.
+data SpellingV1 { spelling: Text }
+
+pub SpellingV1 is store.Row
 
 // An explanation that hasn't been approved. It has a `concern` if it has been sent back.
 pub data Proposal { text: Wording, author_id: Text, concern: Concern? = none }

@@ -144,6 +144,7 @@ test "a researcher can't post a blocked word" {
   expect broken_rule(author, db => db.posts.put((2, 1), post_by(author, "Hi", title: "Placebo")))
     == rule
   expect broken_rule("ada", db => db.posts.put((1, 1), post_by("ada", "placebo"))) == rule
+  expect broken_rule("ada", db => db.posts.put((1, 2), post_by("ada", "Placebo's"))) == rule
   expect broken_rule(author, db => db.posts.put((1, 2), post_by(author, "Cohort placebos"))) is none
   expect broken_rule("bola", db => db.posts.put((1, 2), post_by("bola", "Placebo?"))) is none
 }
@@ -159,7 +160,10 @@ test "only a researcher writes an explanation, in their own name" {
 
 test "an explanation has neither its own word nor a blocked one" {
   rule = "an explanation has neither its own word nor a blocked one"
-  expect broken_rule("ada", db => propose(edit db, "mri", each("An MRI.", "No Placebo."))) == rule
+  expect broken_rule(
+    "ada",
+    db => propose(edit db, "mri", each("An MRI.", "No Placebo.", "MRI's", "Placebo's")),
+  ) == rule
   expect broken_rule("ada", db => propose(edit db, "mri", "A trial for the cohort.")) is none
   expect broken_rule("bola", db => approve(edit db, "scan", "An MRI.")) == rule
 }

@@ -9,6 +9,7 @@
 // - Ada's "A disease." was approved for "Alzheimer's", and Efe's "A group." for "cohort".
 // - Efe proposed "A protein." for "amyloid", and Ada a soft hyphen for "dose".
 import calls { Edit, Seen }
+import test_tabs { css }
 import server/scenarios { checkpoint, kill, start, wait, write_file }
 import ./account { mailed_code, renaming, signed_in }
 import ./explanations { proposing }
@@ -16,6 +17,7 @@ import ./glossary
 import ./main { play }
 import ./marks { Study }
 import ./people { id_of, name_is_taken }
+import ./possessives { ranked, refusal_for, refusal_of }
 import ./posts { Writing }
 import ./reviews { approving, sending_back, withdrawing }
 
@@ -114,5 +116,29 @@ test "an old author can't decide on their word, even once their wording has gone
       member => member.send(Server.reviews.waiting()).map(it => it.review.word).join(" ")
     )
     expect offered == ["amyloid cohort dose", "dose"]
+  })
+}
+
+test "old marks, blocks and explanations stay with the plain word, and are listed under it"
+    with test_tabs {
+  play(() => {
+    study = old_study()
+    expect ranked(study) == ["ma'aikata 2", "pick 2", "amyloid 1", "dose 1"]
+    expect refusal_of(study, each("Pick a day", "Pick's")) == refusal_for("pick")
+
+    tab = study.bola.open_tab("/words")
+    expect tab.texts(css("dt")) == ["Alzheimer", "cohort"]
+    tab.visit("/discussions/2")
+    expect tab.has_text(css(".body"), "Alzheimer’s (A disease.), Parkinson's, amyloid")
+
+    tab.visit("/my-words")
+    tab.click("Unmark pick")
+    expect tab.texts(css(".my-words .headword")).join(" ")
+      == "Alzheimer amyloid cohort dose ma'aikata Parkinson"
+
+    study.dayo.send(Server.marks.add("Parkinson's"))
+    expect refusal_of(study, "Parkinson's") is none
+    study.dayo.send(Server.marks.add("Parkinson"))
+    expect refusal_of(study, "Parkinson's") == refusal_for("Parkinson")
   })
 }

@@ -4,34 +4,40 @@ import ../share/words { Piece, Word }
 import ./state { Post, State }
 
 // How to show the word by itself, or none if no post has it. That's its commonest spelling in its
-// first posts, and in a tie the plainest, so "placebo" beats "Placebo's". It doesn't depend on
-// which post the word was marked in, since that could hint at who marked it.
+// first posts, and in a tie the plainest, so "placebo" beats "Placebo". An 's form only counts if
+// there's nothing else. It doesn't depend on which post the word was marked in, since that could
+// hint at who marked it.
 pub fn usual_spelling(db: State, word: Word) -> Text? {
   claim (result is not none) == is_in_a_post(db, word)
 
-  commonest_spelling(db.posts.all_with_key(it => it.word, word).limit(20).values(), word)
+  posts = db.posts.all_with_key(it => it.word, word).limit(20).values()
+  prove posts.is_empty() or posts[0].has_word(word)
+  prove posts.is_empty() == not is_in_a_post(db, word)
+  usual = try commonest(posts.flat_map(post => spellings_in(post, word)), word)
+  if words.key(usual) == word { usual } else { words.plain_spelling(usual) }
 }
 
 pub spec fn is_in_a_post(db: State, word: Word) -> Bool {
   any place: (Int, Int) { db.posts.row(place) is some(post) and post.has_word(word) }
 }
 
-fn commonest_spelling(posts: [Post], word: Word) -> Text? {
-  claim (result is not none) == any post in posts { post.has_word(word) }
+fn commonest(spellings: [Text], word: Word) -> Text? {
+  claim (result is none) == spellings.is_empty()
 
   var counts = Map<Text, Int>()
-  for spelling in posts.flat_map(post => spellings_in(post, word)) {
-    counts.get_or_insert(spelling, 0) += 1
-  }
+  for spelling in spellings { counts.get_or_insert(spelling, 0) += 1 }
 
-  counts.keys().min_by(it => (-counts[it], it.size, it.char_list().count(unicode.is_upper)))
+  prove spellings.is_empty() or counts.has(spellings[0])
+  counts.keys().min_by(it => {
+    (words.key(it) != word, -counts[it], it.size, it.char_list().count(unicode.is_upper))
+  })
 }
 
 fn spellings_in(post: Post, word: Word) -> List<Text> {
   claim result.is_empty() == not post.has_word(word)
 
   writing = post.writing else return []
-  words.split(writing.text()).filter(piece => piece.word == word).map(piece => piece.text)
+  words.split(writing.text()).filter(piece => piece.uses(word)).map(piece => piece.text)
 }
 
 // A post's first use of a word, with a little of what's around it.
@@ -51,7 +57,7 @@ const pieces_on_each_side = 16
 
 fn around(word: Word, text: Str) -> Text? {
   pieces = words.split(text)
-  at = try pieces.find_where(piece => piece.word == word)
+  at = try pieces.find_where(piece => piece.uses(word))
   stretch(pieces, max(0, at - pieces_on_each_side), min(pieces.size, at + 1 + pieces_on_each_side))
 }
 

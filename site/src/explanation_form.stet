@@ -15,7 +15,7 @@ import ./blocked_warning { BlockedWarning }
 pub view ExplanationForm(details: Details, known: Vocabulary) {
   var draft = Draft.of(details.latest_wording)
   live typed = @draft.text()
-  live has_own_word = words.all_in(@typed).has(details.word)
+  live has_own_word = words.used_in(@typed).has(details.word)
   live blocked = known.forbidden_in(@typed).filter(word => word != details.word)
 
   <form

@@ -8,7 +8,8 @@ pub view Prose(text: Str, known: Vocabulary) {
   live pieces = words.split(text)
 
   for i, piece in @pieces key i {
-    if piece.word is some(word) and (known.entries.has(word) or known.own_marks.has(word)) {
+    if piece.word is some(word)
+        and (known.entries.has(known.shown_as(word)) or known.own_marks.has(word)) {
       <KnownWord written={piece.text} word={word} known={known}/>
     } else {
       {piece.text}
@@ -23,7 +24,7 @@ pub view TappableProse(text: Str, known: Vocabulary, on.pick: Text) {
   live pieces = words.split(text)
 
   for i, piece in @pieces key i {
-    if piece.word is some(word) and (known.is_on_panel or known.entries.has(word)) {
+    if piece.word is some(word) and (known.is_on_panel or known.entries.has(known.shown_as(word))) {
       <span class="tappable" role="presentation" on.click={on.pick(piece.text)}>
         <KnownWord written={piece.text} word={word} known={known}/>
       </span>
@@ -34,11 +35,12 @@ pub view TappableProse(text: Str, known: Vocabulary, on.pick: Text) {
 }
 
 view KnownWord(written: Str, word: Word, known: Vocabulary) {
-  live explanation = known.explanation_of(word)
+  live term = known.shown_as(word)
+  live explanation = known.explanation_of(@term)
 
   <span
     class="word"
-    class.blocked={known.is_blocked(word)}
+    class.blocked={known.is_blocked(@term)}
     class.explained={@explanation is not none}
     class.marked={known.own_marks.has(word)}
   >

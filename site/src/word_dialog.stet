@@ -10,6 +10,7 @@ import ./prose { Prose }
 
 pub view WordDialog(written: Text, known: Vocabulary, on.close) {
   live word = words.key(written)
+  live term = known.shown_as(@word)
   live is_marked = known.own_marks.has(@word)
 
   <dialog.Dialog aria-label="About this word" class="word-dialog" on.close={on.close()}>
@@ -27,19 +28,20 @@ pub view WordDialog(written: Text, known: Vocabulary, on.close) {
       }
     >
       <h2>{written}</h2>
-      if known.explanation_of(@word) is some(explanation) {
+      if known.explanation_of(@term) is some(explanation) {
         <p class="meaning"><Prose text={explanation} known={known}/></p>
-      } else if known.is_blocked(@word) {
+      } else if known.is_blocked(@term) {
         <p>
           "The panel has asked for this word to be explained. Until it is, researchers can't use it again."
         </p>
-      } else if @is_marked {
-        <p>
-          "You've marked this word. When one more panel member does, the researchers must explain it."
-        </p>
-      } else {
+      } else if not @is_marked {
         <p>
           "Is this word new to you? When two panel members mark it, the researchers must explain it."
+        </p>
+      }
+      if @is_marked and not known.entries.has(@word) {
+        <p>
+          "You've marked this word. When one more panel member does, the researchers must explain it."
         </p>
       }
       if known.is_on_panel { <SecrecyNote/> }
@@ -50,8 +52,8 @@ pub view WordDialog(written: Text, known: Vocabulary, on.close) {
             if @is_marked { "Take back my mark" } else { "I don't know this word" }
           </button>
         } else {
-          <a class="button primary" href="/words/{@word}">
-            if known.is_blocked(@word) { "Explain this word" } else { "Improve the explanation" }
+          <a class="button primary" href="/words/{@term}">
+            if known.is_blocked(@term) { "Explain this word" } else { "Improve the explanation" }
           </a>
         }
       </footer>

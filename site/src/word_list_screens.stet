@@ -89,11 +89,12 @@ view MarkedWord(word: Word, known: Vocabulary) {
   <li>
     <div>
       <span class="headword">{@spelling}</span>
-      if known.explanation_of(word) is some(explanation) {
+      if known.explanation_of(known.shown_as(word)) is some(explanation) {
         <p class="understood"><Prose text={explanation} known={known}/></p>
-      } else if known.is_blocked(word) {
+      }
+      if known.is_blocked(word) {
         <p class="status warning">"The researchers have been asked to explain it."</p>
-      } else {
+      } else if not known.entries.has(word) {
         <p class="status">"Waiting for one more panel member to mark it."</p>
       }
     </div>
