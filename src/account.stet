@@ -54,6 +54,10 @@ pub fn set_name(edit db: State, id: Text, name: UserName) {
     db.names.row(id) == name and db.names.differs_only_at((old db).names, id)
   }
 
+  claim if succeeds and not has_name(old db, id, name) {
+    db.names.count_by(it => it.name, name_key(name)) == 1
+  }
+
   if not visible.shows(name) {
     fail error.bad_request("Enter a name of up to 100 characters.")
   }
