@@ -119,7 +119,7 @@ textarea.long { min-height: 12rem }
 .word-list dt a { text-decoration: none }
 .word-list dd, .my-words p { margin: 0; line-height: 1.7; overflow-wrap: anywhere }
 .my-words .headword { display: block }
-.my-words .status { color: var(--muted-foreground); font-size: .9em }
+.my-words .status { color: var(--muted-foreground); font-size: .9em; white-space: normal }
 .my-words .understood { color: var(--primary-text) }
 .chips { padding: 0; list-style: none }
 .chips a { display: block; padding: .3rem .8rem; border-radius: 1rem; background: var(--blocked); color: var(--foreground); overflow-wrap: anywhere }
