@@ -6,6 +6,7 @@ The brief is silent on these. Each has the answer that the app gives today.
 1. **Can a phrase be marked?** Not for now, the owner says. A hyphen separates words, so blocking "placebo" also stops "placebo-controlled", and "double-blind" is two words to mark.
 2. **Is "Adeola" the same name as "Ade Ola"?** It is, since spacing makes no difference, and some spaces are too thin to see. The alternative is to ignore only how many spaces there are.
 3. **Should a name be refused if it only looks like another?** It isn't. "Sa’id" can join "Sa'id", and so can a name with a letter from another alphabet, or one that's typed backwards behind a right-to-left mark.
+4. **Does proposing for "pick" bar someone from checking "Pick's"?** It doesn't, nor the other way round, since each has its own explanation.
 
 ## Rules that must always hold
 
@@ -70,7 +71,7 @@ A coordinator is a researcher too, so every rule about researchers binds them.
 - Accents and tone marks count, since they tell Yoruba and Igbo words apart. Invisible characters don't.
 - Only a word that's in a post can be marked, and only if it has at most 100 characters besides its 's.
 - Taking a mark back doesn't lift a block. Nor does removing the post, or the marker's leaving the panel.
-- Marking a word that's already explained keeps it in "My words", and doesn't block it again. An 's form that only borrows its explanation isn't explained in that sense.
+- Marking a word that has its own approved explanation keeps it in "My words", and doesn't block it again.
 - The ranking counts every use in every title and post, by anyone. Ties go in alphabetical order.
 - In any alphabetical list of words or people, an accented or hooked letter goes with its plain one.
 - A word has one proposed explanation at a time, which any researcher may rewrite or withdraw. It's credited to whoever last changed how it reads, but sending a colleague's wording again still counts as proposing it.

@@ -7,23 +7,26 @@ A forum where the researchers on a Nigerian dementia study talk with their advis
 Open http://127.0.0.1:8081 and sign in with those. You're the coordinator, and invite everyone else on the People screen. `stet run` prints each invitation's link in place of mailing it. To see a word blocked, invite two panel members. `stet run --watch` and `stet test` need Node 22.15 or later.
 
 ## What's proved
-`stet prove` shows these. They take the store and the sign-in on trust, and say nothing of a call that panics. A text's words are whatever share/words.stet finds in it, which is only tested.
+`stet prove` shows these. They take the store and the sign-in on trust, and say nothing of a call that panics. A text's words are whatever share/words.stet finds in it, which is only tested. Given those, it's proved that a word is matched by itself and its 's form, and by nothing else.
 
 **No mutation can break these rules** (src/rules.stet), which the store also checks at each change. They're about changes, so they don't cover rows that another release saved.
 - Only a panel member marks a word, and only in their own name. A word is blocked by the second person's mark, and never sooner.
-- A word stays blocked until a panel member approves an explanation whose author is someone else. Its author is the researcher who last changed how it reads, so an earlier writer can approve it.
+- A word stays blocked until a panel member approves an explanation that a researcher has proposed.
+- Nobody approves or sends back an explanation of a word for which they've ever proposed one, and no proposer is forgotten. Of what an earlier release saved, that covers just the authors that it recorded.
 - No researcher saves a post or an edit that has a blocked word in its title or its message.
 - When an explanation is written, and again when it's approved, it has neither its own word nor a blocked one.
 - Only a word that has been blocked is explained. The saved rows are checked for this one when a build first starts on them.
-- Only a panel member sends an explanation back, and never their own. Only a researcher sends it again or withdraws it, and if it reads the same, it keeps its author.
+- Only a panel member sends an explanation back. Only a researcher sends it again or withdraws it, and if it reads the same, it keeps its author.
 - Nobody posts from another's account or changes another's post, except that a coordinator can remove one. A removed post stays removed.
-- Only a coordinator sets someone else's name. Nothing stops two accounts from having the same one.
+- Only a coordinator sets someone else's name. Nobody takes a name that another account has, though those who already share one may keep it.
+- Nobody saves a new name, title, message or proposal that shows as nothing.
 
-**A valid request is accepted and saved,** as long as it's sent from a screen that's up to date. That's proved of marking a word that's in a post, and taking the mark back; of starting a discussion, replying and editing; and of writing, withdrawing, approving and sending back an explanation. What's approved is the text that the member's page sent back as read.
+**A valid request is accepted and saved,** as long as it's sent from a screen that's up to date. That's proved of marking a word that's in a post, and taking the mark back; of starting a discussion, replying and editing; and of writing, withdrawing, approving and sending back an explanation. What's approved is the text that the member's page sent back as read. A name is saved just when it shows and is free or already theirs, though that a rename or an invitation passes on the right name is only tested.
 
 **Readers are sent the right words.**
 - Each reader is sent exactly the blocked words and the approved explanations, and no marks but all of their own.
-- From that reply, the page's `forbidden_in` finds a word in a draft post just when the server's check would refuse it. That the forms call it, and show its answer, is only tested.
+- From that reply, the page's `shown_as` picks a word's own explanation, or for an 's form that has never been blocked, its plain word's. That the screens go by it is only tested.
+- The page's `forbidden_in` finds a word in a draft post just when the server would refuse that post for a blocked word. That the forms call it, and show its answer, is only tested.
 - A panel member's queue has exactly the explanations that they could approve.
 - The ranking has each blocked word once and no others, with the most used first and ties in alphabetical order. Each word's count of posts is right. Its count of uses, which the order goes by, is only tested.
 
@@ -37,6 +40,8 @@ These cover the exports that src/secrecy.stet names, and not one that's added la
 ## What's only tested
 - **Finding the words in a text,** and matching them whatever their capitals. share/words.tests compares that with a plain reading of NOTES.md, on generated text, on every short text of tricky characters, and on every character.
 - **Whether two explanations read the same,** which is when they differ only in spacing, invisible characters or how an accent was typed.
+- **Whether two names are the same, and whether a text shows as nothing.** The rules and the code share those two helpers.
+- **That an earlier release's data opens,** with its marks, blocks and explanations under the plain word. src/upgrade.tests starts on a forum that one saved.
 - **Each word's count of uses,** and that a title and its message are joined properly for counting and marking. src/model.tests runs random calls on the server and on a plain model, with changes of role and a restart. It compares what's accepted, the words, the queue with its order and authors, and the ranking.
 - That removing a post succeeds when it should. The list of discussions, the excerpts, a word's usual spelling, and how far each explanation is said to have got.
 - That the exports about accounts and people give away no marks or decisions. src/access.tests plays each scene twice, with different people, and compares all that outsiders are sent.
@@ -50,6 +55,7 @@ These cover the exports that src/secrecy.stet names, and not one that's added la
 
 ## Limits
 - Blocking is a reminder among colleagues. It doesn't catch a misspelling, styled letters as in "𝗽𝗹𝗮𝗰𝗲𝗯𝗼", a letter from another alphabet, or a word that touches a digit as in "1️⃣placebo".
+- A name isn't refused for only looking like another, as with a letter from another alphabet.
 - A word with "ŉ" that was blocked before saved/0002 isn't migrated. It stays in the ranking, but stops no post, and can't be explained or unmarked.
 
 ## The code
@@ -62,7 +68,7 @@ The page uses Stet's look, and its data table, pagination, dialogs, menus, toast
 ## Putting it online
 Stet's pages are experimental.
 
-For a hosting service, run `stet release --verify --target x86_64-linux-gnu` and then `stet deploy docker`, which adds a Dockerfile and out/backup. Ship everything in out/, and give it these settings. `stet doc DEPLOY BACKUPS` has the rest.
+For a hosting service, run `stet release --verify --target x86_64-linux-gnu` and then `stet deploy docker`, which adds a Dockerfile and out/backup. Ship everything in out/, and give it these settings. `stet doc DEPLOY BACKUPS` has the rest. A release from before saved/0003 won't start on data that a later one has written, so back it up before that upgrade.
 - HOST=0.0.0.0 serves other machines, and PORT is 8080 by default. HOSTS lists the names that people call it by, separated by commas, such as notes.example.com or a router's nas.lan or nas.fritz.box. The server refuses any other, apart from an address or a local name such as localhost.
 - STET_BEHIND_PROXY=https says that a proxy in front of it handles TLS. With no proxy, as on a local network, set it to `none`. Passwords and cookies then travel unencrypted.
 - DATA is the folder that it saves in, which has to be on a disk that lasts. After the first start, set DATA_THERE=1, so that it won't start empty if that disk is missing. Back it up with `out/backup --from FOLDER --to NEW_FOLDER`, and never with cp.
