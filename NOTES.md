@@ -1,12 +1,10 @@
 # Notes
 
 ## Open questions
-The brief is silent on these. Each has the answer that the app gives today.
+The brief and the tickets are silent on these. Each has the answer that the app gives today.
 
-1. **Can a phrase be marked?** Not for now, the owner says. A hyphen separates words, so blocking "placebo" also stops "placebo-controlled", and "double-blind" is two words to mark.
-2. **Is "Adeola" the same name as "Ade Ola"?** It is, since spacing makes no difference, and some spaces are too thin to see. The alternative is to ignore only how many spaces there are.
-3. **Should a name be refused if it only looks like another?** It isn't. "Sa’id" can join "Sa'id", and so can a name with a letter from another alphabet, or one that's typed backwards behind a right-to-left mark.
-4. **Does proposing for "pick" bar someone from checking "Pick's"?** It doesn't, nor the other way round, since each has its own explanation.
+1. **Is a tab a space between a phrase's words?** It is, since it looks like one. So is any other space that doesn't break the line. A no-break hyphen is a hyphen, but an em dash or a minus sign isn't.
+2. **What shows in "side effect's" if that's blocked, and "side effect" is explained?** As with a word, it shows only its own explanation. Until it has one it hides nothing, so one of "side" would show.
 
 ## Rules that must always hold
 
@@ -42,6 +40,20 @@ A coordinator is a researcher too, so every rule about researchers binds them.
 - A word that ends in 's is marked, blocked, listed and explained with its 's, and matches only itself, whatever its capitals or apostrophe. So marks on "Pick's" and on "pick" don't add up, and two marks block "Down's" even if "down" is explained.
 - A plain word covers its 's form. "Placebo's" counts as a use of "placebo", is refused while "placebo" is blocked, and can't be in its explanation.
 - An 's form shows the plain word's explanation, unless it has ever been blocked itself. Then it shows only its own.
+- Proposing for "pick" doesn't bar someone from checking "Pick's", nor the other way round.
+
+### Phrases
+Every rule about words, here and below, holds for phrases too, except as follows.
+- A phrase is two to four words in a row. Between each two there are only spaces, or one hyphen or en dash alone. Invisible characters make no difference. Anything else ends it, including a line break or a title's end.
+- It matches the same whole words in the same order, whatever their capitals, and whether spaces or hyphens join them.
+- The rules about 's apply to its last word. The others must match exactly, so "Pick's disease" isn't "pick disease".
+- A phrase is blocked just when two people have marked that same phrase. Marks on its words, or on a longer or shorter phrase, don't count.
+- Nothing that anyone is shown or offered gives away who marked a phrase, or another's lone mark.
+- A phrase's block and explanation never apply to its words on their own, so its explanation may use them unless they're blocked.
+- No researcher saves a post or an explanation that has a blocked word or phrase, whatever surrounds or overlaps it. It still looks blocked inside an explained phrase.
+- Proposing for a phrase bars someone from checking that phrase alone.
+- Words and phrases share one ranking. Every use counts, in older posts too, even inside or overlapping another.
+- A phrase's explanation follows its last word. A word or phrase that lies wholly inside a longer explained phrase shows no explanation there, though a tap still reaches it. A phrase that's only marked or blocked hides nothing, and phrases that partly overlap each show their own.
 
 ### Explanations
 - Only a researcher writes an explanation, and only a panel member approves it.
@@ -58,7 +70,7 @@ A coordinator is a researcher too, so every rule about researchers binds them.
 
 ### Names
 - Nobody posts in someone else's name. So a rename or an invitation is refused if another account has that name, even an invited or disabled one.
-- Capitals, spacing, invisible characters and how an accent was typed don't make a name different.
+- Capitals, spacing, invisible characters and how an accent or an apostrophe was typed don't make a name different. So "Adeola" is "Ade Ola", and "Sa’id" is "Sa'id".
 - Accounts that already share a name keep it.
 
 ### What's saved
@@ -70,10 +82,13 @@ A coordinator is a researcher too, so every rule about researchers binds them.
 - A word is a run of letters and digits, with any apostrophes inside it. Any of ' ’ ‘ ʼ is an apostrophe there, and a quote around a word. "Placebos" is another word than "placebo", and "Pick's's" is the same as "Pick's".
 - Accents and tone marks count, since they tell Yoruba and Igbo words apart. Invisible characters don't.
 - Only a word that's in a post can be marked, and only if it has at most 100 characters besides its 's.
+- A member who taps a word can take in the words before or after it in that place, and sees the phrase before marking it. That takes no dragging or typing, and "Mark words" leads to the same by keyboard. A word alone still takes two taps.
+- Tapping any word of a phrase that's blocked, explained or marked by that reader shows how the phrase stands. The word itself, and every other such phrase there, can be reached too.
+- A phrase that's marked, blocked or explained looks like one unit, and wraps on a phone. Its excerpts show it whole.
 - Taking a mark back doesn't lift a block. Nor does removing the post, or the marker's leaving the panel.
 - Marking a word that has its own approved explanation keeps it in "My words", and doesn't block it again.
 - The ranking counts every use in every title and post, by anyone. Ties go in alphabetical order.
-- In any alphabetical list of words or people, an accented or hooked letter goes with its plain one.
+- In any alphabetical list of words or people, an accented or hooked letter goes with its plain one. Phrases go word by word, so "side effect" comes before "sideline".
 - A word has one proposed explanation at a time, which any researcher may rewrite or withdraw. It's credited to whoever last changed how it reads, but sending a colleague's wording again still counts as proposing it.
 - An explanation is sent back with one of a few set reasons, since a note could give its writer away. It can't be approved until a researcher sends it again.
 - A new wording for an explained word needs approval too, and the old one stays until then.
