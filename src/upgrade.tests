@@ -27,11 +27,13 @@ const old_files = embed "old_forum/"
 
 const second_message = "Alzheimer’s, Parkinson's, amyloid, cohort, dose, ma'aikata and ma‘aikata."
 
-fn old_study() -> Study {
+fn old_study() -> Study { study_saved_in(old_files) }
+
+fn study_saved_in(files: [(Str, [u8])]) -> Study {
   // Every scene numbers its calls alike, so the old ones have to be too old to count as repeats.
   wait(48h)
   kill()
-  for (name, bytes) in old_files { write_file("data/{name}", bytes) }
+  for (name, bytes) in files { write_file("data/{name}", bytes) }
   start([])
   Study { ada: signed_in("ada"), bola: signed_in("bola"), dayo: signed_in("dayo") }
 }
@@ -140,5 +142,28 @@ test "old marks, blocks and explanations stay with the plain word, and are liste
     expect refusal_of(study, "Parkinson's") is none
     study.dayo.send(Server.marks.add("Parkinson"))
     expect refusal_of(study, "Parkinson's") == refusal_for("Parkinson")
+  })
+}
+
+// ## The release before phrases
+// src/forum_before_phrases is from the release of saved/0003. Ada posted "A lumbar puncture is done
+// in the lumbar area." Bola and Dayo blocked "lumbar", which was explained, and "puncture". They
+// then took the names "Sa'id" and "Sa’id". Efe is on the panel too.
+
+const files_before_phrases = embed "forum_before_phrases/"
+
+test "a forum from before phrases opens as it was" with test_tabs {
+  play(() => {
+    study = study_saved_in(files_before_phrases)
+    expect ranked(study) == ["puncture 1"]
+    expect study.ada.open_tab("/discussions/1").texts(css(".body"))
+      == ["A lumbar (lower back) puncture is done in the lumbar (lower back) area."]
+    for member in [copy study.bola, copy study.dayo] {
+      expect member.send(Server.glossary.for_reader()).own_marks.keys() == ["lumbar", "puncture"]
+      member.send(Server.posts.reply(1, "Hello"))
+    }
+
+    expect study.ada.send(Server.posts.in_discussion(1)).map(it => it.author)
+      == ["ada", "Sa'id", "Sa’id"]
   })
 }
