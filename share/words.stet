@@ -88,14 +88,20 @@ pub fn key(spelling: Str) -> Word {
     if not unicode.is_default_ignorable(char) { visible.push_char(char) }
   }
 
-  // The capitals go first, since folding "ŉ" brings in an apostrophe.
-  var word = ""
-  for char in unicode.name_key(visible).chars {
-    word.push_char(if is_apostrophe(char) { '\'' } else { char })
-  }
-
+  var word = fold(visible)
   while word.ends_with("'s's") { word.truncate(word.size - 2) }
   word
+}
+
+// The text without its capitals, and with each accent and apostrophe typed in one way.
+pub fn fold(text: Str) -> Text {
+  // The capitals go first, since folding "ŉ" brings in an apostrophe.
+  var folded = ""
+  for char in unicode.name_key(text).chars {
+    folded.push_char(if is_apostrophe(char) { '\'' } else { char })
+  }
+
+  folded
 }
 
 // Keyboards differ over which of these they type.

@@ -111,6 +111,21 @@ test "nobody is renamed or invited to a name that someone else has" with scenari
   })
 }
 
+test "names that differ only in their apostrophe are the same name" with scenarios {
+  play(() => {
+    (bola, dayo, coordinator) = (panel_member("bola"), panel_member("dayo"), signed_in("admin"))
+    _ = bola.send(renaming("bola", "Sa’id"))
+    for name in ["Sa'id", "Sa‘id", "SAʼID"] {
+      expect dayo.send(renaming("dayo", name)) fails e and e.message == name_is_taken
+      expect coordinator.send(Server.people.invite(name, "said@example.com", :panel)) fails e
+        and e.message == name_is_taken
+    }
+
+    _ = bola.send(renaming("Sa’id", "Sa'id"))
+    _ = dayo.send(renaming("dayo", "Said"))
+  })
+}
+
 test "an invited or disabled account holds its name, and a name that's given up is free"
     with scenarios {
   play(() => {

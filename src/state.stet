@@ -40,7 +40,7 @@ pub fn as_read(wording: Str) -> Text {
 
 // Two names are the same if they have the same key. Spaces are left out, since some are too thin to
 // see.
-pub fn name_key(name: Str) -> Text { unicode.name_key(visible.part_of(name)) }
+pub fn name_key(name: Str) -> Text { words.fold(visible.part_of(name)) }
 
 // It isn't unique, since old accounts may share a name.
 pub data NameIndexes { name: store.Index<Text> }

@@ -259,6 +259,10 @@ table Letter     | typed: Str       | plain: Str {
   parted         | "o\u{ad}\u{323}" | "ọ"
   hooked         | "Ɗ"              | "ɗ"
   stop           | "."              | "."
+  straight       | "'"              | "'"
+  closing        | "’"              | "'"
+  opening        | "‘"              | "'"
+  modifier       | "ʼ"              | "'"
 }
 
 test "a name's key has its letters and accents, whatever their capitals, spacing or typing" (

@@ -167,3 +167,11 @@ test "a forum from before phrases opens as it was" with test_tabs {
       == ["ada", "Sa'id", "Sa’id"]
   })
 }
+
+test "old names that differ only in their apostrophe are kept, but nobody else can take one" {
+  play(() => {
+    study = study_saved_in(files_before_phrases)
+    _ = study.dayo.send(renaming("Sa’id", "SA’ID"))
+    expect signed_in("efe").send(renaming("efe", "Sa‘id")) fails e and e.message == name_is_taken
+  })
+}
