@@ -1,11 +1,19 @@
-// What counts as a word. The server blocks by this and the page draws by it, so they always agree.
+// What counts as a word or a phrase. The server blocks by this and the page draws by it, so they
+// always agree.
 import unicode
 
-// A word's key, which is the same however the word is capitalised. Only `key` should make one.
+// The key of a word or a phrase, which is the same however that's capitalised. A phrase's is its
+// words' keys with a space between each two. Only this module should make one.
 pub type Word = Text
 
 // A stretch of text as it was written. It's a word, or else what lies between two words.
 pub data Piece { text: Text, word: Word? }
+
+// A word or a phrase at one place in a text, which is the pieces from `start` up to `end`.
+pub data Span { word: Word, start: Int, end: Int }
+
+// Four words, and the gaps between them.
+pub const most_pieces = 7
 
 // Anything longer is taken for a code or a slip, and can't be marked.
 const longest_word = 100
@@ -19,7 +27,7 @@ pub fn split(text: Str) -> List<Piece> {
     end = if is_word { end_of_word(chars, start) } else { end_of_gap(chars, start) }
     var written = ""
     for char in chars[start..end] { written.push_char(char) }
-    word = if is_word { key(written) } else { "" }
+    word = if is_word { word_key(written) } else { "" }
     is_markable = is_word and plain(word).char_count() <= longest_word
     pieces.push(Piece { text: written, word: if is_markable { word } else { none } })
     start = end
@@ -30,6 +38,40 @@ pub fn split(text: Str) -> List<Piece> {
 
 // Every word in the text, in order, with repeats.
 pub fn all_in(text: Str) -> List<Word> { split(text).filter_map(piece => piece.word) }
+
+// The word or phrase that these pieces make, if they make one.
+pub fn span_of(pieces: [Piece], start: Int, end: Int) -> Span? {
+  if start < 0 or end <= start or end > pieces.size { return none }
+  if end - start > most_pieces or (end - start) % 2 == 0 { return none }
+  var word = try pieces[start].word
+  for gap in start + 1..end by 2 {
+    if not joins(pieces[gap].text) { return none }
+    word.add(" {try pieces[gap + 1].word}")
+  }
+
+  Span { word, start, end }
+}
+
+// The word and the phrases that begin at this piece, shortest first.
+pub fn spans_from(pieces: [Piece], start: Int) -> List<Span> {
+  var found = List<Span>()
+  for size in 1..=most_pieces {
+    if span_of(pieces, start, start + size) is some(span) { found.push(span) }
+  }
+
+  found
+}
+
+// Every word and phrase, even one that's inside another or overlaps it.
+pub fn spans_in(pieces: [Piece]) -> List<Span> {
+  var found = List<Span>()
+  for start in 0..pieces.size { found.append(spans_from(pieces, start)) }
+  found
+}
+
+pub fn Span.written(self, pieces: [Piece]) -> Text {
+  pieces[@start..@end].map(piece => piece.text).join("")
+}
 
 // The words that the text counts as using, with repeats. Blocking and counting go by this.
 pub fn used_in(text: Str) -> List<Word> {
@@ -55,7 +97,7 @@ pub fn plain_spelling(spelling: Str) -> Text {
   var rest = spelling
   loop {
     (front, last) = unicode.split_suffix_where(rest, char => not is_apostrophe(char))
-    if front.is_empty() or key(last) != "s" { return rest }
+    if front.is_empty() or word_key(last) != "s" { return rest }
     rest = unicode.split_suffix_where(front, is_apostrophe).0
   }
 }
@@ -80,15 +122,27 @@ pub fn counts_in(text: Str) -> Map<Word, Size> {
   counts
 }
 
+// The key of a word or a phrase, from how it's written or from the key itself.
+pub fn key(spelling: Str) -> Word {
+  unicode.split_where(word_key(spelling), is_space)
+    .filter(part => not part.is_empty())
+    .flat_map(part => unicode.split_where(part, is_hyphen).map(with_one_s))
+    .join(" ")
+}
+
 // Accents are kept, since they tell Yoruba and Igbo words apart. So is a final 's, since "Pick's"
 // is a disease, but only one, so that adding another doesn't get past a block.
-pub fn key(spelling: Str) -> Word {
+fn word_key(spelling: Str) -> Word {
   var visible = ""
   for char in spelling.chars {
     if not unicode.is_default_ignorable(char) { visible.push_char(char) }
   }
 
-  var word = fold(visible)
+  with_one_s(fold(visible))
+}
+
+fn with_one_s(folded: Str) -> Word {
+  var word = Text(folded)
   while word.ends_with("'s's") { word.truncate(word.size - 2) }
   word
 }
@@ -106,6 +160,30 @@ pub fn fold(text: Str) -> Text {
 
 // Keyboards differ over which of these they type.
 fn is_apostrophe(char: Char) -> Bool { char is '\'' | '’' | '‘' | 'ʼ' }
+
+// Whether the words on each side of this gap can be in one phrase.
+fn joins(gap: Str) -> Bool {
+  var spaces = 0, hyphens = 0
+  for char in gap.chars {
+    if is_space(char) {
+      spaces += 1
+    } else if is_hyphen(char) {
+      hyphens += 1
+    } else if not unicode.is_default_ignorable(char) {
+      return false
+    }
+  }
+
+  if spaces > 0 { hyphens == 0 } else { hyphens == 1 }
+}
+
+// Any space that doesn't break the line.
+fn is_space(char: Char) -> Bool {
+  char.is_space() and char is not ('\n'..='\r' | '\u{85}' | '\u{2028}' | '\u{2029}')
+}
+
+// The keyboard's hyphen, the typesetter's, the no-break one, and an en dash.
+fn is_hyphen(char: Char) -> Bool { char is '-' | '\u{2010}' | '\u{2011}' | '–' }
 
 fn starts_word(char: Char) -> Bool { continues_word(char) and unicode.mark_category(char) is none }
 

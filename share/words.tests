@@ -80,13 +80,43 @@ test "swapping one apostrophe for another changes no word, wherever it is" (part
 // both get their words from there, so only this would notice a slip.
 
 pub fn plain_words(text: Str) -> List<Text> {
+  words_and_gaps(text).map(it => it.word).filter(is_short_enough)
+}
+
+// Each word, followed by the phrases that it begins.
+pub fn plain_words_and_phrases(text: Str) -> List<Text> {
+  all = words_and_gaps(text)
+  var found = List<Text>()
+  for first in 0..all.size {
+    for last in first..min(first + 4, all.size) {
+      row = all[first..last + 1]
+      if row.all(it => is_short_enough(it.word))
+          and row[1..].all(it => is_plain_join(it.gap_before)) {
+        found.push(row.map(it => it.word).join(" "))
+      }
+    }
+  }
+
+  found
+}
+
+fn is_short_enough(word: Text) -> Bool { (word.strip_suffix("'s") else word).char_count() <= 100 }
+
+fn is_plain_join(gap: Str) -> Bool {
+  ["-", "\u{2010}", "\u{2011}", "\u{2013}"].has(gap)
+    or gap.char_list().all(char => char == '\t' or unicode.category(char).label == "Zs")
+}
+
+data PlainWord { gap_before: Text, word: Text }
+
+fn words_and_gaps(text: Str) -> List<PlainWord> {
   // Invisible characters don't count.
   chars = text.char_list().filter(char => not unicode.is_default_ignorable(char))
 
   // A word is a run of letters and digits, with their accents and any apostrophes inside it.
-  var spaced = ""
+  var found = List<PlainWord>(), gap = ""
   for at, char in chars {
-    follows_word = not spaced.is_empty() and not spaced.ends_with(" ")
+    follows_word = not found.is_empty() and gap.is_empty()
     is_followed = chars.get(at + 1).map(kind_of) is some(:letter_or_digit | :accent)
     is_in_word = match kind_of(char) {
       :letter_or_digit => true
@@ -95,13 +125,16 @@ pub fn plain_words(text: Str) -> List<Text> {
       :other => false
     }
 
-    spaced.push_char(if is_in_word { char } else { ' ' })
+    if not is_in_word {
+      gap.push_char(char)
+    } else if follows_word {
+      found[found.size - 1].word.push_char(char)
+    } else {
+      found.push(PlainWord { gap_before: replace(edit gap, ""), word: "{char}" })
+    }
   }
 
-  spaced.words()
-    .list()
-    .map(plain_key)
-    .filter(word => (word.strip_suffix("'s") else word).char_count() <= 100)
+  found.map(it => PlainWord { ..it, word: plain_key(it.word) })
 }
 
 type Kind = letter_or_digit | accent | apostrophe | other
@@ -126,20 +159,25 @@ fn plain_key(written: Str) -> Text {
 
 fn expect_plain_reading(text: Str) {
   expect (text, all_in(text)) == (text, plain_words(text))
-  expect split(text).map(piece => piece.text).join("") == text
+  pieces = split(text)
+  spans = spans_in(pieces)
+  expect pieces.map(piece => piece.text).join("") == text
+  expect (text, spans.map(span => span.word)) == (text, plain_words_and_phrases(text))
 
-  // The page sends back a word as it was written, or as its key, and both have to find it.
-  for piece in split(text) {
-    if piece.word is some(word) { expect (key(piece.text), key(word)) == (word, word) }
+  // The page sends back a word or a phrase as it was written, or as its key, and both have to find
+  // it.
+  for span in spans {
+    expect (key(span.written(pieces)), key(span.word)) == (span.word, span.word)
   }
 }
 
 test "any text has the words that a plain reading finds" (text: Text) { expect_plain_reading(text) }
 
 // One of each kind of character that the splitting tells apart.
-const tricky = ["a", "S", "1", "'", "’", "‘", "\u{301}", "\u{ad}", " "]
+const tricky = ["a", "S", "1", "'", "’", "‘", "\u{301}", "\u{ad}", " ", "-"]
 
 test "so does every text of up to five tricky characters" {
+  set_time_limit(2m)
   var texts: List<Text> = [""]
   for _ in 0..5 {
     texts = texts.flat_map(start => tricky.map(last => "{start}{last}"))
@@ -189,3 +227,53 @@ test "a spelling without its 's is a spelling of the plain word" (spelling: Spel
 }
 
 expect ["s", "S's", "ma'aikata's", "aŉa's"].map(plain_spelling) == ["s", "S", "ma'aikata", "aŉa"]
+
+// ## Phrases
+
+fn phrases_in(text: Str) -> List<Word> {
+  spans_in(split(text)).map(span => span.word).filter(word => word.has(' '))
+}
+
+test "a phrase is two to four words in a row" {
+  expect phrases_in("A b-C d e")
+    == ["a b", "a b c", "a b c d", "b c", "b c d", "b c d e", "c d", "c d e", "d e"]
+  expect phrases_in("a {"x".repeat(101)} b").is_empty()
+}
+
+test "only spaces, or one hyphen or en dash alone, join a phrase's words" {
+  for gap in [" ", "   ", "\u{a0}", "\t", "-", "\u{2011}", "–", " \u{200b} ", "\u{ad}-\u{ad}"] {
+    expect phrases_in("Side{gap}EFFECT") == ["side effect"]
+      and key("Side{gap}EFFECT") == "side effect"
+  }
+
+  for gap in [
+    "\n",
+    " \n ",
+    "\r",
+    "\u{2028}",
+    " - ",
+    "- ",
+    "--",
+    "—",
+    ", ",
+    "' ",
+    "/",
+    "_",
+    "\u{ad}",
+  ] {
+    expect phrases_in("side{gap}effect").is_empty() and key("side{gap}effect") != "side effect"
+  }
+}
+
+const tricky_words = ["a", "Pick’s", "pick's's", "s", "ŉa", "O\u{323}", "b\u{ad}2"]
+const tricky_gaps = [" ", " ", "-", "–", "\u{a0} ", "\u{ad} ", " -", "\n", ".", " '", " \u{301}"]
+
+test "a row of tricky words has the phrases that a plain reading finds" (parts: List<(u8, u8)>) {
+  expect_plain_reading(
+    parts
+      .map(((word, gap)) => {
+        "{tricky_words[Int(word) % tricky_words.size]}{tricky_gaps[Int(gap) % tricky_gaps.size]}"
+      })
+      .join("")
+  )
+}
