@@ -36,9 +36,6 @@ pub fn split(text: Str) -> List<Piece> {
   pieces
 }
 
-// Every word in the text, in order, with repeats.
-pub fn all_in(text: Str) -> List<Word> { split(text).filter_map(piece => piece.word) }
-
 // The word or phrase that these pieces make, if they make one.
 pub fn span_of(pieces: [Piece], start: Int, end: Int) -> Span? {
   if start < 0 or end <= start or end > pieces.size { return none }
@@ -73,23 +70,32 @@ pub fn Span.written(self, pieces: [Piece]) -> Text {
   pieces[@start..@end].map(piece => piece.text).join("")
 }
 
-// The words that the text counts as using, with repeats. Blocking and counting go by this.
+// The words and phrases that the text counts as using, with repeats. Blocking and counting go by
+// this.
 pub fn used_in(text: Str) -> List<Word> {
-  // A word is used by itself and by its 's form, and by nothing else.
+  // Each is used by itself and by its 's form, and by nothing else.
   claim every word: Word {
-    result.has(word) == (all_in(text).has(word) or all_in(text).has("{word}'s"))
+    result.has(word)
+      == any span in spans_in(split(text)) { span.word == word or span.word == "{word}'s" }
   }
 
-  all_in(text).flat_map(word => uses_by(word))
+  spans_in(split(text)).flat_map(span => uses_by(span.word))
 }
 
-pub fn Piece.uses(self, word: Word) -> Bool { @word is some(own) and uses_by(own).has(word) }
+pub fn Span.uses(self, word: Word) -> Bool { @word == word or plain(@word) == word }
 
 fn uses_by(word: Word) -> List<Word> {
   if plain(word) == word { [word] } else { [word, plain(word)] }
 }
 
-// The word without its final 's, if it has one.
+pub fn is_phrase(word: Word) -> Bool { word.has(' ') }
+
+// What to call it in a message.
+pub fn noun(word: Word) -> Text {
+  if is_phrase(word) { "phrase" } else { "word" }
+}
+
+// The word or phrase without its final 's, if it has one.
 pub fn plain(word: Word) -> Word { word.strip_suffix("'s") else word }
 
 // The same for a word as it's written, so "PICK’S" gives "PICK".
@@ -112,7 +118,7 @@ pub fn distinct_in(text: Str) -> List<(Word, Text)> {
   found
 }
 
-// How many times the text uses each word.
+// How many times the text uses each word and phrase.
 pub fn counts_in(text: Str) -> Map<Word, Size> {
   claim every word: Word { result.has(word) == used_in(text).has(word) }
   claim every word, count in result { count == used_in(text).count(it => it == word) }

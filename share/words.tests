@@ -1,3 +1,6 @@
+// Every word in the text, in order, with repeats.
+pub fn all_in(text: Str) -> List<Word> { split(text).filter_map(piece => piece.word) }
+
 test "capitals make no difference" {
   expect all_in("Placebo PLACEBO pLaCeBo") == ["placebo", "placebo", "placebo"]
   expect all_in("ƘWAƘWALWA ỌPỌLỌ") == all_in("ƙwaƙwalwa ọpọlọ")

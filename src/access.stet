@@ -56,7 +56,7 @@ pub fn discussion(db: State, _user: User, id: Int) -> List<Post> {
 pub fn term(db: State, _user: User, written: Str) -> Word {
   word = words.key(written)
   if not db.terms.has(word) {
-    fail calls.not_found("The panel hasn't asked about that word.")
+    fail calls.not_found("The panel hasn't asked about that {words.noun(word)}.")
   }
 
   word

@@ -1,4 +1,4 @@
-// Refuses a text that has a blocked word in it.
+// Refuses a text that has a blocked word or phrase in it.
 import calls
 import server/backend { User }
 import ../share/roles { Role }
@@ -29,7 +29,7 @@ pub fn check_explanation(db: State, word: Word, text: Str) {
 
   found = words.used_in(text)
   if found.has(word) {
-    fail calls.invalid("An explanation can't use the word that it explains.")
+    fail calls.invalid("An explanation can't use the {words.noun(word)} that it explains.")
   }
 
   check_words(db, found)

@@ -1,4 +1,4 @@
-// Marking a word as unfamiliar, and taking that back.
+// Marking a word or a phrase as unfamiliar, and taking that back.
 import calls
 import server/backend { User }
 import ../share/words { Word }
@@ -6,7 +6,7 @@ import ./access
 import ./state { State, Term }
 import ./usage
 
-// The word may be in any capitals.
+// It may be in any capitals, and a phrase may be joined by spaces or hyphens.
 export mutation add(user: User, edit db: State, written: Text) {
   spec key = words.key(written)
   claim succeeds == (access.is_on_panel(user) and usage.is_in_a_post(old db, key))
@@ -25,7 +25,7 @@ export mutation add(user: User, edit db: State, written: Text) {
   member = access.as_panel_member(user)
   word = words.key(written)
   spelling = usage.usual_spelling(db, word)
-    else fail calls.invalid("That word isn't in any post now, so it can't be marked.")
+    else fail calls.invalid("That {words.noun(word)} isn't in any post now, so it can't be marked.")
 
   db.add_mark(member, word, spelling)
 }

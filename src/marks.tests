@@ -90,7 +90,7 @@ test "only a panel member can mark a word, and only one that's in a post" {
       expect outsider.send(marking) fails e and e.message == "Only panel members can do that."
     }
 
-    for written in ["", "place", "a placebo", "x".repeat(20_000)] {
+    for written in ["", "place", "placebo a", "x".repeat(20_000)] {
       expect study.bola.send(Server.marks.add(written)) fails e and e.kind is :invalid
     }
   })

@@ -3,7 +3,7 @@
 import calls { Edit, Seen }
 import random
 import server/scenarios { Reply, TestClient, kill, start }
-import ../share/words { plain_words }
+import ../share/words { plain_words, plain_words_and_phrases }
 import ./account { signed_in }
 import ./discussions { starting }
 import ./explanations { Wording, proposing }
@@ -18,13 +18,18 @@ import ./reviews { approving, sending_back }
 // Efe starts on the panel, and changes sides.
 type Person = ada | bola | dayo | efe | coordinator
 
-// There are few words, so that the steps often meet. They're in alphabetical order.
-const alphabet: List<Text> = ["dose", "dose's", "ma'aikata", "ọpọlọ", "scan", "scan's", "scans"]
+// There are few words and phrases, so that the steps often meet. They're in alphabetical order.
+const alphabet: List<Text> = [
+  "dose", "dose scan", "dose scan's", "dose's", "dose's scan", "ma'aikata", "ọpọlọ", "scan",
+  "scan's", "scans", "well dose", "well dose scan",
+]
 
 const spellings: List<Text> = [
   "dose", "Dose’s", "DOSE'S", "Maʼaikata", "ma‘aikata", "ọpọlọ", "ỌPỌLỌ", "scan", "SCAN", "scan's",
-  "scans",
+  "scans", "dose scan", "DOSE-scan", "Dose  scan’s", "dose's–scan", "well dose", "Well-dose scan",
 ]
+
+fn key_of(written: Str) -> Text { plain_words(written).join(" ") }
 
 data ModelPost { discussion: Int, position: Int, author: Person, writing: Writing? }
 data ModelProposal { text: Wording, author: Person, is_sent_back: Bool = false }
@@ -53,7 +58,7 @@ fn Model.is_refused(self, used: Text) -> Bool {
 }
 
 fn words_of(writing: Writing?) -> List<Text> {
-  plain_words(writing?.title else "") + plain_words(writing?.body else "")
+  plain_words_and_phrases(writing?.title else "") + plain_words_and_phrases(writing?.body else "")
 }
 
 fn Model.uses(self, word: Text) -> Int {
@@ -69,7 +74,7 @@ fn Model.may_post(self, who: Person, writing: Writing) -> Bool {
 }
 
 fn Model.is_plain(self, word: Text, text: Str) -> Bool {
-  not plain_words(text).any(used => is_use_of(word, used) or @is_refused(used))
+  not plain_words_and_phrases(text).any(used => is_use_of(word, used) or @is_refused(used))
 }
 
 fn Model.latest_wording(self, word: Text) -> Wording? {
@@ -120,7 +125,7 @@ fn any_step(edit rng: random.Rng, model: Model, action: Action) -> Step {
   var text = any_text(edit rng)
 
   // An explanation is often sent again, perhaps with a stray space.
-  if model.latest_wording(plain_words(written)[0]) is some(latest) and rng.below(2) == 0 {
+  if model.latest_wording(key_of(written)) is some(latest) and rng.below(2) == 0 {
     text = "{latest}{["", " ", "\n"][rng.below(3)]}"
   }
 
@@ -153,22 +158,25 @@ fn next_step(edit rng: random.Rng, model: Model) -> Step {
 const step_count = 150
 
 test "the steps reach every action, both allowed and refused" {
-  var seen = Map<(Action, Bool), Int>()
+  var seen = Map<(Action, Bool), Int>(), explained_phrases = 0
   for seed in 0..10 {
     var rng = random.new(u64(seed)), model = Model {}
     for _ in 0..step_count {
       step = next_step(edit rng, model)
       seen.get_or_insert((step.action, model.apply(step)), 0) += 1
     }
+
+    explained_phrases += model.approved.count((word, _) => word.has(' '))
   }
 
   expect seen.size == 2 * Action.all.size and seen.all((_, count) => count >= 5)
+  expect explained_phrases >= 5
 }
 
 // Returns whether the step is allowed, and changes nothing if it isn't.
 fn Model.apply(edit self, step: Step) -> Bool {
   Step { who, text, .. } = step
-  word = plain_words(step.written)[0]
+  word = key_of(step.written)
   match step.action {
     :start | :reply => {
       is_reply = step.action is :reply
@@ -235,7 +243,7 @@ fn send(client: TestClient, step: Step, model: Model) -> Reply {
   if step.action is :start { return client.post_call(starting(step.title, text)) }
   ModelPost { discussion, position, writing, .. } = model.posts[step.post_index]
   shown = writing else Writing { title: none, body: "Removed" }
-  word = plain_words(written)[0]
+  word = key_of(written)
   proposed: Wording = model.proposals.get(word)?.text else "Nothing"
   match step.action {
     :start => never
@@ -261,8 +269,8 @@ fn expect_words(client: TestClient, who: Person, model: Model) {
   expect known.entries.size == model.asked_about.size
 
   // Each word is listed under a spelling of itself, and not of its other form.
-  expect known.entries.all((word, entry) => plain_words(entry.spelling) == [word])
-  expect known.own_marks.all((word, spelling) => plain_words(spelling) == [word])
+  expect known.entries.all((word, entry) => key_of(entry.spelling) == word)
+  expect known.own_marks.all((word, spelling) => key_of(spelling) == word)
   for word in alphabet {
     expect known.is_blocked(word) == model.is_blocked(word)
     expect known.explanation_of(word) == model.approved.get(word)

@@ -22,7 +22,7 @@ pub fn ranked(study: Study) -> List<Text> {
   study.ada.send(Server.ranking.worklist()).unexplained.map(it => "{it.spelling} {it.uses}")
 }
 
-fn first_post(reader: TestClient) -> Text {
+pub fn first_post(reader: TestClient) -> Text {
   copy reader.open_tab("/discussions/1").texts(css(".body"))[0]
 }
 

@@ -101,9 +101,9 @@ fn to_decide(db: State, member: PanelMember, seen: Seen<Review>) -> Proposal {
   word = seen.value.word
   proposal = db.proposals.get(word) else fail calls.invalid(
     if db.explanations.has(word) {
-      "Another panel member has just approved an explanation of this word."
+      "Another panel member has just approved an explanation of this {words.noun(word)}."
     } else {
-      "That word has no explanation to check."
+      "That {words.noun(word)} has no explanation to check."
     }
   )
 
@@ -113,15 +113,15 @@ fn to_decide(db: State, member: PanelMember, seen: Seen<Review>) -> Proposal {
 }
 
 // Why the member can't decide on this proposal, or none if they can.
-fn refusal(db: State, member: PanelMember, word: Word, proposal: Proposal) -> Str? {
+fn refusal(db: State, member: PanelMember, word: Word, proposal: Proposal) -> Text? {
   if proposal.author_id == member.id { return "You wrote this, so someone else has to check it." }
   if db.has_proposed(member.id, word) {
-    return "You've proposed an explanation of this word, so someone else has to check it."
+    return "You've proposed an explanation of this {words.noun(word)}, so someone else has to check it."
   }
 
   if proposal.concern is not none { return "This has already been sent back to the researchers." }
   if not blocking.is_usable_explanation(db, word, proposal.text) {
-    return "This uses a word that has been blocked since, so the researchers must reword it."
+    return "This uses a word or phrase that has been blocked since, so the researchers must reword it."
   }
 
   none

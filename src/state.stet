@@ -52,8 +52,8 @@ pub NameIndexes is store.Indexes<Text, UserName> {
 // Only the post that opens a discussion has a title.
 pub data Writing { title: Title?, body: Body }
 
-// For counting and spelling words. Blocking reads the title and the body themselves, so that a slip
-// here can't let a word through.
+// For counting and spelling words. The line break ends any phrase. Blocking reads the title and the
+// body themselves, so that a slip here can't let a word through.
 pub fn Writing.text(self) -> Text { "{@title else ""}\n{@body}" }
 
 pub fn Writing.shows(self) -> Bool {
@@ -72,7 +72,9 @@ pub spec fn Post.has_word(self, word: Word) -> Bool {
   @writing is some(writing) and words.used_in(writing.text()).has(word)
 }
 
-// Finds the posts that have a word, and totals its uses.
+// Finds the posts that have a word or a phrase, marked or not, so that nothing has to read them
+// all. It totals only the uses after each post's first, since most phrases have none, and a total
+// for each would nearly triple the memory.
 pub data PostIndexes { word: store.Index<Word> }
 
 pub PostIndexes is store.Indexes<(Int, Int), Post> {
@@ -88,7 +90,7 @@ pub PostIndexes is store.Indexes<(Int, Int), Post> {
         @word.has(other) == ((old @word).has(other) or (counts.has(other) and not _rest.has(other)))
       }
 
-      @word.add_amount(word, count)
+      if count > 1 { @word.add_amount(word, count - 1) } else { @word.add(word) }
     }
   }
 }
@@ -184,7 +186,9 @@ pub fn State.remember_proposer(edit self, user_id: Text, word: Word) {
 pub fn State.spelling_of(self, word: Word) -> Text { @terms.get(word)?.spelling else word }
 
 // In every title and post that hasn't been removed.
-pub fn State.uses_of(self, word: Word) -> Size { @posts.sum_by(it => it.word, word) }
+pub fn State.uses_of(self, word: Word) -> Size {
+  @post_count_of(word) + @posts.sum_by(it => it.word, word)
+}
 
 pub fn State.post_count_of(self, word: Word) -> Int {
   spec counted = @posts.rows_with(it => it.word, word)

@@ -42,7 +42,10 @@ fn sample_state() -> State {
   sample.posts.insert((1, 1), post_by("ada", "Half of the cohort gets a placebo.", title: "Plans"))
   sample.posts.insert((3, 1), removed(post_by("bola", "My aunt's address", title: "Visits")))
   mark(edit sample, "cohort", "bola")
-  for word in ["mri", "placebo", "trial", "scan", "dose", "gene"] { block(edit sample, word) }
+  for word in ["mri", "placebo", "trial", "scan", "dose", "gene", "side effect"] {
+    block(edit sample, word)
+  }
+
   propose(edit sample, "placebo", "A dummy pill.")
   approve(edit sample, "trial", "A test.")
   propose(edit sample, "trial", "A study.", author_id: "chidi")
@@ -145,6 +148,9 @@ test "a researcher can't post a blocked word" {
     == rule
   expect broken_rule("ada", db => db.posts.put((1, 1), post_by("ada", "placebo"))) == rule
   expect broken_rule("ada", db => db.posts.put((1, 2), post_by("ada", "Placebo's"))) == rule
+  expect broken_rule("ada", db => db.posts.put((1, 2), post_by("ada", "No side-effect yet")))
+    == rule
+  expect broken_rule("ada", db => db.posts.put((1, 2), post_by("ada", "Side, effect"))) is none
   expect broken_rule(author, db => db.posts.put((1, 2), post_by(author, "Cohort placebos"))) is none
   expect broken_rule("bola", db => db.posts.put((1, 2), post_by("bola", "Placebo?"))) is none
 }
@@ -162,7 +168,11 @@ test "an explanation has neither its own word nor a blocked one" {
   rule = "an explanation has neither its own word nor a blocked one"
   expect broken_rule(
     "ada",
-    db => propose(edit db, "mri", each("An MRI.", "No Placebo.", "MRI's", "Placebo's")),
+    db => propose(
+      edit db,
+      "mri",
+      each("An MRI.", "No Placebo.", "MRI's", "Placebo's", "No side effect."),
+    ),
   ) == rule
   expect broken_rule("ada", db => propose(edit db, "mri", "A trial for the cohort.")) is none
   expect broken_rule("bola", db => approve(edit db, "scan", "An MRI.")) == rule

@@ -175,3 +175,11 @@ test "old names that differ only in their apostrophe are kept, but nobody else c
     expect signed_in("efe").send(renaming("efe", "Sa‘id")) fails e and e.message == name_is_taken
   })
 }
+
+test "a phrase in an old post can be marked, and is counted" {
+  play(() => {
+    study = study_saved_in(files_before_phrases)
+    study.block("lumbar puncture")
+    expect ranked(study) == ["lumbar puncture 1", "puncture 1"]
+  })
+}

@@ -1,6 +1,6 @@
-// How and where a word is used in the posts.
+// How and where a word or a phrase is used in the posts.
 import unicode
-import ../share/words { Piece, Word }
+import ../share/words { Piece, Span, Word }
 import ./state { Post, State }
 
 // How to show the word by itself, or none if no post has it. That's its commonest spelling in its
@@ -37,7 +37,8 @@ fn spellings_in(post: Post, word: Word) -> List<Text> {
   claim result.is_empty() == not post.has_word(word)
 
   writing = post.writing else return []
-  words.split(writing.text()).filter(piece => piece.uses(word)).map(piece => piece.text)
+  pieces = words.split(writing.text())
+  words.spans_in(pieces).filter(span => span.uses(word)).map(span => span.written(pieces))
 }
 
 // A post's first use of a word, with a little of what's around it.
@@ -57,8 +58,8 @@ const pieces_on_each_side = 16
 
 fn around(word: Word, text: Str) -> Text? {
   pieces = words.split(text)
-  at = try pieces.find_where(piece => piece.uses(word))
-  stretch(pieces, max(0, at - pieces_on_each_side), min(pieces.size, at + 1 + pieces_on_each_side))
+  Span { start, end, .. } = try words.spans_in(pieces).first_where(span => span.uses(word))
+  stretch(pieces, max(0, start - pieces_on_each_side), min(pieces.size, end + pieces_on_each_side))
 }
 
 // About the first 24 words. None is cut in two, which could turn it into another word.
