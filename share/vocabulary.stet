@@ -1,7 +1,8 @@
 // What one reader knows about the forum's words, which is all that the page needs to draw a text.
 import ./words { Word }
 
-// A word that two panel members have marked. It's blocked until it has an approved explanation.
+// A word or phrase that two panel members have marked. It's blocked until it has an approved
+// explanation.
 pub data Entry { spelling: Text, explanation: Text? }
 
 pub data Vocabulary {
@@ -19,6 +20,11 @@ pub fn Vocabulary.shown_as(self, word: Word) -> Word {
   }
 
   if @entries.has(word) { word } else { words.plain(word) }
+}
+
+// Whether it's shown as blocked, explained or marked by this reader.
+pub fn Vocabulary.stands_out(self, word: Word) -> Bool {
+  @entries.has(@shown_as(word)) or @own_marks.has(word)
 }
 
 pub fn Vocabulary.is_blocked(self, word: Word) -> Bool {

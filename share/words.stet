@@ -66,6 +66,8 @@ pub fn spans_in(pieces: [Piece]) -> List<Span> {
   found
 }
 
+pub fn Span.size(self) -> Int { @end - @start }
+
 pub fn Span.written(self, pieces: [Piece]) -> Text {
   pieces[@start..@end].map(piece => piece.text).join("")
 }

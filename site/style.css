@@ -69,13 +69,20 @@ textarea.long { min-height: 12rem }
 .hint, .secrecy { display: flex; align-items: center; gap: .5rem; color: var(--muted-foreground); font-size: .9em }
 .hint svg, .secrecy svg { flex: none }
 .tappable { cursor: pointer }
-.word, .key span { border-radius: .25em; box-decoration-break: clone; text-underline-offset: .25em }
+.word, .phrase, .key span { border-radius: .25em; box-decoration-break: clone; text-underline-offset: .25em }
 @media (hover: hover) { .tappable:hover > .word { background: var(--accent); box-shadow: 0 0 0 .15em var(--accent) } }
 
 /* Each state has a shape as well as a color. */
 .word.marked, .as-marked { text-decoration: underline dotted .14em var(--primary-text) }
 .word.blocked, .as-blocked { padding-inline: .15em; background: var(--blocked); text-decoration: underline wavy .07em var(--blocked-line) }
 .word.explained, .as-explained { color: var(--primary-text); font-weight: 600; text-decoration: none }
+
+/* A phrase's line is drawn under its parts, so that it skips an explanation among them. */
+.phrase .join { text-underline-offset: .25em }
+.phrase.explained { color: var(--primary-text); font-weight: 600 }
+.phrase.marked :where(.word:not(.blocked), .join) { text-decoration: underline dotted .14em var(--primary-text) }
+.phrase.blocked { padding-inline: .15em; background: var(--blocked) }
+.phrase.blocked :is(.word, .join) { padding-inline: 0; text-decoration: underline wavy .07em var(--blocked-line) }
 .gloss { padding: .12em .35em; border-radius: .35em; box-decoration-break: clone; background: var(--gloss); color: var(--gloss-text); font: 400 clamp(.85rem, .88em, 1rem) var(--font-sans); letter-spacing: 0; white-space: normal }
 .meaning { font-size: 1.15em; line-height: 1.6; overflow-wrap: anywhere }
 

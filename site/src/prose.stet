@@ -1,53 +1,78 @@
-// Draws what someone wrote, with each approved explanation beside its word. Every screen shows
-// people's writing through one of these views.
+// Draws what someone wrote, with each approved explanation beside its word or phrase. Every screen
+// shows people's writing through one of these views.
 import unicode
+import ../../share/reading { Look, Place }
 import ../../share/vocabulary { Vocabulary }
-import ../../share/words { Word }
 
 pub view Prose(text: Str, known: Vocabulary) {
-  live pieces = words.split(text)
+  live stretches = reading.stretches(text, known)
 
-  for i, piece in @pieces key i {
-    if piece.word is some(word)
-        and (known.entries.has(known.shown_as(word)) or known.own_marks.has(word)) {
-      <KnownWord written={piece.text} word={word} known={known}/>
-    } else {
-      {piece.text}
-    }
+  for stretch in @stretches {
+    <Unit look={stretch.look}>
+      for place in stretch.places {
+        if place.spans.is_empty() {
+          {place.piece.text}
+        } else {
+          <KnownPiece place={place} known={known}/>
+        }
+      }
+    </Unit>
   }
 }
 
-// For a post, whose words can be tapped. `on.pick` is sent the word as it's written there. The
-// words aren't buttons, since a screen reader would then stop at each. WordPicker serves the
-// keyboard.
+// For a post, whose words can be tapped. The words aren't buttons, since a screen reader would then
+// stop at each. WordPicker serves the keyboard.
 pub view TappableProse(text: Str, known: Vocabulary, on.pick: Text) {
-  live pieces = words.split(text)
+  live stretches = reading.stretches(text, known)
 
-  for i, piece in @pieces key i {
-    if piece.word is some(word) and (known.is_on_panel or known.entries.has(known.shown_as(word))) {
-      <span class="tappable" role="presentation" on.click={on.pick(piece.text)}>
-        <KnownWord written={piece.text} word={word} known={known}/>
-      </span>
-    } else {
-      {piece.text}
-    }
+  for stretch in @stretches {
+    <Unit look={stretch.look}>
+      for place in stretch.places {
+        if place.piece.word is some(word) and (known.is_on_panel or known.stands_out(word)) {
+          <span class="tappable" role="presentation" on.click={on.pick(place.piece.text)}>
+            <KnownPiece place={place} known={known}/>
+          </span>
+        } else if place.spans.is_empty() {
+          {place.piece.text}
+        } else {
+          <KnownPiece place={place} known={known}/>
+        }
+      }
+    </Unit>
   }
 }
 
-view KnownWord(written: Str, word: Word, known: Vocabulary) {
-  live term = known.shown_as(word)
-  live explanation = known.explanation_of(@term)
+view Unit(look: Look?, children: view()) {
+  if look is some(phrase) {
+    <span
+      class="phrase"
+      class.blocked={phrase.is_blocked}
+      class.explained={phrase.is_explained}
+      class.marked={phrase.is_marked}
+    >
+      children()
+    </span>
+  } else {
+    children()
+  }
+}
 
-  <span
-    class="word"
-    class.blocked={known.is_blocked(@term)}
-    class.explained={@explanation is not none}
-    class.marked={known.own_marks.has(word)}
-  >
-    {written}
-  </span>
-  if @explanation is some(explanation) {
-    " "
-    <span class="gloss">"({unicode.trim(explanation)})"</span>
+view KnownPiece(place: Place, known: Vocabulary) {
+  if place.piece.word is some(word) {
+    term = known.shown_as(word)
+    <span
+      class="word"
+      class.blocked={known.is_blocked(term)}
+      class.explained={known.explanation_of(term) is not none}
+      class.marked={known.own_marks.has(word)}
+    >
+      {place.piece.text}
+    </span>
+    if place.gloss(known) is some(explanation) {
+      " "
+      <span class="gloss">"({unicode.trim(explanation)})"</span>
+    }
+  } else {
+    <span class="join">{place.piece.text}</span>
   }
 }
