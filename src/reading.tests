@@ -68,3 +68,17 @@ test "a blocked phrase stays blocked inside an explained one" {
     expect refusal_of(study, "Mild cognitive impairment") == refusal_for("cognitive impairment")
   })
 }
+
+test "a preview or an excerpt doesn't end in the middle of an explained phrase" {
+  play(() => {
+    (opening, filler) = ("ab ".repeat(6), "ab ".repeat(7))
+    study = plan_of("{opening}lumbar puncture {filler}MRI {filler}lumbar puncture's end")
+    explain(study, "lumbar", "lower back")
+    explain(study, "puncture", "a hole")
+    explain(study, "lumbar puncture", needle)
+    study.block("mri")
+    shown = "lumbar puncture ({needle}) {filler}MRI {filler}lumbar puncture's ({needle})…"
+    expect study.bola.open_tab("/").texts(css(".first-words")) == ["{opening}{shown}"]
+    expect study.bola.open_tab("/words/mri").texts(css(".excerpt p")) == ["…{shown}"]
+  })
+}

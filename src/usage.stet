@@ -1,7 +1,10 @@
 // How and where a word or a phrase is used in the posts.
 import unicode
+import server/store
 import ../share/words { Piece, Span, Word }
-import ./state { Post, State }
+import ./state { Post, State, Term }
+
+pub type Terms = store.Table<Word, Term>
 
 // How to show the word by itself, or none if no post has it. That's its commonest spelling in its
 // first posts, and in a tie the plainest, so "placebo" beats "Placebo". An 's form only counts if
@@ -48,7 +51,8 @@ pub data Excerpt { discussion: Int, position: Int, author: Text, text: Text }
 pub fn excerpts(db: State, word: Word, limit: Int) -> List<Excerpt> {
   db.posts.all_with_key(it => it.word, word).reversed().limit(limit).map(row => {
     ((discussion, position), post) = (row.key(), row.value())
-    text = post.writing.map(writing => around(word, writing.body) else writing.title else "")
+    text =
+      post.writing.map(writing => around(db.terms, word, writing.body) else writing.title else "")
     Excerpt { discussion, position, author: db.name_of(post.author_id), text: text else "" }
   })
 }
@@ -56,25 +60,49 @@ pub fn excerpts(db: State, word: Word, limit: Int) -> List<Excerpt> {
 // Words and the gaps between them take turns, so this is about eight words.
 const pieces_on_each_side = 16
 
-fn around(word: Word, text: Str) -> Text? {
+fn around(terms: Terms, word: Word, text: Str) -> Text? {
   pieces = words.split(text)
   Span { start, end, .. } = try words.spans_in(pieces).first_where(span => span.uses(word))
-  stretch(pieces, max(0, start - pieces_on_each_side), min(pieces.size, end + pieces_on_each_side))
+  stretch(
+    terms,
+    pieces,
+    max(0, start - pieces_on_each_side),
+    min(pieces.size, end + pieces_on_each_side),
+  )
 }
 
 // About the first 24 words. None is cut in two, which could turn it into another word.
-pub fn first_words(text: Str) -> Text {
+pub fn first_words(terms: Terms, text: Str) -> Text {
   pieces = words.split(text)
-  stretch(pieces, 0, min(pieces.size, 47))
+  stretch(terms, pieces, 0, min(pieces.size, 47))
 }
 
-fn stretch(pieces: [Piece], start: Int, end: Int) -> Text {
+// It takes in the rest of a blocked or explained phrase at either end, whose words would otherwise
+// show as if they stood alone.
+fn stretch(terms: Terms, pieces: [Piece], from: Int, to: Int) -> Text {
+  var start = from, end = to
+  while cuts_phrase(terms, pieces, start) { start -= 1 }
+  while cuts_phrase(terms, pieces, end) { end += 1 }
   middle = pieces[start..end].map(piece => piece.text).join("")
   "{if start > 0 { "…" } else { "" }}{middle}{if end < pieces.size { "…" } else { "" }}"
 }
 
-expect around("b", "a, B!") == "a, B!" and around("b", "a bb") is none
-expect around("x", "0 1 2 3 4 5 6 7 8 x 1 2 3 4 5 6 7 8 9") == "…1 2 3 4 5 6 7 8 x 1 2 3 4 5 6 7 8…"
+fn cuts_phrase(terms: Terms, pieces: [Piece], cut: Int) -> Bool {
+  for start in max(0, cut - words.most_pieces)..cut {
+    for span in words.spans_from(pieces, start) {
+      if span.end > cut and (terms.has(span.word) or terms.has(words.plain(span.word))) {
+        return true
+      }
+    }
+  }
 
-expect first_words("Hello.") == "Hello."
-  and first_words("ab ".repeat(30)) == "ab ".repeat(23) + "ab…"
+  false
+}
+
+expect around(store.Table(), "b", "a, B!") == "a, B!" and around(store.Table(), "b", "a bb") is none
+
+expect around(store.Table(), "x", "0 1 2 3 4 5 6 7 8 x 1 2 3 4 5 6 7 8 9")
+  == "…1 2 3 4 5 6 7 8 x 1 2 3 4 5 6 7 8…"
+
+expect first_words(store.Table(), "Hello.") == "Hello."
+  and first_words(store.Table(), "ab ".repeat(30)) == "ab ".repeat(23) + "ab…"
