@@ -11,6 +11,18 @@ pub data Look { is_blocked: Bool, is_explained: Bool, is_marked: Bool }
 // Places that are drawn as one unit. `look` is none outside any phrase.
 pub data Stretch { key start: Int, look: Look?, places: List<Place> }
 
+// A word that someone has picked, which is the piece at position `at` in this text.
+pub data Tap { text: Text, at: Int }
+
+// What a tap leads to: each phrase there that stands out, longest first, and then the word itself.
+pub fn Tap.reaches(self, known: Vocabulary) -> List<Span> {
+  words.spans_in(words.split(@text))
+    .filter(
+      span => span.start <= @at < span.end and (span.size() == 1 or known.stands_out(span.word))
+    )
+    .sorted_by(span => -span.size())
+}
+
 pub fn stretches(text: Str, known: Vocabulary) -> List<Stretch> {
   var found = List<Stretch>()
   for place in places(words.split(text), known) {
@@ -25,7 +37,7 @@ pub fn stretches(text: Str, known: Vocabulary) -> List<Stretch> {
   found
 }
 
-pub fn places(pieces: [Piece], known: Vocabulary) -> List<Place> {
+fn places(pieces: [Piece], known: Vocabulary) -> List<Place> {
   var found = List.filled_by(pieces.size, at => Place { at, piece: pieces[at], spans: [] })
   for span in words.spans_in(pieces) {
     if not known.stands_out(span.word) { continue }

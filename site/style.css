@@ -92,6 +92,11 @@ textarea.long { min-height: 12rem }
 .key svg { flex: none }
 
 .word-dialog h2 { font-family: var(--font-heading); font-size: 1.9em; overflow-wrap: anywhere }
+.word-dialog h2:focus { outline: none }
+.also-here { display: grid; gap: .5rem; margin: 0; padding: 0; list-style: none }
+.also-here > li { display: grid; gap: .2rem; padding: .5rem .8rem; border-radius: var(--radius); background: var(--muted) }
+.also-here p { margin: 0; font-size: .9em }
+.also-here .headword { height: auto; min-height: 2.75rem; max-width: 100%; text-align: start; white-space: normal }
 .word-picker { width: 40rem }
 .choices { display: flex; flex-wrap: wrap; gap: .5rem; max-height: 50dvh; padding: .2rem; overflow-y: auto }
 .choices button { min-height: 2.75rem; max-width: 100%; overflow: hidden }

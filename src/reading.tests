@@ -27,6 +27,9 @@ test "a phrase hides its word's explanation once it's explained, but not its wor
       == ["A lumbar puncture ({needle}) is done in the lumbar (lower back) area."]
     expect tab.texts(css(".body .blocked")) == ["puncture"]
     expect refusal_of(study, "Book the lumbar puncture") == refusal_for("puncture")
+
+    tab.click(css(".phrase .word", text: "lumbar"))
+    expect tab.texts(css("dialog .meaning")) == [needle, "lower back"]
   })
 }
 
@@ -80,5 +83,56 @@ test "a preview or an excerpt doesn't end in the middle of an explained phrase" 
     shown = "lumbar puncture ({needle}) {filler}MRI {filler}lumbar puncture's ({needle})…"
     expect study.bola.open_tab("/").texts(css(".first-words")) == ["{opening}{shown}"]
     expect study.bola.open_tab("/words/mri").texts(css(".excerpt p")) == ["…{shown}"]
+  })
+}
+
+// ## Tapping
+
+test "a tap shows how each phrase there stands, and reaches the word itself" {
+  play(() => {
+    study = plan_of("Wear the blood pressure cuff.")
+    explain(study, "blood pressure", "how hard the heart pushes")
+    study.block("pressure cuff")
+    study.bola.send(Server.marks.add("blood pressure cuff"))
+    study.dayo.send(Server.marks.add("the blood pressure"))
+
+    tab = study.bola.open_tab("/discussions/1")
+    tab.click(css(".word", text: "pressure"))
+    expect tab.texts(css("dialog h2")) == ["blood pressure cuff"]
+      and tab.has_text(css("dialog"), "You've marked this phrase.")
+    expect tab.texts(css(".also-here .headword")) == ["blood pressure", "pressure cuff", "pressure"]
+    expect tab.texts(css(".also-here p")) == [
+      "how hard the heart pushes",
+      "The panel has asked for this phrase to be explained. Until it is, researchers can't use it again.",
+    ]
+
+    tab.click("I don't know this word")
+    expect tab.texts(css(".word.marked")) == ["pressure"] and tab.count(css("dialog")) == 0
+
+    tab.click(css(".word", text: "cuff"))
+    tab.click("Switch to pressure cuff")
+    tab.click("Take back my mark")
+    tab.visit("/my-words")
+    expect tab.texts(css(".headword")) == ["blood pressure", "blood pressure cuff", "pressure"]
+  })
+}
+
+test "a researcher is led from any word of a blocked phrase to its screen" {
+  play(() => {
+    study = plan_of("A Lumbar-puncture.")
+    for written in ["puncture", "lumbar puncture"] { study.block(written) }
+    tab = study.ada.open_tab("/discussions/1")
+    tab.click(css(".word", text: "Lumbar"))
+    expect tab.count(css(".also-here")) == 0
+    tab.click("Explain this phrase")
+    expect tab.texts(css("h1")) == ["Lumbar-puncture"]
+    tab.reload()
+    expect tab.is_visible("Used once, in 1 post")
+
+    tab.visit("/discussions/1")
+    tab.click(css(".word", text: "puncture"))
+    tab.click("Switch to puncture")
+    tab.click("Explain this word")
+    expect tab.texts(css("h1")) == ["puncture"]
   })
 }

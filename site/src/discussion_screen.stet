@@ -2,6 +2,7 @@
 import drafts
 import editing { Draft }
 import icons { Icon }
+import ../../share/reading { Tap }
 import ../../share/vocabulary { Vocabulary }
 import ../../src/glossary
 import ../../src/posts { Body }
@@ -16,7 +17,7 @@ view Discussion(id: Int) at "/discussions/{id}" in Shell {
   live all_posts = await Server.posts.in_discussion(id)
   live known = await Server.glossary.for_reader()
   live title = @all_posts.first()?.writing?.title
-  var picked: Text? = none
+  var picked: Tap? = none
 
   <title>{@title else untitled}</title>
   <div class="stack opening">
@@ -36,8 +37,8 @@ view Discussion(id: Int) at "/discussions/{id}" in Shell {
     }
   </div>
   <ReplyForm discussion={id} known={@known}/>
-  if @picked is some(written) {
-    <WordDialog written={written} known={@known} on.close={@picked = none}/>
+  if @picked is some(tap) {
+    <WordDialog tap={tap} known={@known} on.close={@picked = none}/>
   }
 }
 

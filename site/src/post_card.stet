@@ -6,6 +6,7 @@ import editing { Draft }
 import icons { Icon }
 import widgets/dialog
 import widgets/relative_time { RelativeTime }
+import ../../share/reading { Tap }
 import ../../share/vocabulary { Vocabulary }
 import ../../src/posts { ShownPost, Writing }
 import ./blocked_warning { BlockedWarning }
@@ -13,7 +14,7 @@ import ./layout { Field, RoleBadge }
 import ./prose { TappableProse }
 import ./word_dialog { WordPicker }
 
-pub view PostCard(discussion: Int, post: ShownPost, known: Vocabulary, on.pick: Text) {
+pub view PostCard(discussion: Int, post: ShownPost, known: Vocabulary, on.pick: Tap) {
   var is_editing = false
 
   <article

@@ -1,7 +1,7 @@
 // Draws what someone wrote, with each approved explanation beside its word or phrase. Every screen
 // shows people's writing through one of these views.
 import unicode
-import ../../share/reading { Look, Place }
+import ../../share/reading { Look, Place, Tap }
 import ../../share/vocabulary { Vocabulary }
 
 pub view Prose(text: Str, known: Vocabulary) {
@@ -22,14 +22,14 @@ pub view Prose(text: Str, known: Vocabulary) {
 
 // For a post, whose words can be tapped. The words aren't buttons, since a screen reader would then
 // stop at each. WordPicker serves the keyboard.
-pub view TappableProse(text: Str, known: Vocabulary, on.pick: Text) {
+pub view TappableProse(text: Str, known: Vocabulary, on.pick: Tap) {
   live stretches = reading.stretches(text, known)
 
   for stretch in @stretches {
     <Unit look={stretch.look}>
       for place in stretch.places {
-        if place.piece.word is some(word) and (known.is_on_panel or known.stands_out(word)) {
-          <span class="tappable" role="presentation" on.click={on.pick(place.piece.text)}>
+        if place.piece.word is not none and (known.is_on_panel or not place.spans.is_empty()) {
+          <span class="tappable" role="presentation" on.click={on.pick(Tap { text, at: place.at })}>
             <KnownPiece place={place} known={known}/>
           </span>
         } else if place.spans.is_empty() {
