@@ -1,8 +1,8 @@
 // Marking, blocking, explaining and ranking a phrase, such as "side effect".
 import calls { Seen }
 import tasks
-import test_tabs { css }
-import server/scenarios { kill, start }
+import test_tabs { BrowserTab, css }
+import server/scenarios { TestClient, kill, start }
 import ./account { signed_in }
 import ./discussions { starting }
 import ./explanations { proposing }
@@ -13,6 +13,7 @@ import ./people { id_of, panel_member, researcher }
 import ./possessives { ranked, refusal_for, refusal_of }
 import ./posts { Writing }
 import ./reviews { approving, explain }
+import ./ranking
 
 with scenarios
 
@@ -199,5 +200,103 @@ test "a post that races a phrase's two marks is counted if it's saved" {
       expect is_saved or replies[0].contains(refusal_for("side effect"))
       expect ranked(study) == [if is_saved { "side effect 2" } else { "side effect 1" }]
     })
+  })
+}
+
+// ## Through the page
+
+// Presses Tab until the control has the focus, and then Enter.
+fn press_by_keyboard(tab: BrowserTab, target: Str) {
+  for _ in 0..30 {
+    if tab.is_focused(target) { break }
+    tab.press("tab")
+  }
+
+  expect tab.is_focused(target)
+  tab.press("enter")
+}
+
+// The discussion, and for a panel member, what a tap on its first "blind" offers.
+fn shown_to(reader: TestClient) -> (Text, Int) {
+  tab = reader.open_tab("/discussions/1")
+  var shown = tab.screen()
+  if tab.is_visible("Mark words in post 1") {
+    tab.click(first_blind())
+    shown.add(tab.screen())
+  }
+
+  (shown, tab.count(css(".phrase, .marked, .blocked, .tappable")))
+}
+
+fn first_blind() -> Text { css(".body > :nth-child(5)", text: "blind") }
+
+test "one member marks a phrase on a phone, and another by keyboard alone" with test_tabs {
+  play(() => {
+    study = plan_of(
+      "This is a double-blind trial. Double blind trials are fair. Is double-blind clear to blind members?"
+    )
+    outsiders = [copy study.ada, panel_member("efe")]
+    before = outsiders.map(reader => shown_to(reader))
+
+    phone = study.bola.open_tab("/discussions/1")
+    phone.resize(360, 740)
+    phone.tap(first_blind())
+    phone.tap("Add the word before: double")
+    expect phone.texts(css("dialog h2")) == ["double-blind"]
+    phone.tap("I don't know this phrase")
+    expect phone.texts(css(".marked")) == ["double-blind", "Double blind", "double-blind"]
+
+    study.bola.send(Server.marks.add("DOUBLE BLIND"))
+    study.dayo.send(Server.marks.add("blind"))
+    expect ranked(study).is_empty() and outsiders.map(reader => shown_to(reader)) == before
+
+    desk = study.dayo.open_tab("/discussions/1")
+    press_by_keyboard(desk, "Mark words in post 1")
+    desk.press("shift+tab")
+    for control in [
+      "A phrase",
+      css(".choices button", text: "Double"),
+      "Add the word after: blind",
+    ] {
+      press_by_keyboard(desk, control)
+    }
+
+    expect desk.texts(css(".word-dialog h2")) == ["Double blind"]
+    press_by_keyboard(desk, "I don't know this phrase")
+    press_by_keyboard(desk, "Done")
+
+    expect study.ada.send(Server.ranking.worklist()).unexplained
+        .map(it => "{it.spelling} {it.uses} {it.post_count}")
+      == ["double-blind 3 1"]
+    expect refusal_of(study, "We will double the fare for blind members") is none
+
+    phone.visit("/my-words")
+    expect phone.texts(css(".headword")) == ["double-blind"]
+    phone.tap("Unmark double-blind")
+    expect phone.count(css(".headword")) == 0 and study.blocked() == ["double-blind"]
+  })
+}
+
+test "a phrase grows to four words, but not past a title's end or a full stop" with test_tabs {
+  play(() => {
+    tab = plan_of("We study Pick's disease in older people. Consent").bola
+      .open_tab("/discussions/1")
+    offered = css(".neighbours button")
+    tab.click(css(".word", text: "older"))
+    expect tab.texts(offered) == ["in", "people"]
+    tab.click("Add the word after: people")
+    expect tab.texts(offered) == ["in"]
+    for word in ["in", "disease"] { tab.click("Add the word before: {word}") }
+    expect tab.texts(css("dialog h2")) == ["disease in older people"] and tab.count(offered) == 0
+
+    tab.click("Switch to older")
+    expect tab.texts(offered) == ["in", "people"]
+    tab.click("Close")
+
+    for control in ["Mark words in post 1", "A phrase", css(".choices button", text: "Plan")] {
+      tab.click(control)
+    }
+
+    expect tab.texts(css(".word-dialog h2")) == ["Plan"] and tab.count(offered) == 0
   })
 }

@@ -116,7 +116,7 @@ view MarkButton(position: Int, writing: Writing, known: Vocabulary) {
   </button>
   if @is_open {
     <WordPicker
-      text="{writing.title else ""} {writing.body}"
+      text="{writing.title else ""}\n{writing.body}"
       known={known}
       on.close={@is_open = false}
     />

@@ -6,7 +6,7 @@ import widgets/dialog
 import widgets/toasts
 import ../../share/reading { Tap }
 import ../../share/vocabulary { Vocabulary }
-import ../../share/words { Word }
+import ../../share/words { Piece, Span, Word }
 import ../../src/marks
 import ./prose { Prose }
 
@@ -16,6 +16,12 @@ pub view WordDialog(tap: Tap, known: Vocabulary, on.close) {
   live term = known.shown_as(@chosen.word)
   live others = tap.reaches(known)
     .filter(span => span != @chosen and (known.is_on_panel or known.stands_out(span.word)))
+
+  // The button that was pressed may go, and a screen reader has to say what's chosen now.
+  fn choose(span: Span) {
+    @chosen = span
+    Window.focus("chosen")
+  }
 
   <dialog.Dialog
     aria-label="About this {words.noun(@chosen.word)}"
@@ -35,6 +41,9 @@ pub view WordDialog(tap: Tap, known: Vocabulary, on.close) {
           "Is this {words.noun(@chosen.word)} new to you? When two panel members mark it, the researchers must explain it."
         </p>
       }
+      if known.is_on_panel {
+        <Neighbours pieces={@pieces} chosen={@chosen} on.choose={choose(value)}/>
+      }
       if not @others.is_empty() {
         <ul class="also-here" aria-label="Also here">
           for span in @others key (span.start, span.end) {
@@ -42,10 +51,7 @@ pub view WordDialog(tap: Tap, known: Vocabulary, on.close) {
               word={span.word}
               written={span.written(@pieces)}
               known={known}
-              on.choose={
-                @chosen = span
-                Window.focus("chosen")
-              }
+              on.choose={choose(span)}
               on.close={on.close()}
             />
           }
@@ -105,6 +111,41 @@ view Standing(word: Word, known: Vocabulary) {
   }
 }
 
+// These come from the text alone, so they can't hint at what others have marked.
+view Neighbours(pieces: List<Piece>, chosen: Span, on.choose: Span) {
+  live with_before = words.span_of(pieces, chosen.start - 2, chosen.end)
+  live with_after = words.span_of(pieces, chosen.start, chosen.end + 2)
+
+  if @with_before is not none or @with_after is not none {
+    <div class="neighbours">
+      <p class="hint">"Part of a longer phrase? Add the word before or after it."</p>
+      if @with_before is some(longer) {
+        written = pieces[longer.start].text
+        <button
+          type="button"
+          aria-label="Add the word before: {written}"
+          on.click={on.choose(longer)}
+        >
+          <span>{written}</span>
+          <Icon name={icons.plus}/>
+        </button>
+      }
+      if @with_after is some(longer) {
+        written = pieces[longer.end - 1].text
+        <button
+          type="button"
+          class="after"
+          aria-label="Add the word after: {written}"
+          on.click={on.choose(longer)}
+        >
+          <Icon name={icons.plus}/>
+          <span>{written}</span>
+        </button>
+      }
+    </div>
+  }
+}
+
 // The word has its own button here, so that marking it takes no more taps inside a phrase than
 // outside one.
 view OtherRow(word: Word, written: Text, known: Vocabulary, on.choose, on.close) {
@@ -138,35 +179,58 @@ view OtherRow(word: Word, written: Text, known: Vocabulary, on.choose, on.close)
 }
 
 // Lists a post's words as large buttons, for the keyboard or for anyone who finds a word hard to
-// tap.
+// tap. For a phrase it lists them as they're written, and pressing one is like tapping it.
 pub view WordPicker(text: Text, known: Vocabulary, on.close) {
+  var is_for_phrase = false
+  var picked: Tap? = none
   live choices = words.distinct_in(text).sorted_by(choice => text_search.fold(choice.0))
 
   <dialog.Dialog aria-label="Mark words" class="word-picker stack" on.close={on.close()}>
     <h2>"Which words don't you know?"</h2>
-    <p>"Press a word to mark it. Press it again to take the mark back."</p>
-    <div class="choices">
-      for (word, written) in @choices key word {
-        is_marked = known.own_marks.has(word)
-        <button
-          aria-pressed={is_marked}
-          on.click={
-            if is_marked {
-              await Server.marks.take_back(written)
-            } else {
-              await Server.marks.add(written)
-            }
-          }
-        >
-          {written}
-        </button>
-      }
+    <div class="segmented" role="group" aria-label="What to mark">
+      <button aria-pressed={not @is_for_phrase} on.click={@is_for_phrase = false}>
+        "Single words"
+      </button>
+      <button aria-pressed={@is_for_phrase} on.click={@is_for_phrase = true}>"A phrase"</button>
     </div>
+    if @is_for_phrase {
+      <p>"Press any word of the phrase, and then add the words beside it."</p>
+      <div class="choices">
+        for at, piece in words.split(text) key at {
+          if piece.word is not none {
+            <button on.click={@picked = Tap { text, at }}>{piece.text}</button>
+          }
+        }
+      </div>
+    } else {
+      <p>"Press a word to mark it. Press it again to take the mark back."</p>
+      <div class="choices">
+        for i, (word, written) in @choices key word {
+          is_marked = known.own_marks.has(word)
+          <button
+            aria-pressed={is_marked}
+            autofocus={i == 0}
+            on.click={
+              if is_marked {
+                await Server.marks.take_back(written)
+              } else {
+                await Server.marks.add(written)
+              }
+            }
+          >
+            {written}
+          </button>
+        }
+      </div>
+    }
     <div class="row">
       <SecrecyNote/>
       <button class="primary end" on.click={on.close()}>"Done"</button>
     </div>
   </dialog.Dialog>
+  if @picked is some(tap) {
+    <WordDialog tap={tap} known={known} on.close={@picked = none}/>
+  }
 }
 
 view SecrecyNote() {
