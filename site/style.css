@@ -73,15 +73,14 @@ textarea.long { min-height: 12rem }
 @media (hover: hover) { .tappable:hover > .word { background: var(--accent); box-shadow: 0 0 0 .15em var(--accent) } }
 
 /* Each state has a shape as well as a color. */
-.word.marked, .as-marked { text-decoration: underline dotted .14em var(--primary-text) }
+.word.marked, .phrase.marked, .as-marked { text-decoration: underline dotted .14em var(--primary-text) }
 .word.blocked, .as-blocked { padding-inline: .15em; background: var(--blocked); text-decoration: underline wavy .07em var(--blocked-line) }
 .word.explained, .as-explained { color: var(--primary-text); font-weight: 600; text-decoration: none }
 
-/* A phrase's line is drawn under its parts, so that it skips an explanation among them. */
+/* A blocked phrase's line is drawn under its parts, so that it skips an explanation among them. */
 .phrase .join { text-underline-offset: .25em }
 .phrase.explained { color: var(--primary-text); font-weight: 600 }
-.phrase.marked :where(.word:not(.blocked), .join) { text-decoration: underline dotted .14em var(--primary-text) }
-.phrase.blocked { padding-inline: .15em; background: var(--blocked) }
+.phrase.blocked { background: var(--blocked); box-shadow: 0 0 0 .1em var(--blocked) }
 .phrase.blocked :is(.word, .join) { padding-inline: 0; text-decoration: underline wavy .07em var(--blocked-line) }
 .gloss { padding: .12em .35em; border-radius: .35em; box-decoration-break: clone; background: var(--gloss); color: var(--gloss-text); font: 400 clamp(.85rem, .88em, 1rem) var(--font-sans); letter-spacing: 0; white-space: normal }
 .meaning { font-size: 1.15em; line-height: 1.6; overflow-wrap: anywhere }
@@ -93,6 +92,11 @@ textarea.long { min-height: 12rem }
 
 .word-dialog h2 { font-family: var(--font-heading); font-size: 1.9em; overflow-wrap: anywhere }
 .word-dialog h2:focus { outline: none }
+.neighbours { display: grid; grid-template-columns: repeat(2, minmax(0, 1fr)); gap: .5rem }
+.neighbours p { grid-column: 1 / -1; margin: 0 }
+.neighbours button { min-height: 2.75rem }
+.neighbours .after { grid-column: 2 }
+.neighbours span { overflow: hidden; text-overflow: ellipsis }
 .also-here { display: grid; gap: .5rem; margin: 0; padding: 0; list-style: none }
 .also-here > li { display: grid; gap: .2rem; padding: .5rem .8rem; border-radius: var(--radius); background: var(--muted) }
 .also-here p { margin: 0; font-size: .9em }

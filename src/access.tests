@@ -30,15 +30,16 @@ test "each route keeps users apart" with scenarios {
 // The test above lets a `:shared` route send anything. Each of these plays a scene twice, changing
 // only a secret, and fails if any route then sends an outsider something different.
 
-test "no researcher can tell that one person has marked a word" with scenarios {
+test "no researcher can tell that one person has marked a word or a phrase" with scenarios {
   set_time_limit(5m)
+  written = each("cohort", "the cohort")
   two_worlds.run(play, worlds => {
     study = study_with_proposal()
     outsiders = [copy study.ada, signed_in("admin"), anonymous()]
     _ = worlds.secretly(
       owner: study.bola,
       outsiders: outsiders,
-      () => study.bola.post_call(Server.marks.add("cohort")),
+      () => study.bola.post_call(Server.marks.add(written)),
     )
     try_deciding(study, outsiders)
   })
@@ -47,6 +48,7 @@ test "no researcher can tell that one person has marked a word" with scenarios {
 // By marking the word too, Dayo would block it, and so learn that someone else had marked it.
 test "nor can another panel member, without marking the word themselves" with scenarios {
   set_time_limit(5m)
+  written = each("cohort", "the cohort")
   two_worlds.run(
     play,
     worlds => {
@@ -54,7 +56,7 @@ test "nor can another panel member, without marking the word themselves" with sc
       _ = worlds.secretly(
         owner: study.bola,
         outsiders: [copy study.dayo],
-        () => study.bola.post_call(Server.marks.add("cohort")),
+        () => study.bola.post_call(Server.marks.add(written)),
       )
       try_deciding(study, [copy study.dayo])
     },

@@ -300,3 +300,28 @@ test "a phrase grows to four words, but not past a title's end or a full stop" w
     expect tab.texts(css(".word-dialog h2")) == ["Plan"] and tab.count(offered) == 0
   })
 }
+
+test "every list has phrases word by word, and finds one however it's joined" with test_tabs {
+  play(() => {
+    ordered: List<Text> = ["side", "side-dish", "side effect", "sidearm"]
+    study = plan_of(ordered.reversed().join(", "))
+    for written in ordered { study.block(written) }
+    adas_tab = study.ada.open_tab("/to-explain")
+    adas_tab.click(css("th button", text: "Word"))
+    expect adas_tab.texts(css(".headword")) == ordered
+
+    for written in ordered { _ = study.ada.send(proposing(written, "Plain.")) }
+    tab = study.bola.open_tab("/to-check")
+    expect tab.texts(css(".review h2")) == ordered
+    for written in ordered { tab.click("That's clear, approve it: {written}") }
+    for path in ["/my-words", "/words"] {
+      tab.visit(path)
+      expect tab.texts(css(".headword")) == ordered
+    }
+
+    for (search, found) in [("Side di", "side-dish"), ("side-eff", "side effect")] {
+      tab.type("Find a word", search)
+      expect tab.texts(css("dt")) == [found]
+    }
+  })
+}

@@ -86,6 +86,24 @@ test "a preview or an excerpt doesn't end in the middle of an explained phrase" 
   })
 }
 
+test "a long phrase wraps on a phone" {
+  play(() => {
+    phrase = ["Frontotemporal", "neurodegenerative", "cerebrovascular", "complications"].join(
+      each(" ", "\u{a0}")
+    )
+    study = plan_of("{phrase} happen.")
+    study.block(phrase)
+    tab = study.bola.open_tab("/discussions/1")
+    tab.resize(320, 640)
+    expect not tab.overflows_horizontally(css("html"))
+      and not tab.overflows_horizontally(css(".body"))
+    tab.click(css(".word", text: "Frontotemporal"))
+    expect not tab.overflows_horizontally(css("dialog"))
+    tab.click("Switch to Frontotemporal")
+    expect not tab.overflows_horizontally(css("dialog"))
+  })
+}
+
 // ## Tapping
 
 test "a tap shows how each phrase there stands, and reaches the word itself" {

@@ -12,7 +12,9 @@ pub view BlockedWarning(blocked: List<Word>, known: Vocabulary) {
         <div class="stack">
           <p>
             if blocked.size == 1 {
-              "This word is blocked until the panel approves an explanation. Reword, or explain it:"
+              "This {words.noun(blocked[0])} is blocked until the panel approves an explanation. Reword, or explain it:"
+            } else if blocked.any(words.is_phrase) {
+              "These are blocked until the panel approves explanations. Reword, or explain them:"
             } else {
               "These words are blocked until the panel approves explanations. Reword, or explain them:"
             }

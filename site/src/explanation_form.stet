@@ -42,7 +42,7 @@ pub view ExplanationForm(details: Details, known: Vocabulary) {
     </div>
     if @has_own_word {
       <p class="alert warning" role="alert">
-        "An explanation can't use the word that it explains."
+        "An explanation can't use the {words.noun(details.word)} that it explains."
       </p>
     }
     <BlockedWarning blocked={@blocked} known={known}/>
@@ -95,7 +95,7 @@ view Standing(details: Details) {
       "A panel member sent this back: “{details.concern?.label else ""}.”"
     </p>
     :has_blocked_word => <p class="muted">
-      "Since {@author} wrote this, the panel has blocked a word in it."
+      "Since {@author} wrote this, the panel has blocked a word or phrase in it."
     </p>
     :approved => <p class="muted">
       "{@author} wrote this. If you change it, the approved wording stays until the panel approves yours."

@@ -51,7 +51,7 @@ view Ranking() at "/to-explain" in Shell {
 view RankingTable(rows: List<Ranked>) {
   live most_uses = max(1, rows.map(row => row.uses).max() else 0)
   live columns = [
-    data_table.column("spelling", "Word"),
+    data_table.column("word", "Word"),  // It sorts by the key, in which a hyphen is a space.
     data_table.column("uses", "Times used"),
     data_table.column("post_count", "Posts", numeric: true),
     data_table.column("progress", "Explanation"),
@@ -62,7 +62,7 @@ view RankingTable(rows: List<Ranked>) {
   <data_table.Table table={@table} label="Blocked words" class="ranking">
     view cell(row, field) {
       match field {
-        "spelling" => <a class="row-link headword" href="/words/{row.word}">{row.spelling}</a>
+        "word" => <a class="row-link headword" href="/words/{row.word}">{row.spelling}</a>
         "uses" => <span class="uses">
           <span class="number">{row.uses.with_commas()}</span>
           <span class="track"><span style.width="{row.uses * 100 / @most_uses}%"></span></span>

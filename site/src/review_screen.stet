@@ -5,6 +5,7 @@ import unicode
 import widgets/toasts
 import ../../share/concerns { Concern }
 import ../../share/vocabulary { Vocabulary }
+import ../../share/words
 import ../../src/glossary
 import ../../src/reviews { Waiting }
 import ./layout { Empty, Shell }
@@ -68,7 +69,10 @@ view ReviewCard(item: Waiting, known: Vocabulary) {
           aria-label="That's clear, approve it: {item.spelling}"
           on.click={
             await Server.reviews.approve(@decision.seen)
-            toasts.show("Approved. It now appears beside the word.", kind: :success)
+            toasts.show(
+              "Approved. It now appears beside the {words.noun(item.review.word)}.",
+              kind: :success,
+            )
           }
         >
           <Icon name={icons.check}/>

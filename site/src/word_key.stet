@@ -6,7 +6,7 @@ pub view WordKey(is_on_panel: Bool) {
     if is_on_panel {
       <p>
         <Icon name={icons.pointer}/>
-        <strong>"Tap any word that you don't know. Your name is never shown."</strong>
+        <strong>"Tap any word or phrase that you don't know. Your name is never shown."</strong>
       </p>
     }
     <ul>

@@ -60,7 +60,7 @@ fn matches(known: Vocabulary, word: Word, search: Str) -> Bool {
   text_search.contains(
     "{known.spelling_of(word)} {known.explanation_of(word) else ""}",
     search.trim(),
-  )
+  ) or (words.is_phrase(word) and text_search.contains(word, words.key(search)))
 }
 
 view MyWords() at "/my-words" in Shell {

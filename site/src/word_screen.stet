@@ -1,5 +1,6 @@
 // One word that the panel has asked about: its explanation, where it's used, and for a researcher,
 // the form to explain it.
+import ../../share/words
 import ../../src/glossary
 import ./explanation_form { ExplanationForm }
 import ./layout { Shell }
@@ -27,7 +28,7 @@ view WordScreen(written: Text) at "/words/{written}" in Shell {
     </div>
   } else {
     <p>
-      "Researchers can't use this word in a new post until a panel member approves an explanation."
+      "Researchers can't use this {words.noun(@details.word)} in a new post until a panel member approves an explanation."
     </p>
   }
   if not @known.is_on_panel { <ExplanationForm details={@details} known={@known}/> }
