@@ -3,7 +3,7 @@
 ## Open questions
 The brief and the tickets are silent on these. Each has the answer that the app gives today.
 
-1. **Is a tab a space between a phrase's words?** It is, since it looks like one. So is any other space that doesn't break the line. A no-break hyphen is a hyphen, but an em dash or a minus sign isn't.
+1. **Is a tab a space between a phrase's words?** It is, since it looks like one. So is any other space that doesn't break the line. A no-break hyphen is a hyphen, but an em dash or a minus sign isn't. A control character or a blank Braille cell ends a phrase, as it does a word.
 2. **What shows in "side effect's" if that's blocked, and "side effect" is explained?** As with a word, it shows only its own explanation. Until it has one it hides nothing, so one of "side" would show.
 
 ## Rules that must always hold
@@ -83,8 +83,8 @@ Every rule about words, here and below, holds for phrases too, except as follows
 - Accents and tone marks count, since they tell Yoruba and Igbo words apart. Invisible characters don't.
 - Only a word that's in a post can be marked, and only if it has at most 100 characters besides its 's.
 - A member who taps a word can take in the words before or after it in that place, and sees the phrase before marking it. That takes no dragging or typing, and "Mark words" leads to the same by keyboard. A word alone still takes two taps.
-- Tapping any word of a phrase that's blocked, explained or marked by that reader shows how the phrase stands. The word itself, and every other such phrase there, can be reached too.
-- A phrase that's marked, blocked or explained looks like one unit, and wraps on a phone. Its excerpts show it whole.
+- Tapping any word of a phrase that's blocked, explained or marked by that reader shows how the phrase stands. The longest comes first, and the others and the word itself are listed under it.
+- A phrase that's marked, blocked or explained looks like one unit, and wraps on a phone. Its excerpts show it whole, and no excerpt or preview cuts one that's blocked or explained.
 - Taking a mark back doesn't lift a block. Nor does removing the post, or the marker's leaving the panel.
 - Marking a word that has its own approved explanation keeps it in "My words", and doesn't block it again.
 - The ranking counts every use in every title and post, by anyone. Ties go in alphabetical order.

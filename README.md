@@ -1,13 +1,15 @@
 # Words We Don't Know
 
-A forum where the researchers on a Nigerian dementia study talk with their advisory panel. Panel members tap any word that they don't know, and their names aren't shown. Once two have marked a word, researchers can't post it until the panel approves an explanation, which then appears beside the word everywhere. NOTES.md has the rules, and the questions that the brief left open.
+A forum where the researchers on a Nigerian dementia study talk with their advisory panel. Panel members tap any word that they don't know, and their names aren't shown. Once two have marked a word, researchers can't post it until the panel approves an explanation, which then appears beside the word everywhere. A member can also take in the words beside the one they tapped, to mark a phrase such as "side effect". NOTES.md has the rules, and the questions that the brief left open.
 
     ADMIN_EMAIL=you@example.com ADMIN_PASSWORD=a-long-password stet run --watch
 
 Open http://127.0.0.1:8081 and sign in with those. You're the coordinator, and invite everyone else on the People screen. `stet run` prints each invitation's link in place of mailing it. To see a word blocked, invite two panel members. `stet run --watch` and `stet test` need Node 22.15 or later.
 
 ## What's proved
-`stet prove` shows these. They take the store and the sign-in on trust, and say nothing of a call that panics. A text's words are whatever share/words.stet finds in it, which is only tested. Given those, it's proved that a word is matched by itself and its 's form, and by nothing else.
+`stet prove` shows these. They take the store and the sign-in on trust, and say nothing of a call that panics. A text's words are whatever share/words.stet finds in it. That's only tested, as are which gaps can join words and how a phrase's key is put together. Given those, it's proved that a text's phrases are just its rows of two to four joined words, whatever surrounds or overlaps them, and that a word or phrase is matched by itself and its 's form, and by nothing else.
+
+What's said of a word below is proved of a phrase too, with its own marks, block, proposers and explanation.
 
 **No mutation can break these rules** (src/rules.stet), which the store also checks at each change. They're about changes, so they don't cover rows that another release saved.
 - Only a panel member marks a word, and only in their own name. A word is blocked by the second person's mark, and never sooner.
@@ -26,9 +28,10 @@ Open http://127.0.0.1:8081 and sign in with those. You're the coordinator, and i
 **Readers are sent the right words.**
 - Each reader is sent exactly the blocked words and the approved explanations, and no marks but all of their own.
 - From that reply, the page's `shown_as` picks a word's own explanation, or for an 's form that has never been blocked, its plain word's. That the screens go by it is only tested.
+- Of the words and phrases at one place, the page's `gloss` gives an explanation just when an explained one ends there and isn't wholly inside a longer explained one. Finding those at each place is only tested.
 - The page's `forbidden_in` finds a word in a draft post just when the server would refuse that post for a blocked word. That the forms call it, and show its answer, is only tested.
 - A panel member's queue has exactly the explanations that they could approve.
-- The ranking has each blocked word once and no others, with the most used first and ties in alphabetical order. Each word's count of posts is right. Its count of uses, which the order goes by, is only tested.
+- The ranking has each blocked word once and no others, with the most used first and ties in alphabetical order. Each word's count of posts is right. Its count of uses, which the order goes by, is only tested, as is that phrases go word by word.
 
 **Who marked a word stays secret** (src/secrecy.stet), given which words are blocked or explained.
 - The discussions, the ranking, the word list, a word's screen and the review queue send the same replies whoever has marked what, apart from a panel member's own marks. That the spellings of those give nothing away is only tested.
@@ -38,15 +41,16 @@ Open http://127.0.0.1:8081 and sign in with those. You're the coordinator, and i
 These cover the exports that src/secrecy.stet names, and not one that's added later. They say nothing of timing, or of the server's log and its record of who made each call.
 
 ## What's only tested
-- **Finding the words in a text,** and matching them whatever their capitals. share/words.tests compares that with a plain reading of NOTES.md, on generated text, on every short text of tricky characters, and on every character.
+- **Finding the words in a text and what joins them,** and matching them whatever their capitals, spaces or hyphens. share/words.tests compares that with a plain reading of NOTES.md, on generated text, on every short text of tricky characters, and on every character.
 - **Whether two explanations read the same,** which is when they differ only in spacing, invisible characters or how an accent was typed.
 - **Whether two names are the same, and whether a text shows as nothing.** The rules and the code share those two helpers.
-- **That an earlier release's data opens,** with its marks, blocks and explanations under the plain word. src/upgrade.tests starts on a forum that one saved.
+- **That an earlier release's data opens,** with its marks, blocks and explanations under the plain word. src/upgrade.tests starts on forums that two of them saved.
 - **Each word's count of uses,** and that a title and its message are joined properly for counting and marking. src/model.tests runs random calls on the server and on a plain model, with changes of role and a restart. It compares what's accepted, the words, the queue with its order and authors, and the ranking.
 - That removing a post succeeds when it should. The list of discussions, the excerpts, a word's usual spelling, and how far each explanation is said to have got.
 - That the exports about accounts and people give away no marks or decisions. src/access.tests plays each scene twice, with different people, and compares all that outsiders are sent.
 - Accounts and invitations, lost replies, restarts, and people acting at once. Each race is tried in about ten orders.
-- What the page shows, including that explanations appear beside their words, and that a form keeps its writing while a word is explained.
+- What the page shows and offers, including that explanations appear beside their words, that a phrase can be marked by touch or by keyboard, and that a form keeps its writing while a word is explained. share/reading.tests compares how overlapping phrases look with a plain reading of NOTES.md.
+- **Speed.** With 2,000 of the longest posts and 300 blocked phrases, slow/full_forum.py found that the built server ranks, takes a mark and takes a post in under 0.1 s each. It takes two minutes, so `stet test` doesn't run it.
 
 ## Who has to be trusted
 - **Whoever runs the server** can tell who marked a word, from its data files, and who marked something and when, from its log. So no researcher may read either, and the app can't enforce that.
@@ -55,6 +59,8 @@ These cover the exports that src/secrecy.stet names, and not one that's added la
 
 ## Limits
 - Blocking is a reminder among colleagues. It doesn't catch a misspelling, styled letters as in "𝗽𝗹𝗮𝗰𝗲𝗯𝗼", a letter from another alphabet, or a word that touches a digit as in "1️⃣placebo".
+- Nor does it catch a phrase with a line break in it, though an explanation shows that as a space.
+- The server keeps an index of every phrase in every post in memory, and builds it at each start. With 2,000 of the longest posts, it took 280 MB and 3 s to start, or 680 MB and 7 s if every word was one character and hardly any phrase was repeated. Before phrases, those were 60 MB and 1 s, and 90 MB and 2 s.
 - A name isn't refused for only looking like another, as with a letter from another alphabet.
 - A word with "ŉ" that was blocked before saved/0002 isn't migrated. It stays in the ranking, but stops no post, and can't be explained or unmarked.
 
