@@ -84,7 +84,7 @@ Every rule about words, here and below, holds for phrases too, except as follows
 - Only a word that's in a post can be marked, and only if it has at most 100 characters besides its 's.
 - A member who taps a word can take in the words before or after it in that place, and sees the phrase before marking it. That takes no dragging or typing, and "Mark words" leads to the same by keyboard. A word alone still takes two taps.
 - Tapping any word of a phrase that's blocked, explained or marked by that reader shows how the phrase stands. The longest comes first, and the others and the word itself are listed under it.
-- A phrase that's marked, blocked or explained looks like one unit, and wraps on a phone. Its excerpts show it whole, and no excerpt or preview cuts one that's blocked or explained.
+- A phrase that's marked, blocked or explained looks like one unit, and wraps on a phone. Its excerpts show it whole, and an excerpt or a preview runs on to finish an explained phrase at its edge.
 - Taking a mark back doesn't lift a block. Nor does removing the post, or the marker's leaving the panel.
 - Marking a word that has its own approved explanation keeps it in "My words", and doesn't block it again.
 - The ranking counts every use in every title and post, by anyone. Ties go in alphabetical order.

@@ -55,7 +55,7 @@ fn summarize(db: State, user: User, id: Int, last_posted_at: Moment) -> Summary 
   Summary {
     id,
     title: opening.writing?.title,
-    preview: usage.first_words(db.terms, opening.writing?.body else ""),
+    preview: usage.first_words(db.explanations, opening.writing?.body else ""),
     author: db.name_of(opening.author_id),
     author_role: opening.author_role,
     reply_count: thread[1..].count(post => post.writing is not none),

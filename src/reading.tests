@@ -7,6 +7,7 @@ import ./marks { Study }
 import ./phrases { plan_of }
 import ./possessives { first_post, refusal_for, refusal_of }
 import ./reviews { approving, explain }
+import ./discussions
 
 with scenarios, test_tabs
 
@@ -83,6 +84,15 @@ test "a preview or an excerpt doesn't end in the middle of an explained phrase" 
     shown = "lumbar puncture ({needle}) {filler}MRI {filler}lumbar puncture's ({needle})…"
     expect study.bola.open_tab("/").texts(css(".first-words")) == ["{opening}{shown}"]
     expect study.bola.open_tab("/words/mri").texts(css(".excerpt p")) == ["…{shown}"]
+  })
+}
+
+test "but phrases that overlap all the way along don't make a preview of the whole post" {
+  play(() => {
+    study = plan_of("so ".repeat(100))
+    explain(study, "so so", "middling")
+    expect study.bola.send(Server.discussions.list(1)).discussions[0].preview
+      == "so ".repeat(24) + "so…"
   })
 }
 

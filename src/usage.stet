@@ -2,9 +2,9 @@
 import unicode
 import server/store
 import ../share/words { Piece, Span, Word }
-import ./state { Post, State, Term }
+import ./state { Post, State, Explanation }
 
-pub type Terms = store.Table<Word, Term>
+pub type Explanations = store.Table<Word, Explanation>
 
 // How to show the word by itself, or none if no post has it. That's its commonest spelling in its
 // first posts, and in a tie the plainest, so "placebo" beats "Placebo". An 's form only counts if
@@ -51,8 +51,9 @@ pub data Excerpt { discussion: Int, position: Int, author: Text, text: Text }
 pub fn excerpts(db: State, word: Word, limit: Int) -> List<Excerpt> {
   db.posts.all_with_key(it => it.word, word).reversed().limit(limit).map(row => {
     ((discussion, position), post) = (row.key(), row.value())
-    text =
-      post.writing.map(writing => around(db.terms, word, writing.body) else writing.title else "")
+    text = post.writing.map(
+      writing => around(db.explanations, word, writing.body) else writing.title else ""
+    )
     Excerpt { discussion, position, author: db.name_of(post.author_id), text: text else "" }
   })
 }
@@ -60,11 +61,11 @@ pub fn excerpts(db: State, word: Word, limit: Int) -> List<Excerpt> {
 // Words and the gaps between them take turns, so this is about eight words.
 const pieces_on_each_side = 16
 
-fn around(terms: Terms, word: Word, text: Str) -> Text? {
+fn around(explained: Explanations, word: Word, text: Str) -> Text? {
   pieces = words.split(text)
   Span { start, end, .. } = try words.spans_in(pieces).first_where(span => span.uses(word))
   stretch(
-    terms,
+    explained,
     pieces,
     max(0, start - pieces_on_each_side),
     min(pieces.size, end + pieces_on_each_side),
@@ -72,31 +73,26 @@ fn around(terms: Terms, word: Word, text: Str) -> Text? {
 }
 
 // About the first 24 words. None is cut in two, which could turn it into another word.
-pub fn first_words(terms: Terms, text: Str) -> Text {
+pub fn first_words(explained: Explanations, text: Str) -> Text {
   pieces = words.split(text)
-  stretch(terms, pieces, 0, min(pieces.size, 47))
+  stretch(explained, pieces, 0, min(pieces.size, 47))
 }
 
-// It takes in the rest of a blocked or explained phrase at either end, whose words would otherwise
-// show as if they stood alone.
-fn stretch(terms: Terms, pieces: [Piece], from: Int, to: Int) -> Text {
-  var start = from, end = to
-  while cuts_phrase(terms, pieces, start) { start -= 1 }
-  while cuts_phrase(terms, pieces, end) { end += 1 }
+// It takes in the rest of an explained phrase at either end, whose words would otherwise show their
+// own explanations. Once is enough, since that phrase hides those of all that's taken in.
+fn stretch(explained: Explanations, pieces: [Piece], from: Int, to: Int) -> Text {
+  start = explained_across(explained, pieces, from).map(span => span.start).min() else from
+  end = explained_across(explained, pieces, to).map(span => span.end).max() else to
   middle = pieces[start..end].map(piece => piece.text).join("")
   "{if start > 0 { "…" } else { "" }}{middle}{if end < pieces.size { "…" } else { "" }}"
 }
 
-fn cuts_phrase(terms: Terms, pieces: [Piece], cut: Int) -> Bool {
-  for start in max(0, cut - words.most_pieces)..cut {
-    for span in words.spans_from(pieces, start) {
-      if span.end > cut and (terms.has(span.word) or terms.has(words.plain(span.word))) {
-        return true
-      }
-    }
-  }
-
-  false
+fn explained_across(explained: Explanations, pieces: [Piece], cut: Int) -> List<Span> {
+  var near = List<Span>()
+  for start in max(0, cut - words.most_pieces)..cut { near.append(words.spans_from(pieces, start)) }
+  near.filter(
+    span => span.end > cut and (explained.has(span.word) or explained.has(words.plain(span.word)))
+  )
 }
 
 expect around(store.Table(), "b", "a, B!") == "a, B!" and around(store.Table(), "b", "a bb") is none
