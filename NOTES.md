@@ -3,8 +3,8 @@
 ## Open questions
 The brief and the tickets are silent on these. Each has the answer that the app gives today.
 
-1. **Is a tab a space between a phrase's words?** It is, since it looks like one. So is any other space that doesn't break the line. A no-break hyphen is a hyphen, but an em dash or a minus sign isn't. A control character or a blank Braille cell ends a phrase, as it does a word.
-2. **What shows in "side effect's" if that's blocked, and "side effect" is explained?** As with a word, it shows only its own explanation. Until it has one it hides nothing, so one of "side" would show.
+1. **Does marking a word, or checking an explanation, count as taking part?** It doesn't, though it changes the forum's words. A coordinator is a researcher, and a time that moved with no post to explain it would show them who had marked or decided. So a member who only does those can be "Quiet", and the People screen says that they don't count.
+2. **Does sending an explanation again, exactly as it stands, count?** Only if it had been sent back. Otherwise it changes nothing that anyone is shown, even if it's a colleague's wording and so counts as proposing it.
 
 ## Rules that must always hold
 
@@ -19,6 +19,7 @@ Only people whom a coordinator has invited can read anything.
 | Approve an explanation, or send it back | yes | | |
 | See the ranking, write an explanation | | yes | yes |
 | Remove anyone's post, invite people, give roles | | | yes |
+| See when people last took part, and who is "Quiet" | | | yes |
 
 A coordinator is a researcher too, so every rule about researchers binds them.
 
@@ -45,8 +46,9 @@ A coordinator is a researcher too, so every rule about researchers binds them.
 ### Phrases
 Every rule about words, here and below, holds for phrases too, except as follows.
 - A phrase is two to four words in a row. Between each two there are only spaces, or one hyphen or en dash alone. Invisible characters make no difference. Anything else ends it, including a line break or a title's end.
+- A tab is a space there, as is any other space that doesn't break the line, and a no-break hyphen is a hyphen. An em dash, a minus sign, a control character or a blank Braille cell ends a phrase.
 - It matches the same whole words in the same order, whatever their capitals, and whether spaces or hyphens join them.
-- The rules about 's apply to its last word. The others must match exactly, so "Pick's disease" isn't "pick disease".
+- The rules about 's apply to its last word. The others must match exactly, so "Pick's disease" isn't "pick disease". Once "side effect's" is blocked itself, it shows only its own explanation, and hides nothing until it has one.
 - A phrase is blocked just when two people have marked that same phrase. Marks on its words, or on a longer or shorter phrase, don't count.
 - Nothing that anyone is shown or offered gives away who marked a phrase, or another's lone mark.
 - A phrase's block and explanation never apply to its words on their own, so its explanation may use them unless they're blocked.
@@ -67,6 +69,12 @@ Every rule about words, here and below, holds for phrases too, except as follows
 ### Posts
 - Nobody posts from someone else's account, or changes someone else's words.
 - A removed post stays removed.
+
+### Taking part
+- Only a coordinator is shown or sent when someone last took part, or whether they're "Quiet".
+- Nothing that one person does changes another's time.
+- A person's time never goes back, even if the server's clock does, and is never earlier than their latest post, even a removed one.
+- Marking a word, taking a mark back, and approving or sending back an explanation never change anyone's time, since that would show who did it.
 
 ### Names
 - Nobody posts in someone else's name. So a rename or an invitation is refused if another account has that name, even an invited or disabled one.
@@ -95,6 +103,10 @@ Every rule about words, here and below, holds for phrases too, except as follows
 - An approved explanation stays when one of its words is blocked later, and researchers are asked to reword it.
 - The places that hold only plain text, and so show no explanation, are the browser tab's title, a text box, a word's own button or heading, and the question before a withdrawal.
 - The People screen warns the coordinator while the panel has fewer than four active members. A smaller panel can still mark words.
+- The People screen shows when each person last took part, written as a post's time is. That's when they last posted, edited or removed a post, or wrote or withdrew an explanation. Reading, signing in, renaming and managing accounts don't count, nor does anything that's refused or changes nothing.
+- The time lasts through a restart, a rename, a change of role and being disabled. In a forum that an earlier release saved, it starts from when the person's latest post was written.
+- A panel member whose time is 30 days ago or more, at 24 hours a day, is "Quiet" unless they're disabled. Other roles, and people with no time, never are. The badge is up to date when the screen is opened.
+- In a dialog, the button that takes a mark back says "Unmark this phrase" or "Unmark this word".
 - Unsent writing stays on its writer's device, even through a sign-out, so that it can wait for a word to be explained.
 - A removed post leaves a gap that says so, and its replies stay. A discussion with nothing left in it isn't listed.
 - A word is listed under its commonest spelling, such as "MRI", in the first 20 posts that had it when it was blocked. A plain word's spelling comes from its 's form only if those have no other.
