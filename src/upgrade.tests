@@ -183,3 +183,19 @@ test "a phrase in an old post can be marked, and is counted" {
     expect ranked(study) == ["lumbar puncture 1", "puncture 1"]
   })
 }
+
+// ## The release before people's times
+// src/forum_before_times is from the release of saved/0005. On 1 March, Ada started a discussion at
+// 10:00. Bola replied at 11:00 and at 12:00, edited her first reply at 13:00, and removed her
+// second at 14:00. Dayo only signed in.
+
+const files_before_times = embed "forum_before_times/"
+
+test "a forum from before people's times opens as it was" {
+  play(() => {
+    expect study_saved_in(files_before_times).dayo
+        .send(Server.posts.in_discussion(1))
+        .map(it => (it.author, it.writing?.body else "", it.is_edited))
+      == [("ada", "We meet on Friday.", false), ("bola", "Edited", true), ("bola", "", false)]
+  })
+}
