@@ -148,7 +148,7 @@ test "a word that was tapped by mistake can be unmarked" with test_tabs {
     tab.click(css(".word", text: "cohort"))
     tab.click("I don't know this word")
     tab.click(css(".word", text: "cohort"))
-    tab.click("Take back my mark")
+    tab.click("Unmark this word")
     expect tab.count(css(".word.marked")) == 0
   })
 }

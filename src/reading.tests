@@ -139,9 +139,27 @@ test "a tap shows how each phrase there stands, and reaches the word itself" {
 
     tab.click(css(".word", text: "cuff"))
     tab.click("Switch to pressure cuff")
-    tab.click("Take back my mark")
+    tab.click("Unmark this phrase")
     tab.visit("/my-words")
     expect tab.texts(css(".headword")) == ["blood pressure", "blood pressure cuff", "pressure"]
+  })
+}
+
+test "the dialog's last button says whether it unmarks the phrase or the word" {
+  play(() => {
+    study = plan_of("We need informed consent.")
+    for written in ["informed consent", "consent"] { study.bola.send(Server.marks.add(written)) }
+    tab = study.bola.open_tab("/discussions/1")
+    tab.click(css(".word", text: "consent"))
+    expect tab.texts(css("dialog h2")) == ["informed consent"]
+      and tab.texts(css("dialog button")).last() == "Unmark this phrase"
+    tab.click("Unmark this phrase")
+    tab.visit("/my-words")
+    expect tab.texts(css(".headword")) == ["consent"]
+
+    tab.visit("/discussions/1")
+    tab.click(css(".word", text: "consent"))
+    expect tab.texts(css("dialog button")).last() == "Unmark this word"
   })
 }
 

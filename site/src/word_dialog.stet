@@ -64,7 +64,7 @@ pub view WordDialog(tap: Tap, known: Vocabulary, on.close) {
           is_marked = known.own_marks.has(@chosen.word)
           <button class.primary={not is_marked}>
             if is_marked {
-              "Take back my mark"
+              "Unmark this {words.noun(@chosen.word)}"
             } else {
               "I don't know this {words.noun(@chosen.word)}"
             }
