@@ -21,6 +21,9 @@ import ./state { database, State }
 claim never uses State.marks_by except [access.own_marks]
 claim never uses State.with_marks_of
 
+// Only the coordinators' list of people can read out when someone last took part.
+claim never uses State.last_took_part except [people.list]
+
 fn main() {
   system.private_file_modes()  // so that this machine's other users can't read what it saves
   host = settings.host("HOST") else "127.0.0.1"

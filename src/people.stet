@@ -44,17 +44,20 @@ pub data Person {
   role: Role,
   is_invited: Bool,
   is_disabled: Bool,
+  last_took_part: Moment?,
   may_change: Bool,
 }
 
 export query list(staff: Staff) -> List<Person> {
+  db = database.state()
   database.members().list().items.map(member => Person {
     id: member.id,
-    name: database.state().name_of(member.id),
+    name: db.name_of(member.id),
     email: member.name,
     role: roles.with_rank(member.role),
     is_invited: member.invited,
     is_disabled: member.disabled,
+    last_took_part: db.last_took_part(member.id),
     may_change: member.id != staff.id,
   })
 }

@@ -2,6 +2,7 @@
 // the reply is sent. rules.stet has the rules that every change has to follow.
 part rules
 part saved_marks
+part saved_times
 
 import unicode
 import server/members
@@ -72,10 +73,13 @@ pub spec fn Post.has_word(self, word: Word) -> Bool {
   @writing is some(writing) and words.used_in(writing.text()).has(word)
 }
 
-// Finds the posts that have a word or a phrase, marked or not, so that nothing has to read them
-// all. It totals only the uses after each post's first, since most phrases have none, and a total
-// for each would nearly triple the memory.
-pub data PostIndexes { word: store.Index<Word> }
+pub data PostIndexes {
+  // Finds the posts that have a word or a phrase, marked or not, so that nothing has to read them
+  // all. It totals only the uses after each post's first, since most phrases have none, and a total
+  // for each would nearly triple the memory.
+  word: store.Index<Word>,
+  written: store.Index<(Text, Moment)>,  // by whom and when, even if it has been removed
+}
 
 pub PostIndexes is store.Indexes<(Int, Int), Post> {
   fn add_keys(edit self, _place: (Int, Int), post: Post) {
@@ -83,6 +87,7 @@ pub PostIndexes is store.Indexes<(Int, Int), Post> {
       @word.has(word) == ((old @word).has(word) or post.has_word(word))
     }
 
+    @written.add((post.author_id, post.written_at))
     writing = post.writing else return
     counts = words.counts_in(writing.text())
     for word, count in counts {

@@ -20,6 +20,7 @@ import ./people { id_of, name_is_taken }
 import ./possessives { ranked, refusal_for, refusal_of }
 import ./posts { Writing }
 import ./reviews { approving, sending_back, withdrawing }
+import ./taking_part { times }
 
 with scenarios
 
@@ -197,5 +198,12 @@ test "a forum from before people's times opens as it was" {
         .send(Server.posts.in_discussion(1))
         .map(it => (it.author, it.writing?.body else "", it.is_edited))
       == [("ada", "We meet on Friday.", false), ("bola", "Edited", true), ("bola", "", false)]
+  })
+}
+
+test "each person in an old forum starts from their latest post, even a removed one" {
+  play(() => {
+    _ = study_saved_in(files_before_times)
+    expect times() == ["ada 10:00", "bola 12:00"]
   })
 }

@@ -4,6 +4,7 @@ import avatar { Avatar }
 import icons { Icon }
 import text_search
 import widgets/menus { Menu, MenuItem }
+import widgets/relative_time { RelativeTime }
 import widgets/toasts
 import ../../share/roles { Role }
 import ../../src/people { Person }
@@ -77,6 +78,14 @@ view PersonRow(person: Person) {
         if person.is_disabled { <span class="badge danger">"Disabled"</span> }
       </div>
       <small>{person.email}</small>
+      <small class="took-part">
+        if person.last_took_part is some(time) {
+          "Last took part "
+          <RelativeTime at={time} is_past={true}/>
+        } else {
+          "Hasn't taken part yet"
+        }
+      </small>
     </div>
     if person.may_change { <PersonMenu person={person}/> }
   </li>
