@@ -1,6 +1,6 @@
 // Writing an explanation, which researchers do. reviews.stet has the panel's side.
 import calls { Edit, Seen }
-import server/backend { User }
+import server/backend { Now, User }
 import ../share/progress { Progress }
 import ../share/words { Word }
 import ./access
@@ -31,6 +31,7 @@ spec fn is_approved_already(db: State, word: Word, text: Str) -> Bool {
 export mutation propose(
   user: User,
   edit db: State,
+  now: Now,
   written: Text,
   change: Edit<Wording?>,
 ) -> Wording? {
@@ -72,12 +73,14 @@ export mutation propose(
 
   if db.proposals.get(word) is some(previous) { db.remember_proposer(previous.author_id, word) }
   db.remember_proposer(researcher.id, word)
-  db.proposals.put(word, Proposal { text, author_id })
+  proposal = Proposal { text, author_id }
+  if db.proposals.get(word) != proposal { db.record_change(user.id, now) }
+  db.proposals.put(word, proposal)
   text
 }
 
 // The word goes back to its approved explanation, or to having none.
-export mutation withdraw(user: User, edit db: State, written: Text, seen: Seen<Wording>) {
+export mutation withdraw(user: User, edit db: State, now: Now, written: Text, seen: Seen<Wording>) {
   spec key = words.key(written)
   claim succeeds
     == (not access.is_on_panel(user)
@@ -95,4 +98,5 @@ export mutation withdraw(user: User, edit db: State, written: Text, seen: Seen<W
   seen.check_unchanged(proposal.text)
   db.remember_proposer(proposal.author_id, word)
   db.proposals.remove(word)
+  db.record_change(user.id, now)
 }

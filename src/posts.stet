@@ -70,6 +70,7 @@ fn check_shows(writing: Writing) {
 export mutation rewrite(
   user: User,
   edit db: State,
+  now: Now,
   discussion: Int,
   position: Int,
   change: Edit<Writing>,
@@ -97,6 +98,7 @@ export mutation rewrite(
   if writing != saved {
     blocking.check_post(db, user, writing)
     db.posts.put((discussion, position), Post { ..post, writing, is_edited: true })
+    db.record_change(user.id, now)
   }
 
   writing
@@ -106,6 +108,7 @@ export mutation rewrite(
 export mutation remove(
   user: User,
   edit db: State,
+  now: Now,
   discussion: Int,
   position: Int,
   seen: Seen<Writing>,
@@ -114,4 +117,5 @@ export mutation remove(
   saved = post.writing else return
   seen.check_unchanged(saved)
   db.posts.put((discussion, position), Post { ..post, writing: none })
+  db.record_change(user.id, now)
 }

@@ -10,8 +10,17 @@ pub State is saved_state.Stored {
 
   fn rules(before: State, after: State, edit tx: saved_state.Tx) {
     // A new table won't compile until it's listed here, as a reminder to give it a rule.
-    State { names, posts: _, marks: _, terms: _, proposals: _, explanations: _, proposers: _ } =
-      after
+    State {
+      names,
+      posts: _,
+      marks: _,
+      terms: _,
+      proposals: _,
+      explanations: _,
+      proposers: _,
+      last_changes: _,
+    } = after
+
     actor = Actor { id: tx.user_id, role: roles.with_rank(tx.role) }
 
     only_own_name = names.all_changes(before.names, (id, _, _) => id == actor.id)
@@ -110,6 +119,18 @@ pub State is saved_state.Stored {
       remembers_proposers(before, after, actor),
     )
     proved require kept_history
+
+    kept_own_time = tx.keeps_rule(
+      "nobody changes another's time of taking part, or sets their own back",
+      advances_own_time(before, after, actor),
+    )
+    proved require kept_own_time
+
+    kept_untimed = tx.keeps_rule(
+      "a panel member's time only changes with a post",
+      actor.role is not :panel or times_only_posts(before, after),
+    )
+    proved require kept_untimed
 
     // Leaves out the tests that break a rule on purpose. package.stet lets no other code skip this.
     if not tx.skips_proof {
@@ -298,6 +319,32 @@ fn proposes_for_terms(before: State, after: State) -> Bool {
 
 fn is_plain(db: State, word: Word, text: Str) -> Bool {
   words.used_in(text).all(used => used != word and not db.is_blocked(used))
+}
+
+// ## Taking part
+
+// A post gives its author a time too, so it has to keep its own.
+fn advances_own_time(before: State, after: State, actor: Actor) -> Bool {
+  for_changes = after.last_changes.all_changes(before.last_changes, (id, old_time, new_time) => {
+    time = new_time else return false
+    id == actor.id and time >= (old_time else time)
+  })
+
+  for_posts = after.posts.all_changes(before.posts, (_, old_post, new_post) => {
+    previous = old_post else return true
+    new_post is some(post)
+      and post.author_id == previous.author_id
+      and post.written_at == previous.written_at
+  })
+
+  for_changes and for_posts
+}
+
+// All else that a member does to the forum is secret: their marks, and their decisions.
+fn times_only_posts(before: State, after: State) -> Bool {
+  keeps_times = after.last_changes.all_changes(before.last_changes, (_, _, _) => false)
+  keeps_posts = after.posts.all_changes(before.posts, (_, _, _) => false)
+  keeps_times or not keeps_posts
 }
 
 // ## What's true of all the rows

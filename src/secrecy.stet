@@ -153,50 +153,54 @@ pub fn rewriting_hides_marks(
   db: State,
   other: State,
   user: User,
+  now: Now,
   id: Int,
   position: Int,
   change: Edit<Writing>,
 ) -> ProofOnly<Bool> fails nothing {
   claim result
 
-  ignores_marks(db, other, (edit draft) => posts.rewrite(user, edit draft, id, position, change))
+  ignores_marks(db, other, (edit draft) => posts.rewrite(user, edit draft, now, id, position, change))
 }
 
 pub fn removing_hides_marks(
   db: State,
   other: State,
   user: User,
+  now: Now,
   id: Int,
   position: Int,
   seen: Seen<Writing>,
 ) -> ProofOnly<Bool> fails nothing {
   claim result
 
-  ignores_marks(db, other, (edit draft) => posts.remove(user, edit draft, id, position, seen))
+  ignores_marks(db, other, (edit draft) => posts.remove(user, edit draft, now, id, position, seen))
 }
 
 pub fn proposing_hides_marks(
   db: State,
   other: State,
   user: User,
+  now: Now,
   written: Text,
   change: Edit<Wording?>,
 ) -> ProofOnly<Bool> fails nothing {
   claim result
 
-  ignores_marks(db, other, (edit draft) => explanations.propose(user, edit draft, written, change))
+  ignores_marks(db, other, (edit draft) => explanations.propose(user, edit draft, now, written, change))
 }
 
 pub fn withdrawing_hides_marks(
   db: State,
   other: State,
   user: User,
+  now: Now,
   written: Text,
   seen: Seen<Wording>,
 ) -> ProofOnly<Bool> fails nothing {
   claim result
 
-  ignores_marks(db, other, (edit draft) => explanations.withdraw(user, edit draft, written, seen))
+  ignores_marks(db, other, (edit draft) => explanations.withdraw(user, edit draft, now, written, seen))
 }
 
 pub fn approving_hides_marks(

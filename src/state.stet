@@ -150,6 +150,9 @@ pub type State {
   // By word and researcher. Ask `has_proposed`, since an old proposal's author may have no row
   // here.
   pub proposers: store.Table<(Word, Text), ()> = store.Table(),
+
+  // By user id. When they last edited or removed a post, or wrote or withdrew an explanation.
+  last_changes: store.Table<Text, Moment> = store.Table(),
 }
 
 pub State is store.Tables

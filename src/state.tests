@@ -54,6 +54,7 @@ fn sample_state() -> State {
   sample.proposals.put("gene", Proposal { text: "DNA.", author_id: "ada", concern: :hard_words })
   for id in ["ada", "chidi", "femi"] { remember(edit sample, "placebo", id) }
   for word in ["gene", "trial"] { remember(edit sample, word, "chidi") }
+  sample.last_changes.put("bola", Moment.epoch() + 1h)
   sample
 }
 
@@ -312,6 +313,37 @@ test "only a word that has been blocked is explained" {
   expect broken_rule("ada", db => propose(edit db, each("mri", "trial"), "Plain words.")) is none
   expect broken_rule("ada", db => propose(edit db, each("cohort", "half"), "Plain words."))
     == "only a word that has been blocked is explained"
+}
+
+test "nobody changes another's time of taking part, or sets their own back" {
+  rule = "nobody changes another's time of taking part, or sets their own back"
+  later = Moment.epoch() + 2h
+  expect broken_rule("ada", db => db.last_changes.put("ada", later)) is none
+  expect broken_rule(each("ada", "chidi"), db => db.last_changes.put(each("bola", "dayo"), later))
+    == rule
+  expect broken_rule("bola", db => db.last_changes.put("bola", Moment.epoch())) == rule
+  expect broken_rule("bola", db => db.last_changes.remove("bola")) == rule
+  expect broken_rule("ada", db => {
+    _ = db.posts.update((1, 1), post => { post.written_at = Moment.epoch() - 1h })
+  }) == rule
+}
+
+test "a panel member's time only changes with a post" {
+  rule = "a panel member's time only changes with a post"
+  (action, later) = (each("post", "mark", "unmark", "approve", "send back"), Moment.epoch() + 2h)
+  broken = broken_rule("bola", db => {
+    match action {
+      "post" => db.posts.put((1, 2), post_by("bola", "Hello"))
+      "mark" => mark(edit db, "half", "bola")
+      "unmark" => db.marks.remove(("cohort", "bola"))
+      "approve" => approve(edit db, "placebo", "A dummy pill.")
+      else => send_back(edit db, "placebo")
+    }
+
+    db.record_change("bola", later)
+  })
+
+  expect if action == "post" { broken is none } else { broken == rule }
 }
 
 test "the check at a start finds an explanation of a word that was never blocked" {

@@ -1,13 +1,17 @@
 // When each person last took part, as the coordinator's People screen has it.
+import calls { Edit, ExportCall, Seen }
+import tasks
 import test_tabs { css, in_row }
 import time
 import server/scenarios { kill, move_clock, start, wait }
-import ./account { signed_in }
+import ./account { renaming, signed_in }
 import ./discussions { starting }
+import ./explanations { proposing }
 import ./main { play }
 import ./marks { Study }
-import ./people { panel_member, researcher }
-import ./posts
+import ./people { id_of, panel_member, researcher }
+import ./posts { Body, Writing }
+import ./reviews { approving, dummy, sending_back, withdrawing }
 
 with scenarios
 
@@ -32,6 +36,18 @@ fn study_at_eleven() -> Study {
   wait_until("11:00")
   study.bola.send(Server.posts.reply(1, "Hello"))
   study
+}
+
+fn editing_reply(was: Body, body: Body, position: Int = 2) -> ExportCall<Writing> {
+  Server.posts.rewrite(
+    1,
+    position,
+    Edit.of(Writing { title: none, body: was }, Writing { title: none, body }),
+  )
+}
+
+fn removing_reply(body: Body, position: Int = 2) -> ExportCall<()> {
+  Server.posts.remove(1, position, Seen.of(Writing { title: none, body }))
 }
 
 fn clock_of(moment: Moment) -> Text { Text("{moment}"[11..16]) }
@@ -63,5 +79,134 @@ test "each person's row says when they last took part, as a post would" with tes
       "Last took part 6 minutes ago",
       "Hasn't taken part yet",
     ]
+  })
+}
+
+test "an edit and a removal count, but not an unchanged save, a sign-in, reading or a rename" {
+  play(() => {
+    study = study_at_eleven()
+    wait_until("12:00")
+    _ = study.bola.send(editing_reply("Hello", "Good day"))
+    expect times() == ["ada 10:00", "bola 12:00"]
+
+    wait_until("13:00")
+    _ = study.bola.send(editing_reply("Good day", "Good day"))
+    expect study.bola.post("/_calls/sign_out", "").status() == 204
+    bola = signed_in("bola")
+    expect clock_of(bola.send(Server.posts.in_discussion(1))[1].written_at) == "11:00"
+    _ = bola.send(renaming("bola", "Bola Ade"))
+    expect times() == ["ada 10:00", "bola 12:00"]
+
+    wait_until("14:00")
+    bola.send(removing_reply("Good day"))
+    kill()
+    start([])
+    expect times() == ["ada 10:00", "bola 14:00"]
+
+    wait_until("15:00")
+    bola.send(removing_reply("Good day"))
+    expect times() == ["ada 10:00", "bola 14:00"]
+  })
+}
+
+test "removing another's post counts for the coordinator alone, and managing accounts for nobody" {
+  play(() => {
+    (_, coordinator) = (study_at_eleven(), signed_in("admin"))
+    wait_until("12:00")
+    coordinator.send(removing_reply("Hello"))
+    expect times() == ["ada 10:00", "admin 12:00", "bola 11:00"]
+
+    wait_until("13:00")
+    coordinator.send(Server.people.set_role(id_of(coordinator, "bola"), :researcher))
+    coordinator.send(Server.people.invite("Femi", "femi@example.com", :panel))
+    expect times() == ["ada 10:00", "admin 12:00", "bola 11:00"]
+  })
+}
+
+test "writing, rewriting or withdrawing an explanation counts, and a refused reply doesn't" {
+  play(() => {
+    study = study_at_ten()
+    study.block("placebo")
+    wait_until("11:00")
+    expect study.ada.send(Server.posts.reply(1, "Take the placebo")) fails e and e.kind is :invalid
+    expect times() == ["ada 10:00"]
+
+    wait_until("12:00")
+    _ = study.ada.send(proposing("placebo", dummy))
+    wait_until("13:00")
+    _ = signed_in("efe").send(proposing("placebo", "A pretend pill.", was: dummy))
+    expect times() == ["ada 12:00", "efe 13:00"]
+
+    wait_until("14:00")
+    study.ada.send(withdrawing("placebo", "A pretend pill."))
+    expect times() == ["ada 14:00", "efe 13:00"]
+  })
+}
+
+test "sending an explanation again as it stands only counts once it has been sent back" {
+  play(() => {
+    (study, efe) = (study_at_ten(), signed_in("efe"))
+    study.block("placebo")
+    _ = study.ada.send(proposing("placebo", dummy))
+    wait_until("11:00")
+    for sender in [copy study.ada, copy efe] {
+      _ = sender.send(proposing("placebo", dummy, was: dummy))
+    }
+
+    expect times() == ["ada 10:00"]
+
+    study.bola.send(sending_back("placebo", dummy))
+    _ = efe.send(proposing("placebo", dummy, was: dummy))
+    expect times() == ["ada 10:00", "efe 11:00"]
+  })
+}
+
+test "marking, unmarking, sending back and approving don't count, since they're secret" {
+  play(() => {
+    study = study_at_eleven()
+    wait_until("12:00")
+    for word in ["placebo", "cohort"] {
+      study.block(word)
+      _ = study.ada.send(proposing(word, dummy))
+    }
+
+    wait_until("13:00")
+    study.dayo.send(Server.marks.take_back("placebo"))
+    study.dayo.send(sending_back("cohort", dummy))
+    study.bola.send(approving("placebo", dummy))
+    expect times() == ["ada 12:00", "bola 11:00"]
+  })
+}
+
+test "a time doesn't go back with the server's clock" {
+  play(() => {
+    study = study_at_eleven()
+    wait_until("12:00")
+    _ = study.bola.send(editing_reply("Hello", "Good day"))
+    move_clock(-150m)
+    for author in [copy study.ada, copy study.bola] { author.send(Server.posts.reply(1, "Early")) }
+    study.ada.send(removing_reply("Early", position: 3))
+    study.bola.send(removing_reply("Early", position: 4))
+    expect clock_of(study.ada.send(Server.posts.in_discussion(1))[3].written_at) == "09:30"
+    expect times() == ["ada 10:00", "bola 12:00"]
+  })
+}
+
+test "when two remove a post at once, it counts for just one of them" {
+  play(() => {
+    (study, coordinator) = (study_at_eleven(), signed_in("admin"))
+    wait_until("12:00")
+    simulate(only: [], () => {
+      replies = tasks.map_index(3, i => match i {
+        0 => study.bola.post_call(removing_reply("Hello"))
+        1 => coordinator.post_call(removing_reply("Hello"))
+        else => study.dayo.post_call(Server.posts.reply(1, "Hello"))
+      })
+
+      expect replies.all(it => it.status() == 200)
+      after = times()
+      expect after == ["ada 10:00", "bola 12:00", "dayo 12:00"]
+        or after == ["ada 10:00", "admin 12:00", "bola 11:00", "dayo 12:00"]
+    })
   })
 }
