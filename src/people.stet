@@ -3,7 +3,7 @@
 //
 // Nothing here sets a password or an address, since whoever can do that can sign in as anyone, and
 // read what's private to them. People choose their own passwords, by a link that's mailed to them.
-import server/backend { After, Staff, Tx }
+import server/backend { After, Now, Staff, Tx }
 import server/members
 import server/password_reset
 import ./account { UserName }
@@ -45,21 +45,34 @@ pub data Person {
   is_invited: Bool,
   is_disabled: Bool,
   last_took_part: Moment?,
+  is_quiet: Bool,
   may_change: Bool,
 }
 
-export query list(staff: Staff) -> List<Person> {
+export query list(staff: Staff, now: Now) -> List<Person> {
   db = database.state()
-  database.members().list().items.map(member => Person {
-    id: member.id,
-    name: db.name_of(member.id),
-    email: member.name,
-    role: roles.with_rank(member.role),
-    is_invited: member.invited,
-    is_disabled: member.disabled,
-    last_took_part: db.last_took_part(member.id),
-    may_change: member.id != staff.id,
+  database.members().list().items.map(member => {
+    role = roles.with_rank(member.role)
+    last_took_part = db.last_took_part(member.id)
+    Person {
+      id: member.id,
+      name: db.name_of(member.id),
+      email: member.name,
+      role,
+      is_invited: member.invited,
+      is_disabled: member.disabled,
+      last_took_part,
+      is_quiet: is_quiet(role, member.disabled, last_took_part, now),
+      may_change: member.id != staff.id,
+    }
   })
+}
+
+const quiet_after = 24h * 30
+
+fn is_quiet(role: Role, is_disabled: Bool, last_took_part: Moment?, now: Moment) -> Bool {
+  time = last_took_part else return false
+  role is :panel and not is_disabled and now - time >= quiet_after
 }
 
 // Adds a member, and mails them a link. Until they've used it, inviting them again sends a new one.

@@ -80,6 +80,15 @@ test "the coordinator is warned while the panel is too small to hide in" with sc
   })
 }
 
+test "a panel member is quiet from exactly 30 days on, unless they're disabled" {
+  (time, month) = (Moment.epoch(), Duration.from_ms(2_592_000_000))
+  expect is_quiet(:panel, false, time, time + each(month, month * 1000))
+  expect not is_quiet(:panel, false, time, time + each(month - 1ms, 0s, -month))
+  expect not is_quiet(each(Role.researcher, :coordinator), false, time, time + month)
+  expect not is_quiet(:panel, true, time, time + month)
+  expect not is_quiet(:panel, false, none, time + month)
+}
+
 // ## Names
 
 pub const name_is_taken = "Someone already has that name. Add an initial or another name."

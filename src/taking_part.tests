@@ -1,7 +1,7 @@
 // When each person last took part, as the coordinator's People screen has it.
 import calls { Edit, ExportCall, Seen }
 import tasks
-import test_tabs { css, in_row }
+import test_tabs { BrowserTab, css }
 import time
 import server/scenarios { kill, move_clock, start, wait }
 import ./account { renaming, signed_in }
@@ -79,6 +79,7 @@ test "each person's row says when they last took part, as a post would" with tes
       "Last took part 6 minutes ago",
       "Hasn't taken part yet",
     ]
+    expect not tab.is_visible("Quiet")
   })
 }
 
@@ -208,5 +209,56 @@ test "when two remove a post at once, it counts for just one of them" {
       expect after == ["ada 10:00", "bola 12:00", "dayo 12:00"]
         or after == ["ada 10:00", "admin 12:00", "bola 11:00", "dayo 12:00"]
     })
+  })
+}
+
+// ## Who is quiet
+
+fn quiet_on(tab: BrowserTab) -> List<Text> {
+  tab.texts(css(".people .row"))
+    .filter(row => row.contains("Quiet"))
+    .map(row => Text(row.cut(' ').0))
+}
+
+test "a panel member is quiet after 30 days, until they take part again" with test_tabs {
+  play(() => {
+    _ = study_at_eleven()
+    wait_until("10:59", day: 31)
+    tab = signed_in("admin").open_tab("/people")
+    expect quiet_on(tab).is_empty()
+    tab.click("Word list")
+    wait_until("11:00", day: 31)
+    tab.click("People")
+    expect quiet_on(tab) == ["bola"]
+
+    for (away, back) in [("Disable", "Enable"), ("Make a researcher", "Make a panel member")] {
+      for control in ["Change bola@example.com", away] { tab.click(control) }
+      expect quiet_on(tab).is_empty() and times() == ["ada 10:00", "bola 11:00"]
+      for control in ["Change bola@example.com", back] { tab.click(control) }
+      expect quiet_on(tab) == ["bola"]
+    }
+
+    bola = signed_in("bola")
+    bola.send(Server.marks.add("cohort"))
+    tab.reload()
+    expect quiet_on(tab) == ["bola"]
+    bola.send(Server.posts.reply(1, "I'm back"))
+    tab.reload()
+    expect quiet_on(tab).is_empty()
+  })
+}
+
+test "each row shows whole on a phone, even with a long name and a badge" with test_tabs {
+  play(() => {
+    study = study_at_eleven()
+    _ = study.bola.send(renaming("bola", "Oluwafunmilayo".repeat(7)))
+    wait_until("12:00", day: 31)
+    tab = signed_in("admin").open_tab("/people")
+    tab.resize(360, 740)
+    expect tab.is_visible("Quiet")
+    expect not tab.overflows_horizontally(css("html"))
+      and not tab.overflows_horizontally(css(".people"))
+    expect tab.bounding_boxes(css(".people :is(.badge, small, time, .icon)"))
+      .all(box => box.x >= 0.0 and box.x + box.width <= 360.0)
   })
 }

@@ -36,6 +36,7 @@ view PeopleScreen() at "/people" in Shell {
       <PersonRow person={person}/>
     }
   </ul>
+  <p class="hint">"Marking words and checking explanations are secret, so they don't count as taking part."</p>
 }
 
 view InvitationForm() {
@@ -76,6 +77,7 @@ view PersonRow(person: Person) {
         <RoleBadge role={person.role}/>
         if person.is_invited { <span class="badge warning">"Invited"</span> }
         if person.is_disabled { <span class="badge danger">"Disabled"</span> }
+        if person.is_quiet { <span class="badge warning">"Quiet"</span> }
       </div>
       <small>{person.email}</small>
       <small class="took-part">
