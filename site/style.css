@@ -147,3 +147,4 @@ textarea.long { min-height: 12rem }
 .people > li { align-items: center; column-gap: .6rem }
 .people > li > div { overflow-wrap: anywhere }
 .people .row { --gap: .2rem .5rem; justify-content: start }
+.took-part { font-size: .9em }

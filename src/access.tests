@@ -1,6 +1,6 @@
 import calls { Edit, Seen }
 import server/access_test { Customer }
-import server/scenarios { TestClient, anonymous }
+import server/scenarios { Reply, TestClient, anonymous, wait }
 import server/two_worlds
 import ./account { joined, signed_in }
 import ./discussions { starting }
@@ -10,6 +10,7 @@ import ./people { invited, panel_member }
 import ./posts { Writing }
 import ./reviews { approving, dummy, sending_back, study_with_proposal }
 import ./marks { Study }
+import ./taking_part { editing_reply }
 
 // This fails if a user can see or change what's another's, or use what's not for their role. It
 // finds each export by itself.
@@ -122,6 +123,29 @@ test "only a coordinator can tell what a member's email address is" with scenari
     )
     try_deciding(study, outsiders)
   })
+}
+
+test "only a coordinator can tell when someone last took part" with scenarios {
+  set_time_limit(5m)
+  two_worlds.run(play, worlds => {
+    study = study_with_proposal()
+    outsiders = [copy study.ada, copy study.bola, copy study.dayo, anonymous()]
+    study.bola.send(Server.posts.reply(1, "Hello"))
+    _ = worlds.secretly_either(
+      owner: signed_in("admin"),
+      outsiders: outsiders,
+      () => edit_between(study.bola, 1m, 2m),
+      () => edit_between(study.bola, 2m, 1m),
+    )
+    try_deciding(study, outsiders)
+  })
+}
+
+fn edit_between(author: TestClient, wait_before: Duration, wait_after: Duration) -> Reply {
+  wait(wait_before)
+  reply = author.post_call(editing_reply("Hello", "Good day"))
+  wait(wait_after)
+  reply
 }
 
 // The comparison can't make up these calls, since a word and its explanation have to agree.

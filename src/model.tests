@@ -2,7 +2,7 @@
 // is accepted, and all that the readers are then sent. The model shares no code with the server.
 import calls { Edit, Seen }
 import random
-import server/scenarios { Reply, TestClient, kill, start }
+import server/scenarios { Reply, TestClient, kill, start, wait }
 import ../share/words { plain_words, plain_words_and_phrases }
 import ./account { signed_in }
 import ./discussions { starting }
@@ -42,6 +42,8 @@ data Model {
   proposals: Map<Text, ModelProposal> = Map(),
   proposers: Set<(Person, Text)> = Set(),
   approved: Map<Text, Wording> = Map(),
+  now: Moment = Moment.epoch(),
+  took_part: Map<Person, Moment> = Map(),
 }
 
 fn Model.is_on_panel(self, who: Person) -> Bool {
@@ -190,16 +192,19 @@ fn Model.apply(edit self, step: Step) -> Bool {
 
       position = @posts.count(it => it.discussion == discussion) + 1
       @posts.push(ModelPost { discussion, position, author: who, writing })
+      @took_part[who] = @now
     }
     :rewrite => {
       post = copy @posts[step.post_index]
       was = post.writing else return false
       writing = Writing { ..was, body: text }
       if post.author != who or (writing != was and not @may_post(who, writing)) { return false }
+      if writing != was { @took_part[who] = @now }
       @posts[step.post_index].writing = writing
     }
     :remove => {
       if @posts[step.post_index].author != who and who is not :coordinator { return false }
+      if @posts[step.post_index].writing is not none { @took_part[who] = @now }
       @posts[step.post_index].writing = none
     }
     :mark => {
@@ -216,12 +221,15 @@ fn Model.apply(edit self, step: Step) -> Bool {
       if not @is_plain(word, text) or looks_like(@approved.get(word), text) { return false }
       is_resent = looks_like(@proposals.get(word)?.text, text)
       author = if is_resent { @proposals[word].author } else { who }
+      is_unchanged = @proposals.get(word) is some(was) and was.text == text and not was.is_sent_back
+      if not is_unchanged { @took_part[who] = @now }
       @proposals[word] = ModelProposal { text, author }
       _ = @proposers.add((who, word))
     }
     :withdraw => {
       if @is_on_panel(who) or not @proposals.has(word) { return false }
       _ = @proposals.swap_remove(word)
+      @took_part[who] = @now
     }
     :approve => {
       if not @may_decide(who, word) { return false }
@@ -296,6 +304,18 @@ fn expect_ranking(researcher: TestClient, model: Model) {
     == ranked.map(word => (word, model.uses(word), model.post_count(word)))
 }
 
+// The steps are over a second apart, and each reaches the server well within one.
+fn expect_times(coordinator: TestClient, model: Model) {
+  everyone = coordinator.send(Server.people.list())
+  for who in Person.all {
+    shown = (everyone.first_where(it => it.name == name_of(who)) else never).last_took_part
+    expect match model.took_part.get(who) {
+      some(sent) => shown is some(time) and sent <= time < sent + 1s
+      none => shown is none
+    }
+  }
+}
+
 fn expect_posts(reader: TestClient, model: Model) {
   for discussion in 1..=model.posts.count(it => it.position == 1) {
     expect reader.send(Server.posts.in_discussion(discussion)).map(it => it.writing)
@@ -312,6 +332,8 @@ test "the server agrees with a plain model of the forum" (seed: u64) with scenar
     for number in 1..=step_count {
       step = next_step(edit rng, model)
       client = clients[Int(step.who)]
+      wait(1s)
+      model.now = Moment.from_ms(Clock.now().ms())  // A time is sent in whole milliseconds.
       status = send(client, step, model).status()
       is_allowed = model.apply(step)
       expect if is_allowed { status == 200 } else { status is 400 | 403 | 404 }
@@ -330,6 +352,7 @@ test "the server agrees with a plain model of the forum" (seed: u64) with scenar
 
       expect_words(client, step.who, model)
       expect_ranking(coordinator, model)
+      expect_times(coordinator, model)
     }
 
     expect_posts(coordinator, model)

@@ -160,7 +160,11 @@ pub fn rewriting_hides_marks(
 ) -> ProofOnly<Bool> fails nothing {
   claim result
 
-  ignores_marks(db, other, (edit draft) => posts.rewrite(user, edit draft, now, id, position, change))
+  ignores_marks(
+    db,
+    other,
+    (edit draft) => posts.rewrite(user, edit draft, now, id, position, change),
+  )
 }
 
 pub fn removing_hides_marks(
@@ -187,7 +191,11 @@ pub fn proposing_hides_marks(
 ) -> ProofOnly<Bool> fails nothing {
   claim result
 
-  ignores_marks(db, other, (edit draft) => explanations.propose(user, edit draft, now, written, change))
+  ignores_marks(
+    db,
+    other,
+    (edit draft) => explanations.propose(user, edit draft, now, written, change),
+  )
 }
 
 pub fn withdrawing_hides_marks(
@@ -200,7 +208,11 @@ pub fn withdrawing_hides_marks(
 ) -> ProofOnly<Bool> fails nothing {
   claim result
 
-  ignores_marks(db, other, (edit draft) => explanations.withdraw(user, edit draft, now, written, seen))
+  ignores_marks(
+    db,
+    other,
+    (edit draft) => explanations.withdraw(user, edit draft, now, written, seen),
+  )
 }
 
 pub fn approving_hides_marks(

@@ -3,7 +3,7 @@ import calls { Edit, ExportCall, Seen }
 import tasks
 import test_tabs { BrowserTab, css }
 import time
-import server/scenarios { kill, move_clock, start, wait }
+import server/scenarios { anonymous, kill, move_clock, start, wait }
 import ./account { renaming, signed_in }
 import ./discussions { starting }
 import ./explanations { proposing }
@@ -38,7 +38,7 @@ fn study_at_eleven() -> Study {
   study
 }
 
-fn editing_reply(was: Body, body: Body, position: Int = 2) -> ExportCall<Writing> {
+pub fn editing_reply(was: Body, body: Body, position: Int = 2) -> ExportCall<Writing> {
   Server.posts.rewrite(
     1,
     position,
@@ -212,6 +212,23 @@ test "when two remove a post at once, it counts for just one of them" {
   })
 }
 
+test "nobody but a coordinator is sent a time, not even its owner" with test_tabs {
+  play(() => {
+    study = study_at_eleven()
+    wait_until("12:00")
+    _ = study.bola.send(editing_reply("Hello", "Good day"))
+    wait_until("13:00")
+    expect signed_in("admin").open_tab("/people").received_text().contains("T12:00")
+    expect anonymous().send(Server.people.list()) fails e and e.kind is :signed_out
+    for reader in [copy study.ada, copy study.bola, copy study.dayo] {
+      expect reader.send(Server.people.list()) fails e and e.kind is :forbidden
+      tab = reader.open_tab("/people")
+      for path in ["/", "/discussions/1", "/account"] { tab.visit(path) }
+      expect tab.received_text().contains("T11:00") and not tab.received_text().contains("T12:00")
+    }
+  })
+}
+
 // ## Who is quiet
 
 fn quiet_on(tab: BrowserTab) -> List<Text> {
@@ -258,7 +275,7 @@ test "each row shows whole on a phone, even with a long name and a badge" with t
     expect tab.is_visible("Quiet")
     expect not tab.overflows_horizontally(css("html"))
       and not tab.overflows_horizontally(css(".people"))
-    expect tab.bounding_boxes(css(".people :is(.badge, small, time, .icon)"))
+    expect tab.bounding_boxes(css(".people :is(.badge, small, .took-part, .icon)"))
       .all(box => box.x >= 0.0 and box.x + box.width <= 360.0)
   })
 }

@@ -36,7 +36,9 @@ view PeopleScreen() at "/people" in Shell {
       <PersonRow person={person}/>
     }
   </ul>
-  <p class="hint">"Marking words and checking explanations are secret, so they don't count as taking part."</p>
+  <p class="hint">
+    "Marking words and checking explanations are secret, so they don't count as taking part."
+  </p>
 }
 
 view InvitationForm() {
@@ -80,14 +82,14 @@ view PersonRow(person: Person) {
         if person.is_quiet { <span class="badge warning">"Quiet"</span> }
       </div>
       <small>{person.email}</small>
-      <small class="took-part">
+      <div class="took-part muted">
         if person.last_took_part is some(time) {
           "Last took part "
           <RelativeTime at={time} is_past={true}/>
         } else {
           "Hasn't taken part yet"
         }
-      </small>
+      </div>
     </div>
     if person.may_change { <PersonMenu person={person}/> }
   </li>
