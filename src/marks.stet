@@ -11,6 +11,7 @@ export mutation add(user: User, edit db: State, written: Text) {
   spec key = words.key(written)
   claim succeeds == (access.is_on_panel(user) and usage.is_in_a_post(old db, key))
   claim if succeeds { db.has_marked(user.id, key) }
+  claim db.has_times_of(old db)
 
   // Outside the marks, all that it can leave is a blocked word, spelled as it is in the posts.
   claim db.differs_only_in_marks_and_terms(old db)
@@ -33,6 +34,7 @@ export mutation add(user: User, edit db: State, written: Text) {
 export mutation take_back(user: User, edit db: State, written: Text) {
   claim succeeds == access.is_on_panel(user)
   claim if succeeds { not db.has_marked(user.id, words.key(written)) }
+  claim db.has_times_of(old db)
 
   db.remove_mark(access.as_panel_member(user), words.key(written))
 }

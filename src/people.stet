@@ -71,6 +71,12 @@ export query list(staff: Staff, now: Now) -> List<Person> {
 const quiet_after = 24h * 30
 
 fn is_quiet(role: Role, is_disabled: Bool, last_took_part: Moment?, now: Moment) -> Bool {
+  claim result
+    == (role is :panel
+      and not is_disabled
+      and last_took_part is some(last)
+      and now.micros() - last.micros() >= 30 * 24 * 3_600_000_000)
+
   time = last_took_part else return false
   role is :panel and not is_disabled and now - time >= quiet_after
 }

@@ -72,6 +72,7 @@ export query waiting(user: User, db: State) -> List<Waiting> {
 export mutation approve(user: User, edit db: State, seen: Seen<Review>) {
   claim succeeds == may_decide(old db, user, seen.value)
   claim if succeeds { db.proposals.row(seen.value.word) is none }
+  claim db.has_times_of(old db)
   claim if succeeds {
     db.explanations.differs_only_at((old db).explanations, seen.value.word)
   }
@@ -92,6 +93,7 @@ export mutation send_back(user: User, edit db: State, seen: Seen<Review>, concer
   claim succeeds == may_decide(old db, user, seen.value)
   claim if succeeds { db.proposals.row(seen.value.word)?.concern == concern }
   claim identical(db.explanations, (old db).explanations)
+  claim db.has_times_of(old db)
 
   proposal = to_decide(db, access.as_panel_member(user), seen)
   db.proposals.put(seen.value.word, Proposal { ..proposal, concern })

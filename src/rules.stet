@@ -140,6 +140,8 @@ pub State is saved_state.Stored {
           if before.has_proposed(id, word) { after.has_proposed(id, word) }
         }
       }
+
+      proved require after.only_advances(before, actor.id)
     }
   }
 

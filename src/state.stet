@@ -87,16 +87,28 @@ pub PostIndexes is store.Indexes<(Int, Int), Post> {
       @word.has(word) == ((old @word).has(word) or post.has_word(word))
     }
 
-    @written.add((post.author_id, post.written_at))
-    writing = post.writing else return
-    counts = words.counts_in(writing.text())
-    for word, count in counts {
-      invariant every other: Word {
-        @word.has(other) == ((old @word).has(other) or (counts.has(other) and not _rest.has(other)))
-      }
-
-      if count > 1 { @word.add_amount(word, count - 1) } else { @word.add(word) }
+    claim every key: (Text, Moment) {
+      @written.has(key) == ((old @written).has(key) or key == (post.author_id, post.written_at))
     }
+
+    @written.add((post.author_id, post.written_at))
+    add_words(edit @word, post)
+  }
+}
+
+fn add_words(edit index: store.Index<Word>, post: Post) {
+  claim every word: Word {
+    index.has(word) == ((old index).has(word) or post.has_word(word))
+  }
+
+  writing = post.writing else return
+  counts = words.counts_in(writing.text())
+  for word, count in counts {
+    invariant every other: Word {
+      index.has(other) == ((old index).has(other) or (counts.has(other) and not _rest.has(other)))
+    }
+
+    if count > 1 { index.add_amount(word, count - 1) } else { index.add(word) }
   }
 }
 
