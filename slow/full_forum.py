@@ -127,6 +127,11 @@ def try_forum(folder, words, weights):
         call(bola, "posts/reply", discussion=1, body=longest_post())
         call(ada, "posts/reply", discussion=1, body=" ".join(rng.choices("0123456789", k=2500)))
         call(ada, "posts/reply", status=400, discussion=1, body=f"{commonest} {longest_post()}"[:5000])
+        was, now = ({"title": "Plan", "body": body} for body in [posts[0], " ".join(rng.choices("0123456789", k=2500))])
+        call(ada, "posts/rewrite", discussion=1, position=1, change={"was": was, "now": now})
+        call(ada, "posts/remove", discussion=1, position=1, seen=now)
+        call(ada, "explanations/withdraw", written=commonest, seen="0 " * 100)
+        assert {it["email"] for it in call(ada, "people/list") if "last_took_part" in it} == {"ada@example.com", "bola@example.com"}
         print(f"  starts in {server.start_time:.1f} s, and takes {server.megabytes()} MB")
 
     for export, seconds in slowest.items():
