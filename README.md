@@ -1,6 +1,6 @@
 # Words We Don't Know
 
-A forum where the researchers on a Nigerian dementia study talk with their advisory panel. Panel members tap any word that they don't know, and their names aren't shown. Once two have marked a word, researchers can't post it until the panel approves an explanation, which then appears beside the word everywhere. A member can also take in the words beside the one they tapped, to mark a phrase such as "side effect". NOTES.md has the rules, and the questions that the brief left open.
+A forum where the researchers on a Nigerian dementia study talk with their advisory panel. Panel members tap any word that they don't know, and their names aren't shown. Once two have marked a word, researchers can't post it until the panel approves an explanation, which then appears beside the word everywhere. A member can also take in the words beside the one they tapped, to mark a phrase such as "side effect". The People screen shows a coordinator when each person last took part, and which members have gone quiet. NOTES.md has the rules, and the questions that the brief left open.
 
     ADMIN_EMAIL=you@example.com ADMIN_PASSWORD=a-long-password stet run --watch
 
@@ -22,6 +22,7 @@ What's said of a word below is proved of a phrase too, with its own marks, block
 - Nobody posts from another's account or changes another's post, except that a coordinator can remove one. A removed post stays removed.
 - Only a coordinator sets someone else's name. Nobody takes a name that another account has, though those who already share one may keep it.
 - Nobody saves a new name, title, message or proposal that shows as nothing.
+- Nobody changes another's time of taking part, and no time goes back, even if the clock does. A panel member's only changes along with a post.
 
 **A valid request is accepted and saved,** as long as it's sent from a screen that's up to date. That's proved of marking a word that's in a post, and taking the mark back; of starting a discussion, replying and editing; and of writing, withdrawing, approving and sending back an explanation. What's approved is the text that the member's page sent back as read. A name is saved just when it shows and is free or already theirs, though that a rename or an invitation passes on the right name is only tested.
 
@@ -33,10 +34,13 @@ What's said of a word below is proved of a phrase too, with its own marks, block
 - A panel member's queue has exactly the explanations that they could approve.
 - The ranking has each blocked word once and no others, with the most used first and ties in alphabetical order. Each word's count of posts is right. Its count of uses, which the order goes by, is only tested, as is that phrases go word by word.
 
+**A person's time is the later of their latest post, even a removed one, and the last other change that was recorded for them.** That holds for an earlier release's posts too. Only the list of people, which takes a coordinator, can look a time up. Given a role and a time, `is_quiet` is true just for a panel member who isn't disabled and whose time is 30 days ago or more. Which changes are recorded, and that the list and the page pass on the right values, are only tested.
+
 **Who marked a word stays secret** (src/secrecy.stet), given which words are blocked or explained.
 - The discussions, the ranking, the word list, a word's screen and the review queue send the same replies whoever has marked what, apart from a panel member's own marks. That the spellings of those give nothing away is only tested.
 - So does every mutation of posts, marks and explanations, including its refusals. What those save outside the marks doesn't depend on them either, except that a mark may block its word.
 - Whichever panel member approves an explanation or sends it back, the forum's tables end up the same.
+- Marking, taking a mark back, approving and sending back leave everyone's time as it was.
 
 These cover the exports that src/secrecy.stet names, and not one that's added later. They say nothing of timing, or of the server's log and its record of who made each call.
 
@@ -44,13 +48,13 @@ These cover the exports that src/secrecy.stet names, and not one that's added la
 - **Finding the words in a text and what joins them,** and matching them whatever their capitals, spaces or hyphens. share/words.tests compares that with a plain reading of NOTES.md, on generated text, on every short text of tricky characters, and on every character.
 - **Whether two explanations read the same,** which is when they differ only in spacing, invisible characters or how an accent was typed.
 - **Whether two names are the same, and whether a text shows as nothing.** The rules and the code share those two helpers.
-- **That an earlier release's data opens,** with its marks, blocks and explanations under the plain word. src/upgrade.tests starts on forums that two of them saved.
-- **Each word's count of uses,** and that a title and its message are joined properly for counting and marking. src/model.tests runs random calls on the server and on a plain model, with changes of role and a restart. It compares what's accepted, the words, the queue with its order and authors, and the ranking.
+- **That an earlier release's data opens,** with its marks, blocks and explanations under the plain word. src/upgrade.tests starts on forums that three of them saved.
+- **Each word's count of uses,** and that a title and its message are joined properly for counting and marking. src/model.tests runs random calls on the server and on a plain model, with changes of role and a restart. It compares what's accepted, the words, the queue with its order and authors, the ranking, and each person's time.
 - That removing a post succeeds when it should. The list of discussions, the excerpts, a word's usual spelling, and how far each explanation is said to have got.
-- That the exports about accounts and people give away no marks or decisions. src/access.tests plays each scene twice, with different people, and compares all that outsiders are sent.
+- That the exports about accounts and people give away no marks or decisions, and that no other export gives away a person's time. src/access.tests plays each scene twice, with different people, and compares all that outsiders are sent.
 - Accounts and invitations, lost replies, restarts, and people acting at once. Each race is tried in about ten orders.
 - What the page shows and offers, including that explanations appear beside their words, that a phrase can be marked by touch or by keyboard, and that a form keeps its writing while a word is explained. share/reading.tests compares how overlapping phrases look with a plain reading of NOTES.md.
-- **Speed.** With 2,000 of the longest posts and 300 blocked phrases, slow/full_forum.py found that the built server ranks, takes a mark and takes a post in under 0.1 s each. It takes two minutes, so `stet test` doesn't run it.
+- **Speed.** With 2,000 of the longest posts and 300 blocked phrases, slow/full_forum.py found that the built server ranks, lists the people, takes a mark and takes a post in about 0.1 s or less each. It takes two minutes, so `stet test` doesn't run it.
 
 ## Who has to be trusted
 - **Whoever runs the server** can tell who marked a word, from its data files, and who marked something and when, from its log. So no researcher may read either, and the app can't enforce that.
@@ -74,7 +78,7 @@ The page uses Stet's look, and its data table, pagination, dialogs, menus, toast
 ## Putting it online
 Stet's pages are experimental.
 
-For a hosting service, run `stet release --verify --target x86_64-linux-gnu` and then `stet deploy docker`, which adds a Dockerfile and out/backup. Ship everything in out/, and give it these settings. `stet doc DEPLOY BACKUPS` has the rest. A release from before saved/0003 won't start on data that a later one has written, so back it up before that upgrade. The one from just before phrases does start, but a phrase then stops no post.
+For a hosting service, run `stet release --verify --target x86_64-linux-gnu` and then `stet deploy docker`, which adds a Dockerfile and out/backup. Ship everything in out/, and give it these settings. `stet doc DEPLOY BACKUPS` has the rest. A release from before saved/0003 won't start on data that a later one has written, so back it up before that upgrade. The one from just before phrases starts on the next one's data, but a phrase then stops no post. No release from before saved/0006 starts once someone has edited or removed a post, or written or withdrawn an explanation, so back up before that upgrade too.
 - HOST=0.0.0.0 serves other machines, and PORT is 8080 by default. HOSTS lists the names that people call it by, separated by commas, such as notes.example.com or a router's nas.lan or nas.fritz.box. The server refuses any other, apart from an address or a local name such as localhost.
 - STET_BEHIND_PROXY=https says that a proxy in front of it handles TLS. With no proxy, as on a local network, set it to `none`. Passwords and cookies then travel unencrypted.
 - DATA is the folder that it saves in, which has to be on a disk that lasts. After the first start, set DATA_THERE=1, so that it won't start empty if that disk is missing. Back it up with `out/backup --from FOLDER --to NEW_FOLDER`, and never with cp.
