@@ -8,7 +8,7 @@ import ./account { renaming, signed_in }
 import ./discussions { starting }
 import ./explanations { proposing }
 import ./main { play }
-import ./marks { Study }
+import ./marks { Study, new_study }
 import ./people { id_of, panel_member, researcher }
 import ./posts { Body, Writing }
 import ./reviews { approving, dummy, sending_back, withdrawing }
@@ -195,8 +195,9 @@ test "a time doesn't go back with the server's clock" {
 
 test "when two remove a post at once, it counts for just one of them" {
   play(() => {
-    (study, coordinator) = (study_at_eleven(), signed_in("admin"))
-    wait_until("12:00")
+    (study, coordinator) = (new_study(), signed_in("admin"))
+    study.bola.send(Server.posts.reply(1, "Hello"))
+    move_clock(1h)
     simulate(only: [], () => {
       replies = tasks.map_index(3, i => match i {
         0 => study.bola.post_call(removing_reply("Hello"))
@@ -206,8 +207,8 @@ test "when two remove a post at once, it counts for just one of them" {
 
       expect replies.all(it => it.status() == 200)
       after = times()
-      expect after == ["ada 10:00", "bola 12:00", "dayo 12:00"]
-        or after == ["ada 10:00", "admin 12:00", "bola 11:00", "dayo 12:00"]
+      expect after == ["ada 09:00", "bola 10:00", "dayo 10:00"]
+        or after == ["ada 09:00", "admin 10:00", "bola 09:00", "dayo 10:00"]
     })
   })
 }
