@@ -7,42 +7,53 @@ A forum where the researchers on a Nigerian dementia study talk with their advis
 Open http://127.0.0.1:8081 and sign in with those. You're the coordinator, and invite everyone else on the People screen. `stet run` prints each invitation's link in place of mailing it. To see a word blocked, invite two panel members. `stet run --watch` and `stet test` need Node 22.15 or later.
 
 ## What's proved
-`stet prove` shows these. They take the store and the sign-in on trust, and say nothing of a call that panics. A text's words are whatever share/words.stet finds in it. That's only tested, as are which gaps can join words and how a phrase's key is put together. Given those, it's proved that a text's phrases are just its rows of two to four joined words, whatever surrounds or overlaps them, and that a word or phrase is matched by itself and its 's form, and by nothing else.
+`stet prove` shows what follows, for every input. What's said of a word holds for a phrase too, which has its own marks, block and explanation. A coordinator counts as a researcher.
 
-What's said of a word below is proved of a phrase too, with its own marks, block, proposers and explanation.
+All of it has these limits:
+- It trusts Stet's store and sign-in, including who is calling and in what role. It says nothing of a request that crashes.
+- Reading text is only tested. That's where a word starts and ends, what can join two words, and that capitals, spaces and hyphens make no difference. It's also when two names or two explanations count as the same, and when a text is invisible.
+- It's about the server, and the page's helpers where they're named. What the screens show is only tested, including that an explanation appears beside its word.
 
-**No mutation can break these rules** (src/rules.stet), which the store also checks at each change. They're about changes, so they don't cover rows that another release saved.
+**No change can break these rules** (src/rules.stet), and the store checks them again each time. They don't cover what an earlier release saved.
 - Only a panel member marks a word, and only in their own name. A word is blocked by the second person's mark, and never sooner.
 - A word stays blocked until a panel member approves an explanation that a researcher has proposed.
-- Nobody approves or sends back an explanation of a word for which they've ever proposed one, and no proposer is forgotten. Of what an earlier release saved, that covers just the authors that it recorded.
+- Nobody approves or sends back an explanation of a word if they've ever proposed one for it. For an earlier release's explanations, that goes by the authors that it recorded.
 - No researcher saves a post or an edit that has a blocked word in its title or its message.
 - When an explanation is written, and again when it's approved, it has neither its own word nor a blocked one.
-- Only a word that has been blocked is explained. The saved rows are checked for this one when a build first starts on them.
+- Only a word that has been blocked is explained. Older data is checked for this too, when a build first starts on it.
 - Only a panel member sends an explanation back. Only a researcher sends it again or withdraws it, and if it reads the same, it keeps its author.
 - Nobody posts from another's account or changes another's post, except that a coordinator can remove one. A removed post stays removed.
 - Only a coordinator sets someone else's name. Nobody takes a name that another account has, though those who already share one may keep it.
-- Nobody saves a new name, title, message or proposal that shows as nothing.
-- Nobody changes another's time of taking part, and no time goes back, even if the clock does. A panel member's only changes along with a post.
+- Nobody saves a new name, title, message or explanation that's invisible.
 
-**A valid request is accepted and saved,** as long as it's sent from a screen that's up to date. That's proved of marking a word that's in a post, and taking the mark back; of starting a discussion, replying and editing; and of writing, withdrawing, approving and sending back an explanation. What's approved is the text that the member's page sent back as read. A name is saved just when it shows and is free or already theirs, though that a rename or an invitation passes on the right name is only tested.
+**Blocking goes by whole words** (share/words.stet). A word is matched by itself and its 's form, and by nothing else. Every run of two to four joined words is a phrase, whatever surrounds or overlaps it.
 
-**Readers are sent the right words.**
-- Each reader is sent exactly the blocked words and the approved explanations, and no marks but all of their own.
-- From that reply, the page's `shown_as` picks a word's own explanation, or for an 's form that has never been blocked, its plain word's. That the screens go by it is only tested.
-- Of the words and phrases at one place, the page's `gloss` gives an explanation just when an explained one ends there and isn't wholly inside a longer explained one. Finding those at each place is only tested.
-- The page's `forbidden_in` finds a word in a draft post just when the server would refuse that post for a blocked word. That the forms call it, and show its answer, is only tested.
+**A valid request is accepted and saved,** as long as it's sent from a screen that's up to date. That's proved of:
+- marking a word that's in a post, and taking the mark back
+- starting a discussion, replying and editing
+- writing, withdrawing, approving and sending back an explanation. What's approved is the text that the member's page says it showed.
+- saving a name that's visible, and is free or already theirs. That a rename or an invitation saves the name that was typed is only tested.
+
+**Readers get the right blocks and explanations.**
+- Each reader is sent exactly the blocked words and the approved explanations. A panel member is also sent all of their own marks, and nobody else's.
 - A panel member's queue has exactly the explanations that they could approve.
-- The ranking has each blocked word once and no others, with the most used first and ties in alphabetical order. Each word's count of posts is right. Its count of uses, which the order goes by, is only tested, as is that phrases go word by word.
+- The ranking that's sent has each blocked word once and no others, with the right number of posts. The highest count of uses comes first, and ties are alphabetical. Counting the uses is only tested, and the screen's sorting by a column isn't proved.
+- The page's check of a draft post finds a blocked word just when the server would refuse the post for one.
+- The page's helpers pick a word's own explanation, or for an 's form that has never been blocked, its plain word's. They put it at the word's end, unless the word is wholly inside a longer explained phrase. Finding the words and phrases at each place is only tested.
 
-**A person's time is the later of their latest post, even a removed one, and the last other change that was recorded for them.** That holds for an earlier release's posts too. Only the list of people, which takes a coordinator, can look a time up. Given a role and a time, `is_quiet` is true just for a panel member who isn't disabled and whose time is 30 days ago or more. Which changes are recorded, and that the list and the page pass on the right values, are only tested.
+**When someone last took part is worked out correctly.**
+- It's the time of their latest post, even a removed one or an earlier release's, or of their last recorded change if that's later. That edits, removals and explanations are recorded is only tested.
+- Nobody changes another's time, and no time goes back, even if the clock does. A panel member's only moves when they write, edit or remove a post.
+- The rule for "Quiet" picks just the panel members who aren't disabled, and whose time is 30 days ago or more.
+- Only the list of people looks these times up. That only a coordinator can get that list, and that each row has the right time and badge, are only tested.
 
-**Who marked a word stays secret** (src/secrecy.stet), given which words are blocked or explained.
-- The discussions, the ranking, the word list, a word's screen and the review queue send the same replies whoever has marked what, apart from a panel member's own marks. That the spellings of those give nothing away is only tested.
-- So does every mutation of posts, marks and explanations, including its refusals. What those save outside the marks doesn't depend on them either, except that a mark may block its word.
-- Whichever panel member approves an explanation or sends it back, the forum's tables end up the same.
-- Marking, taking a mark back, approving and sending back leave everyone's time as it was.
+**The forum's replies don't give away who marked a word** (src/secrecy.stet), beyond showing which words are blocked or explained.
+- The discussions, the ranking, the word list, a word's screen and the review queue are sent the same whoever has marked what, apart from a panel member's own marks. That the spellings of those marks give nothing away is only tested.
+- Posting, marking and explaining get the same answers too, including refusals. Apart from the marks themselves, they save the same, except that a mark may block its word.
+- Whichever panel member approves an explanation or sends it back, the forum's words and posts end up the same.
+- Marking, taking a mark back, approving and sending back don't change when anyone last took part.
 
-These cover the exports that src/secrecy.stet names, and not one that's added later. They say nothing of timing, or of the server's log and its record of who made each call.
+That leaves out the requests about accounts and people, which are only tested, and any request that's added later. It also leaves out what someone could guess from timing or a small panel, or read in the server's log and data. "Who has to be trusted" has more on those.
 
 ## What's only tested
 - **Finding the words in a text and what joins them,** and matching them whatever their capitals, spaces or hyphens. share/words.tests compares that with a plain reading of NOTES.md, on generated text, on every short text of tricky characters, and on every character.
