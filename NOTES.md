@@ -1,10 +1,7 @@
 # Notes
 
 ## Open questions
-The brief and the tickets are silent on these. Each has the answer that the app gives today.
-
-1. **Does marking a word, or checking an explanation, count as taking part?** It doesn't, though it changes the forum's words. A coordinator is a researcher, and a time that moved with no post to explain it would show them who had marked or decided. So a member who only does those can be "Quiet", and the People screen says that they don't count.
-2. **Does sending an explanation again, exactly as it stands, count?** Only if it had been sent back. Otherwise it changes nothing that anyone is shown, even if it's a colleague's wording and so counts as proposing it.
+None.
 
 ## Rules that must always hold
 
@@ -104,6 +101,8 @@ Every rule about words, here and below, holds for phrases too, except as follows
 - The places that hold only plain text, and so show no explanation, are the browser tab's title, a text box, a word's own button or heading, and the question before a withdrawal.
 - The People screen warns the coordinator while the panel has fewer than four active members. A smaller panel can still mark words.
 - The People screen shows when each person last took part, written as a post's time is. That's when they last posted, edited or removed a post, or wrote or withdrew an explanation. Reading, signing in, renaming and managing accounts don't count, nor does anything that's refused or changes nothing.
+- Sending an explanation again, exactly as it stands, counts as taking part only if it had been sent back.
+- A member who only marks words and checks explanations can be "Quiet", and the People screen says that those don't count.
 - The time lasts through a restart, a rename, a change of role and being disabled. In a forum that an earlier release saved, it starts from when the person's latest post was written.
 - A panel member whose time is 30 days ago or more, at 24 hours a day, is "Quiet" unless they're disabled. Other roles, and people with no time, never are. The badge is up to date when the screen is opened.
 - In a dialog, the button that takes a mark back says "Unmark this phrase" or "Unmark this word".
