@@ -207,3 +207,28 @@ test "each person in an old forum starts from their latest post, even a removed 
     expect times() == ["ada 10:00", "bola 12:00"]
   })
 }
+
+// ## The release before addresses
+// src/forum_before_addresses is from the release of saved/0006, in which a line break ended a
+// phrase. Below, ⏎ is a line break and ← is U+202E, the right-to-left override.
+// - Ada posted "A side effect of tau is rare in the cohort. See https://example.org/dose", and Bola
+//   replied "Any side⏎effect?"
+// - Bola and Dayo marked "side effect", "tau", "cohort" and "dose".
+// - Ada proposed "a side⏎effect" for "tau" and for "cohort", and the second was approved.
+// - Ada started "←Scans", with "The amy←loid scan takes 10 minutes, not 25." Bola and Dayo marked
+//   "amyloid", and "a protein←" was approved for it. Ada then took the name "←isib".
+
+const files_before_addresses = embed "forum_before_addresses/"
+
+test "a forum from before addresses keeps its marks, blocks and approved explanations" {
+  play(() => {
+    study = study_saved_in(files_before_addresses)
+    expect study.blocked() == ["dose", "side effect", "tau"]
+    for member in [copy study.bola, copy study.dayo] {
+      known = member.send(Server.glossary.for_reader())
+      expect known.own_marks.keys() == ["amyloid", "cohort", "dose", "side effect", "tau"]
+      expect known.explanation_of("cohort") == "a side\neffect"
+        and known.explanation_of("amyloid") == "a protein\u{202e}"
+    }
+  })
+}
