@@ -21,6 +21,7 @@ import ./possessives { ranked, refusal_for, refusal_of }
 import ./posts { Writing }
 import ./reviews { approving, sending_back, withdrawing }
 import ./taking_part { times }
+import ./ranking
 
 with scenarios
 
@@ -230,5 +231,19 @@ test "a forum from before addresses keeps its marks, blocks and approved explana
       expect known.explanation_of("cohort") == "a side\neffect"
         and known.explanation_of("amyloid") == "a protein\u{202e}"
     }
+  })
+}
+
+test "an old explanation with a blocked phrase across a line break has to be reworded" {
+  play(() => {
+    study = study_saved_in(files_before_addresses)
+    for member in [copy study.bola, copy study.dayo] {
+      expect member.send(Server.reviews.waiting()).is_empty()
+      expect member.send(approving("tau", "a side\neffect")) fails e
+        and e.message.contains("the researchers must reword it")
+    }
+
+    expect study.ada.send(Server.ranking.worklist()).to_reword.map(it => it.word) == ["cohort"]
+    expect ranked(study).has("side effect 2")
   })
 }
