@@ -78,6 +78,19 @@ test "swapping one apostrophe for another changes no word, wherever it is" (part
   expect all_in(parts.join(each(apostrophes))) == all_in(parts.join("'"))
 }
 
+const line_breaks = ["\n", "\r", "\r\n", "\u{b}", "\u{c}", "\u{85}", "\u{2028}", "\u{2029}"]
+
+test "a text uses the same words and phrases wherever its lines are broken" (
+  parts: List<(Spelling, Gap, Text?)>,
+) {
+  text =
+    parts.map(((spelling, gap, more)) => "{spelling.written}{gap.written}{more else ""}").join("")
+  line_break = each(line_breaks)
+  for wrapped in [line_break, " {line_break}{line_break} "] {
+    expect used_in(text.replace(" ", wrapped)) == used_in(text)
+  }
+}
+
 // ## A plain reading of NOTES.md
 // This shares no code with words.stet, on purpose. The check on a post and the rule that backs it
 // both get their words from there, so only this would notice a slip.
@@ -106,8 +119,11 @@ pub fn plain_words_and_phrases(text: Str) -> List<Text> {
 fn is_short_enough(word: Text) -> Bool { (word.strip_suffix("'s") else word).char_count() <= 100 }
 
 fn is_plain_join(gap: Str) -> Bool {
-  ["-", "\u{2010}", "\u{2011}", "\u{2013}"].has(gap)
-    or gap.char_list().all(char => char == '\t' or unicode.category(char).label == "Zs")
+  ["-", "\u{2010}", "\u{2011}", "\u{2013}"].has(gap) or gap.char_list().all(is_space_or_line_break)
+}
+
+fn is_space_or_line_break(char: Char) -> Bool {
+  char == '\t' or unicode.category(char).label == "Zs" or line_breaks.has("{char}")
 }
 
 data PlainWord { gap_before: Text, word: Text }

@@ -27,7 +27,10 @@ const alphabet: List<Text> = [
 const spellings: List<Text> = [
   "dose", "Dose’s", "DOSE'S", "Maʼaikata", "ma‘aikata", "ọpọlọ", "ỌPỌLỌ", "scan", "SCAN", "scan's",
   "scans", "dose scan", "DOSE-scan", "Dose  scan’s", "dose's–scan", "well dose", "Well-dose scan",
+  "dose\r\nscan", "well \n dose",
 ]
+
+const gaps = [" ", "-", ",\n", "\n", "-\n"]
 
 fn key_of(written: Str) -> Text { plain_words(written).join(" ") }
 
@@ -114,9 +117,10 @@ type Action =
 data Step { who: Person, action: Action, written: Text, title: Text, text: Text, post_index: Int }
 
 fn any_text(edit rng: random.Rng) -> Text {
-  var text = "Well"
+  // One that starts with "Dose" would make a phrase with a title's last word, if they were joined.
+  var text = if rng.below(4) == 0 { "Dose" } else { "Well" }
   for _ in 0..rng.below(3) {
-    text.add("{[" ", "-", ",\n"][rng.below(3)]}{spellings[rng.below(spellings.size)]}")
+    text.add("{gaps[rng.below(gaps.size)]}{spellings[rng.below(spellings.size)]}")
   }
 
   text
