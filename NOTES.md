@@ -42,9 +42,10 @@ A coordinator is a researcher too, so every rule about researchers binds them.
 
 ### Phrases
 Every rule about words, here and below, holds for phrases too, except as follows.
-- A phrase is two to four words in a row. Between each two there are only spaces, or one hyphen or en dash alone. Invisible characters make no difference. Anything else ends it, including a line break or a title's end.
-- A tab is a space there, as is any other space that doesn't break the line, and a no-break hyphen is a hyphen. An em dash, a minus sign, a control character or a blank Braille cell ends a phrase.
-- It matches the same whole words in the same order, whatever their capitals, and whether spaces or hyphens join them.
+- A phrase is two to four words in a row. Between each two there are only spaces and line breaks, however many, or one hyphen or en dash alone. Invisible characters make no difference. Anything else ends it, including a title's end, or a hyphen with a line break beside it.
+- No line break lets a researcher save a blocked phrase, or an explanation with its own phrase. Line breaks count as spaces in old texts too.
+- A tab is a space there, as is any other kind of space or line break, and a no-break hyphen is a hyphen. An em dash, a minus sign, any other control character or a blank Braille cell ends a phrase.
+- It matches the same whole words in the same order, whatever their capitals, and whether spaces, line breaks or hyphens join them.
 - The rules about 's apply to its last word. The others must match exactly, so "Pick's disease" isn't "pick disease". Once "side effect's" is blocked itself, it shows only its own explanation, and hides nothing until it has one.
 - A phrase is blocked just when two people have marked that same phrase. Marks on its words, or on a longer or shorter phrase, don't count.
 - Nothing that anyone is shown or offered gives away who marked a phrase, or another's lone mark.
@@ -108,7 +109,7 @@ Every rule about words, here and below, holds for phrases too, except as follows
 - In a dialog, the button that takes a mark back says "Unmark this phrase" or "Unmark this word".
 - Unsent writing stays on its writer's device, even through a sign-out, so that it can wait for a word to be explained.
 - A removed post leaves a gap that says so, and its replies stay. A discussion with nothing left in it isn't listed.
-- A word is listed under its commonest spelling, such as "MRI", in the first 20 posts that had it when it was blocked. A plain word's spelling comes from its 's form only if those have no other.
+- A word is listed under its commonest spelling, such as "MRI", in the first 20 posts that had it when it was blocked. A plain word's spelling comes from its 's form only if those have no other. A phrase is listed with one space for each run of spaces and line breaks, though its post keeps them.
 - An 's form that has its own explanation is still refused while its plain word is blocked.
 - Discussions are listed by their latest post, 20 to a page.
 - People can change their own name, and their old posts then show the new one. The name that they gave up is then free, as is a withdrawn invitation's.

@@ -101,9 +101,16 @@ spec fn Span.is_in(self, pieces: [Piece]) -> Bool { span_of(pieces, @start, @end
 
 pub fn Span.size(self) -> Int { @end - @start }
 
+// It's for showing by itself, so each run of spaces and line breaks becomes one space.
 pub fn Span.written(self, pieces: [Piece]) -> Text {
-  pieces[@start..@end].map(piece => piece.text).join("")
+  pieces[@start..@end]
+    .map(piece => if piece.text.chars.any(char => char.is_space()) { " " } else { piece.text })
+    .join("")
 }
+
+// A post as one text. The full stop ends any phrase at the title's end, and stands apart so that it
+// changes nothing on either side.
+pub fn with_title(title: Str, body: Str) -> Text { "{title} . {body}" }
 
 // The words and phrases that the text counts as using, with repeats. Blocking and counting go by
 // this.
@@ -165,7 +172,8 @@ pub fn counts_in(text: Str) -> Map<Word, Size> {
 
 // The key of a word or a phrase, from how it's written or from the key itself.
 pub fn key(spelling: Str) -> Word {
-  unicode.split_where(word_key(spelling), is_space)
+  unicode
+    .split_where(word_key(spelling), char => char.is_space())
     .filter(part => not part.is_empty())
     .flat_map(part => unicode.split_where(part, is_hyphen).map(with_one_s))
     .join(" ")
@@ -202,11 +210,11 @@ pub fn fold(text: Str) -> Text {
 // Keyboards differ over which of these they type.
 fn is_apostrophe(char: Char) -> Bool { char is '\'' | '’' | '‘' | 'ʼ' }
 
-// Whether the words on each side of this gap can be in one phrase.
+// Whether the words on each side of this gap can be in one phrase. A line break is a space.
 fn joins(gap: Str) -> Bool {
   var spaces = 0, hyphens = 0
   for char in gap.chars {
-    if is_space(char) {
+    if char.is_space() {
       spaces += 1
     } else if is_hyphen(char) {
       hyphens += 1
@@ -216,11 +224,6 @@ fn joins(gap: Str) -> Bool {
   }
 
   if spaces > 0 { hyphens == 0 } else { hyphens == 1 }
-}
-
-// Any space that doesn't break the line.
-fn is_space(char: Char) -> Bool {
-  char.is_space() and char is not ('\n'..='\r' | '\u{85}' | '\u{2028}' | '\u{2029}')
 }
 
 // The keyboard's hyphen, the typesetter's, the no-break one, and an en dash.

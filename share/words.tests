@@ -259,29 +259,24 @@ test "a phrase is two to four words in a row" {
   expect phrases_in("a {"x".repeat(101)} b").is_empty()
 }
 
-test "only spaces, or one hyphen or en dash alone, join a phrase's words" {
-  for gap in [" ", "   ", "\u{a0}", "\t", "-", "\u{2011}", "–", " \u{200b} ", "\u{ad}-\u{ad}"] {
+test "only spaces and line breaks, or one hyphen or en dash alone, join a phrase's words" {
+  for gap in [
+    " ", "   ", "\u{a0}", "\t", "-", "\u{2011}", "–", " \u{200b} ", "\u{ad}-\u{ad}", "\n", " \n ",
+    "\r", "\u{2028}",
+  ] {
     expect phrases_in("Side{gap}EFFECT") == ["side effect"]
       and key("Side{gap}EFFECT") == "side effect"
   }
 
-  for gap in [
-    "\n",
-    " \n ",
-    "\r",
-    "\u{2028}",
-    " - ",
-    "- ",
-    "--",
-    "—",
-    ", ",
-    "' ",
-    "/",
-    "_",
-    "\u{ad}",
-  ] {
+  for gap in ["-\n", "\n-", ".\n", " - ", "- ", "--", "—", ", ", "' ", "/", "_", "\u{ad}"] {
     expect phrases_in("side{gap}effect").is_empty() and key("side{gap}effect") != "side effect"
   }
+}
+
+test "a post's words and phrases are just its title's and its message's" (title: Text, body: Text) {
+  (last, first) = (each("", " side"), each("", "effect "))
+  expect used_in(with_title(title + last, first + body))
+    == used_in(title + last) + used_in(first + body)
 }
 
 const tricky_words = ["a", "Pick’s", "pick's's", "s", "ŉa", "O\u{323}", "b\u{ad}2"]

@@ -50,6 +50,7 @@ test "a blocked phrase is warned of and refused however it's joined, and its wor
       "the side effect's cause",
       "side\u{a0}effect",
       "side \u{200b}effect",
+      "side\neffect",
     ] {
       tab.paste("Your reply", body)
       expect tab.texts(css(".blocked-warning li")) == ["side effect"]
@@ -63,7 +64,7 @@ test "a blocked phrase is warned of and refused however it's joined, and its wor
       "effect side",
       "On one side, effect unknown",
       "side - effect",
-      "side\neffect",
+      "side-\neffect",
       "side's effect",
     ] {
       tab.paste("Your reply", body)

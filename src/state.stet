@@ -53,9 +53,9 @@ pub NameIndexes is store.Indexes<Text, UserName> {
 // Only the post that opens a discussion has a title.
 pub data Writing { title: Title?, body: Body }
 
-// For counting and spelling words. The line break ends any phrase. Blocking reads the title and the
-// body themselves, so that a slip here can't let a word through.
-pub fn Writing.text(self) -> Text { "{@title else ""}\n{@body}" }
+// For counting and spelling words. Blocking reads the title and the body themselves, so that a slip
+// here can't let a word through.
+pub fn Writing.text(self) -> Text { words.with_title(@title else "", @body) }
 
 pub fn Writing.shows(self) -> Bool {
   visible.shows(@body) and not (@title is some(title) and not visible.shows(title))

@@ -8,6 +8,7 @@ import widgets/dialog
 import widgets/relative_time { RelativeTime }
 import ../../share/reading { Tap }
 import ../../share/vocabulary { Vocabulary }
+import ../../share/words
 import ../../src/posts { ShownPost, Writing }
 import ./blocked_warning { BlockedWarning }
 import ./layout { Field, RoleBadge }
@@ -116,7 +117,7 @@ view MarkButton(position: Int, writing: Writing, known: Vocabulary) {
   </button>
   if @is_open {
     <WordPicker
-      text="{writing.title else ""}\n{writing.body}"
+      text={words.with_title(writing.title else "", writing.body)}
       known={known}
       on.close={@is_open = false}
     />
