@@ -247,3 +247,16 @@ test "an old explanation with a blocked phrase across a line break has to be rew
     expect ranked(study).has("side effect 2")
   })
 }
+
+test "a word that's only in an old address stays blocked, and can be unmarked" with test_tabs {
+  play(() => {
+    study = study_saved_in(files_before_addresses)
+    expect ranked(study) == ["side effect 2", "tau 1", "dose 0"]
+    expect refusal_of(study, "One dose") == refusal_for("dose")
+    expect study.ada.open_tab("/words/dose").is_visible("Used 0 times, in 0 posts")
+
+    tab = study.bola.open_tab("/my-words")
+    tab.click("Unmark dose")
+    expect not tab.texts(css(".headword")).has("dose") and study.blocked().has("dose")
+  })
+}
