@@ -128,9 +128,38 @@ fn is_space_or_line_break(char: Char) -> Bool {
 
 data PlainWord { gap_before: Text, word: Text }
 
+// The stretches between spaces and line breaks that are addresses, as they were typed.
+pub fn plain_addresses(text: Str) -> List<Text> {
+  unicode.split_where(text, is_space_or_line_break).filter(is_plain_address).map(it => Text(it))
+}
+
+fn is_plain_address(stretch: Str) -> Bool {
+  chars = visible_chars(stretch)
+  small = chars.map(char => "{char}").join("").lower_ascii()
+  var is_address = small.contains("://") or small.contains("www.")
+  for at, char in chars {
+    if char == '@'
+        and chars[..at].map(kind_of).last_where(kind => kind is not :accent) == :letter_or_digit
+        and chars.get(at + 1).map(kind_of) == :letter_or_digit {
+      is_address = true
+    }
+  }
+
+  is_address
+}
+
+// Invisible characters don't count.
+fn visible_chars(text: Str) -> List<Char> {
+  text.char_list().filter(char => not unicode.is_default_ignorable(char))
+}
+
 fn words_and_gaps(text: Str) -> List<PlainWord> {
-  // Invisible characters don't count.
-  chars = text.char_list().filter(char => not unicode.is_default_ignorable(char))
+  // An address has no words and ends a phrase, just as a full stop does.
+  chars = visible_chars(
+    unicode.split_where(text, is_space_or_line_break)
+      .map(stretch => if is_plain_address(stretch) { "." } else { Text(stretch) })
+      .join(" ")
+  )
 
   // A word is a run of letters and digits, with their accents and any apostrophes inside it.
   var found = List<PlainWord>(), gap = ""
@@ -195,13 +224,22 @@ test "any text has the words that a plain reading finds" (text: Text) { expect_p
 // One of each kind of character that the splitting tells apart.
 const tricky = ["a", "S", "1", "'", "’", "‘", "\u{301}", "\u{ad}", " ", "-"]
 
-test "so does every text of up to five tricky characters" {
-  set_time_limit(2m)
+fn expect_plain_reading_of_every_five(parts: [Str]) {
   var texts: List<Text> = [""]
   for _ in 0..5 {
-    texts = texts.flat_map(start => tricky.map(last => "{start}{last}"))
+    texts = texts.flat_map(start => parts.map(last => "{start}{last}"))
     for text in texts { expect_plain_reading(text) }
   }
+}
+
+test "so does every text of up to five tricky characters" {
+  set_time_limit(2m)
+  expect_plain_reading_of_every_five(tricky)
+}
+
+test "so does every text of up to five parts of an address" {
+  set_time_limit(2m)
+  expect_plain_reading_of_every_five(["w", "Ww", ".", ":/", "/", "@", "\u{301}", "\u{ad}", "\n"])
 }
 
 fn every_character() -> List<Char> {
@@ -218,6 +256,11 @@ fn every_character() -> List<Char> {
 test "so does every character, by itself and inside a word" {
   set_time_limit(2m)
   for char in every_character() { expect_plain_reading("{char} a{char}b") }
+}
+
+test "so does every character, on each side of an @ and before an address" {
+  set_time_limit(2m)
+  for char in every_character() { expect_plain_reading("{char}@a b@{char} c{char}www.") }
 }
 
 // Only Turkish pairs a dotless ı with I.

@@ -30,7 +30,7 @@ const spellings: List<Text> = [
   "dose\r\nscan", "well \n dose",
 ]
 
-const gaps = [" ", "-", ",\n", "\n", "-\n"]
+const gaps = [" ", "-", ",\n", "\n", "-\n", "@", " www.scan.org/dose "]
 
 fn key_of(written: Str) -> Text { plain_words(written).join(" ") }
 
