@@ -55,6 +55,12 @@ Every rule about words, here and below, holds for phrases too, except as follows
 - Words and phrases share one ranking. Every use counts, in older posts too, even inside or overlapping another.
 - A phrase's explanation follows its last word. A word or phrase that lies wholly inside a longer explained phrase shows no explanation there, though a tap still reaches it. A phrase that's only marked or blocked hides nothing, and phrases that partly overlap each show their own.
 
+### Addresses
+- An address is a whole stretch between spaces or line breaks that has "://" or "www." in it, whatever the capitals, or an "@" between two letters or digits. Invisible characters make no difference, and a letter may have accents.
+- It has no words, in old texts too. So nothing in it is marked, blocked, counted or explained, and it ends a phrase.
+- It shows whole and as typed, in excerpts and previews too.
+- A mark or a block stays even if its word is only in addresses, and so has no uses.
+
 ### Explanations
 - Only a researcher writes an explanation, and only a panel member approves it.
 - Anyone who has ever proposed an explanation of a word can't approve or send back any explanation of it, and isn't offered one to check, even after a change of role. What an earlier release saved goes by the authors that it records.
@@ -91,6 +97,7 @@ Every rule about words, here and below, holds for phrases too, except as follows
 - A member who taps a word can take in the words before or after it in that place, and sees the phrase before marking it. That takes no dragging or typing, and "Mark words" leads to the same by keyboard. A word alone still takes two taps.
 - Tapping any word of a phrase that's blocked, explained or marked by that reader shows how the phrase stands. The longest comes first, and the others and the word itself are listed under it.
 - A phrase that's marked, blocked or explained looks like one unit, and wraps on a phone. Its excerpts show it whole, and an excerpt or a preview runs on to finish an explained phrase at its edge.
+- An address takes one word's place in an excerpt or a preview, and a space parts it from the "…" at an edge.
 - Taking a mark back doesn't lift a block. Nor does removing the post, or the marker's leaving the panel.
 - Marking a word that has its own approved explanation keeps it in "My words", and doesn't block it again.
 - The ranking counts every use in every title and post, by anyone. Ties go in alphabetical order.

@@ -74,6 +74,7 @@ That leaves out the requests about accounts and people, which are only tested, a
 
 ## Limits
 - Blocking is a reminder among colleagues. It doesn't catch a misspelling, styled letters as in "𝗽𝗹𝗮𝗰𝗲𝗯𝗼", a letter from another alphabet, or a word that touches a digit as in "1️⃣placebo".
+- A web or email address runs from one space or line break to the next, so a word that touches one gets past its block, as in "placebo:https://example.org". So does one that only looks like part of an address, as in "placebo@home".
 - A line break counts as a space, so two lines of a list can make a phrase. With "side effect" blocked, a line that ends in "side" can't be followed by one that starts with "effect".
 - The server keeps an index of every phrase in every post in memory, and builds it at each start. With 2,000 of the longest posts, it took 280 MB and 3 s to start, or 680 MB and 7 s if every word was one character and hardly any phrase was repeated. Before phrases, those were 60 MB and 1 s, and 90 MB and 2 s.
 - A name isn't refused for only looking like another, as with a letter from another alphabet.

@@ -6,8 +6,8 @@ import unicode
 // words' keys with a space between each two. Only this module should make one.
 pub type Word = Text
 
-// A stretch of text as it was written. It's a word, or else what lies between two words.
-pub data Piece { text: Text, word: Word? }
+// A stretch of text as it was written. It's a word, an address, or what lies between two of those.
+pub data Piece { text: Text, word: Word?, is_address: Bool = false }
 
 // A word or a phrase at one place in a text, which is the pieces from `start` up to `end`.
 pub data Span { word: Word, start: Int, end: Int }
@@ -21,19 +21,57 @@ const longest_word = 100
 // The pieces have all of the text, in order.
 pub fn split(text: Str) -> List<Piece> {
   chars = text.char_list()
-  var pieces = List<Piece>(), start = 0
+  var pieces = List<Piece>(), done = 0, start = 0
+  while start < chars.size {
+    end = start + (chars[start..].find_where(char => char.is_space()) else chars.size - start)
+    if is_address(chars[start..end]) {
+      add_words_and_gaps(edit pieces, chars[done..start])
+      pieces.push(Piece { text: text_of(chars[start..end]), word: none, is_address: true })
+      done = end
+    }
+
+    start = end + 1
+  }
+
+  add_words_and_gaps(edit pieces, chars[done..])
+  pieces
+}
+
+// Whether all that lies between two spaces is a web or email address.
+fn is_address(stretch: [Char]) -> Bool {
+  if not stretch.any(char => char is '/' | '.' | '@') { return false }  // Most are settled here.
+  visible = stretch.filter(char => not unicode.is_default_ignorable(char))
+  small = text_of(visible).lower_ascii()
+  if small.contains("://") or small.contains("www.") { return true }
+
+  // A letter may have accents after it.
+  var is_after_letter = false, is_after_letter_and_at = false
+  for char in visible {
+    if is_after_letter_and_at and starts_word(char) { return true }
+    is_after_letter_and_at = is_after_letter and char == '@'
+    is_after_letter = if is_after_letter { continues_word(char) } else { starts_word(char) }
+  }
+
+  false
+}
+
+fn text_of(chars: [Char]) -> Text {
+  var text = ""
+  for char in chars { text.push_char(char) }
+  text
+}
+
+fn add_words_and_gaps(edit pieces: List<Piece>, chars: [Char]) {
+  var start = 0
   while start < chars.size {
     is_word = starts_word(chars[start])
     end = if is_word { end_of_word(chars, start) } else { end_of_gap(chars, start) }
-    var written = ""
-    for char in chars[start..end] { written.push_char(char) }
+    written = text_of(chars[start..end])
     word = if is_word { word_key(written) } else { "" }
     is_markable = is_word and plain(word).char_count() <= longest_word
     pieces.push(Piece { text: written, word: if is_markable { word } else { none } })
     start = end
   }
-
-  pieces
 }
 
 // The word or phrase that these pieces make, if they make one.

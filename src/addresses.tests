@@ -5,7 +5,6 @@ import ./explanations { proposing }
 import ./main { play }
 import ./phrases { plan_of }
 import ./possessives { ranked, refusal_for, refusal_of }
-import ./posts
 import ./reviews { approving, explain }
 import ./marks
 

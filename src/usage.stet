@@ -72,7 +72,7 @@ fn around(explained: Explanations, word: Word, text: Str) -> Text? {
   )
 }
 
-// About the first 24 words. None is cut in two, which could turn it into another word.
+// About the first 24 words or addresses. None is cut in two, which could turn it into another word.
 pub fn first_words(explained: Explanations, text: Str) -> Text {
   pieces = words.split(text)
   stretch(explained, pieces, 0, min(pieces.size, 47))
@@ -84,7 +84,11 @@ fn stretch(explained: Explanations, pieces: [Piece], from: Int, to: Int) -> Text
   start = explained_across(explained, pieces, from).map(span => span.start).min() else from
   end = explained_across(explained, pieces, to).map(span => span.end).max() else to
   middle = pieces[start..end].map(piece => piece.text).join("")
-  "{if start > 0 { "…" } else { "" }}{middle}{if end < pieces.size { "…" } else { "" }}"
+
+  // Dots that touched an address would be copied with it.
+  before = if start == 0 { "" } else if pieces[start].is_address { "… " } else { "…" }
+  after = if end == pieces.size { "" } else if pieces[end - 1].is_address { " …" } else { "…" }
+  "{before}{middle}{after}"
 }
 
 fn explained_across(explained: Explanations, pieces: [Piece], cut: Int) -> List<Span> {
