@@ -260,3 +260,15 @@ test "a word that's only in an old address stays blocked, and can be unmarked" w
     expect not tab.texts(css(".headword")).has("dose") and study.blocked().has("dose")
   })
 }
+
+test "overrides that were saved before have no effect" with test_tabs {
+  play(() => {
+    tab = study_saved_in(files_before_addresses).bola.open_tab("/discussions/2")
+    expect tab.texts(css("h1, .post strong, .body"))
+      == ["Scans", "isib", "The amyloid (a protein) scan takes 10 minutes, not 25."]
+    for path in ["/words", "/my-words"] {
+      tab.visit(path)
+      expect tab.texts(css(".headword")).first() == "amyloid"
+    }
+  })
+}
