@@ -1,13 +1,16 @@
 // Nothing that one person writes changes the order of another's words.
 import test_tabs { BrowserTab, css }
-import server/scenarios
-import ./account { renaming }
+import unicode
+import server/scenarios { wait }
+import ./account { renaming, signed_in }
 import ./discussions { starting }
+import ./explanations { proposing }
 import ./main { play }
 import ./marks { Study }
 import ./phrases { plan_of }
+import ./possessives { refusal_of }
 import ./posts
-import ./reviews { explain }
+import ./reviews { approving, explain }
 
 with scenarios, test_tabs
 
@@ -62,5 +65,117 @@ test "an override doesn't disguise a name or a blocked word" {
     study.ada.send(Server.posts.reply(1, "Take the \u{202e}obecalp"))
     tab = study.bola.open_tab("/discussions/1")
     expect tab.texts(css("#post-2 :is(strong, .body)")) == ["isib", "Take the obecalp"]
+  })
+}
+
+// ## Whatever is written, and wherever it shows
+
+fn characters_with(property: Str) -> List<Char> {
+  var found = List<Char>()
+  for range in (unicode.property_ranges(property) else never).chunks(2) {
+    for code in range[0]..=range[1] { found.push(Char.of(code) else never) }
+  }
+
+  found
+}
+
+// The text with one of `marks` before each of its characters, and at its end.
+fn laced(text: Str, marks: [Char]) -> Text {
+  if marks.is_empty() { return text }
+  var written = ""
+  for at, char in text.char_list() { written.add("{marks[at % marks.size]}{char}") }
+  "{written}{marks[0]}"
+}
+
+// All that each role can read outside a text box, if everything that's written has these in it.
+fn all_that_shows(marks: [Char]) -> List<Text> {
+  var shown = List<Text>()
+  play(() => {
+    study = plan_of(laced("The cohort has a side effect of tau.", marks))
+    coordinator = signed_in("admin")
+    _ = study.ada.send(starting(laced("Cohort news", marks), laced("More amyloid.", marks)))
+    _ = study.ada.send(renaming("ada", laced("Ada Obi", marks)))
+    _ = study.bola.send(renaming("bola", laced("Zainab Ali", marks)))
+
+    (group, sticky) = (laced("a group ", marks), laced("sticky in the cohort", marks))
+    for word in ["cohort", "amyloid"] { explain(study, word, group) }
+    for word in ["side effect", "tau"] { study.block(word) }
+    for word in ["amyloid", "tau"] {
+      _ = study.ada.send(proposing(word, sticky, was: if word == "tau" { none } else { group }))
+    }
+
+    study.bola.send(Server.marks.add("news"))
+    shown.push(refusal_of(study, "A side effect") else never)
+
+    for (reader, own_paths) in [
+      (study.bola, ["/to-check", "/my-words"]),
+      (study.ada, ["/to-explain", "/account"]),
+      (coordinator, ["/people", "/words/side%20effect"]),
+    ] {
+      tab = reader.open_tab("/")
+      for path in own_paths[..] + ["/", "/discussions/2", "/words", "/words/cohort", "/words/tau"] {
+        tab.visit(path)
+        shown.push(read_off(tab))
+      }
+
+      tab.visit("/discussions/1")
+      for word in [".word.explained", ".phrase > :first-child"] {
+        tab.click(css(".body {word}"))
+        shown.push(read_off(tab))
+        tab.click("Close")
+      }
+    }
+
+    members_tab = study.bola.open_tab("/discussions/2")
+    members_tab.click("Mark words in post 1")
+    shown.push(read_off(members_tab))
+
+    // A warning, a colleague's wording that clashes with a draft, and the question before a
+    // withdrawal.
+    tab = coordinator.open_tab("/words/tau")
+    tab.paste("Your explanation", laced("a side effect", marks))
+    shown.push(read_off(tab))
+    tab.type("Your explanation", "Mine")
+    _ = study.ada.send(proposing("tau", group, was: sticky))
+    wait(5s)
+    tab.click("Send to the panel")
+    shown.push(read_off(tab))
+    tab.click("Withdraw")
+    shown.push(read_off(tab))
+  })
+
+  shown
+}
+
+fn read_off(tab: BrowserTab) -> Text { "{tab.title()}: {tab.texts(css("body"))[0]}" }
+
+test "every screen shows just the same, whatever direction characters are in what's written" {
+  set_time_limit(3m)
+  (clean, marked) = (all_that_shows([]), all_that_shows(characters_with("Bidi_Control")))
+  for i, screen in clean { expect marked[i] == screen }
+}
+
+test "no character in an explanation changes the order of a post in English or in Arabic" {
+  set_time_limit(2m)
+  odd = ["Bidi_Control", "Cc", "White_Space"].flat_map(it => characters_with(it))
+    + ['(', ')', '1', '١']
+  play(() => {
+    var lines = List<Text>()
+    for i in 0..odd.size {
+      lines.push("In w{i} 10, 25 and 40.")
+      lines.push("هذا بيت{i} كبير جدا")
+    }
+
+    study = plan_of(lines.join("\n"))
+    tab = study.bola.open_tab("/discussions/1")
+    before = as_laid_out(tab, ".body .word")
+    expect before.starts_with("In w0 10 25 and 40 جدا كبير بيت0 هذا")
+    tab.close()
+    for i, char in odd {
+      explain(study, "w{i}", "a{char}جماعة")
+      explain(study, "بيت{i}", "a{char}b")
+    }
+
+    expect as_laid_out(study.bola.open_tab("/discussions/1"), ".body .word") == before
   })
 }
