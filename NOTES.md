@@ -74,6 +74,11 @@ Every rule about words, here and below, holds for phrases too, except as follows
 - Nobody posts from someone else's account, or changes someone else's words.
 - A removed post stays removed.
 
+### Direction of writing
+- Nothing that one person writes changes the order of another's words. No explanation or name changes the order of the text around it.
+- Invisible characters that set the direction of writing have no effect on how a name, title, message, explanation or listed word shows, in old ones too. They aren't refused, and a text box may still obey them.
+- Arabic letters still read from right to left.
+
 ### Taking part
 - Only a coordinator is shown or sent when someone last took part, or whether they're "Quiet".
 - Nothing that one person does changes another's time.
@@ -122,4 +127,6 @@ Every rule about words, here and below, holds for phrases too, except as follows
 - People can change their own name, and their old posts then show the new one. The name that they gave up is then free, as is a withdrawn invitation's.
 - A coordinator whom the server's settings add is named "Study coordinator", or if that's taken, "Study coordinator 2" and so on.
 - Control characters and the blank Braille cell don't count as writing, any more than spaces do. An old post's invisible title or message has to be replaced when it's edited.
+- An explanation's text box opens without any direction characters that it was saved with.
+- Beside a word, an explanation is on one line, and any of the control characters U+001C to U+001F in it shows as "�". So does one in a name that's in a sentence.
 - A title has up to 120 characters, a post 5,000 and an explanation 200.

@@ -77,6 +77,7 @@ That leaves out the requests about accounts and people, which are only tested, a
 - A web or email address runs from one space or line break to the next, so a word that touches one gets past its block, as in "placebo:https://example.org". So does one that only looks like part of an address, as in "placebo@home".
 - A line break counts as a space, so two lines of a list can make a phrase. With "side effect" blocked, a line that ends in "side" can't be followed by one that starts with "effect".
 - The server keeps an index of every phrase in every post in memory, and builds it at each start. With 2,000 of the longest posts, it took 280 MB and 3 s to start, or 680 MB and 7 s if every word was one character and hardly any phrase was repeated. Before phrases, those were 60 MB and 1 s, and 90 MB and 2 s.
+- Text boxes still obey invisible direction characters. So do Stet's notices that quote your own typing back to you, as when you've changed a post or your name in another tab.
 - A name isn't refused for only looking like another, as with a letter from another alphabet.
 - A word with "ŉ" that was blocked before saved/0002 isn't migrated. It stays in the ranking, but stops no post, and can't be explained or unmarked.
 

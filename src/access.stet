@@ -1,6 +1,7 @@
 // Who may see and do what. Queries and mutations ask here, and don't test the user themselves.
 import calls
 import server/backend { User }
+import ../share/direction
 import ../share/roles { Role }
 import ../share/words { Word }
 import ./state { Post, State }
@@ -40,7 +41,10 @@ pub fn own_marks(db: State, user: User) -> Map<Word, Text> {
 
   var spellings = Map<Word, Text>()
   if role_of(user) is not :panel { return spellings }
-  for word, mark in db.marks_by(PanelMember { id: user.id }) { spellings[word] = mark.spelling }
+  for word, mark in db.marks_by(PanelMember { id: user.id }) {
+    spellings[word] = direction.removed(mark.spelling)
+  }
+
   spellings
 }
 

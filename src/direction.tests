@@ -8,7 +8,7 @@ import ./explanations { proposing }
 import ./main { play }
 import ./marks { Study }
 import ./phrases { plan_of }
-import ./possessives { refusal_of }
+import ./possessives { refusal_for, refusal_of }
 import ./posts
 import ./reviews { approving, explain }
 
@@ -79,33 +79,38 @@ fn characters_with(property: Str) -> List<Char> {
   found
 }
 
-// The text with one of `marks` before each of its characters, and at its end.
-fn laced(text: Str, marks: [Char]) -> Text {
-  if marks.is_empty() { return text }
+// The text with a direction character before each of its own, and one at its end.
+fn laced(text: Str) -> Text {
+  marks = characters_with("Bidi_Control")
   var written = ""
   for at, char in text.char_list() { written.add("{marks[at % marks.size]}{char}") }
-  "{written}{marks[0]}"
+  "{written}\u{202e}"
 }
 
-// All that each role can read outside a text box, if everything that's written has these in it.
-fn all_that_shows(marks: [Char]) -> List<Text> {
-  var shown = List<Text>()
+fn expect_no_direction_characters(shown: Str) {
+  expect not shown.is_blank()
+  for mark in characters_with("Bidi_Control") { expect not shown.contains("{mark}") }
+}
+
+// That's all that can be read outside a text box.
+fn expect_clean(tab: BrowserTab) {
+  for shown in [tab.title(), tab.texts(css("body"))[0]] { expect_no_direction_characters(shown) }
+}
+
+test "no screen has a direction character, though all that's written is full of them" {
+  set_time_limit(2m)
   play(() => {
-    study = plan_of(laced("The cohort has a side effect of tau.", marks))
-    coordinator = signed_in("admin")
-    _ = study.ada.send(starting(laced("Cohort news", marks), laced("More amyloid.", marks)))
-    _ = study.ada.send(renaming("ada", laced("Ada Obi", marks)))
-    _ = study.bola.send(renaming("bola", laced("Zainab Ali", marks)))
-
-    (group, sticky) = (laced("a group ", marks), laced("sticky in the cohort", marks))
-    for word in ["cohort", "amyloid"] { explain(study, word, group) }
+    (study, coordinator) =
+      (plan_of(laced("The cohort has a side effect of tau.")), signed_in("admin"))
+    _ = study.ada.send(starting(laced("Cohort news"), laced("More amyloid.")))
+    _ = study.ada.send(renaming("ada", laced("Ada Obi")))
+    _ = study.bola.send(renaming("bola", laced("Zainab Ali")))
+    for word in ["cohort", "amyloid"] { explain(study, word, laced("a group")) }
     for word in ["side effect", "tau"] { study.block(word) }
-    for word in ["amyloid", "tau"] {
-      _ = study.ada.send(proposing(word, sticky, was: if word == "tau" { none } else { group }))
-    }
-
+    _ = study.ada.send(proposing("amyloid", laced("in the cohort"), was: "a group"))
+    _ = study.ada.send(proposing("tau", laced("sticky")))
     study.bola.send(Server.marks.add("news"))
-    shown.push(refusal_of(study, "A side effect") else never)
+    expect refusal_of(study, "A side effect") == refusal_for("side effect")
 
     for (reader, own_paths) in [
       (study.bola, ["/to-check", "/my-words"]),
@@ -115,44 +120,55 @@ fn all_that_shows(marks: [Char]) -> List<Text> {
       tab = reader.open_tab("/")
       for path in own_paths[..] + ["/", "/discussions/2", "/words", "/words/cohort", "/words/tau"] {
         tab.visit(path)
-        shown.push(read_off(tab))
+        expect_clean(tab)
       }
 
       tab.visit("/discussions/1")
       for word in [".word.explained", ".phrase > :first-child"] {
         tab.click(css(".body {word}"))
-        shown.push(read_off(tab))
+        expect_clean(tab)
         tab.click("Close")
       }
     }
 
     members_tab = study.bola.open_tab("/discussions/2")
     members_tab.click("Mark words in post 1")
-    shown.push(read_off(members_tab))
+    expect_clean(members_tab)
+
+    tab = coordinator.open_tab("/people")
+    expect tab.texts(css(".people .avatar")) == ["Sc", "AO", "d", "ZA"]
 
     // A warning, a colleague's wording that clashes with a draft, and the question before a
     // withdrawal.
-    tab = coordinator.open_tab("/words/tau")
-    tab.paste("Your explanation", laced("a side effect", marks))
-    shown.push(read_off(tab))
+    tab.visit("/words/tau")
+    tab.paste("Your explanation", laced(" side effect"))
+    expect tab.texts(css(".blocked-warning li")) == ["side effect"]
+    expect_clean(tab)
     tab.type("Your explanation", "Mine")
-    _ = study.ada.send(proposing("tau", group, was: sticky))
+    _ = study.ada.send(proposing("tau", laced("tangled"), was: "sticky"))
     wait(5s)
     tab.click("Send to the panel")
-    shown.push(read_off(tab))
+    expect tab.has_text(css("form"), "This changed to “tangled” while you were editing.")
     tab.click("Withdraw")
-    shown.push(read_off(tab))
+    expect_clean(tab)
   })
-
-  shown
 }
 
-fn read_off(tab: BrowserTab) -> Text { "{tab.title()}: {tab.texts(css("body"))[0]}" }
+test "a researcher sends a wording with an override in it, and then another" {
+  play(() => {
+    study = plan_of("The cohort.")
+    study.block("cohort")
+    tab = study.ada.open_tab("/words/cohort")
+    for wording in ["a group\u{202e}", "\u{202e}everyone"] {
+      tab.type("Your explanation", wording)
+      tab.click("Send to the panel")
+      expect study.bola.send(Server.reviews.waiting()).map(it => it.review.text) == [wording]
+    }
 
-test "every screen shows just the same, whatever direction characters are in what's written" {
-  set_time_limit(3m)
-  (clean, marked) = (all_that_shows([]), all_that_shows(characters_with("Bidi_Control")))
-  for i, screen in clean { expect marked[i] == screen }
+    members_tab = study.bola.open_tab("/to-check")
+    members_tab.click("That's clear, approve it: cohort")
+    expect study.ada.open_tab("/").texts(css(".first-words")) == ["The cohort (everyone)."]
+  })
 }
 
 test "no character in an explanation changes the order of a post in English or in Arabic" {

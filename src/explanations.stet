@@ -1,6 +1,7 @@
 // Writing an explanation, which researchers do. reviews.stet has the panel's side.
 import calls { Edit, Seen }
 import server/backend { Now, User }
+import ../share/direction
 import ../share/progress { Progress }
 import ../share/words { Word }
 import ./access
@@ -10,9 +11,14 @@ import ./visible
 
 pub type Wording = state.Wording
 
-// What a researcher goes on from, if they write about this word again.
-pub fn latest_wording(db: State, word: Word) -> Wording? {
+fn latest_wording(db: State, word: Word) -> Wording? {
   db.proposals.get(word)?.text else db.explanations.get(word)?.text
+}
+
+// What a researcher goes on from, if they write about this word again. Their form quotes it outside
+// its text box if a colleague changes it, so it can't have direction characters.
+pub fn wording_to_edit(db: State, word: Word) -> Wording? {
+  Wording.of(direction.removed(try latest_wording(db, word)))
 }
 
 pub fn progress_of(db: State, word: Word) -> Progress {
@@ -36,7 +42,7 @@ export mutation propose(
   change: Edit<Wording?>,
 ) -> Wording? {
   spec key = words.key(written)
-  claim if change.over(latest_wording(old db, key)) returns some(text) {
+  claim if change.over(wording_to_edit(old db, key)) returns some(text) {
     succeeds
       == (not access.is_on_panel(user)
         and (old db).terms.row(key) is not none
@@ -46,7 +52,7 @@ export mutation propose(
   }
 
   claim if succeeds {
-    change.over(latest_wording(old db, key)) returns some(text)
+    change.over(wording_to_edit(old db, key)) returns some(text)
       and db.proposals.row(key) is some(saved)
       and (saved.text == text and saved.concern is none)
       and db.proposals.differs_only_at((old db).proposals, key)
@@ -57,7 +63,7 @@ export mutation propose(
   researcher = access.as_researcher(user)
   word = access.term(db, user, written)
   text =
-    change.over(latest_wording(db, word)) else fail calls.invalid("Write an explanation first.")
+    change.over(wording_to_edit(db, word)) else fail calls.invalid("Write an explanation first.")
   visible.check(text, "Explain it in up to 200 characters.")
   if db.explanations.get(word) is some(approved) and as_read(approved.text) == as_read(text) {
     fail calls.invalid("That's already the approved explanation.")
@@ -76,7 +82,7 @@ export mutation propose(
   proposal = Proposal { text, author_id }
   if db.proposals.get(word) != proposal { db.record_change(user.id, now) }
   db.proposals.put(word, proposal)
-  text
+  wording_to_edit(db, word)
 }
 
 // The word goes back to its approved explanation, or to having none.

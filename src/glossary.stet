@@ -1,6 +1,7 @@
 // The words that have been blocked, as everyone sees them.
 import server/backend { User }
 import ../share/concerns { Concern }
+import ../share/direction
 import ../share/progress { Progress }
 import ../share/vocabulary { Entry, Vocabulary }
 import ../share/words { Word }
@@ -39,7 +40,10 @@ export query for_reader(user: User, db: State) -> Vocabulary {
 fn entries(db: State) -> Map<Word, Entry> {
   var found = Map<Word, Entry>()
   for word, term in db.terms.all().to_map() {
-    found[word] = Entry { spelling: term.spelling, explanation: db.explanations.get(word)?.text }
+    found[word] = Entry {
+      spelling: direction.removed(term.spelling),
+      explanation: db.explanations.get(word)?.text,
+    }
   }
 
   found
@@ -76,7 +80,7 @@ export query details(user: User, db: State, written: Text) -> Details {
   Details {
     word,
     progress: explanations.progress_of(db, word),
-    latest_wording: explanations.latest_wording(db, word),
+    latest_wording: explanations.wording_to_edit(db, word),
     proposed: proposal?.text,
     author: author_id.map(id => db.name_of(id)),
     concern: proposal?.concern,

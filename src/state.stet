@@ -9,6 +9,7 @@ import server/members
 import server/saved_state
 import server/store
 import ../share/concerns { Concern }
+import ../share/direction
 import ../share/roles { Role }
 import ../share/words { Word }
 import ./access { PanelMember }
@@ -181,7 +182,7 @@ pub const store_options: saved_state.Options = saved_state.Options {
   },
 }
 
-pub fn State.name_of(self, user_id: Str) -> Text { @names.get(user_id) else "" }
+pub fn State.name_of(self, user_id: Str) -> Text { direction.removed(@names.get(user_id) else "") }
 
 pub fn State.is_blocked(self, word: Word) -> Bool {
   // The rules and the code both call this, so only this claim would notice a mistake in it.
@@ -203,7 +204,9 @@ pub fn State.remember_proposer(edit self, user_id: Text, word: Word) {
   @proposers.put((word, user_id), ())
 }
 
-pub fn State.spelling_of(self, word: Word) -> Text { @terms.get(word)?.spelling else word }
+pub fn State.spelling_of(self, word: Word) -> Text {
+  direction.removed(@terms.get(word)?.spelling else word)
+}
 
 // In every title and post that hasn't been removed.
 pub fn State.uses_of(self, word: Word) -> Size {

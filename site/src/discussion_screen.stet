@@ -2,6 +2,7 @@
 import drafts
 import editing { Draft }
 import icons { Icon }
+import ../../share/direction
 import ../../share/reading { Tap }
 import ../../share/vocabulary { Vocabulary }
 import ../../src/glossary
@@ -19,7 +20,7 @@ view Discussion(id: Int) at "/discussions/{id}" in Shell {
   live title = @all_posts.first()?.writing?.title
   var picked: Tap? = none
 
-  <title>{@title else untitled}</title>
+  <title>{direction.removed(@title else untitled)}</title>
   <div class="stack opening">
     <a class="back" href="/"><Icon name={icons.arrow_left}/>"All discussions"</a>
     <h1>

@@ -3,14 +3,15 @@ import calls
 import drafts
 import editing { Draft }
 import icons { Icon }
-import unicode
 import widgets/dialog
 import widgets/toasts
+import ../../share/direction
 import ../../share/vocabulary { Vocabulary }
 import ../../share/words
 import ../../src/explanations { Wording }
 import ../../src/glossary { Details }
 import ./blocked_warning { BlockedWarning }
+import ./prose { Gloss, Name }
 
 pub view ExplanationForm(details: Details, known: Vocabulary) {
   var draft = Draft.of(details.latest_wording)
@@ -51,7 +52,7 @@ pub view ExplanationForm(details: Details, known: Vocabulary) {
         <span class="muted">"Once it's approved, readers will see: "</span>
         <span class="word explained">{known.spelling_of(details.word)}</span>
         " "
-        <span class="gloss">"({unicode.trim(@typed)})"</span>
+        <Gloss explanation={@typed}/>
       </p>
     }
     <drafts.Autosave name="explanation"/>
@@ -71,8 +72,11 @@ view WithdrawButton(word: Text, text: Wording) {
   <button
     type="button"
     on.click={
-      is_sure =
-        await dialog.confirm("Withdraw this explanation?", detail: text, accept: "Withdraw it")
+      is_sure = await dialog.confirm(
+        "Withdraw this explanation?",
+        detail: direction.removed(text),
+        accept: "Withdraw it",
+      )
       if is_sure { await Server.explanations.withdraw(word, @decision.seen) }
     }
   >
@@ -89,16 +93,17 @@ view Standing(details: Details) {
       "One short sentence is best, since it will appear in the middle of posts."
     </p>
     :with_panel => <p class="muted">
-      "{@author} wrote this, and it's waiting for a panel member to check it."
+      <Name name={@author}/> " wrote this, and it's waiting for a panel member to check it."
     </p>
     :sent_back => <p class="alert warning">
       "A panel member sent this back: “{details.concern?.label else ""}.”"
     </p>
     :has_blocked_word => <p class="muted">
-      "Since {@author} wrote this, the panel has blocked a word or phrase in it."
+      "Since " <Name name={@author}/> " wrote this, the panel has blocked a word or phrase in it."
     </p>
     :approved => <p class="muted">
-      "{@author} wrote this. If you change it, the approved wording stays until the panel approves yours."
+      <Name name={@author}/>
+      " wrote this. If you change it, the approved wording stays until the panel approves yours."
     </p>
   }
 }

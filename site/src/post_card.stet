@@ -6,6 +6,7 @@ import editing { Draft }
 import icons { Icon }
 import widgets/dialog
 import widgets/relative_time { RelativeTime }
+import ../../share/direction
 import ../../share/reading { Tap }
 import ../../share/vocabulary { Vocabulary }
 import ../../share/words
@@ -117,7 +118,7 @@ view MarkButton(position: Int, writing: Writing, known: Vocabulary) {
   </button>
   if @is_open {
     <WordPicker
-      text={words.with_title(writing.title else "", writing.body)}
+      text={direction.removed(words.with_title(writing.title else "", writing.body))}
       known={known}
       on.close={@is_open = false}
     />

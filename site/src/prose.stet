@@ -1,11 +1,11 @@
 // Draws what someone wrote, with each approved explanation beside its word or phrase. Every screen
 // shows people's writing through one of these views.
-import unicode
+import ../../share/direction
 import ../../share/reading { Look, Place, Tap }
 import ../../share/vocabulary { Vocabulary }
 
 pub view Prose(text: Str, known: Vocabulary) {
-  live stretches = reading.stretches(text, known)
+  live stretches = reading.stretches(direction.removed(text), known)
 
   for stretch in @stretches {
     <Unit look={stretch.look}>
@@ -23,13 +23,18 @@ pub view Prose(text: Str, known: Vocabulary) {
 // For a post, whose words can be tapped. The words aren't buttons, since a screen reader would then
 // stop at each. WordPicker serves the keyboard.
 pub view TappableProse(text: Str, known: Vocabulary, on.pick: Tap) {
-  live stretches = reading.stretches(text, known)
+  live shown = direction.removed(text)
+  live stretches = reading.stretches(@shown, known)
 
   for stretch in @stretches {
     <Unit look={stretch.look}>
       for place in stretch.places {
         if place.piece.word is not none and (known.is_on_panel or not place.spans.is_empty()) {
-          <span class="tappable" role="presentation" on.click={on.pick(Tap { text, at: place.at })}>
+          <span
+            class="tappable"
+            role="presentation"
+            on.click={on.pick(Tap { text: @shown, at: place.at })}
+          >
             <KnownPiece place={place} known={known}/>
           </span>
         } else if place.spans.is_empty() {
@@ -70,9 +75,16 @@ view KnownPiece(place: Place, known: Vocabulary) {
     </span>
     if place.gloss(known) is some(explanation) {
       " "
-      <span class="gloss">"({unicode.trim(explanation)})"</span>
+      <Gloss explanation={explanation}/>
     }
   } else {
     <span class="join">{place.piece.text}</span>
   }
 }
+
+pub view Gloss(explanation: Str) {
+  <bdi dir="ltr" class="gloss">"({direction.for_inserting(explanation)})"</bdi>
+}
+
+// Someone's name in the middle of a sentence.
+pub view Name(name: Str) { <bdi dir="ltr">{direction.for_inserting(name)}</bdi> }

@@ -1,15 +1,15 @@
 // Where the panel checks the researchers' explanations.
 import calls
 import icons { Icon }
-import unicode
 import widgets/toasts
 import ../../share/concerns { Concern }
+import ../../share/direction
 import ../../share/vocabulary { Vocabulary }
 import ../../share/words
 import ../../src/glossary
 import ../../src/reviews { Waiting }
 import ./layout { Empty, Shell }
-import ./prose { Prose }
+import ./prose { Name, Prose }
 import ./word_parts { Quotation }
 
 view Reviews() at "/to-check" in Shell {
@@ -41,12 +41,12 @@ view ReviewCard(item: Waiting, known: Vocabulary) {
     <h2>{item.spelling}</h2>
     if item.excerpt is some(excerpt) { <Quotation excerpt={excerpt} known={known}/> }
     <div class="proposed">
-      <h3 class="eyebrow">"{item.author} explains"</h3>
+      <h3 class="eyebrow"><Name name={item.author}/> " explains"</h3>
       <p class="meaning"><Prose text={item.review.text} known={known}/></p>
     </div>
     if item.replaces is some(current) {
       <p class="muted replaces">
-        "It would replace: “" <Prose text={unicode.trim(current)} known={known}/> "”"
+        "It would replace: “" <Prose text={direction.for_inserting(current)} known={known}/> "”"
       </p>
     }
     if @is_unclear {

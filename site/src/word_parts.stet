@@ -2,7 +2,7 @@
 import ../../share/progress { Progress }
 import ../../share/vocabulary { Vocabulary }
 import ../../src/usage { Excerpt }
-import ./prose { Prose }
+import ./prose { Name, Prose }
 
 pub view ProgressBadge(progress: Progress) {
   <span
@@ -18,7 +18,7 @@ pub view Quotation(excerpt: Excerpt, known: Vocabulary) {
   <blockquote class="excerpt">
     <p><Prose text={excerpt.text} known={known}/></p>
     <a href="/discussions/{excerpt.discussion}#post-{excerpt.position}">
-      "From {excerpt.author}'s post"
+      "From " <Name name={excerpt.author}/> "'s post"
     </a>
   </blockquote>
 }
