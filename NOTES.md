@@ -68,6 +68,7 @@ Every rule about words, here and below, holds for phrases too, except as follows
 - Only a word that has been blocked can be explained.
 - Only a panel member sends an explanation back. Only a researcher sends it again or withdraws it.
 - What's approved is exactly the text that the panel member read.
+- For two seconds after "To check" or "My words" changes, for whatever reason, no tap there approves or unmarks anything. A button that isn't ready looks so.
 - An approved explanation appears beside its word everywhere, in old posts too, except inside another that's being shown that way, or in a place that holds only plain text. One that isn't approved never does.
 
 ### Posts
@@ -109,6 +110,7 @@ Every rule about words, here and below, holds for phrases too, except as follows
 - In any alphabetical list of words or people, an accented or hooked letter goes with its plain one. Phrases go word by word, so "side effect" comes before "sideline".
 - A word has one proposed explanation at a time, which any researcher may rewrite or withdraw. It's credited to whoever last changed how it reads, but sending a colleague's wording again still counts as proposing it.
 - An explanation is sent back with one of a few set reasons, since a note could give its writer away. It can't be approved until a researcher sends it again.
+- "To check" and "My words" are ready as soon as they open. They wait two seconds when any word is blocked or explained, too, since that can move a row, and "To check" waits when a card's "Not clear yet" form opens or closes. That button waits along with the one that approves.
 - A new wording for an explained word needs approval too, and the old one stays until then.
 - An approved explanation stays when one of its words is blocked later, and researchers are asked to reword it.
 - The places that hold only plain text, and so show no explanation, are the browser tab's title, a text box, a word's own button or heading, and the question before a withdrawal.

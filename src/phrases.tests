@@ -2,7 +2,7 @@
 import calls { Seen }
 import tasks
 import test_tabs { BrowserTab, css }
-import server/scenarios { TestClient, kill, start }
+import server/scenarios { TestClient, kill, start, wait }
 import ./account { signed_in }
 import ./discussions { starting }
 import ./explanations { proposing }
@@ -314,7 +314,11 @@ test "every list has phrases word by word, and finds one however it's joined" wi
     for written in ordered { _ = study.ada.send(proposing(written, "Plain.")) }
     tab = study.bola.open_tab("/to-check")
     expect tab.texts(css(".review h2")) == ordered
-    for written in ordered { tab.click("That's clear, approve it: {written}") }
+    for written in ordered {
+      tab.click("That's clear, approve it: {written}")
+      wait(2s)
+    }
+
     for path in ["/my-words", "/words"] {
       tab.visit(path)
       expect tab.texts(css(".headword")) == ordered

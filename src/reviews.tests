@@ -293,6 +293,7 @@ test "a panel member approves one explanation and sends another back" with test_
 
     tab.click("That's clear, approve it: placebo")
     expect tab.texts(css(".review h2")) == ["MRI"] and tab.texts(css("nav .count")) == ["1"]
+    wait(2s)
     tab.click("Not clear yet: MRI")
     tab.click("It's too long")
     tab.click("Send it back")

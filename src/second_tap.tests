@@ -41,11 +41,23 @@ fn tap_at(phone: BrowserTab, box: BoundingBox) {
   phone.finger_up()
 }
 
+// Unlike `becomes_true`, this stops within a few milliseconds of the change.
+fn wait_until(condition: fn() -> Bool) {
+  for _ in 0..500 {
+    if condition() { return }
+    wait(10ms)
+  }
+
+  expect condition()
+}
+
 fn tap_three_times(phone: BrowserTab, target: Str) {
   spot = phone.bounding_box(target)
-  tap_at(phone, spot)
-  for pause in [550ms, 1s] {
-    wait(pause)
+  first = Clock.now()
+
+  // A step can take time by itself, and Stet drops a tap within half a second.
+  for after in [0s, 550ms, 1550ms] {
+    wait(max(0s, first + after - Clock.now()))
     tap_at(phone, spot)
   }
 
@@ -81,7 +93,7 @@ test "a tap doesn't approve what another member's approval has just moved there"
     phone = on_a_phone(study.bola, "/to-check")
     spot = phone.bounding_box("That's clear, approve it: amyloid")
     study.dayo.send(approving("amyloid", goo))
-    expect becomes_true(5s, () => phone.texts(css(".review h2")) == ["tau"])
+    wait_until(() => phone.texts(css(".review h2")) == ["tau"])
     expect phone.bounding_box("That's clear, approve it: tau") == spot
     wait(500ms)
     tap_at(phone, spot)
@@ -122,9 +134,9 @@ fn make(change: Change, study: Study, tab: BrowserTab) {
     :form_closed => tab.click("Cancel")
     :undone => {
       study.ada.send(withdrawing("amyloid", goo))
-      expect becomes_true(1500ms, () => tab.count(css(".review")) == 1)
+      wait_until(() => tab.count(css(".review")) == 1)
       _ = study.ada.send(proposing("amyloid", goo))
-      expect becomes_true(1500ms, () => tab.count(css(".review")) == 2)
+      wait_until(() => tab.count(css(".review")) == 2)
     }
     :marked => study.bola.send(Server.marks.add("bad"))
     :unmarked => study.bola.send(Server.marks.take_back("amyloid"))
@@ -151,9 +163,7 @@ test "a list's buttons look unready and do nothing for two seconds after any cha
     expect tab.is_enabled(button)
     before = tab.texts(css("main"))
     make(change, study, tab)
-    if change is not :undone {
-      expect becomes_true(5s, () => tab.texts(css("main")) != before)
-    }
+    if change is not :undone { wait_until(() => tab.texts(css("main")) != before) }
 
     for pause in [0s, 1800ms] {
       wait(pause)

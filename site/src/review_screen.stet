@@ -10,11 +10,14 @@ import ../../src/glossary
 import ../../src/reviews { Waiting }
 import ./layout { Empty, Shell }
 import ./prose { Name, Prose }
+import ./settling { settling }
 import ./word_parts { Quotation }
 
 view Reviews() at "/to-check" in Shell {
   live waiting = await Server.reviews.waiting()
   live known = await Server.glossary.for_reader()
+  var form_toggles = 0  // A card's form moves the cards below it when it opens or closes.
+  live list = settling((@waiting, @known, @form_toggles))
 
   <title>"Explanations to check"</title>
   <header>
@@ -24,7 +27,14 @@ view Reviews() at "/to-check" in Shell {
     </hgroup>
   </header>
   <div class="stack" tabindex="-1">
-    for item in @waiting key item.review.word { <ReviewCard item={item} known={@known}/> }
+    for item in @waiting key item.review.word {
+      <ReviewCard
+        item={item}
+        known={@known}
+        is_ready={@list.is_ready}
+        on.toggle_form={@form_toggles += 1}
+      />
+    }
     if @waiting.is_empty() {
       <Empty title="Nothing to check">
         "When a researcher explains a word, it waits here for the panel."
@@ -33,9 +43,14 @@ view Reviews() at "/to-check" in Shell {
   </div>
 }
 
-view ReviewCard(item: Waiting, known: Vocabulary) {
+view ReviewCard(item: Waiting, known: Vocabulary, is_ready: Bool, on.toggle_form) {
   live decision = calls.deciding_on(item.review)
   var is_unclear = false
+
+  fn toggle_form() {
+    @is_unclear = not @is_unclear
+    on.toggle_form()
+  }
 
   <article class="card stack review">
     <h2>{item.spelling}</h2>
@@ -58,7 +73,7 @@ view ReviewCard(item: Waiting, known: Vocabulary) {
       >
         <ConcernChoices/>
         <footer>
-          <button type="button" on.click={@is_unclear = false}>"Cancel"</button>
+          <button type="button" on.click={toggle_form()}>"Cancel"</button>
           <button class="primary">"Send it back"</button>
         </footer>
       </form>
@@ -67,7 +82,9 @@ view ReviewCard(item: Waiting, known: Vocabulary) {
         <button
           class="primary"
           aria-label="That's clear, approve it: {item.spelling}"
+          aria-disabled={not is_ready}
           on.click={
+            if not is_ready { return }
             await Server.reviews.approve(@decision.seen)
             toasts.show(
               "Approved. It now appears beside the {words.noun(item.review.word)}.",
@@ -78,7 +95,11 @@ view ReviewCard(item: Waiting, known: Vocabulary) {
           <Icon name={icons.check}/>
           "That's clear, approve it"
         </button>
-        <button aria-label="Not clear yet: {item.spelling}" on.click={@is_unclear = true}>
+        <button
+          aria-label="Not clear yet: {item.spelling}"
+          aria-disabled={not is_ready}
+          on.click={if is_ready { toggle_form() }}
+        >
           "Not clear yet"
         </button>
       </div>

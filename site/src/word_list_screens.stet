@@ -7,6 +7,7 @@ import ../../src/glossary
 import ../../src/marks
 import ./layout { Empty, Shell }
 import ./prose { Prose }
+import ./settling { settling }
 
 view WordList(edit search: Text = "") at "/words" in Shell {
   live known = await Server.glossary.for_reader()
@@ -65,6 +66,7 @@ fn matches(known: Vocabulary, word: Word, search: Str) -> Bool {
 
 view MyWords() at "/my-words" in Shell {
   live known = await Server.glossary.for_reader()
+  live list = settling(@known)
 
   <title>"My words"</title>
   <header>
@@ -79,11 +81,13 @@ view MyWords() at "/my-words" in Shell {
     </Empty>
   }
   <ul class="list my-words" tabindex="-1">
-    for word in alphabetical(@known.own_marks.keys()) { <MarkedWord word={word} known={@known}/> }
+    for word in alphabetical(@known.own_marks.keys()) {
+      <MarkedWord word={word} known={@known} is_ready={@list.is_ready}/>
+    }
   </ul>
 }
 
-view MarkedWord(word: Word, known: Vocabulary) {
+view MarkedWord(word: Word, known: Vocabulary, is_ready: Bool) {
   live spelling = known.own_marks.get(word) else word
 
   <li>
@@ -101,7 +105,8 @@ view MarkedWord(word: Word, known: Vocabulary) {
     <button
       class="ghost small"
       aria-label="Unmark {@spelling}"
-      on.click={await Server.marks.take_back(word)}
+      aria-disabled={not is_ready}
+      on.click={if is_ready { await Server.marks.take_back(word) }}
     >
       <Icon name={icons.undo_2}/>
       "Unmark"
