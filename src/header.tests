@@ -1,7 +1,7 @@
 // The header, from a narrow phone up.
-import test_tabs { BoundingBox, BrowserTab, css }
+import test_tabs { BoundingBox, BrowserTab, css, open_blank_tab }
 import server/scenarios
-import ./account { signed_in }
+import ./account { renaming, signed_in }
 import ./main { play }
 import ./people { panel_member }
 
@@ -31,6 +31,25 @@ test "the account's button and Sign out are whole, and inside the header, on a n
     for reader in [signed_in("admin"), panel_member("bola")] {
       tab = reader.open_tab("/")
       for width in [320, 340, 360] { expect_header_fits(tab, width) }
+    }
+  })
+}
+
+test "so they are at any width, with the longest name, and with a touch screen's larger buttons" {
+  set_time_limit(2m)
+  has_touch_screen = each(true, false)
+  play(() => {
+    member = panel_member("bola")
+    _ = member.send(renaming("bola", "{"W".repeat(49)} {"W".repeat(50)}"))
+    for (device, reader) in [("first", signed_in("admin")), ("second", member)] {
+      reader.open_tab("/", browser: device).close()  // This signs the device in.
+      tab = open_blank_tab(browser: device)
+      if has_touch_screen { tab.add_touch_screen() }
+      tab.visit("/")
+      for width in 320..400 by 10 { expect_header_fits(tab, width) }
+
+      // The header moves to the side above 768.
+      for width in [480, 640, 768, 769, 1280] { expect_header_fits(tab, width) }
     }
   })
 }
