@@ -125,6 +125,7 @@ Every rule about words, here and below, holds for phrases too, except as follows
 - A removed post leaves a gap that says so, and its replies stay. A discussion with nothing left in it isn't listed.
 - A word is listed under its commonest spelling, such as "MRI", in the first 20 posts that had it when it was blocked. A plain word's spelling comes from its 's form only if those have no other. A phrase is listed with one space for each run of spaces and line breaks, though its post keeps them.
 - An 's form that has its own explanation is still refused while its plain word is blocked.
+- From 320 pixels wide up, the account's button and "Sign out" show whole inside the header. The app's name takes two lines if it has to.
 - Discussions are listed by their latest post, 20 to a page.
 - People can change their own name, and their old posts then show the new one. The name that they gave up is then free, as is a withdrawn invitation's.
 - A coordinator whom the server's settings add is named "Study coordinator", or if that's taken, "Study coordinator 2" and so on.

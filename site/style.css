@@ -38,6 +38,12 @@ nav .count { min-width: 1.6rem; justify-content: center; padding-inline: .35rem;
 .me > a { display: flex; align-items: center; gap: .6rem; color: inherit; text-decoration: none }
 .me small { display: block; color: var(--muted-foreground) }
 
+/* A phone's header has one row's height, so the buttons stay side by side and the app's name wraps. */
+@media screen and (width <= 48rem) {
+  .me { flex: none; flex-wrap: nowrap }
+  .brand { line-height: 1.15 }
+}
+
 /* Discussions */
 .byline { display: flex; flex-wrap: wrap; align-items: center; gap: .2rem .7rem; color: var(--muted-foreground); font-size: .875em }
 .discussions > li { position: relative; align-items: start; flex-wrap: nowrap; padding-block: 1rem }
