@@ -127,6 +127,9 @@ def try_forum(folder, words, weights):
         call(bola, "posts/reply", discussion=1, body=longest_post())
         call(ada, "posts/reply", discussion=1, body=" ".join(rng.choices("0123456789", k=2500)))
         call(ada, "posts/reply", status=400, discussion=1, body=f"{commonest} {longest_post()}"[:5000])
+        for part in ["0@0 ", "www.", "0.\u0301@", "0\n", "0\u202e"]:
+            call(ada, "discussions/start", opening={"title": "0", "body": (part * 2500)[:5000]})
+        call(bola, "discussions/list", page=1)
         was, now = ({"title": "Plan", "body": body} for body in [posts[0], " ".join(rng.choices("0123456789", k=2500))])
         call(ada, "posts/rewrite", discussion=1, position=1, change={"was": was, "now": now})
         call(ada, "posts/remove", discussion=1, position=1, seen=now)
