@@ -11,7 +11,7 @@ Open http://127.0.0.1:8081 and sign in with those. You're the coordinator, and i
 
 All of it has these limits:
 - It trusts Stet's store and sign-in, including who is calling and in what role. It says nothing of a request that crashes.
-- Reading text is only tested. That's where a word starts and ends, what can join two words, and that capitals, spaces and hyphens make no difference. It's also when two names or two explanations count as the same, and when a text is invisible.
+- Reading text is only tested. That's where a word starts and ends, what's an address, what can join two words, and that capitals, spaces, line breaks and hyphens make no difference. It's also when two names or two explanations count as the same, and when a text is invisible.
 - It's about the server, and the page's helpers where they're named. What the screens show is only tested, including that an explanation appears beside its word.
 
 **No change can break these rules** (src/rules.stet), and the store checks them again each time. They don't cover what an earlier release saved.
@@ -56,15 +56,18 @@ All of it has these limits:
 That leaves out the requests about accounts and people, which are only tested, and any request that's added later. It also leaves out what someone could guess from timing or a small panel, or read in the server's log and data. "Who has to be trusted" has more on those.
 
 ## What's only tested
-- **Finding the words in a text and what joins them,** and matching them whatever their capitals, spaces or hyphens. share/words.tests compares that with a plain reading of NOTES.md, on generated text, on every short text of tricky characters, and on every character.
+- **Finding the words and addresses in a text, and what joins words,** and matching them whatever their capitals, spaces, line breaks or hyphens. share/words.tests compares that with a plain reading of NOTES.md, on generated text, on every short text of tricky characters, and on every character.
 - **Whether two explanations read the same,** which is when they differ only in spacing, invisible characters or how an accent was typed.
 - **Whether two names are the same, and whether a text shows as nothing.** The rules and the code share those two helpers.
-- **That an earlier release's data opens,** with its marks, blocks and explanations under the plain word. src/upgrade.tests starts on forums that three of them saved.
+- **That an earlier release's data opens,** with its marks, blocks and explanations under the plain word. src/upgrade.tests starts on forums that four of them saved.
 - **Each word's count of uses,** and that a title and its message are joined properly for counting and marking. src/model.tests runs random calls on the server and on a plain model, with changes of role and a restart. It compares what's accepted, the words, the queue with its order and authors, the ranking, and each person's time.
 - That removing a post succeeds when it should. The list of discussions, the excerpts, a word's usual spelling, and how far each explanation is said to have got.
 - That the exports about accounts and people give away no marks or decisions, and that no other export gives away a person's time. src/access.tests plays each scene twice, with different people, and compares all that outsiders are sent.
 - Accounts and invitations, lost replies, restarts, and people acting at once. Each race is tried in about ten orders.
 - What the page shows and offers, including that explanations appear beside their words, that a phrase can be marked by touch or by keyboard, and that a form keeps its writing while a word is explained. share/reading.tests compares how overlapping phrases look with a plain reading of NOTES.md.
+- **That nobody's writing reorders another's.** src/direction.tests looks for direction characters on each role's screens, and measures where Chromium draws an English and an Arabic post, with each control character in their explanations. No other browser has been tried.
+- **That a tap can't approve or unmark what has just moved.** src/second_tap.tests tries each kind of change to the two lists. The page does the waiting, and the server doesn't check it.
+- That the header fits from 320 pixels up, in Chromium.
 - **Speed.** With 2,000 of the longest posts and 300 blocked phrases, slow/full_forum.py found that the built server ranks, lists the people, takes a mark and takes a post in about 0.1 s or less each. It takes two minutes, so `stet test` doesn't run it.
 
 ## Who has to be trusted
@@ -78,6 +81,7 @@ That leaves out the requests about accounts and people, which are only tested, a
 - A line break counts as a space, so two lines of a list can make a phrase. With "side effect" blocked, a line that ends in "side" can't be followed by one that starts with "effect".
 - The server keeps an index of every phrase in every post in memory, and builds it at each start. With 2,000 of the longest posts, it took 280 MB and 3 s to start, or 680 MB and 7 s if every word was one character and hardly any phrase was repeated. Before phrases, those were 60 MB and 1 s, and 90 MB and 2 s.
 - Text boxes still obey invisible direction characters. So do Stet's notices that quote your own typing back to you, as when you've changed a post or your name in another tab.
+- Among Arabic words, an explanation of "10" parts "10.5" into two numbers, which then run from right to left like the words around them.
 - A name isn't refused for only looking like another, as with a letter from another alphabet.
 - A word with "ŉ" that was blocked before saved/0002 isn't migrated. It stays in the ranking, but stops no post, and can't be explained or unmarked.
 
