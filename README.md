@@ -76,14 +76,31 @@ That leaves out the requests about accounts and people, which are only tested, a
 - A block shows at once, so a researcher who knows that just one person is reading could guess who made the second mark. In a panel of two, a block shows that both marked the word, and the app only warns of that.
 
 ## Limits
-- Blocking is a reminder among colleagues. It doesn't catch a misspelling, styled letters as in "𝗽𝗹𝗮𝗰𝗲𝗯𝗼", a letter from another alphabet, or a word that touches a digit as in "1️⃣placebo".
+Blocking is a reminder among colleagues, and there are ways past it.
+- Plurals, ´ or \` as an apostrophe, and "side - effect" get past a block. So do a misspelling, styled letters as in "𝗽𝗹𝗮𝗰𝗲𝗯𝗼", a letter from another alphabet, and a word that touches a digit as in "1️⃣placebo".
 - A web or email address runs from one space or line break to the next, so a word that touches one gets past its block, as in "placebo:https://example.org". So does one that only looks like part of an address, as in "placebo@home".
 - A line break counts as a space, so two lines of a list can make a phrase. With "side effect" blocked, a line that ends in "side" can't be followed by one that starts with "effect".
-- The server keeps an index of every phrase in every post in memory, and builds it at each start. With 2,000 of the longest posts, it took 280 MB and 3 s to start, or 680 MB and 7 s if every word was one character and hardly any phrase was repeated. Before phrases, those were 60 MB and 1 s, and 90 MB and 2 s.
-- Text boxes still obey invisible direction characters. So do Stet's notices that quote your own typing back to you, as when you've changed a post or your name in another tab.
-- Among Arabic words, an explanation of "10" parts "10.5" into two numbers, which then run from right to left like the words around them.
+
+Accounts and roles have these gaps.
+- A coordinator isn't told when an invitation's mail is refused. Disabling an invited person ends their link, so they have to be invited again.
+- A member who becomes a researcher can't take back their marks, which still count.
+- A researcher who joins the panel can edit a blocked word into a post with the "Researcher" badge.
 - A name isn't refused for only looking like another, as with a letter from another alphabet.
-- A word with "ŉ" that was blocked before saved/0002 isn't migrated. It stays in the ranking, but stops no post, and can't be explained or unmarked.
+
+Removing a post doesn't remove every trace of it.
+- Nobody can take a word off the word list, even a name from a removed post.
+- The list of discussions still names a removed first post's author.
+
+A few things show in the wrong order.
+- Alphabetical order has two known faults. Pressing "Word" on the ranking gives baba, bush, ɓarna, where ɓarna should be second. And on the People screen, a name that starts with a space comes first in its role.
+- Text boxes obey invisible direction characters. So do Stet's notices that quote your own typing back to you, as when you've changed a post or your name in another tab.
+- Among Arabic words, an explanation of "10" parts "10.5" into two numbers, which then run from right to left like the words around them.
+
+A large forum costs time and memory.
+- A very long discussion is slow to open, since all its posts are on one page. With 100 posts of 5,000 characters, a panel member waited 3.5 s to open it from the list, and 14 s from its address.
+- The server keeps an index of every phrase in every post in memory, and builds it at each start. With 2,000 of the longest posts, it took 280 MB and 3 s to start, or 680 MB and 7 to 9 s if every word was one character and hardly any phrase was repeated.
+
+One old word doesn't survive an upgrade. If a word with "ŉ" was blocked before saved/0002, it stays in the ranking, but stops no post, and can't be explained or unmarked.
 
 ## The code
 - src/ is the server. Start with state.stet (the data), rules.stet (what every change must keep) and access.stet (who may do what).
