@@ -2,15 +2,15 @@ import calls { Edit, Seen }
 import server/access_test { Customer }
 import server/scenarios { Reply, TestClient, anonymous, wait }
 import server/two_worlds
-import ./account { joined, signed_in }
-import ./discussions { starting }
-import ./explanations { Wording, proposing }
+import ./account { joined }
+import ./explanations { Wording }
 import ./main { play }
-import ./people { invited, panel_member }
+import ./people
 import ./posts { Writing }
-import ./reviews { approving, dummy, sending_back, study_with_proposal }
+import ./reviews { dummy, study_with_proposal }
 import ./marks { Study }
-import ./taking_part { editing_reply }
+import ./testing/accounts { invited, panel_member, signed_in }
+import ./testing/requests { approving, editing_reply, proposing, sending_back, starting }
 
 // This fails if a user can see or change what's another's, or use what's not for their role. It
 // finds each export by itself.

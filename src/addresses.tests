@@ -1,12 +1,12 @@
 // A web or email address has no words.
 import test_tabs { css }
 import server/scenarios
-import ./explanations { proposing }
 import ./main { play }
 import ./phrases { plan_of }
-import ./possessives { ranked, refusal_for, refusal_of }
-import ./reviews { approving, explain }
+import ./possessives { ranked, refusal_of }
+import ./reviews { explain }
 import ./marks
+import ./testing/requests { approving, proposing, refusal_for }
 
 with scenarios, test_tabs
 

@@ -2,16 +2,14 @@ import calls { Edit }
 import tasks
 import test_tabs { BrowserTab, css }
 import server/scenarios { wait }
-import ./account { signed_in }
-import ./discussions { starting }
 import ./main { play }
 import ./marks { new_study }
 import ./posts
-import ./reviews { approving, dummy }
+import ./reviews { dummy }
+import ./testing/accounts { signed_in }
+import ./testing/requests { approving, refusal_for, starting }
 
 with scenarios
-
-const refusal = "You can't use “placebo” until a panel member has approved an explanation."
 
 test "a researcher can't use a blocked word, in any capitals, but the panel can" {
   play(() => {
@@ -19,9 +17,10 @@ test "a researcher can't use a blocked word, in any capitals, but the panel can"
     study.block("placebo")
     for body in ["placebo", "A PLACEBO.", "It's (Placebo)-controlled", "the placebo’s effect"] {
       for writer in [copy study.ada, signed_in("admin")] {
-        expect writer.send(Server.posts.reply(1, body)) fails e and e.message == refusal
-        expect writer.send(starting("News", body)) fails e and e.message == refusal
-        expect writer.send(starting(body, "News")) fails e and e.message == refusal
+        expect writer.send(Server.posts.reply(1, body)) fails e
+          and e.message == refusal_for("placebo")
+        expect writer.send(starting("News", body)) fails e and e.message == refusal_for("placebo")
+        expect writer.send(starting(body, "News")) fails e and e.message == refusal_for("placebo")
       }
 
       study.bola.send(Server.posts.reply(1, body))
@@ -49,7 +48,7 @@ test "an opening quote is an apostrophe inside a word, and a quote around one" {
     expect study.ada.send(Server.posts.reply(1, "ma‘aikata")) fails e
       and e.message.starts_with("You can't use “ma'aikata” until")
     expect study.ada.send(Server.posts.reply(1, "the ‘placebo’ group")) fails e
-      and e.message == refusal
+      and e.message == refusal_for("placebo")
   })
 }
 
@@ -70,7 +69,7 @@ test "an edit can't bring in a blocked word, but can take one out" {
     plain = Writing { title: "Plans", body: "Half of you get a dummy pill." }
     _ = study.ada.send(Server.posts.rewrite(1, 1, Edit.of(was, plain)))
     expect study.ada.send(Server.posts.rewrite(1, 1, Edit.of(plain, was))) fails e
-      and e.message == refusal
+      and e.message == refusal_for("placebo")
   })
 }
 
@@ -85,7 +84,12 @@ test "a post that races the second mark is either saved or refused, with the rea
       })
 
       is_saved = study.ada.send(Server.posts.in_discussion(1)).size == 2
-      expect if is_saved { replies[0].status() == 200 } else { replies[0].contains(refusal) }
+      expect if is_saved {
+        replies[0].status() == 200
+      } else {
+        replies[0].contains(refusal_for("placebo"))
+      }
+
       expect study.blocked() == ["placebo"]
     })
   })
@@ -126,7 +130,8 @@ test "a word that's blocked while a reply is on its way stops it, and the typing
     tab.click("Post reply")
     study.block("placebo")
     wait(10s)
-    expect tab.is_visible(refusal) and tab.value("Your reply") == "A placebo is safe."
+    expect tab.is_visible(refusal_for("placebo"))
+      and tab.value("Your reply") == "A placebo is safe."
     expect tab.count(css(".post")) == 1
   })
 }

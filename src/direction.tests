@@ -2,15 +2,14 @@
 import test_tabs { BrowserTab, css }
 import unicode
 import server/scenarios { wait }
-import ./account { renaming, signed_in }
-import ./discussions { starting }
-import ./explanations { proposing }
 import ./main { play }
 import ./marks { Study }
 import ./phrases { plan_of }
-import ./possessives { refusal_for, refusal_of }
+import ./possessives { refusal_of }
 import ./posts
-import ./reviews { approving, explain }
+import ./reviews { explain }
+import ./testing/accounts { signed_in }
+import ./testing/requests { approving, proposing, refusal_for, renaming, starting }
 
 with scenarios, test_tabs
 

@@ -2,14 +2,11 @@ import calls { ExportCall, Seen }
 import test_tabs { css }
 import server/scenarios { anonymous, kill, start }
 import ./main { play }
-import ./people { panel_member, researcher }
 import ./reviews { explain, study_with_proposal }
+import ./testing/accounts { panel_member, researcher }
+import ./testing/requests { starting }
 
 with scenarios
-
-pub fn starting(title: Title, body: Body) -> ExportCall<Int> {
-  Server.discussions.start(Opening { title, body })
-}
 
 test "a discussion that's started is listed first, with its author's role" with test_tabs {
   play(() => {

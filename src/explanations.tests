@@ -3,15 +3,12 @@ import test_tabs { css }
 import server/scenarios { becomes_true, wait }
 import ./main { play }
 import ./marks { new_study }
-import ./people { researcher }
 import ./posts
-import ./reviews { approving, dummy, explain, sending_back, study_with_proposal }
+import ./reviews { dummy, explain, study_with_proposal }
+import ./testing/accounts { researcher }
+import ./testing/requests { approving, proposing, sending_back }
 
 with scenarios
-
-pub fn proposing(word: Str, text: Wording, was: Wording? = none) -> ExportCall<Wording?> {
-  Server.explanations.propose(word, Edit.of(was, some(text)))
-}
 
 test "an explanation can't contain its own word, or another that's blocked" {
   play(() => {

@@ -1,12 +1,12 @@
 import test_tabs { css }
 import server/scenarios { becomes_true }
-import ./account { signed_in }
-import ./explanations { proposing }
 import ./main { play }
 import ./marks { new_study }
 import ./people
 import ./posts
-import ./reviews { approving, dummy, explain, sending_back, study_with_proposal }
+import ./reviews { dummy, explain, study_with_proposal }
+import ./testing/accounts { signed_in }
+import ./testing/requests { approving, proposing, sending_back }
 
 with scenarios
 

@@ -1,9 +1,9 @@
 // The header, from a narrow phone up.
 import test_tabs { BoundingBox, BrowserTab, css, open_blank_tab }
 import server/scenarios
-import ./account { renaming, signed_in }
 import ./main { play }
-import ./people { panel_member }
+import ./testing/accounts { panel_member, signed_in }
+import ./testing/requests { renaming }
 
 with scenarios, test_tabs
 

@@ -1,14 +1,12 @@
 // A line break between two words counts as a space.
 import test_tabs { css }
 import server/scenarios
-import ./discussions { starting }
-import ./explanations { proposing }
 import ./glossary
 import ./main { play }
 import ./marks { Study }
 import ./phrases { plan_of }
-import ./possessives { ranked, refusal_for, refusal_of }
-import ./reviews { approving }
+import ./possessives { ranked, refusal_of }
+import ./testing/requests { approving, proposing, refusal_for, starting }
 
 with scenarios, test_tabs
 

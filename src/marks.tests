@@ -1,12 +1,12 @@
 import tasks
 import test_tabs { css }
 import server/scenarios { TestClient, anonymous, becomes_true, kill, start }
-import ./account { signed_in }
-import ./discussions { starting }
 import ./main { play }
-import ./people { invited, panel_member, researcher }
+import ./people
 import ./glossary
 import ./posts
+import ./testing/accounts { invited, panel_member, researcher, signed_in }
+import ./testing/requests { starting }
 
 with scenarios
 

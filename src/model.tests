@@ -4,16 +4,16 @@ import calls { Edit, Seen }
 import random
 import server/scenarios { Reply, TestClient, kill, start, wait }
 import ../share/words { plain_words, plain_words_and_phrases }
-import ./account { signed_in }
-import ./discussions { starting }
-import ./explanations { Wording, proposing }
+import ./explanations { Wording }
 import ./glossary
 import ./main { play }
 import ./marks
-import ./people { invited, panel_member, researcher }
+import ./people
 import ./posts { Writing }
 import ./ranking
-import ./reviews { approving, sending_back }
+import ./reviews
+import ./testing/accounts { invited, panel_member, researcher, signed_in }
+import ./testing/requests { approving, proposing, sending_back, starting }
 
 // Efe starts on the panel, and changes sides.
 type Person = ada | bola | dayo | efe | coordinator

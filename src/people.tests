@@ -1,27 +1,13 @@
 import tasks
 import test_tabs { css }
 import server/scenarios { TestClient, anonymous, checkpoint, start }
-import ./account { mailed_code, renaming, signed_in }
+import ./account
 import ./main { play }
 import ./people
 import ./reset
 import ../share/roles { Role }
-
-// Returns someone whom the admin has invited, and their account's id.
-pub fn invited(name: Str, role: Role = :panel) -> (TestClient, Text) {
-  (admin, since) = (signed_in("admin"), checkpoint())
-  admin.send(Server.people.invite(name, "{name}@example.com", role))
-  anonymous().send(Server.reset.set_password(mailed_code(name, since), "a-password"))
-  (signed_in(name), id_of(admin, name))
-}
-
-pub fn panel_member(name: Str) -> TestClient { invited(name, :panel).0 }
-pub fn researcher(name: Str) -> TestClient { invited(name, :researcher).0 }
-
-pub fn id_of(staff: TestClient, name: Str) -> Text {
-  everyone = staff.send(Server.people.list())
-  copy (everyone.first_where(it => it.email == "{name}@example.com") else panic("not listed")).id
-}
+import ./testing/accounts { id_of, invited, mailed_code, panel_member, researcher, signed_in }
+import ./testing/requests { name_is_taken, renaming }
 
 test "a coordinator invites another, demotes them, and disables them" with scenarios, test_tabs {
   play(() => {
@@ -90,8 +76,6 @@ test "a panel member is quiet from exactly 30 days on, unless they're disabled" 
 }
 
 // ## Names
-
-pub const name_is_taken = "Someone already has that name. Add an initial or another name."
 
 fn names() -> List<Text> {
   signed_in("admin").send(Server.people.list()).map(it => it.name).sorted()

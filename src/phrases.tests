@@ -3,17 +3,16 @@ import calls { Seen }
 import tasks
 import test_tabs { BrowserTab, css }
 import server/scenarios { TestClient, kill, start, wait }
-import ./account { signed_in }
-import ./discussions { starting }
-import ./explanations { proposing }
 import ./glossary
 import ./main { play }
 import ./marks { Study }
-import ./people { id_of, panel_member, researcher }
-import ./possessives { ranked, refusal_for, refusal_of }
+import ./people
+import ./possessives { ranked, refusal_of }
 import ./posts { Writing }
-import ./reviews { approving, explain }
+import ./reviews { explain }
 import ./ranking
+import ./testing/accounts { id_of, panel_member, researcher, signed_in }
+import ./testing/requests { approving, proposing, refusal_for, starting }
 
 with scenarios
 

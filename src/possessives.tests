@@ -1,14 +1,13 @@
 // A word that ends in 's, such as "Pick's", and its plain word.
 import test_tabs { css }
 import server/scenarios { TestClient }
-import ./discussions { starting }
-import ./explanations { proposing }
 import ./main { play }
 import ./marks { Study }
-import ./people { panel_member, researcher }
 import ./posts
 import ./ranking
-import ./reviews { approving, explain }
+import ./reviews { explain }
+import ./testing/accounts { panel_member, researcher }
+import ./testing/requests { approving, proposing, refusal_for, starting }
 
 with scenarios, test_tabs
 
@@ -30,10 +29,6 @@ pub fn first_post(reader: TestClient) -> Text {
 pub fn refusal_of(study: Study, body: Str) -> Text? {
   study.ada.send(Server.posts.reply(1, body)) catch e { return e.message }
   none
-}
-
-pub fn refusal_for(spelling: Str) -> Text {
-  "You can't use “{spelling}” until a panel member has approved an explanation."
 }
 
 test "a disease is blocked and explained without its everyday word" {

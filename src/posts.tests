@@ -1,11 +1,10 @@
 import tasks
 import test_tabs { css }
 import server/scenarios { becomes_true, wait }
-import ./account { signed_in }
-import ./discussions { starting }
 import ./main { play }
 import ./marks { new_study }
-import ./people { panel_member, researcher }
+import ./testing/accounts { panel_member, researcher, signed_in }
+import ./testing/requests { starting }
 
 with scenarios
 

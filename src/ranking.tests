@@ -1,11 +1,11 @@
 import calls { Edit, Seen }
 import test_tabs { css }
 import server/scenarios { wait }
-import ./explanations { proposing }
 import ./main { play }
 import ./marks { new_study }
 import ./posts { Writing }
-import ./reviews { dummy, explain, sending_back, study_with_proposal }
+import ./reviews { dummy, explain, study_with_proposal }
+import ./testing/requests { proposing, sending_back }
 
 with scenarios
 

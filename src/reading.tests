@@ -1,13 +1,13 @@
 // How phrases look in a post.
 import test_tabs { css }
 import server/scenarios
-import ./explanations { proposing }
 import ./main { play }
 import ./marks { Study }
 import ./phrases { plan_of }
-import ./possessives { first_post, refusal_for, refusal_of }
-import ./reviews { approving, explain }
+import ./possessives { first_post, refusal_of }
+import ./reviews { explain }
 import ./discussions
+import ./testing/requests { approving, proposing, refusal_for }
 
 with scenarios, test_tabs
 

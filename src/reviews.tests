@@ -2,23 +2,16 @@ import calls { ExportCall }
 import tasks
 import test_tabs { css }
 import server/scenarios { TestClient, becomes_true, kill, start, wait }
-import ./account { signed_in }
-import ./explanations { Wording, proposing }
+import ./explanations { Wording }
 import ./main { play }
 import ./marks { Study, new_study }
-import ./people { invited }
+import ./people
 import ./posts
 import ./glossary
+import ./testing/accounts { invited, signed_in }
+import ./testing/requests { approving, proposing, sending_back, withdrawing }
 
 with scenarios
-
-pub fn approving(word: Str, text: Str) -> ExportCall<()> {
-  Server.reviews.approve(Seen.of(Review { word, text }))
-}
-
-pub fn sending_back(word: Str, text: Str) -> ExportCall<()> {
-  Server.reviews.send_back(Seen.of(Review { word, text }), :needs_example)
-}
 
 // Takes a word that's in a post all the way to an approved explanation.
 pub fn explain(study: Study, word: Str, text: Wording) {
@@ -106,10 +99,6 @@ test "and it's still theirs if a stray space is added on the way" {
       and e.message.starts_with("You wrote this")
     expect study.dayo.send(Server.reviews.waiting()).map(item => item.author) == ["efe"]
   })
-}
-
-pub fn withdrawing(word: Str, text: Wording) -> ExportCall<()> {
-  Server.explanations.withdraw(word, Seen.of(text))
 }
 
 const has_proposed = "You've proposed an explanation of this word, so someone else has to check it."

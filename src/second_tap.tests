@@ -1,13 +1,12 @@
 // A tap doesn't approve or unmark something that has just moved under the finger.
 import test_tabs { BoundingBox, BrowserTab, css, role }
 import server/scenarios { TestClient, becomes_true, wait }
-import ./explanations { proposing }
 import ./main { play }
 import ./marks { Study }
 import ./phrases { plan_of }
 import ./posts
-import ./reviews { approving, explain, sending_back, withdrawing }
-import ./taking_part { editing_reply }
+import ./reviews { explain }
+import ./testing/requests { approving, editing_reply, proposing, sending_back, withdrawing }
 
 with scenarios, test_tabs
 

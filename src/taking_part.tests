@@ -4,14 +4,16 @@ import tasks
 import test_tabs { BrowserTab, css }
 import time
 import server/scenarios { anonymous, kill, move_clock, start, wait }
-import ./account { renaming, signed_in }
-import ./discussions { starting }
-import ./explanations { proposing }
 import ./main { play }
 import ./marks { Study, new_study }
-import ./people { id_of, panel_member, researcher }
+import ./people
 import ./posts { Body, Writing }
-import ./reviews { approving, dummy, sending_back, withdrawing }
+import ./reviews { dummy }
+import ./testing/accounts { clock_of, id_of, panel_member, researcher, signed_in, times }
+import ./testing/requests {
+  approving, editing_reply, proposing, removing_reply, renaming, sending_back, starting,
+  withdrawing,
+}
 
 with scenarios
 
@@ -36,28 +38,6 @@ fn study_at_eleven() -> Study {
   wait_until("11:00")
   study.bola.send(Server.posts.reply(1, "Hello"))
   study
-}
-
-pub fn editing_reply(was: Body, body: Body, position: Int = 2) -> ExportCall<Writing> {
-  Server.posts.rewrite(
-    1,
-    position,
-    Edit.of(Writing { title: none, body: was }, Writing { title: none, body }),
-  )
-}
-
-fn removing_reply(body: Body, position: Int = 2) -> ExportCall<()> {
-  Server.posts.remove(1, position, Seen.of(Writing { title: none, body }))
-}
-
-fn clock_of(moment: Moment) -> Text { Text("{moment}"[11..16]) }
-
-// Of everyone who has a time, by the start of their email address.
-pub fn times() -> List<Text> {
-  signed_in("admin")
-    .send(Server.people.list())
-    .filter_map(person => "{person.email.cut('@').0} {clock_of(try person.last_took_part)}")
-    .sorted()
 }
 
 test "each person's row says when they last took part, as a post would" with test_tabs {

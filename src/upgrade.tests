@@ -11,17 +11,18 @@
 import calls { Edit, Seen }
 import test_tabs { css }
 import server/scenarios { checkpoint, kill, start, wait, write_file }
-import ./account { mailed_code, renaming, signed_in }
-import ./explanations { proposing }
 import ./glossary
 import ./main { play }
 import ./marks { Study }
-import ./people { id_of, name_is_taken }
-import ./possessives { ranked, refusal_for, refusal_of }
+import ./people
+import ./possessives { ranked, refusal_of }
 import ./posts { Writing }
-import ./reviews { approving, sending_back, withdrawing }
-import ./taking_part { times }
+import ./reviews
 import ./ranking
+import ./testing/accounts { id_of, mailed_code, signed_in, times }
+import ./testing/requests {
+  approving, name_is_taken, proposing, refusal_for, renaming, sending_back, withdrawing,
+}
 
 with scenarios
 

@@ -1,11 +1,11 @@
 import calls { Edit }
 import test_tabs { css }
 import server/scenarios
-import ./account { UserName, signed_in }
-import ./discussions { starting }
 import ./main { play }
 import ./marks { new_study }
 import ./posts { Writing }
+import ./testing/accounts { signed_in }
+import ./testing/requests { starting }
 
 // Every field in which someone writes what others will read.
 table Field   | path: Str          | label: Str               | button: Str         | refusal: Str {
