@@ -7,10 +7,10 @@ import ./explanations { Wording }
 import ./main { play }
 import ./people
 import ./posts { Writing }
-import ./reviews { dummy, study_with_proposal }
-import ./marks { Study }
+import ./marks
 import ./testing/accounts { invited, panel_member, signed_in }
 import ./testing/requests { approving, editing_reply, proposing, sending_back, starting }
+import ./testing/studies { Study, dummy, study_with_proposal }
 
 // This fails if a user can see or change what's another's, or use what's not for their role. It
 // finds each export by itself.

@@ -2,11 +2,9 @@
 import test_tabs { css }
 import server/scenarios
 import ./main { play }
-import ./phrases { plan_of }
-import ./possessives { ranked, refusal_of }
-import ./reviews { explain }
 import ./marks
 import ./testing/requests { approving, proposing, refusal_for }
+import ./testing/studies { explain, ranked, refusal_of, study_of }
 
 with scenarios, test_tabs
 
@@ -14,7 +12,7 @@ const links = "See https://example.org/placebo/form, WWW.example.org/placebo or 
 
 test "nothing in an address is blocked, counted, marked or explained" {
   play(() => {
-    study = plan_of("Is a placebo safe?")
+    study = study_of("Is a placebo safe?")
     study.block("placebo")
     adas_tab = study.ada.open_tab("/discussions/1")
     adas_tab.paste("Your reply", links)
@@ -39,7 +37,7 @@ test "nothing in an address is blocked, counted, marked or explained" {
 
 test "an address ends a phrase, and an explanation may have one with its own word" {
   play(() => {
-    study = plan_of("One side effect.")
+    study = study_of("One side effect.")
     study.block("side effect")
     for body in ["side www.example.org effect", "side effect@example.org"] {
       expect refusal_of(study, body) is none
@@ -53,7 +51,7 @@ test "an address at the edge of a preview or an excerpt is whole, and nothing to
   play(() => {
     (address, filler) = ("https://example.org/placebo/form", "ab ".repeat(7))
     middle = "{address} {filler}placebo {filler}{address}"
-    study = plan_of("{filler}{middle} end")
+    study = study_of("{filler}{middle} end")
     explain(study, "placebo", "a dummy pill")
     shown = "{address} {filler}placebo (a dummy pill) {filler}{address}"
     expect study.bola.open_tab("/").texts(css(".first-words")) == ["{filler}{shown} …"]
@@ -63,7 +61,7 @@ test "an address at the edge of a preview or an excerpt is whole, and nothing to
 
 test "a long list of addresses doesn't make a long preview" {
   play(() => {
-    expect plan_of("a@b.org\n".repeat(100)).bola.open_tab("/").texts(css(".first-words"))
+    expect study_of("a@b.org\n".repeat(100)).bola.open_tab("/").texts(css(".first-words"))
       == ["a@b.org ".repeat(24) + "…"]
   })
 }

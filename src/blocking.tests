@@ -3,17 +3,17 @@ import tasks
 import test_tabs { BrowserTab, css }
 import server/scenarios { wait }
 import ./main { play }
-import ./marks { new_study }
+import ./marks
 import ./posts
-import ./reviews { dummy }
 import ./testing/accounts { signed_in }
 import ./testing/requests { approving, refusal_for, starting }
+import ./testing/studies { dummy, placebo_study }
 
 with scenarios
 
 test "a researcher can't use a blocked word, in any capitals, but the panel can" {
   play(() => {
-    study = new_study()
+    study = placebo_study()
     study.block("placebo")
     for body in ["placebo", "A PLACEBO.", "It's (Placebo)-controlled", "the placebo’s effect"] {
       for writer in [copy study.ada, signed_in("admin")] {
@@ -32,7 +32,7 @@ test "a researcher can't use a blocked word, in any capitals, but the panel can"
 
 test "only whole words are blocked, and only after two marks" {
   play(() => {
-    study = new_study()
+    study = placebo_study()
     study.block("placebo")
     study.bola.send(Server.marks.add("cohort"))
     study.ada.send(Server.posts.reply(1, "The cohort will place placebos by the nonplacebo box."))
@@ -42,7 +42,7 @@ test "only whole words are blocked, and only after two marks" {
 
 test "an opening quote is an apostrophe inside a word, and a quote around one" {
   play(() => {
-    study = new_study()
+    study = placebo_study()
     study.bola.send(Server.posts.reply(1, "Who are the ma'aikata?"))
     for word in ["ma'aikata", "placebo"] { study.block(word) }
     expect study.ada.send(Server.posts.reply(1, "ma‘aikata")) fails e
@@ -54,7 +54,7 @@ test "an opening quote is an apostrophe inside a word, and a quote around one" {
 
 test "a refusal names each blocked word once" {
   play(() => {
-    study = new_study()
+    study = placebo_study()
     for word in ["placebo", "mri"] { study.block(word) }
     expect study.ada.send(Server.posts.reply(1, "An mri, a placebo and another MRI")) fails e
       and e.message.starts_with("You can't use “MRI” or “placebo” until")
@@ -63,7 +63,7 @@ test "a refusal names each blocked word once" {
 
 test "an edit can't bring in a blocked word, but can take one out" {
   play(() => {
-    study = new_study()
+    study = placebo_study()
     study.block("placebo")
     was = study.ada.send(Server.posts.in_discussion(1))[0].writing else never
     plain = Writing { title: "Plans", body: "Half of you get a dummy pill." }
@@ -76,7 +76,7 @@ test "an edit can't bring in a blocked word, but can take one out" {
 test "a post that races the second mark is either saved or refused, with the reason" {
   play(() => {
     simulate(only: [], () => {
-      study = new_study()
+      study = placebo_study()
       study.bola.send(Server.marks.add("placebo"))
       replies = tasks.map_index(2, i => match i {
         0 => study.ada.post_call(Server.posts.reply(1, "A placebo is safe."))
@@ -97,7 +97,7 @@ test "a post that races the second mark is either saved or refused, with the rea
 
 test "each form warns a researcher as they type, and doesn't warn the panel" with test_tabs {
   play(() => {
-    study = new_study()
+    study = placebo_study()
     for word in ["placebo", "mri"] { study.block(word) }
     warned = css(".blocked-warning li")
 
@@ -123,7 +123,7 @@ test "each form warns a researcher as they type, and doesn't warn the panel" wit
 test "a word that's blocked while a reply is on its way stops it, and the typing stays"
     with test_tabs {
   play(() => {
-    study = new_study()
+    study = placebo_study()
     tab = study.ada.open_tab("/discussions/1")
     tab.type("Your reply", "A placebo is safe.")
     tab.set_network(:late_request(2s))
@@ -139,7 +139,7 @@ test "a word that's blocked while a reply is on its way stops it, and the typing
 test "an edit that has to wait for an explanation is still there once that's approved"
     with test_tabs {
   play(() => {
-    study = new_study()
+    study = placebo_study()
     study.block("placebo")
     tab = study.ada.open_tab("/discussions/1")
     tab.click("Edit post 1")
@@ -176,7 +176,7 @@ type Return = by_back | by_address | in_new_tab
 test "whoever leaves a form to explain a word finds their writing when they return" with test_tabs {
   (form, way) = (each(WarnedForm.all), each(Return.all))
   play(() => {
-    study = new_study()
+    study = placebo_study()
     for word in ["placebo", "cohort"] { study.block(word) }
     var tab = study.ada.open_tab(form.path)
     form.open(tab)

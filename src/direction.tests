@@ -3,13 +3,12 @@ import test_tabs { BrowserTab, css }
 import unicode
 import server/scenarios { wait }
 import ./main { play }
-import ./marks { Study }
-import ./phrases { plan_of }
-import ./possessives { refusal_of }
+import ./marks
 import ./posts
-import ./reviews { explain }
+import ./reviews
 import ./testing/accounts { signed_in }
 import ./testing/requests { approving, proposing, refusal_for, renaming, starting }
+import ./testing/studies { Study, explain, refusal_of, study_of }
 
 with scenarios, test_tabs
 
@@ -26,7 +25,7 @@ fn as_laid_out(tab: BrowserTab, selector: Str) -> Text {
 }
 
 fn study_of_doses() -> Study {
-  study = plan_of("Hello.")
+  study = study_of("Hello.")
   _ = study.bola.send(
     starting("Doses", "The cohort gets 10 mg, not 25.\nIn the cohort 10, 25 and 40 mg are used.")
   )
@@ -58,7 +57,7 @@ test "nor do Arabic letters there swap the numbers after it" {
 
 test "an override doesn't disguise a name or a blocked word" {
   play(() => {
-    study = plan_of("A placebo.")
+    study = study_of("A placebo.")
     study.block("placebo")
     _ = study.ada.send(renaming("ada", "\u{202e}isib"))
     study.ada.send(Server.posts.reply(1, "Take the \u{202e}obecalp"))
@@ -100,7 +99,7 @@ test "no screen has a direction character, though all that's written is full of 
   set_time_limit(2m)
   play(() => {
     (study, coordinator) =
-      (plan_of(laced("The cohort has a side effect of tau.")), signed_in("admin"))
+      (study_of(laced("The cohort has a side effect of tau.")), signed_in("admin"))
     _ = study.ada.send(starting(laced("Cohort news"), laced("More amyloid.")))
     _ = study.ada.send(renaming("ada", laced("Ada Obi")))
     _ = study.bola.send(renaming("bola", laced("Zainab Ali")))
@@ -155,7 +154,7 @@ test "no screen has a direction character, though all that's written is full of 
 
 test "a researcher sends a wording with an override in it, and then another" {
   play(() => {
-    study = plan_of("The cohort.")
+    study = study_of("The cohort.")
     study.block("cohort")
     tab = study.ada.open_tab("/words/cohort")
     for wording in ["a group\u{202e}", "\u{202e}everyone"] {
@@ -181,7 +180,7 @@ test "no character in an explanation changes the order of a post in English or i
       lines.push("هذا بيت{i} كبير جدا")
     }
 
-    study = plan_of(lines.join("\n"))
+    study = study_of(lines.join("\n"))
     tab = study.bola.open_tab("/discussions/1")
     before = as_laid_out(tab, ".body .word")
     expect before.starts_with("In w0 10 25 and 40 جدا كبير بيت0 هذا")

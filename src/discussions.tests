@@ -2,9 +2,9 @@ import calls { ExportCall, Seen }
 import test_tabs { css }
 import server/scenarios { anonymous, kill, start }
 import ./main { play }
-import ./reviews { explain, study_with_proposal }
 import ./testing/accounts { panel_member, researcher }
 import ./testing/requests { starting }
+import ./testing/studies { explain, study_with_proposal }
 
 with scenarios
 

@@ -2,17 +2,18 @@ import calls { ExportCall }
 import test_tabs { css }
 import server/scenarios { becomes_true, wait }
 import ./main { play }
-import ./marks { new_study }
+import ./marks
 import ./posts
-import ./reviews { dummy, explain, study_with_proposal }
+import ./reviews
 import ./testing/accounts { researcher }
 import ./testing/requests { approving, proposing, sending_back }
+import ./testing/studies { dummy, explain, placebo_study, study_with_proposal }
 
 with scenarios
 
 test "an explanation can't contain its own word, or another that's blocked" {
   play(() => {
-    study = new_study()
+    study = placebo_study()
     for word in ["placebo", "cohort"] { study.block(word) }
     for text in ["A PLACEBO is a dummy pill.", "It's the placebo’s job.", "placebo-like"] {
       expect study.ada.send(proposing("placebo", text)) fails e
@@ -29,7 +30,7 @@ test "an explanation can't contain its own word, or another that's blocked" {
 
 test "writing an explanation doesn't lift the block" {
   play(() => {
-    study = new_study()
+    study = placebo_study()
     study.block("placebo")
     _ = study.ada.send(proposing("placebo", "A dummy pill."))
     expect study.ada.send(Server.posts.reply(1, "The placebo.")) fails e and e.kind is :invalid
@@ -38,7 +39,7 @@ test "writing an explanation doesn't lift the block" {
 
 test "only a researcher writes an explanation, and only for a word that two have marked" {
   play(() => {
-    study = new_study()
+    study = placebo_study()
     study.block("placebo")
     study.bola.send(Server.marks.add("cohort"))
     expect study.bola.send(proposing("placebo", "A dummy pill.")) fails e
@@ -53,7 +54,7 @@ test "only a researcher writes an explanation, and only for a word that two have
 
 test "a researcher can rewrite another's explanation, but not without seeing it" {
   play(() => {
-    (study, chidi) = (new_study(), researcher("chidi"))
+    (study, chidi) = (placebo_study(), researcher("chidi"))
     study.block("placebo")
     _ = study.ada.send(proposing("placebo", "A dummy pill."))
     expect chidi.send(proposing("placebo", "A sugar pill.")) fails e
@@ -67,7 +68,7 @@ test "a researcher can rewrite another's explanation, but not without seeing it"
 
 test "a researcher who is stopped explains the word, and then posts their draft" with test_tabs {
   play(() => {
-    study = new_study()
+    study = placebo_study()
     for word in ["placebo", "cohort"] { study.block(word) }
     tab = study.ada.open_tab("/discussions/1")
     tab.type("Your reply", "The placebo is ready.")
@@ -110,7 +111,7 @@ test "a researcher is told why an explanation came back, and sends another" with
 
 test "two researchers who explain a word at once don't overwrite each other" with test_tabs {
   play(() => {
-    study = new_study()
+    study = placebo_study()
     study.block("placebo")
     tab = researcher("chidi").open_tab("/words/placebo")
     tab.type("Your explanation", "A sugar pill.")
@@ -124,7 +125,7 @@ test "two researchers who explain a word at once don't overwrite each other" wit
 
 test "a word with tone marks or an apostrophe has a screen too" with test_tabs {
   play(() => {
-    (study, word) = (new_study(), each("Ọpọlọ́", "ma'aikata"))
+    (study, word) = (placebo_study(), each("Ọpọlọ́", "ma'aikata"))
     study.bola.send(Server.posts.reply(1, "What about {word}?"))
     study.block(word)
     tab = study.ada.open_tab("/discussions/1")
@@ -139,7 +140,7 @@ test "a word with tone marks or an apostrophe has a screen too" with test_tabs {
 
 test "a new wording that the panel didn't like can be withdrawn, leaving the old" with test_tabs {
   play(() => {
-    study = new_study()
+    study = placebo_study()
     explain(study, "placebo", dummy)
     _ = study.ada.send(proposing("placebo", "An inert pill.", was: dummy))
     study.bola.send(sending_back("placebo", "An inert pill."))

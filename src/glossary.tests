@@ -1,12 +1,12 @@
 import test_tabs { css }
 import server/scenarios { becomes_true }
 import ./main { play }
-import ./marks { new_study }
+import ./marks
 import ./people
 import ./posts
-import ./reviews { dummy, explain, study_with_proposal }
 import ./testing/accounts { signed_in }
 import ./testing/requests { approving, proposing, sending_back }
+import ./testing/studies { dummy, explain, placebo_study, study_with_proposal }
 
 with scenarios
 
@@ -33,7 +33,7 @@ test "an explanation appears beside its word everywhere, once it's approved" wit
 
 test "a new wording isn't shown beside the word before it's approved" with test_tabs {
   play(() => {
-    study = new_study()
+    study = placebo_study()
     explain(study, "cohort", "A group.")
     _ = study.ada.send(proposing("cohort", "The people in the study.", was: "A group."))
     tab = study.bola.open_tab("/discussions/1")
@@ -45,7 +45,7 @@ test "a new wording isn't shown beside the word before it's approved" with test_
 
 test "the word list has the approved explanations in order, and can be searched" with test_tabs {
   play(() => {
-    study = new_study()
+    study = placebo_study()
     tab = study.dayo.open_tab("/words")
     expect tab.is_visible("No words yet")
     study.bola.send(Server.posts.reply(1, "Our ọpọlọ?"))
@@ -73,7 +73,7 @@ test "the word list has the approved explanations in order, and can be searched"
 
 test "a panel member sees what has become of each word that they marked" with test_tabs {
   play(() => {
-    study = new_study()
+    study = placebo_study()
     explain(study, "placebo", dummy)
     study.block("mri")
     study.bola.send(Server.marks.add("cohort"))
@@ -95,7 +95,7 @@ test "a panel member sees what has become of each word that they marked" with te
 
 test "every alphabetical list puts an accented or hooked letter with its plain one" with test_tabs {
   play(() => {
-    study = new_study()
+    study = placebo_study()
     ordered: List<Text> = ["àrùn", "dose", "ƙwaƙwalwa", "Memory", "ọpọlọ", "zinc"]
     study.bola.send(Server.posts.reply(1, ordered.reversed().join(" ")))
     for word in ordered { explain(study, words.key(word), "Half of it.") }
@@ -130,7 +130,7 @@ test "every alphabetical list puts an accented or hooked letter with its plain o
 
 test "a stray space at either end of an explanation isn't shown in its brackets" with test_tabs {
   play(() => {
-    study = new_study()
+    study = placebo_study()
     explain(study, "cohort", "\nA group. ")
     expect study.bola.open_tab("/discussions/1").texts(css(".gloss")) == ["(A group.)"]
     expect study.ada.open_tab("/words/cohort").texts(css(".preview .gloss")) == ["(A group.)"]

@@ -3,15 +3,13 @@ import test_tabs { css }
 import server/scenarios
 import ./glossary
 import ./main { play }
-import ./marks { Study }
-import ./phrases { plan_of }
-import ./possessives { ranked, refusal_of }
 import ./testing/requests { approving, proposing, refusal_for, starting }
+import ./testing/studies { Study, ranked, refusal_of, study_of }
 
 with scenarios, test_tabs
 
 fn study_with_blocks() -> Study {
-  study = plan_of("A side effect of tau is rare.")
+  study = study_of("A side effect of tau is rare.")
   for written in ["side effect", "tau"] { study.block(written) }
   study
 }
@@ -60,7 +58,7 @@ test "a full stop, a hyphen beside the line break or a title's end still ends a 
 
 test "a phrase is marked, counted and explained across a line break, which stays in the post" {
   play(() => {
-    study = plan_of("Any side\neffect is noted.")
+    study = study_of("Any side\neffect is noted.")
     for member in [copy study.bola, copy study.dayo] {
       tab = member.open_tab("/discussions/1")
       tab.click(css(".word", text: "side"))

@@ -3,43 +3,15 @@ import test_tabs { css }
 import server/scenarios { TestClient, anonymous, becomes_true, kill, start }
 import ./main { play }
 import ./people
-import ./glossary
 import ./posts
 import ./testing/accounts { invited, panel_member, researcher, signed_in }
-import ./testing/requests { starting }
+import ./testing/studies { own_marks, placebo_study }
 
 with scenarios
 
-// Ada is a researcher, and Bola and Dayo are on the panel.
-pub data Study { ada: TestClient, bola: TestClient, dayo: TestClient }
-
-// Ada has started discussion 1, and nothing is marked.
-pub fn new_study() -> Study {
-  study = Study { ada: researcher("ada"), bola: panel_member("bola"), dayo: panel_member("dayo") }
-  _ = study.ada.send(starting("Placebo plans", "Half of the cohort gets a placebo, then an MRI."))
-  study
-}
-
-pub fn Study.block(self, word: Str) {
-  @bola.send(Server.marks.add(word))
-  @dayo.send(Server.marks.add(word))
-}
-
-// The spellings of the blocked words, in alphabetical order.
-pub fn Study.blocked(self) -> List<Text> {
-  known = @ada.send(Server.glossary.for_reader())
-  known.entries.keys()
-    .filter(word => known.is_blocked(word))
-    .map(word => known.entries[word].spelling)
-}
-
-fn own_marks(reader: TestClient) -> List<Text> {
-  reader.send(Server.glossary.for_reader()).own_marks.keys()
-}
-
 test "one person marking a word twice counts once, and a second person blocks it" {
   play(() => {
-    study = new_study()
+    study = placebo_study()
     for written in ["placebo", "placebo", "PLACEBO", "Placebo"] {
       study.bola.send(Server.marks.add(written))
     }
@@ -57,7 +29,7 @@ test "one person marking a word twice counts once, and a second person blocks it
 
 test "marks of a word and of a longer one aren't added together" {
   play(() => {
-    study = new_study()
+    study = placebo_study()
     study.ada.send(Server.posts.reply(1, "Placebos are harmless."))
     study.bola.send(Server.marks.add("placebos"))
     study.dayo.send(Server.marks.add("placebo"))
@@ -67,7 +39,7 @@ test "marks of a word and of a longer one aren't added together" {
 
 test "a mark that's taken back doesn't count, but a block stays" {
   play(() => {
-    study = new_study()
+    study = placebo_study()
     study.bola.send(Server.marks.add("cohort"))
     study.bola.send(Server.marks.take_back("Cohort"))
     study.dayo.send(Server.marks.add("cohort"))
@@ -83,7 +55,7 @@ test "a mark that's taken back doesn't count, but a block stays" {
 
 test "only a panel member can mark a word, and only one that's in a post" {
   play(() => {
-    study = new_study()
+    study = placebo_study()
     marking = Server.marks.add("placebo")
     expect anonymous().send(marking) fails e and e.kind is :signed_out
     for outsider in [copy study.ada, signed_in("admin")] {
@@ -99,7 +71,7 @@ test "only a panel member can mark a word, and only one that's in a post" {
 test "two people who mark a word at the same moment block it" {
   play(() => {
     simulate(only: [], () => {
-      study = new_study()
+      study = placebo_study()
       markers = [copy study.bola, copy study.dayo, copy study.bola]
       replies = tasks.map_index(3, i => markers[i].post_call(Server.marks.add("cohort")))
       expect replies.all(reply => reply.status() == 200) and study.blocked() == ["cohort"]
@@ -109,7 +81,7 @@ test "two people who mark a word at the same moment block it" {
 
 test "a mark still counts after a restart, and after its maker has left" {
   play(() => {
-    (study, (efe, efe_id)) = (new_study(), invited("efe"))
+    (study, (efe, efe_id)) = (placebo_study(), invited("efe"))
     efe.send(Server.marks.add("cohort"))
     signed_in("admin").send(Server.people.set_disabled(efe_id, true))
     kill()
@@ -123,7 +95,7 @@ test "a mark still counts after a restart, and after its maker has left" {
 
 test "two panel members tap a word, and the researcher sees only that it's blocked" with test_tabs {
   play(() => {
-    study = new_study()
+    study = placebo_study()
     [ada, bola, dayo] =
       [study.ada, study.bola, study.dayo].map(it => it.open_tab("/discussions/1")) else never
     bola.click(css(".word", text: "placebo"))
@@ -144,7 +116,7 @@ test "two panel members tap a word, and the researcher sees only that it's block
 
 test "a word that was tapped by mistake can be unmarked" with test_tabs {
   play(() => {
-    tab = new_study().bola.open_tab("/discussions/1")
+    tab = placebo_study().bola.open_tab("/discussions/1")
     tab.click(css(".word", text: "cohort"))
     tab.click("I don't know this word")
     tab.click(css(".word", text: "cohort"))
@@ -155,7 +127,7 @@ test "a word that was tapped by mistake can be unmarked" with test_tabs {
 
 test "a post's words can be marked from a list, which has each of them once" with test_tabs {
   play(() => {
-    study = new_study()
+    study = placebo_study()
     tab = study.bola.open_tab("/discussions/1")
     tab.click("Mark words in post 1")
     expect tab.texts(css(".choices button")).join(" ")

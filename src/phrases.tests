@@ -5,26 +5,20 @@ import test_tabs { BrowserTab, css }
 import server/scenarios { TestClient, kill, start, wait }
 import ./glossary
 import ./main { play }
-import ./marks { Study }
+import ./marks
 import ./people
-import ./possessives { ranked, refusal_of }
 import ./posts { Writing }
-import ./reviews { explain }
+import ./reviews
 import ./ranking
 import ./testing/accounts { id_of, panel_member, researcher, signed_in }
 import ./testing/requests { approving, proposing, refusal_for, starting }
+import ./testing/studies { Study, explain, ranked, refusal_of, study_of }
 
 with scenarios
 
-pub fn plan_of(body: Str) -> Study {
-  study = Study { ada: researcher("ada"), bola: panel_member("bola"), dayo: panel_member("dayo") }
-  _ = study.ada.send(starting("Plan", body))
-  study
-}
-
 test "marks on a phrase add up only with marks on that same phrase" {
   play(() => {
-    study = plan_of("A double-blind trial. The double-blind's point.")
+    study = study_of("A double-blind trial. The double-blind's point.")
     for written in ["double-blind", "DOUBLE BLIND"] { study.bola.send(Server.marks.add(written)) }
     for written in ["double", "blind", "a double", "double-blind trial", "double-blind's"] {
       study.dayo.send(Server.marks.add(written))
@@ -39,7 +33,7 @@ test "marks on a phrase add up only with marks on that same phrase" {
 test "a blocked phrase is warned of and refused however it's joined, and its words stay free"
     with test_tabs {
   play(() => {
-    study = plan_of("One side effect is thirst.")
+    study = study_of("One side effect is thirst.")
     study.block("side effect")
     tab = study.ada.open_tab("/discussions/1")
     for body in [
@@ -79,7 +73,7 @@ test "a blocked phrase is warned of and refused however it's joined, and its wor
 
 test "only a panel member marks a phrase, and only one of up to four words that's in a post" {
   play(() => {
-    study = plan_of("We study Pick's disease in older people. Consent comes first.")
+    study = study_of("We study Pick's disease in older people. Consent comes first.")
     for written in ["PICK’S DISEASE", "disease in older people"] {
       study.bola.send(Server.marks.add(written))
     }
@@ -101,7 +95,7 @@ test "only a panel member marks a phrase, and only one of up to four words that'
 
 test "a phrase's explanation may use its words, but not itself or a blocked phrase" {
   play(() => {
-    study = plan_of("We need informed consent for the lumbar puncture. We list the risk factors.")
+    study = study_of("We need informed consent for the lumbar puncture. We list the risk factors.")
     (chidi, efe, coordinator) = (researcher("chidi"), panel_member("efe"), signed_in("admin"))
     phrase = "informed consent"
     for written in [phrase, "lumbar puncture"] { study.block(written) }
@@ -129,7 +123,7 @@ test "a phrase's explanation may use its words, but not itself or a blocked phra
 test "proposing for a phrase bars someone from checking that phrase alone" {
   play(() => {
     (study, chidi, coordinator) =
-      (plan_of("An informed consent form."), researcher("chidi"), signed_in("admin"))
+      (study_of("An informed consent form."), researcher("chidi"), signed_in("admin"))
     others: List<Text> = ["consent", "informed consent form"]
     for written in others + ["informed consent"] { study.block(written) }
     _ = study.ada.send(proposing("Informed-consent", "A yes."))
@@ -141,7 +135,7 @@ test "proposing for a phrase bars someone from checking that phrase alone" {
 
 test "words and phrases share one ranking, which counts a use inside another" {
   play(() => {
-    study = plan_of("Mild cognitive impairment is one kind of cognitive impairment.")
+    study = study_of("Mild cognitive impairment is one kind of cognitive impairment.")
     reply = Writing { title: none, body: "Is cognitive impairment an impairment of memory?" }
     study.bola.send(Server.posts.reply(1, reply.body))
     for written in [
@@ -166,7 +160,7 @@ test "words and phrases share one ranking, which counts a use inside another" {
 
 test "a phrase that overlaps itself counts each time, and ties go word by word" {
   play(() => {
-    study = plan_of("So so so. Sidearm, side's edge, side effect, side-dish.")
+    study = study_of("So so so. Sidearm, side's edge, side effect, side-dish.")
     for written in ["sidearm", "side effect", "side's edge", "side dish", "so so"] {
       study.block(written)
     }
@@ -178,7 +172,7 @@ test "a phrase that overlaps itself counts each time, and ties go word by word" 
 
 test "a phrase's excerpt shows it whole, with as much on each side as a word has" {
   play(() => {
-    study = plan_of("Mild, 1 2 3 4 5 6 7 8 mild short-term loss 1 2 3 4 5 6 7 8 9")
+    study = study_of("Mild, 1 2 3 4 5 6 7 8 mild short-term loss 1 2 3 4 5 6 7 8 9")
     study.block("mild short term loss")
     expect study.ada.send(Server.glossary.details("Mild-short-term-loss")).excerpts
         .map(it => it.text)
@@ -189,7 +183,7 @@ test "a phrase's excerpt shows it whole, with as much on each side as a word has
 test "a post that races a phrase's two marks is counted if it's saved" {
   play(() => {
     simulate(only: [], () => {
-      study = plan_of("One side effect is thirst.")
+      study = study_of("One side effect is thirst.")
       replies = tasks.map_index(3, i => match i {
         0 => study.ada.post_call(Server.posts.reply(1, "Another side effect."))
         1 => study.bola.post_call(Server.marks.add("side-effect"))
@@ -232,7 +226,7 @@ fn first_blind() -> Text { css(".body > :nth-child(5)", text: "blind") }
 
 test "one member marks a phrase on a phone, and another by keyboard alone" with test_tabs {
   play(() => {
-    study = plan_of(
+    study = study_of(
       "This is a double-blind trial. Double blind trials are fair. Is double-blind clear to blind members?"
     )
     outsiders = [copy study.ada, panel_member("efe")]
@@ -279,7 +273,7 @@ test "one member marks a phrase on a phone, and another by keyboard alone" with 
 
 test "a phrase grows to four words, but not past a title's end or a full stop" with test_tabs {
   play(() => {
-    tab = plan_of("We study Pick's disease in older people. Consent").bola
+    tab = study_of("We study Pick's disease in older people. Consent").bola
       .open_tab("/discussions/1")
     offered = css(".neighbours button")
     tab.click(css(".word", text: "older"))
@@ -304,7 +298,7 @@ test "a phrase grows to four words, but not past a title's end or a full stop" w
 test "every list has phrases word by word, and finds one however it's joined" with test_tabs {
   play(() => {
     ordered: List<Text> = ["side", "side-dish", "side effect", "sidearm"]
-    study = plan_of(ordered.reversed().join(", "))
+    study = study_of(ordered.reversed().join(", "))
     for written in ordered { study.block(written) }
     adas_tab = study.ada.open_tab("/to-explain")
     adas_tab.click(css("th button", text: "Word"))

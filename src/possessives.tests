@@ -2,34 +2,12 @@
 import test_tabs { css }
 import server/scenarios { TestClient }
 import ./main { play }
-import ./marks { Study }
-import ./posts
-import ./ranking
-import ./reviews { explain }
+import ./marks
 import ./testing/accounts { panel_member, researcher }
 import ./testing/requests { approving, proposing, refusal_for, starting }
+import ./testing/studies { explain, first_post, ranked, refusal_of, study_of }
 
 with scenarios, test_tabs
-
-fn study_of(body: Str) -> Study {
-  study = Study { ada: researcher("ada"), bola: panel_member("bola"), dayo: panel_member("dayo") }
-  _ = study.ada.send(starting("Plans", body))
-  study
-}
-
-pub fn ranked(study: Study) -> List<Text> {
-  study.ada.send(Server.ranking.worklist()).unexplained.map(it => "{it.spelling} {it.uses}")
-}
-
-pub fn first_post(reader: TestClient) -> Text {
-  copy reader.open_tab("/discussions/1").texts(css(".body"))[0]
-}
-
-// What stops a researcher from replying with this, if anything does.
-pub fn refusal_of(study: Study, body: Str) -> Text? {
-  study.ada.send(Server.posts.reply(1, body)) catch e { return e.message }
-  none
-}
 
 test "a disease is blocked and explained without its everyday word" {
   play(() => {

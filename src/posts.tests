@@ -2,9 +2,9 @@ import tasks
 import test_tabs { css }
 import server/scenarios { becomes_true, wait }
 import ./main { play }
-import ./marks { new_study }
 import ./testing/accounts { panel_member, researcher, signed_in }
 import ./testing/requests { starting }
+import ./testing/studies { placebo_study }
 
 with scenarios
 
@@ -138,7 +138,7 @@ test "a post that has changed isn't edited or removed from a screen that's behin
 
 test "the longest posts are saved, whether they have many words or one" with test_tabs {
   play(() => {
-    study = new_study()
+    study = placebo_study()
     study.block("placebo")
     many_words = List.filled_by(2_500, i => "{Char(0x2_0000 + i)} ").join("")
     for body in [many_words, "𠀀".repeat(5_000)] { study.ada.send(Server.posts.reply(1, body)) }

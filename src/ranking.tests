@@ -2,16 +2,16 @@ import calls { Edit, Seen }
 import test_tabs { css }
 import server/scenarios { wait }
 import ./main { play }
-import ./marks { new_study }
+import ./marks
 import ./posts { Writing }
-import ./reviews { dummy, explain, study_with_proposal }
 import ./testing/requests { proposing, sending_back }
+import ./testing/studies { dummy, explain, placebo_study, study_with_proposal }
 
 with scenarios
 
 test "blocked words are ranked by their uses, and not by their posts or marks" with test_tabs {
   play(() => {
-    study = new_study()
+    study = placebo_study()
     tab = study.ada.open_tab("/")
     tab.click("To explain")
     expect tab.is_visible("No words are blocked")
@@ -37,7 +37,7 @@ test "blocked words are ranked by their uses, and not by their posts or marks" w
 
 test "words that tie are in alphabetical order, whatever their accents" with test_tabs {
   play(() => {
-    study = new_study()
+    study = placebo_study()
     tied: List<Text> = ["àrùn", "dose", "ƙwaƙwalwa", "memory", "ọpọlọ", "scan", "zinc"]
     study.bola.send(Server.posts.reply(1, tied.reversed().join(" ")))
     for word in tied + ["placebo"] { study.block(word) }
@@ -49,7 +49,7 @@ test "words that tie are in alphabetical order, whatever their accents" with tes
 
 test "the counts follow edits and removals, and a word with no uses left stays blocked" {
   play(() => {
-    study = new_study()
+    study = placebo_study()
     for word in ["placebo", "cohort"] { study.block(word) }
     study.bola.send(Server.posts.reply(1, "Cohort?"))
     was = Writing { title: none, body: "Cohort?" }
@@ -87,7 +87,7 @@ test "researchers are shown which explanations have come back to them" with test
 
 test "the ranking is only for researchers" with test_tabs {
   play(() => {
-    tab = new_study().bola.open_tab("/")
+    tab = placebo_study().bola.open_tab("/")
     expect not tab.is_visible("To explain")
     tab.visit("/to-explain")
     expect tab.is_visible("Only researchers can do that.")

@@ -2,12 +2,10 @@
 import test_tabs { css }
 import server/scenarios
 import ./main { play }
-import ./marks { Study }
-import ./phrases { plan_of }
-import ./possessives { first_post, refusal_of }
-import ./reviews { explain }
+import ./marks
 import ./discussions
 import ./testing/requests { approving, proposing, refusal_for }
+import ./testing/studies { Study, explain, first_post, refusal_of, study_of }
 
 with scenarios, test_tabs
 
@@ -15,7 +13,7 @@ const needle = "taking fluid with a needle"
 
 test "a phrase hides its word's explanation once it's explained, but not its word's block" {
   play(() => {
-    study = plan_of("A lumbar puncture is done in the lumbar area.")
+    study = study_of("A lumbar puncture is done in the lumbar area.")
     explain(study, "lumbar", "lower back")
     for written in ["puncture", "lumbar puncture"] { study.block(written) }
     expect first_post(study.bola)
@@ -36,7 +34,7 @@ test "a phrase hides its word's explanation once it's explained, but not its wor
 
 test "phrases that partly overlap each show their explanation, in the list of discussions too" {
   play(() => {
-    study = plan_of("Wear the blood pressure cuff.")
+    study = study_of("Wear the blood pressure cuff.")
     explain(study, "blood pressure", "how hard the heart pushes")
     explain(study, "pressure cuff", "a band for the arm")
     shown = "Wear the blood pressure (how hard the heart pushes) cuff (a band for the arm)."
@@ -47,7 +45,7 @@ test "phrases that partly overlap each show their explanation, in the list of di
 
 test "a phrase is one unit as it was written, and a lone mark shows only to its maker" {
   play(() => {
-    study = plan_of("A Side-Effect, the side effect's risk factors. One side, effect.")
+    study = study_of("A Side-Effect, the side effect's risk factors. One side, effect.")
     study.block("side effect")
     study.bola.send(Server.marks.add("risk factors"))
     path = each("/", "/discussions/1")
@@ -63,7 +61,7 @@ test "a phrase is one unit as it was written, and a lone mark shows only to its 
 
 test "a blocked phrase stays blocked inside an explained one" {
   play(() => {
-    study = plan_of("Mild cognitive impairment's signs.")
+    study = study_of("Mild cognitive impairment's signs.")
     explain(study, "mild cognitive impairment", "some forgetting")
     study.block("cognitive impairment")
     tab = study.ada.open_tab("/discussions/1")
@@ -76,7 +74,7 @@ test "a blocked phrase stays blocked inside an explained one" {
 test "a preview or an excerpt doesn't end in the middle of an explained phrase" {
   play(() => {
     (opening, filler) = ("ab ".repeat(6), "ab ".repeat(7))
-    study = plan_of("{opening}lumbar puncture {filler}MRI {filler}lumbar puncture's end")
+    study = study_of("{opening}lumbar puncture {filler}MRI {filler}lumbar puncture's end")
     explain(study, "lumbar", "lower back")
     explain(study, "puncture", "a hole")
     explain(study, "lumbar puncture", needle)
@@ -89,7 +87,7 @@ test "a preview or an excerpt doesn't end in the middle of an explained phrase" 
 
 test "but phrases that overlap all the way along don't make a preview of the whole post" {
   play(() => {
-    study = plan_of("so ".repeat(100))
+    study = study_of("so ".repeat(100))
     explain(study, "so so", "middling")
     expect study.bola.send(Server.discussions.list(1)).discussions[0].preview
       == "so ".repeat(24) + "so…"
@@ -101,7 +99,7 @@ test "a long phrase wraps on a phone" {
     phrase = ["Frontotemporal", "neurodegenerative", "cerebrovascular", "complications"].join(
       each(" ", "\u{a0}")
     )
-    study = plan_of("{phrase} happen.")
+    study = study_of("{phrase} happen.")
     study.block(phrase)
     tab = study.bola.open_tab("/discussions/1")
     tab.resize(320, 640)
@@ -118,7 +116,7 @@ test "a long phrase wraps on a phone" {
 
 test "a tap shows how each phrase there stands, and reaches the word itself" {
   play(() => {
-    study = plan_of("Wear the blood pressure cuff.")
+    study = study_of("Wear the blood pressure cuff.")
     explain(study, "blood pressure", "how hard the heart pushes")
     study.block("pressure cuff")
     study.bola.send(Server.marks.add("blood pressure cuff"))
@@ -147,7 +145,7 @@ test "a tap shows how each phrase there stands, and reaches the word itself" {
 
 test "the dialog's last button says whether it unmarks the phrase or the word" {
   play(() => {
-    study = plan_of("We need informed consent.")
+    study = study_of("We need informed consent.")
     for written in ["informed consent", "consent"] { study.bola.send(Server.marks.add(written)) }
     tab = study.bola.open_tab("/discussions/1")
     tab.click(css(".word", text: "consent"))
@@ -165,7 +163,7 @@ test "the dialog's last button says whether it unmarks the phrase or the word" {
 
 test "a researcher is led from any word of a blocked phrase to its screen" {
   play(() => {
-    study = plan_of("A Lumbar-puncture.")
+    study = study_of("A Lumbar-puncture.")
     for written in ["puncture", "lumbar puncture"] { study.block(written) }
     tab = study.ada.open_tab("/discussions/1")
     tab.click(css(".word", text: "Lumbar"))

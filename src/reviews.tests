@@ -2,33 +2,15 @@ import calls { ExportCall }
 import tasks
 import test_tabs { css }
 import server/scenarios { TestClient, becomes_true, kill, start, wait }
-import ./explanations { Wording }
 import ./main { play }
-import ./marks { Study, new_study }
 import ./people
 import ./posts
 import ./glossary
 import ./testing/accounts { invited, signed_in }
 import ./testing/requests { approving, proposing, sending_back, withdrawing }
+import ./testing/studies { Study, dummy, explain, placebo_study, study_with_proposal }
 
 with scenarios
-
-// Takes a word that's in a post all the way to an approved explanation.
-pub fn explain(study: Study, word: Str, text: Wording) {
-  study.block(word)
-  _ = study.ada.send(proposing(word, text))
-  study.bola.send(approving(word, text))
-}
-
-pub const dummy = "A dummy pill."
-
-// Ada has proposed `dummy` for "placebo".
-pub fn study_with_proposal() -> Study {
-  study = new_study()
-  study.block("placebo")
-  _ = study.ada.send(proposing("placebo", dummy))
-  study
-}
 
 fn queue(member: TestClient) -> List<Text> {
   member.send(Server.reviews.waiting()).map(item => item.review.text)
@@ -57,7 +39,7 @@ test "an approval lifts the block on that word alone, and for good" {
 test "researchers can't decide, and nor can the author once they're on the panel" {
   play(() => {
     (study, (efe, efe_id), coordinator) =
-      (new_study(), invited("efe", :researcher), signed_in("admin"))
+      (placebo_study(), invited("efe", :researcher), signed_in("admin"))
     study.block("placebo")
     _ = efe.send(proposing("placebo", dummy))
     for outsider in [copy study.ada, copy efe, copy coordinator] {
@@ -74,7 +56,7 @@ test "researchers can't decide, and nor can the author once they're on the panel
 
 test "an explanation is still its writer's after someone else sends it again" {
   play(() => {
-    (study, (efe, efe_id)) = (new_study(), invited("efe", :researcher))
+    (study, (efe, efe_id)) = (placebo_study(), invited("efe", :researcher))
     study.block("placebo")
     _ = efe.send(proposing("placebo", dummy))
     study.bola.send(sending_back("placebo", dummy))
@@ -88,7 +70,7 @@ test "an explanation is still its writer's after someone else sends it again" {
 
 test "and it's still theirs if a stray space is added on the way" {
   play(() => {
-    (study, (efe, efe_id)) = (new_study(), invited("efe", :researcher))
+    (study, (efe, efe_id)) = (placebo_study(), invited("efe", :researcher))
     study.block("placebo")
     _ = efe.send(proposing("placebo", dummy))
     study.bola.send(sending_back("placebo", dummy))
@@ -108,7 +90,7 @@ type Handover = adds_full_stop | withdraws_and_repeats | has_it_repeated | rewor
 test "nobody decides on a word that they've proposed for, whoever's the wording is now" {
   handover = each(Handover.all)
   play(() => {
-    (study, (efe, efe_id)) = (new_study(), invited("efe", :researcher))
+    (study, (efe, efe_id)) = (placebo_study(), invited("efe", :researcher))
     study.block("cohort")
     (first, second) = if handover is :has_it_repeated {
       (copy study.ada, copy efe)
@@ -141,7 +123,7 @@ test "nobody decides on a word that they've proposed for, whoever's the wording 
 
 test "that lasts through a restart, and leaves them the other words to check" with test_tabs {
   play(() => {
-    (study, (efe, efe_id)) = (new_study(), invited("efe", :researcher))
+    (study, (efe, efe_id)) = (placebo_study(), invited("efe", :researcher))
     study.ada.send(Server.posts.reply(1, "We look for amyloid."))
     for word in ["cohort", "amyloid"] { study.block(word) }
     _ = efe.send(proposing("cohort", "A group"))
@@ -205,7 +187,7 @@ test "an explanation that's sent back can't be approved until it's sent again" {
 
 test "the approved wording stays until a new one is approved" {
   play(() => {
-    study = new_study()
+    study = placebo_study()
     explain(study, "placebo", dummy)
     expect study.ada.send(proposing("placebo", dummy, was: dummy)) fails e
       and e.message == "That's already the approved explanation."
@@ -309,7 +291,7 @@ test "Approve is stopped once if the explanation changed while it was on the scr
 
 test "a new wording is shown with the one that it would replace" with test_tabs {
   play(() => {
-    study = new_study()
+    study = placebo_study()
     explain(study, "placebo", dummy)
     _ = study.ada.send(proposing("placebo", "A sugar pill.", was: dummy))
     tab = study.dayo.open_tab("/to-check")
@@ -321,7 +303,7 @@ test "a new wording is shown with the one that it would replace" with test_tabs 
 test "an explanation appears beside its word in a review, an excerpt and a word's dialog"
     with test_tabs {
   play(() => {
-    study = new_study()
+    study = placebo_study()
     explain(study, "placebo", "A pill for the cohort.")
     explain(study, "cohort", "A group.")
     _ = study.ada.send(proposing("placebo", "The cohort's sweet.", was: "A pill for the cohort."))

@@ -2,11 +2,10 @@
 import test_tabs { BoundingBox, BrowserTab, css, role }
 import server/scenarios { TestClient, becomes_true, wait }
 import ./main { play }
-import ./marks { Study }
-import ./phrases { plan_of }
+import ./marks
 import ./posts
-import ./reviews { explain }
 import ./testing/requests { approving, editing_reply, proposing, sending_back, withdrawing }
+import ./testing/studies { Study, explain, study_of }
 
 with scenarios, test_tabs
 
@@ -14,7 +13,7 @@ with scenarios, test_tabs
 const goo = "Goo"
 
 fn study_with_two_waiting() -> Study {
-  study = plan_of("We measure amyloid and tau.")
+  study = study_of("We measure amyloid and tau.")
   for word in ["amyloid", "tau"] {
     study.block(word)
     _ = study.ada.send(proposing(word, goo))
@@ -41,7 +40,7 @@ fn tap_at(phone: BrowserTab, box: BoundingBox) {
 }
 
 // Unlike `becomes_true`, this stops within a few milliseconds of the change.
-fn wait_until(condition: fn() -> Bool) {
+fn poll_until(condition: fn() -> Bool) {
   for _ in 0..500 {
     if condition() { return }
     wait(10ms)
@@ -92,7 +91,7 @@ test "a tap doesn't approve what another member's approval has just moved there"
     phone = on_a_phone(study.bola, "/to-check")
     spot = phone.bounding_box("That's clear, approve it: amyloid")
     study.dayo.send(approving("amyloid", goo))
-    wait_until(() => phone.texts(css(".review h2")) == ["tau"])
+    poll_until(() => phone.texts(css(".review h2")) == ["tau"])
     expect phone.bounding_box("That's clear, approve it: tau") == spot
     wait(500ms)
     tap_at(phone, spot)
@@ -133,9 +132,9 @@ fn make(change: Change, study: Study, tab: BrowserTab) {
     :form_closed => tab.click("Cancel")
     :undone => {
       study.ada.send(withdrawing("amyloid", goo))
-      wait_until(() => tab.count(css(".review")) == 1)
+      poll_until(() => tab.count(css(".review")) == 1)
       _ = study.ada.send(proposing("amyloid", goo))
-      wait_until(() => tab.count(css(".review")) == 2)
+      poll_until(() => tab.count(css(".review")) == 2)
     }
     :marked => study.bola.send(Server.marks.add("bad"))
     :unmarked => study.bola.send(Server.marks.take_back("amyloid"))
@@ -162,7 +161,7 @@ test "a list's buttons look unready and do nothing for two seconds after any cha
     expect tab.is_enabled(button)
     before = tab.texts(css("main"))
     make(change, study, tab)
-    if change is not :undone { wait_until(() => tab.texts(css("main")) != before) }
+    if change is not :undone { poll_until(() => tab.texts(css("main")) != before) }
 
     for pause in [0s, 1800ms] {
       wait(pause)

@@ -5,15 +5,15 @@ import test_tabs { BrowserTab, css }
 import time
 import server/scenarios { anonymous, kill, move_clock, start, wait }
 import ./main { play }
-import ./marks { Study, new_study }
+import ./marks
 import ./people
 import ./posts { Body, Writing }
-import ./reviews { dummy }
 import ./testing/accounts { clock_of, id_of, panel_member, researcher, signed_in, times }
 import ./testing/requests {
   approving, editing_reply, proposing, removing_reply, renaming, sending_back, starting,
   withdrawing,
 }
+import ./testing/studies { Study, dummy, placebo_study, study_of }
 
 with scenarios
 
@@ -25,11 +25,9 @@ fn wait_until(clock: Str, day: Int = 1) {
 
 // Ada started a discussion at 10:00. Efe is a researcher too.
 fn study_at_ten() -> Study {
-  study = Study { ada: researcher("ada"), bola: panel_member("bola"), dayo: panel_member("dayo") }
   _ = researcher("efe")
   wait_until("10:00")
-  _ = study.ada.send(starting("Plans", "Half of the cohort gets a placebo."))
-  study
+  study_of("Half of the cohort gets a placebo.")
 }
 
 // Bola also replied at 11:00.
@@ -175,7 +173,7 @@ test "a time doesn't go back with the server's clock" {
 
 test "when two remove a post at once, it counts for just one of them" {
   play(() => {
-    (study, coordinator) = (new_study(), signed_in("admin"))
+    (study, coordinator) = (placebo_study(), signed_in("admin"))
     study.bola.send(Server.posts.reply(1, "Hello"))
     move_clock(1h)
     simulate(only: [], () => {

@@ -13,9 +13,8 @@ import test_tabs { css }
 import server/scenarios { checkpoint, kill, start, wait, write_file }
 import ./glossary
 import ./main { play }
-import ./marks { Study }
+import ./marks
 import ./people
-import ./possessives { ranked, refusal_of }
 import ./posts { Writing }
 import ./reviews
 import ./ranking
@@ -23,6 +22,7 @@ import ./testing/accounts { id_of, mailed_code, signed_in, times }
 import ./testing/requests {
   approving, name_is_taken, proposing, refusal_for, renaming, sending_back, withdrawing,
 }
+import ./testing/studies { Study, ranked, refusal_of }
 
 with scenarios
 

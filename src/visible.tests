@@ -2,10 +2,10 @@ import calls { Edit }
 import test_tabs { css }
 import server/scenarios
 import ./main { play }
-import ./marks { new_study }
 import ./posts { Writing }
 import ./testing/accounts { signed_in }
 import ./testing/requests { starting }
+import ./testing/studies { placebo_study }
 
 // Every field in which someone writes what others will read.
 table Field   | path: Str          | label: Str               | button: Str         | refusal: Str {
@@ -23,7 +23,7 @@ table Field   | path: Str          | label: Str               | button: Str     
 test "each form refuses invisible writing as it does an empty field" with scenarios, test_tabs {
   (field, typed) = (each(Field.all), each("\u{200b}", "\u{ad} \u{ad}"))
   play(() => {
-    new_study().block("placebo")
+    placebo_study().block("placebo")
     coordinator = signed_in("admin")
     _ = coordinator.send(starting("Visits", "May we visit?"))
     tab = coordinator.open_tab(field.path)
@@ -44,7 +44,7 @@ test "each form refuses invisible writing as it does an empty field" with scenar
 
 test "a reply of just an emoji is accepted" with scenarios {
   play(() => {
-    study = new_study()
+    study = placebo_study()
     study.bola.send(Server.posts.reply(1, "👍"))
     expect study.ada.send(Server.posts.in_discussion(1))[1].writing?.body == "👍"
   })
