@@ -1,13 +1,5 @@
-// Opens a forum that the release of saved/0002 wrote. src/old_forum has its data folder, from a
-// scene in which ada and efe were researchers, bola, dayo and femi were on the panel, and this
-// happened:
-// - Ada posted "We study Pick's disease. Please pick a day.", and Bola and Dayo marked "Pick's".
-// - Bola replied with just a soft hyphen.
-// - Dayo took the name "bola", Femi's became a soft hyphen, and Gbenga was invited as "ada".
-// - Ada started discussion 2, whose title is a soft hyphen. Its message is `second_message`.
-// - Bola marked "Parkinson's", and she and Dayo blocked its other long words, but not "ma‘aikata".
-// - Ada's "A disease." was approved for "Alzheimer's", and Efe's "A group." for "cohort".
-// - Efe proposed "A protein." for "amyloid", and Ada a soft hyphen for "dose".
+// Opens the data folders that four earlier releases wrote, one in each section below. Never write
+// one of them again with a newer release.
 import calls { Edit, Seen }
 import test_tabs { css }
 import server/scenarios { checkpoint, kill, start, wait, write_file }
@@ -26,12 +18,6 @@ import ./testing/studies { Study, ranked, refusal_of }
 
 with scenarios
 
-const old_files = embed "old_forum/"
-
-const second_message = "Alzheimer’s, Parkinson's, amyloid, cohort, dose, ma'aikata and ma‘aikata."
-
-fn old_study() -> Study { study_saved_in(old_files) }
-
 fn study_saved_in(files: [(Str, [u8])]) -> Study {
   // Every scene numbers its calls alike, so the old ones have to be too old to count as repeats.
   wait(48h)
@@ -41,9 +27,25 @@ fn study_saved_in(files: [(Str, [u8])]) -> Study {
   Study { ada: signed_in("ada"), bola: signed_in("bola"), dayo: signed_in("dayo") }
 }
 
+// ## The release before possessives
+// src/forum_before_possessives is from the release of saved/0002, in which a mark on an 's form was
+// a mark on its plain word. Ada and Efe were researchers, and Bola, Dayo and Femi were on the
+// panel.
+// - Ada posted "We study Pick's disease. Please pick a day.", and Bola and Dayo marked "Pick's".
+// - Bola replied with just a soft hyphen.
+// - Dayo took the name "bola", Femi's became a soft hyphen, and Gbenga was invited as "ada".
+// - Ada started discussion 2, whose title is a soft hyphen. Its message is `second_message`.
+// - Bola marked "Parkinson's", and she and Dayo blocked its other long words, but not "ma‘aikata".
+// - Ada's "A disease." was approved for "Alzheimer's", and Efe's "A group." for "cohort".
+// - Efe proposed "A protein." for "amyloid", and Ada a soft hyphen for "dose".
+
+const files_before_possessives = embed "forum_before_possessives/"
+
+const second_message = "Alzheimer’s, Parkinson's, amyloid, cohort, dose, ma'aikata and ma‘aikata."
+
 test "an old forum's posts, names and explanations all open" {
   play(() => {
-    study = old_study()
+    study = study_saved_in(files_before_possessives)
     expect study.ada.send(Server.posts.in_discussion(1))
         .map(it => (it.author, it.writing?.body else ""))
       == [("ada", "We study Pick's disease. Please pick a day."), ("bola", "\u{ad}")]
@@ -59,13 +61,15 @@ test "an old forum's posts, names and explanations all open" {
 
 test "an opening quote in an old post counts as an apostrophe" {
   play(() => {
-    expect old_study().ada.send(Server.glossary.details("ma'aikata")).uses == 2
+    expect study_saved_in(files_before_possessives).ada
+        .send(Server.glossary.details("ma'aikata")).uses
+      == 2
   })
 }
 
 test "old invisible writing can be replaced, removed or sent back, but not sent again" {
   play(() => {
-    study = old_study()
+    study = study_saved_in(files_before_possessives)
     _ = signed_in("femi").send(renaming("\u{ad}", "Femi"))
     study.bola.send(Server.posts.remove(1, 2, Seen.of(Writing { title: none, body: "\u{ad}" })))
 
@@ -89,7 +93,7 @@ test "old invisible writing can be replaced, removed or sent back, but not sent 
 
 test "accounts that already share a name keep it, until they give it up" {
   play(() => {
-    study = old_study()
+    study = study_saved_in(files_before_possessives)
     for member in [copy study.bola, copy study.dayo] { member.send(Server.posts.reply(1, "Hello")) }
     expect study.ada.send(Server.posts.in_discussion(1))[2..].map(it => it.author)
       == ["bola", "bola"]
@@ -107,7 +111,8 @@ test "accounts that already share a name keep it, until they give it up" {
 test "an old author can't decide on their word, even once their wording has gone" {
   is_withdrawn = each(true, false)
   play(() => {
-    (study, efe, coordinator) = (old_study(), signed_in("efe"), signed_in("admin"))
+    (study, efe, coordinator) =
+      (study_saved_in(files_before_possessives), signed_in("efe"), signed_in("admin"))
     coordinator.send(Server.people.set_role(id_of(coordinator, "efe"), :panel))
     if is_withdrawn { study.ada.send(withdrawing("amyloid", "A protein.")) }
     _ = study.ada.send(
@@ -127,7 +132,7 @@ test "an old author can't decide on their word, even once their wording has gone
 test "old marks, blocks and explanations stay with the plain word, and are listed under it"
     with test_tabs {
   play(() => {
-    study = old_study()
+    study = study_saved_in(files_before_possessives)
     expect ranked(study) == ["ma'aikata 2", "pick 2", "amyloid 1", "dose 1"]
     expect refusal_of(study, each("Pick a day", "Pick's")) == refusal_for("pick")
 
