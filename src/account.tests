@@ -1,11 +1,13 @@
 import calls { ExportCall }
 import test_tabs { BrowserTab, css, open_tab }
 import server/scenarios {
-  Checkpoint, Reply, TestClient, anonymous, as_user, becomes_true, checkpoint, last_as_reply,
+  Checkpoint, Reply, TestClient, anonymous, as_user, becomes_true, checkpoint, last_as_reply, start,
 }
 import ./main { play }
-import ./testing/accounts { invited, mailed_code, sign_in_by_form, signed_in }
+import ./people
+import ./testing/accounts { id_of, invited, mailed_code, sign_in_by_form, signed_in }
 import ./testing/requests { starting }
+import ./testing/studies { placebo_study }
 
 pub fn joined(name: Str) -> TestClient {
   if not anyone_may_join { return invited(name).0 }
@@ -59,6 +61,17 @@ test "nobody joins without the code that was mailed to their address" with scena
   })
 }
 
+test "a request to join is refused, with or without a mail relay" with scenarios {
+  has_relay = each(true, false)
+  play(() => {
+    if not has_relay { start(["SMTP="]) }
+    expect anonymous()
+        .send(Server.account.join("ann", "ann@example.com", "a-password", none)) fails e
+      and e.kind is :forbidden
+      and e.message == "You need an invitation to join."
+  })
+}
+
 test "the first coordinator gives their name, and their posts show it" with scenarios, test_tabs {
   play(() => {
     coordinator = signed_in("admin")
@@ -68,5 +81,23 @@ test "the first coordinator gives their name, and their posts show it" with scen
     tab.click("Change name")
     tab.visit("/discussions/1")
     expect tab.texts(css(".post strong")) == ["Dr Amina Bello"]
+  })
+}
+
+test "a session that ends asks for a sign-in, and the typing is still there after it"
+    with scenarios, test_tabs {
+  play(() => {
+    (study, coordinator) = (placebo_study(), signed_in("admin"))
+    bola_id = id_of(coordinator, "bola")
+    tab = study.bola.open_tab("/discussions/1")
+    tab.type("Your reply", "Thank you")
+    coordinator.send(Server.people.set_disabled(bola_id, true))
+    expect becomes_true(5s, () => tab.title() == "Sign in again")
+    expect tab.is_visible("Your session has ended.")
+
+    coordinator.send(Server.people.set_disabled(bola_id, false))
+    sign_in_by_form(tab, "bola", "a-password")
+    expect tab.title() == "Placebo plans" and not tab.is_visible("Your session has ended.")
+    expect tab.value("Your reply") == "Thank you"
   })
 }

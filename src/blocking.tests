@@ -7,7 +7,7 @@ import ./marks
 import ./posts
 import ./testing/accounts { signed_in }
 import ./testing/requests { approving, refusal_for, starting }
-import ./testing/studies { dummy, placebo_study }
+import ./testing/studies { dummy, placebo_study, study_of }
 
 with scenarios
 
@@ -117,6 +117,25 @@ test "each form warns a researcher as they type, and doesn't warn the panel" wit
     bolas_tab = study.bola.open_tab("/discussions/1")
     bolas_tab.type("Your reply", "What's a placebo?")
     expect bolas_tab.count(warned) == 0 and bolas_tab.is_enabled("Post reply")
+  })
+}
+
+test "the warning says whether it's about a word, a phrase or several" with test_tabs {
+  play(() => {
+    study = study_of("A side effect of tau or amyloid.")
+    for written in ["side effect", "tau", "amyloid"] { study.block(written) }
+    one = "is blocked until the panel approves an explanation. Reword, or explain it:"
+    several = "are blocked until the panel approves explanations. Reword, or explain them:"
+    tab = study.ada.open_tab("/discussions/1")
+    for (typed, warning) in [
+      ("tau", "This word {one}"),
+      ("side effect", "This phrase {one}"),
+      ("tau amyloid", "These words {several}"),
+      ("tau and a side effect", "These {several}"),
+    ] {
+      tab.type("Your reply", typed)
+      expect tab.texts(css(".blocked-warning p")) == [warning]
+    }
   })
 }
 

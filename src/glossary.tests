@@ -5,8 +5,8 @@ import ./marks
 import ./people
 import ./posts
 import ./testing/accounts { signed_in }
-import ./testing/requests { approving, proposing, sending_back }
-import ./testing/studies { dummy, explain, placebo_study, study_with_proposal }
+import ./testing/requests { approving, proposing, sending_back, starting }
+import ./testing/studies { dummy, explain, placebo_study, study_of, study_with_proposal }
 
 with scenarios
 
@@ -138,5 +138,38 @@ test "a stray space at either end of an explanation isn't shown in its brackets"
     _ = study.ada.send(proposing("cohort", "Everyone.", was: "\nA group. "))
     expect study.bola.open_tab("/to-check").texts(css(".replaces"))
       == ["It would replace: “A group.”"]
+  })
+}
+
+test "an explanation is on one line inside other text, and a tap leads to its latest wording"
+    with test_tabs {
+  play(() => {
+    (study, approved) = (study_of("A side effect of tau or amyloid."), "a brain\nprotein\u{1c}x")
+    explain(study, "tau", approved)
+    tab = study.ada.open_tab("/discussions/1")
+    expect tab.texts(css(".body"))
+      == ["A side effect of tau (a brain protein\u{fffd}x) or amyloid."]
+
+    _ = study.ada.send(proposing("tau", "a tangle", was: approved))
+    expect study.bola.open_tab("/to-check").texts(css(".replaces"))
+      == ["It would replace: “a brain protein\u{fffd}x”"]
+
+    tab.click(css(".word", text: "tau"))
+    tab.click("Improve the explanation")
+    expect tab.texts(css("h1")) == ["tau"] and tab.value("Your explanation") == "a tangle"
+  })
+}
+
+test "a word's screen counts every use, and has five excerpts from the newest discussions"
+    with test_tabs {
+  play(() => {
+    study = study_of("Scan 1.")
+    for number in 2..=5 { _ = study.ada.send(starting("Plan", "Scan {number}.")) }
+    _ = study.ada.send(starting("Scan day", "Come early."))
+    study.ada.send(Server.posts.reply(1, "Scan 7."))
+    study.block("scan")
+    tab = study.ada.open_tab("/words/scan")
+    expect tab.is_visible("Used 7 times, in 7 posts")
+    expect tab.texts(css(".excerpt p")) == ["Scan day", "Scan 5.", "Scan 4.", "Scan 3.", "Scan 2."]
   })
 }

@@ -4,8 +4,8 @@ import server/scenarios { TestClient, anonymous, becomes_true, kill, start }
 import ./main { play }
 import ./people
 import ./posts
-import ./testing/accounts { invited, panel_member, researcher, signed_in }
-import ./testing/studies { own_marks, placebo_study }
+import ./testing/accounts { id_of, invited, panel_member, researcher, signed_in }
+import ./testing/studies { own_marks, placebo_study, study_of }
 
 with scenarios
 
@@ -88,6 +88,23 @@ test "a mark still counts after a restart, and after its maker has left" {
     start([])
     study.dayo.send(Server.marks.add("cohort"))
     expect study.blocked() == ["cohort"]
+  })
+}
+
+test "a member who becomes a researcher can't see or take back their mark, which still counts" {
+  play(() => {
+    (study, coordinator) = (study_of("A cohort."), signed_in("admin"))
+    bola_id = id_of(coordinator, "bola")
+    study.bola.send(Server.marks.add("cohort"))
+    coordinator.send(Server.people.set_role(bola_id, :researcher))
+    expect own_marks(study.bola).is_empty()
+    expect study.bola.send(Server.marks.take_back("cohort")) fails e
+      and e.message == "Only panel members can do that."
+
+    study.dayo.send(Server.marks.add("cohort"))
+    expect study.blocked() == ["cohort"]
+    coordinator.send(Server.people.set_role(bola_id, :panel))
+    expect own_marks(study.bola) == ["cohort"]
   })
 }
 

@@ -4,10 +4,12 @@ import server/scenarios { TestClient, anonymous, checkpoint, start }
 import ./account
 import ./main { play }
 import ./people
+import ./posts
 import ./reset
 import ../share/roles { Role }
 import ./testing/accounts { id_of, invited, mailed_code, panel_member, researcher, signed_in }
 import ./testing/requests { name_is_taken, renaming }
+import ./testing/studies { placebo_study }
 
 test "a coordinator invites another, demotes them, and disables them" with scenarios, test_tabs {
   play(() => {
@@ -27,6 +29,37 @@ test "a coordinator invites another, demotes them, and disables them" with scena
     office.click("Change ann@example.com")
     office.click("Disable")
     expect ann.send(Server.people.list()) fails e and e.kind is :signed_out
+  })
+}
+
+test "withdrawing an invitation removes the person, and ends their link" with scenarios, test_tabs {
+  play(() => {
+    (coordinator, since) = (signed_in("admin"), checkpoint())
+    coordinator.send(Server.people.invite("Ann", "ann@example.com", :panel))
+    code = mailed_code("ann", since)
+    office = coordinator.open_tab("/people")
+    office.click("Change ann@example.com")
+    office.click("Withdraw the invitation")
+    expect office.texts(css(".people small")) == ["admin@example.com"]
+    expect anonymous().send(Server.reset.set_password(code, "a-password")) fails e
+      and e.message == "This link has been used or has expired."
+  })
+}
+
+test "with no mail relay, nobody is invited or sent a link, but the forum works" with scenarios {
+  play(() => {
+    _ = placebo_study()
+    start(["SMTP="])
+    no_mail = "This site can't send email yet."
+    expect signed_in("admin").send(Server.people.invite("Ann", "ann@example.com", :panel)) fails e
+      and e.message == no_mail
+    expect anonymous().send(Server.reset.send_link("ada@example.com")) fails e
+      and e.message == no_mail
+    expect names() == ["Study coordinator", "ada", "bola", "dayo"]
+
+    ada = signed_in("ada")
+    ada.send(Server.posts.reply(1, "Hello"))
+    expect ada.send(Server.posts.in_discussion(1)).size == 2
   })
 }
 

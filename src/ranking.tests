@@ -5,7 +5,7 @@ import ./main { play }
 import ./marks
 import ./posts { Writing }
 import ./testing/requests { proposing, sending_back }
-import ./testing/studies { dummy, explain, placebo_study, study_with_proposal }
+import ./testing/studies { dummy, explain, placebo_study, study_of, study_with_proposal }
 
 with scenarios
 
@@ -44,6 +44,17 @@ test "words that tie are in alphabetical order, whatever their accents" with tes
     ranked = ["placebo"] + tied
     expect study.ada.send(Server.ranking.worklist()).unexplained.map(it => it.word) == ranked
     expect study.ada.open_tab("/to-explain").texts(css(".ranking .headword")) == ranked
+  })
+}
+
+test "a word is spelled as in its first 20 posts, and counted in all of them" with test_tabs {
+  play(() => {
+    study = study_of("MRI")
+    for _ in 0..19 { study.ada.send(Server.posts.reply(1, "MRI")) }
+    study.ada.send(Server.posts.reply(1, "mri ".repeat(30)))
+    study.block("mri")
+    tab = study.ada.open_tab("/to-explain")
+    expect tab.texts(css(".ranking :is(.headword, .uses, .post-count)")) == ["MRI", "50", "21"]
   })
 }
 
