@@ -1,10 +1,8 @@
-// Joining, signing in, and a user's own account.
+// Signing in, and a user's own account.
 import calls { Edit }
 import error
 import server/backend { Password, Session, User }
-import ../share/joining { anyone_may_join }
 import ./access
-import ./account_mail
 import ../share/roles { Role }
 import ./state { database, name_key, State }
 import ./visible
@@ -47,7 +45,8 @@ pub fn is_name_taken(db: State, id: Text, name: Str) -> Bool {
   not holders.is_empty() and not holders.has(id)
 }
 
-// Every name is saved by this. It fails with an Error, since a sign-up can't fail with a CallError.
+// Every name is saved by this. It fails with an Error, since adding the first coordinator can't
+// fail with a CallError.
 pub fn set_name(edit db: State, id: Text, name: UserName) {
   claim succeeds == may_be_named(old db, id, name)
   claim if succeeds {
@@ -69,12 +68,11 @@ pub fn set_name(edit db: State, id: Text, name: UserName) {
   db.names.put(id, name)
 }
 
-// The page calls this twice: the first call mails a code, and the second brings it. Without that, a
-// stranger could take someone's address, and be given their records by staff who go by it. The
-// function that's passed last runs in the transaction that adds the user. It can refuse them or
-// save rows.
+// Nobody makes their own account, since a researcher could then join a second time as a panel
+// member, and approve their own explanations. The page doesn't call this, but anyone who does is
+// told why they can't join.
 export mutation join(
-  edit session: Session,
+  edit _session: Session,
   name: UserName,
   email: Text,
   password: Password,
@@ -82,11 +80,8 @@ export mutation join(
 ) by anyone {
   safe to repeat
 
-  if not anyone_may_join { fail calls.forbidden("You need an invitation to join.") }
-  account_mail.check_can_send()
-  backend.sign_up_with_code(edit session, email, password, code, database, (draft, user) => {
-    set_name(edit draft.state, user.id, name)
-  })
+  _ = (name, email, password, code)  // A request has these names, so they can't start with _.
+  fail calls.forbidden("You need an invitation to join.")
 }
 
 export mutation sign_in(edit session: Session, email: Text, password: Password) by anyone {

@@ -1,6 +1,6 @@
-// The rules that every change has to follow, whichever mutation, job or sign-up made it. If one is
-// broken, nothing is saved. Each `proved require` has `stet prove` show that no mutation ever
-// breaks that rule, and state.tests breaks each of them on purpose.
+// The rules that every change has to follow, whichever mutation or job made it. If one is broken,
+// nothing is saved. Each `proved require` has `stet prove` show that no mutation ever breaks that
+// rule, and state.tests breaks each of them on purpose.
 part of state
 
 pub State is saved_state.Stored {
