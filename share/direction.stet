@@ -2,16 +2,10 @@
 // left out of all that's shown, where they could disguise a word or turn the text after it
 // backwards.
 import unicode
+import ./characters
 
 // The text has the same words without them. Arabic letters need none to read from right to left.
-pub fn removed(text: Str) -> Text {
-  var shown = ""
-  for char in text.chars {
-    if not sets_direction(char) { shown.push_char(char) }
-  }
-
-  shown
-}
+pub fn removed(text: Str) -> Text { characters.without(text, sets_direction) }
 
 // For a name or an explanation in the middle of other text. A <bdi> keeps its letters from moving
 // that text, but only up to a character that Unicode takes for a paragraph's or a column's end.

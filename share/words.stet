@@ -1,6 +1,7 @@
 // What counts as a word or a phrase. The server blocks by this and the page draws by it, so they
 // always agree.
 import unicode
+import ./characters { continues_word, is_apostrophe, is_hyphen, is_invisible, starts_word, text_of }
 
 // The key of a word or a phrase, which is the same however that's capitalised. A phrase's is its
 // words' keys with a space between each two. Only this module should make one.
@@ -40,25 +41,18 @@ pub fn split(text: Str) -> List<Piece> {
 // Whether all that lies between two spaces is a web or email address.
 fn is_address(stretch: [Char]) -> Bool {
   if not stretch.any(char => char is '/' | '.' | '@') { return false }  // Most are settled here.
-  visible = stretch.filter(char => not unicode.is_default_ignorable(char))
-  small = text_of(visible).lower_ascii()
+  small = characters.without_invisibles(text_of(stretch)).lower_ascii()
   if small.contains("://") or small.contains("www.") { return true }
 
   // A letter may have accents after it.
   var is_after_letter = false, is_after_letter_and_at = false
-  for char in visible {
+  for char in small.chars {
     if is_after_letter_and_at and starts_word(char) { return true }
     is_after_letter_and_at = is_after_letter and char == '@'
     is_after_letter = if is_after_letter { continues_word(char) } else { starts_word(char) }
   }
 
   false
-}
-
-fn text_of(chars: [Char]) -> Text {
-  var text = ""
-  for char in chars { text.push_char(char) }
-  text
 }
 
 fn add_words_and_gaps(edit pieces: List<Piece>, chars: [Char]) {
@@ -219,14 +213,7 @@ pub fn key(spelling: Str) -> Word {
 
 // Accents are kept, since they tell Yoruba and Igbo words apart. So is a final 's, since "Pick's"
 // is a disease, but only one, so that adding another doesn't get past a block.
-fn word_key(spelling: Str) -> Word {
-  var visible = ""
-  for char in spelling.chars {
-    if not unicode.is_default_ignorable(char) { visible.push_char(char) }
-  }
-
-  with_one_s(fold(visible))
-}
+fn word_key(spelling: Str) -> Word { with_one_s(fold(characters.without_invisibles(spelling))) }
 
 fn with_one_s(folded: Str) -> Word {
   var word = Text(folded)
@@ -245,9 +232,6 @@ pub fn fold(text: Str) -> Text {
   folded
 }
 
-// Keyboards differ over which of these they type.
-fn is_apostrophe(char: Char) -> Bool { char is '\'' | '’' | '‘' | 'ʼ' }
-
 // Whether the words on each side of this gap can be in one phrase. A line break is a space.
 fn joins(gap: Str) -> Bool {
   var spaces = 0, hyphens = 0
@@ -256,21 +240,12 @@ fn joins(gap: Str) -> Bool {
       spaces += 1
     } else if is_hyphen(char) {
       hyphens += 1
-    } else if not unicode.is_default_ignorable(char) {
+    } else if not is_invisible(char) {
       return false
     }
   }
 
   if spaces > 0 { hyphens == 0 } else { hyphens == 1 }
-}
-
-// The keyboard's hyphen, the typesetter's, the no-break one, and an en dash.
-fn is_hyphen(char: Char) -> Bool { char is '-' | '\u{2010}' | '\u{2011}' | '–' }
-
-fn starts_word(char: Char) -> Bool { continues_word(char) and unicode.mark_category(char) is none }
-
-fn continues_word(char: Char) -> Bool {
-  unicode.is_word_char(char) and not is_apostrophe(char) and not unicode.is_default_ignorable(char)
 }
 
 // An apostrophe or an invisible character, such as a soft hyphen that was pasted from a document,
@@ -284,7 +259,7 @@ fn end_of_word(chars: [Char], start: Int) -> Int {
       is_after_apostrophe = false
     } else if is_apostrophe(char) and not is_after_apostrophe {
       is_after_apostrophe = true
-    } else if not unicode.is_default_ignorable(char) {
+    } else if not is_invisible(char) {
       break
     }
   }

@@ -8,6 +8,7 @@ import unicode
 import server/members
 import server/saved_state
 import server/store
+import ../share/characters
 import ../share/concerns { Concern }
 import ../share/direction
 import ../share/roles { Role }
@@ -32,17 +33,12 @@ pub type Wording = Text
 // What a reader sees of a wording. That's not how many spaces or line breaks it has between its
 // words, nor its invisible characters, nor how its accents were typed.
 pub fn as_read(wording: Str) -> Text {
-  var visible = ""
-  for char in wording.chars {
-    if not unicode.is_default_ignorable(char) { visible.push_char(char) }
-  }
-
-  unicode.words(unicode.nfc(visible)).join(" ")
+  unicode.words(unicode.nfc(characters.without_invisibles(wording))).join(" ")
 }
 
 // Two names are the same if they have the same key. Spaces are left out, since some are too thin to
 // see.
-pub fn name_key(name: Str) -> Text { words.fold(visible.part_of(name)) }
+pub fn name_key(name: Str) -> Text { words.fold(characters.without_blanks(name)) }
 
 // It isn't unique, since old accounts may share a name.
 pub data NameIndexes { name: store.Index<Text> }

@@ -69,5 +69,7 @@ test "any run of spaces and invisible characters shows nothing, until anything e
 ) {
   run = parts.map(part => part.typed).join("")
   seen = each("a", "Ọ", ".", "👍", "\u{2801}")
-  expect not shows(run) and shows("{run}{seen}") and part_of("{run}{seen}{run}") == seen
+  expect not shows(run)
+    and shows("{run}{seen}")
+    and characters.without_blanks("{run}{seen}{run}") == seen
 }
