@@ -2,9 +2,9 @@
 // always agree.
 import unicode
 import ./characters { continues_word, is_apostrophe, is_hyphen, is_invisible, starts_word, text_of }
+import ./keys
 
-// The key of a word or a phrase, which is the same however that's capitalised. A phrase's is its
-// words' keys with a space between each two. Only this module should make one.
+// The key of a word or a phrase, as keys.stet makes it. A phrase's has a space between its words.
 pub type Word = Text
 
 // A stretch of text as it was written. It's a word, an address, or what lies between two of those.
@@ -61,7 +61,7 @@ fn add_words_and_gaps(edit pieces: List<Piece>, chars: [Char]) {
     is_word = starts_word(chars[start])
     end = if is_word { end_of_word(chars, start) } else { end_of_gap(chars, start) }
     written = text_of(chars[start..end])
-    word = if is_word { word_key(written) } else { "" }
+    word = if is_word { keys.of_one_word(written) } else { "" }
     is_markable = is_word and plain(word).char_count() <= longest_word
     pieces.push(Piece { text: written, word: if is_markable { word } else { none } })
     start = end
@@ -177,7 +177,7 @@ pub fn plain_spelling(spelling: Str) -> Text {
   var rest = spelling
   loop {
     (front, last) = unicode.split_suffix_where(rest, char => not is_apostrophe(char))
-    if front.is_empty() or word_key(last) != "s" { return rest }
+    if front.is_empty() or keys.of_one_word(last) != "s" { return rest }
     rest = unicode.split_suffix_where(front, is_apostrophe).0
   }
 }
@@ -200,36 +200,6 @@ pub fn counts_in(text: Str) -> Map<Word, Size> {
   var counts = Map<Word, Size>()
   for word in used_in(text) { counts.get_or_insert(word, 0) += 1 }
   counts
-}
-
-// The key of a word or a phrase, from how it's written or from the key itself.
-pub fn key(spelling: Str) -> Word {
-  unicode
-    .split_where(word_key(spelling), char => char.is_space())
-    .filter(part => not part.is_empty())
-    .flat_map(part => unicode.split_where(part, is_hyphen).map(with_one_s))
-    .join(" ")
-}
-
-// Accents are kept, since they tell Yoruba and Igbo words apart. So is a final 's, since "Pick's"
-// is a disease, but only one, so that adding another doesn't get past a block.
-fn word_key(spelling: Str) -> Word { with_one_s(fold(characters.without_invisibles(spelling))) }
-
-fn with_one_s(folded: Str) -> Word {
-  var word = Text(folded)
-  while word.ends_with("'s's") { word.truncate(word.size - 2) }
-  word
-}
-
-// The text without its capitals, and with each accent and apostrophe typed in one way.
-pub fn fold(text: Str) -> Text {
-  // The capitals go first, since folding "ŉ" brings in an apostrophe.
-  var folded = ""
-  for char in unicode.name_key(text).chars {
-    folded.push_char(if is_apostrophe(char) { '\'' } else { char })
-  }
-
-  folded
 }
 
 // Whether the words on each side of this gap can be in one phrase. A line break is a space.

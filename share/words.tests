@@ -22,8 +22,9 @@ test "an apostrophe inside a word belongs to it, and so does a final 's" {
 }
 
 test "tone marks count, however they were typed" {
-  expect key("ọkọ̀") != key("ọkọ́") and key("ọkọ̀") != key("oko")
-  expect all_in("O\u{323}ko\u{300}\u{323}") == [key("ọkọ̀")]
+  expect keys.of_word_or_phrase("ọkọ̀") != keys.of_word_or_phrase("ọkọ́")
+    and keys.of_word_or_phrase("ọkọ̀") != keys.of_word_or_phrase("oko")
+  expect all_in("O\u{323}ko\u{300}\u{323}") == [keys.of_word_or_phrase("ọkọ̀")]
 }
 
 test "what's pasted from a document can't disguise a word" {
@@ -34,7 +35,8 @@ test "what's pasted from a document can't disguise a word" {
 
 // A word's screen is found by its key, so this word could once be blocked but never explained.
 test "a letter that folds to an apostrophe has a key that finds it" {
-  expect key("aŉa") == "a'na" and key(key("aŉa")) == "a'na"
+  expect keys.of_word_or_phrase("aŉa") == "a'na"
+    and keys.of_word_or_phrase(keys.of_word_or_phrase("aŉa")) == "a'na"
 }
 
 test "a word has at most 100 characters, besides its 's" {
@@ -45,7 +47,9 @@ test "a word has at most 100 characters, besides its 's" {
 
 test "the pieces have all of the text, and a word's key is its own key" (text: Text) {
   expect split(text).map(piece => piece.text).join("") == text
-  for word in all_in(text) { expect key(word) == word and not word.is_empty() }
+  for word in all_in(text) {
+    expect keys.of_word_or_phrase(word) == word and not word.is_empty()
+  }
 }
 
 table Spelling | written: Str | word: Str {
@@ -215,7 +219,8 @@ fn expect_plain_reading(text: Str) {
   // The page sends back a word or a phrase as it was written, or as its key, and both have to find
   // it.
   for span in spans {
-    expect (key(span.written(pieces)), key(span.word)) == (span.word, span.word)
+    expect (keys.of_word_or_phrase(span.written(pieces)), keys.of_word_or_phrase(span.word))
+      == (span.word, span.word)
   }
 }
 
@@ -284,7 +289,7 @@ test "a text uses each of its words, and the plain word of each 's form" {
 test "a spelling without its 's is a spelling of the plain word" (spelling: Spelling) {
   ending = each("", "'s", "’S", "‘s's", "\u{ad}ʼ\u{ad}s")
   written = "{spelling.written}{ending}"
-  expect key(plain_spelling(written)) == plain(key(written))
+  expect keys.of_word_or_phrase(plain_spelling(written)) == plain(keys.of_word_or_phrase(written))
     and written.starts_with(plain_spelling(written))
 }
 
@@ -308,11 +313,12 @@ test "only spaces and line breaks, or one hyphen or en dash alone, join a phrase
     "\r", "\u{2028}",
   ] {
     expect phrases_in("Side{gap}EFFECT") == ["side effect"]
-      and key("Side{gap}EFFECT") == "side effect"
+      and keys.of_word_or_phrase("Side{gap}EFFECT") == "side effect"
   }
 
   for gap in ["-\n", "\n-", ".\n", " - ", "- ", "--", "—", ", ", "' ", "/", "_", "\u{ad}"] {
-    expect phrases_in("side{gap}effect").is_empty() and key("side{gap}effect") != "side effect"
+    expect phrases_in("side{gap}effect").is_empty()
+      and keys.of_word_or_phrase("side{gap}effect") != "side effect"
   }
 }
 

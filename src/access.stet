@@ -2,6 +2,7 @@
 import calls
 import server/backend { User }
 import ../share/direction
+import ../share/keys
 import ../share/roles { Role }
 import ../share/words { Word }
 import ./state { Post, State }
@@ -58,7 +59,7 @@ pub fn discussion(db: State, _user: User, id: Int) -> List<Post> {
 // Everyone may know of a word that two people have marked. One that has a single mark gets the same
 // answer as one that has none.
 pub fn term(db: State, _user: User, written: Str) -> Word {
-  word = words.key(written)
+  word = keys.of_word_or_phrase(written)
   if not db.terms.has(word) {
     fail calls.not_found("The panel hasn't asked about that {words.noun(word)}.")
   }

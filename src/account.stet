@@ -2,9 +2,10 @@
 import calls { Edit }
 import error
 import server/backend { Password, Session, User }
+import ../share/keys
 import ./access
 import ../share/roles { Role }
-import ./state { database, name_key, State }
+import ./state { database, State }
 import ./visible
 
 pub type UserName = state.UserName
@@ -29,7 +30,7 @@ spec fn may_be_named(db: State, id: Text, name: Str) -> Bool {
 }
 
 spec fn has_name(db: State, id: Text, name: Str) -> Bool {
-  db.names.row(id) is some(saved) and name_key(saved) == name_key(name)
+  db.names.row(id) is some(saved) and keys.of_name(saved) == keys.of_name(name)
 }
 
 // Someone who already shares their name may keep it.
@@ -38,9 +39,9 @@ pub fn is_name_taken(db: State, id: Text, name: Str) -> Bool {
 
   // The same again, as the store's rule counts it.
   claim result
-    == (not has_name(db, id, name) and db.names.count_by(it => it.name, name_key(name)) > 0)
+    == (not has_name(db, id, name) and db.names.count_by(it => it.name, keys.of_name(name)) > 0)
 
-  holders = db.names.all_with_key(it => it.name, name_key(name)).keys()
+  holders = db.names.all_with_key(it => it.name, keys.of_name(name)).keys()
   prove holders.is_empty() or has_name(db, holders[0], name)
   not holders.is_empty() and not holders.has(id)
 }
@@ -54,7 +55,7 @@ pub fn set_name(edit db: State, id: Text, name: UserName) {
   }
 
   claim if succeeds and not has_name(old db, id, name) {
-    db.names.count_by(it => it.name, name_key(name)) == 1
+    db.names.count_by(it => it.name, keys.of_name(name)) == 1
   }
 
   if not visible.shows(name) {

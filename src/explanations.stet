@@ -2,11 +2,12 @@
 import calls { Edit, Seen }
 import server/backend { Now, User }
 import ../share/direction
+import ../share/keys
 import ../share/progress { Progress }
 import ../share/words { Word }
 import ./access
 import ./blocking
-import ./state { as_read, Proposal, State }
+import ./state { Proposal, State }
 import ./visible
 
 pub type Wording = state.Wording
@@ -30,7 +31,8 @@ pub fn progress_of(db: State, word: Word) -> Progress {
 }
 
 spec fn is_approved_already(db: State, word: Word, text: Str) -> Bool {
-  db.explanations.row(word) is some(approved) and as_read(approved.text) == as_read(text)
+  db.explanations.row(word) is some(approved)
+    and keys.of_wording(approved.text) == keys.of_wording(text)
 }
 
 // `change` begins from the latest wording, so one researcher can't overwrite another's unseen.
@@ -41,7 +43,7 @@ export mutation propose(
   written: Text,
   change: Edit<Wording?>,
 ) -> Wording? {
-  spec key = words.key(written)
+  spec key = keys.of_word_or_phrase(written)
   claim if change.over(wording_to_edit(old db, key)) returns some(text) {
     succeeds
       == (not access.is_on_panel(user)
@@ -65,7 +67,8 @@ export mutation propose(
   text =
     change.over(wording_to_edit(db, word)) else fail calls.invalid("Write an explanation first.")
   visible.check(text, "Explain it in up to 200 characters.")
-  if db.explanations.get(word) is some(approved) and as_read(approved.text) == as_read(text) {
+  if db.explanations.get(word) is some(approved)
+      and keys.of_wording(approved.text) == keys.of_wording(text) {
     fail calls.invalid("That's already the approved explanation.")
   }
 
@@ -73,7 +76,7 @@ export mutation propose(
 
   // Words that are sent again are still their writer's, though their sender has proposed them too.
   author_id = match db.proposals.get(word) {
-    some(previous) if as_read(previous.text) == as_read(text) => previous.author_id
+    some(previous) if keys.of_wording(previous.text) == keys.of_wording(text) => previous.author_id
     else => researcher.id
   }
 
@@ -87,7 +90,7 @@ export mutation propose(
 
 // The word goes back to its approved explanation, or to having none.
 export mutation withdraw(user: User, edit db: State, now: Now, written: Text, seen: Seen<Wording>) {
-  spec key = words.key(written)
+  spec key = keys.of_word_or_phrase(written)
   claim succeeds
     == (not access.is_on_panel(user)
       and (old db).terms.row(key) is not none

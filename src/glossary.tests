@@ -1,5 +1,6 @@
 import test_tabs { css }
 import server/scenarios { becomes_true }
+import ../share/keys
 import ./main { play }
 import ./marks
 import ./people
@@ -98,7 +99,7 @@ test "every alphabetical list puts an accented or hooked letter with its plain o
     study = placebo_study()
     ordered: List<Text> = ["àrùn", "dose", "ƙwaƙwalwa", "Memory", "ọpọlọ", "zinc"]
     study.bola.send(Server.posts.reply(1, ordered.reversed().join(" ")))
-    for word in ordered { explain(study, words.key(word), "Half of it.") }
+    for word in ordered { explain(study, keys.of_word_or_phrase(word), "Half of it.") }
     for word in ordered {
       _ = study.ada.send(proposing(word, "Plain.", was: "Half of it."))
     }
@@ -113,7 +114,10 @@ test "every alphabetical list puts an accented or hooked letter with its plain o
       expect tab.texts(css(listed)) == ordered
     }
 
-    for word in ordered { study.bola.send(sending_back(words.key(word), "Plain.")) }
+    for word in ordered {
+      study.bola.send(sending_back(keys.of_word_or_phrase(word), "Plain."))
+    }
+
     expect study.ada.open_tab("/to-explain").texts(css(".to-reword a")) == ordered
 
     coordinator = signed_in("admin")

@@ -1,6 +1,7 @@
 // Marking a word or a phrase as unfamiliar, and taking that back.
 import calls
 import server/backend { User }
+import ../share/keys
 import ../share/words { Word }
 import ./access
 import ./state { State, Term }
@@ -8,7 +9,7 @@ import ./usage
 
 // It may be in any capitals, and a phrase may be joined by spaces or hyphens.
 export mutation add(user: User, edit db: State, written: Text) {
-  spec key = words.key(written)
+  spec key = keys.of_word_or_phrase(written)
   claim succeeds == (access.is_on_panel(user) and usage.is_in_a_post(old db, key))
   claim if succeeds { db.has_marked(user.id, key) }
   claim db.has_times_of(old db)
@@ -24,7 +25,7 @@ export mutation add(user: User, edit db: State, written: Text) {
       and db.terms.row(key) == Term { spelling: usual })
 
   member = access.as_panel_member(user)
-  word = words.key(written)
+  word = keys.of_word_or_phrase(written)
   spelling = usage.usual_spelling(db, word)
     else fail calls.invalid("That {words.noun(word)} isn't in any post now, so it can't be marked.")
 
@@ -33,8 +34,8 @@ export mutation add(user: User, edit db: State, written: Text) {
 
 export mutation take_back(user: User, edit db: State, written: Text) {
   claim succeeds == access.is_on_panel(user)
-  claim if succeeds { not db.has_marked(user.id, words.key(written)) }
+  claim if succeeds { not db.has_marked(user.id, keys.of_word_or_phrase(written)) }
   claim db.has_times_of(old db)
 
-  db.remove_mark(access.as_panel_member(user), words.key(written))
+  db.remove_mark(access.as_panel_member(user), keys.of_word_or_phrase(written))
 }

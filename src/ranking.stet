@@ -3,6 +3,7 @@
 import fields
 import text_search
 import server/backend { User }
+import ../share/keys
 import ../share/progress { Progress }
 import ../share/words { Word }
 import ./access
@@ -50,7 +51,7 @@ export query worklist(user: User, db: State) -> Worklist {
     unexplained: most_used_first(all.filter(it => db.is_blocked(it.word))),
     to_reword: all
       .filter(it => not db.is_blocked(it.word) and it.progress.needs_researcher())
-      .sorted_by(it => text_search.fold(it.word)),
+      .sorted_by(it => keys.alphabetical(it.word)),
   }
 }
 
@@ -64,16 +65,15 @@ fn describe(db: State, word: Word) -> Ranked {
   }
 }
 
+// This doesn't call `keys.alphabetical`, so that a slip there would fail the proof.
 spec fn are_in_order(first: Ranked, second: Ranked) -> Bool {
   first.uses > second.uses
     or (first.uses == second.uses and text_search.fold(first.word) <= text_search.fold(second.word))
 }
 
-// Ties go in alphabetical order. Without the fold, a word that begins with an accented letter would
-// come after Z.
 fn most_used_first(rows: [Ranked]) -> List<Ranked> {
   claim is_permutation(result, rows)
   claim every i in 1..result.size { are_in_order(result[i - 1], result[i]) }
 
-  rows.sorted_by(row => (-row.uses, text_search.fold(row.word)))
+  rows.sorted_by(row => (-row.uses, keys.alphabetical(row.word)))
 }

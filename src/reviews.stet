@@ -1,9 +1,9 @@
 // Approving an explanation or sending it back, which panel members do. Who did it isn't saved,
 // since it's often someone who marked the word.
 import calls { Seen }
-import text_search
 import server/backend { User }
 import ../share/concerns { Concern }
+import ../share/keys
 import ../share/words { Word }
 import ./access { PanelMember }
 import ./blocking
@@ -66,7 +66,7 @@ export query waiting(user: User, db: State) -> List<Waiting> {
     })
   }
 
-  found.sorted_by(item => text_search.fold(item.review.word))
+  found.sorted_by(item => keys.alphabetical(item.review.word))
 }
 
 export mutation approve(user: User, edit db: State, seen: Seen<Review>) {

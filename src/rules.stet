@@ -159,7 +159,7 @@ data Actor { id: Text, role: Role }
 fn takes_free_names(before: State, after: State) -> Bool {
   after.names.all_new_values(
     before.names,
-    name => name_key(name),
+    name => keys.of_name(name),
     key => after.names.count_by(it => it.name, key) == 1,
   )
 }
@@ -231,7 +231,8 @@ fn blocks_only_at_two(before: State, after: State) -> Bool {
 fn proposes_as_researcher(before: State, after: State, actor: Actor) -> Bool {
   after.proposals.all_changes(before.proposals, (_, old_proposal, new_proposal) => {
     proposal = new_proposal else return true
-    if old_proposal is some(previous) and as_read(previous.text) == as_read(proposal.text) {
+    if old_proposal is some(previous)
+        and keys.of_wording(previous.text) == keys.of_wording(proposal.text) {
       is_sent_back = proposal.concern is not none and proposal.text == previous.text
       proposal.author_id == previous.author_id and (is_sent_back or actor.role is not :panel)
     } else {

@@ -4,13 +4,12 @@ part rules
 part saved_marks
 part saved_times
 
-import unicode
 import server/members
 import server/saved_state
 import server/store
-import ../share/characters
 import ../share/concerns { Concern }
 import ../share/direction
+import ../share/keys
 import ../share/roles { Role }
 import ../share/words { Word }
 import ./access { PanelMember }
@@ -30,21 +29,11 @@ pub type Body = Text
 pub type Wording = Text
   where not it.is_blank() and it.char_count() <= 200, "Explain it in up to 200 characters."
 
-// What a reader sees of a wording. That's not how many spaces or line breaks it has between its
-// words, nor its invisible characters, nor how its accents were typed.
-pub fn as_read(wording: Str) -> Text {
-  unicode.words(unicode.nfc(characters.without_invisibles(wording))).join(" ")
-}
-
-// Two names are the same if they have the same key. Spaces are left out, since some are too thin to
-// see.
-pub fn name_key(name: Str) -> Text { words.fold(characters.without_blanks(name)) }
-
 // It isn't unique, since old accounts may share a name.
 pub data NameIndexes { name: store.Index<Text> }
 
 pub NameIndexes is store.Indexes<Text, UserName> {
-  fn add_keys(edit self, _id: Text, name: UserName) { @name.add(name_key(name)) }
+  fn add_keys(edit self, _id: Text, name: UserName) { @name.add(keys.of_name(name)) }
 }
 
 // Only the post that opens a discussion has a title.

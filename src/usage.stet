@@ -1,6 +1,7 @@
 // How and where a word or a phrase is used in the posts.
 import unicode
 import server/store
+import ../share/keys
 import ../share/words { Piece, Span, Word }
 import ./state { Post, State, Explanation }
 
@@ -17,7 +18,7 @@ pub fn usual_spelling(db: State, word: Word) -> Text? {
   prove posts.is_empty() or posts[0].has_word(word)
   prove posts.is_empty() == not is_in_a_post(db, word)
   usual = try commonest(posts.flat_map(post => spellings_in(post, word)), word)
-  if words.key(usual) == word { usual } else { words.plain_spelling(usual) }
+  if keys.of_word_or_phrase(usual) == word { usual } else { words.plain_spelling(usual) }
 }
 
 pub spec fn is_in_a_post(db: State, word: Word) -> Bool {
@@ -32,7 +33,12 @@ fn commonest(spellings: [Text], word: Word) -> Text? {
 
   prove spellings.is_empty() or counts.has(spellings[0])
   counts.keys().min_by(it => {
-    (words.key(it) != word, -counts[it], it.size, it.char_list().count(unicode.is_upper))
+    (
+      keys.of_word_or_phrase(it) != word,
+      -counts[it],
+      it.size,
+      it.char_list().count(unicode.is_upper),
+    )
   })
 }
 

@@ -2,10 +2,10 @@
 // page.
 import avatar { Avatar }
 import icons { Icon }
-import text_search
 import widgets/menus { Menu, MenuItem }
 import widgets/relative_time { RelativeTime }
 import widgets/toasts
+import ../../share/keys
 import ../../share/roles { Role }
 import ../../src/people { Person }
 import ./layout { Field, RoleBadge, Shell }
@@ -32,7 +32,7 @@ view PeopleScreen() at "/people" in Shell {
   }
   <InvitationForm/>
   <ul class="list people">
-    for person in @everyone.sorted_by(it => (-it.role.rank(), text_search.fold(it.name))) {
+    for person in @everyone.sorted_by(it => (-it.role.rank(), keys.alphabetical(it.name))) {
       <PersonRow person={person}/>
     }
   </ul>

@@ -1,9 +1,9 @@
 // What opens when a word is tapped: how it and its phrases stand, and for the panel, the buttons to
 // mark them.
 import icons { Icon }
-import text_search
 import widgets/dialog
 import widgets/toasts
+import ../../share/keys
 import ../../share/reading { Tap }
 import ../../share/vocabulary { Vocabulary }
 import ../../share/words { Piece, Span, Word }
@@ -183,7 +183,7 @@ view OtherRow(word: Word, written: Text, known: Vocabulary, on.choose, on.close)
 pub view WordPicker(text: Text, known: Vocabulary, on.close) {
   var is_for_phrase = false
   var picked: Tap? = none
-  live choices = words.distinct_in(text).sorted_by(choice => text_search.fold(choice.0))
+  live choices = words.distinct_in(text).sorted_by(choice => keys.alphabetical(choice.0))
 
   <dialog.Dialog aria-label="Mark words" class="word-picker stack" on.close={on.close()}>
     <h2>"Which words don't you know?"</h2>

@@ -1,6 +1,7 @@
 // The list of all the explained words, and a panel member's list of the words that they've marked.
 import icons { Icon }
 import text_search
+import ../../share/keys
 import ../../share/vocabulary { Vocabulary }
 import ../../share/words { Word }
 import ../../src/glossary
@@ -11,7 +12,9 @@ import ./settling { settling }
 
 view WordList(edit search: Text = "") at "/words" in Shell {
   live known = await Server.glossary.for_reader()
-  live found = alphabetical(@known.entries.keys()).filter(word => matches(@known, word, @search))
+  live found = @known.entries.keys()
+    .sorted_by(keys.alphabetical)
+    .filter(word => matches(@known, word, @search))
   live explained = @found.filter(word => not @known.is_blocked(word))
   live blocked = @found.filter(word => @known.is_blocked(word))
 
@@ -52,16 +55,11 @@ view WordList(edit search: Text = "") at "/words" in Shell {
   }
 }
 
-// Without this, a word that begins with an accented letter would come after Z.
-fn alphabetical(unsorted: [Word]) -> List<Word> {
-  unsorted.sorted_by(word => text_search.fold(word))
-}
-
 fn matches(known: Vocabulary, word: Word, search: Str) -> Bool {
   text_search.contains(
     "{known.spelling_of(word)} {known.explanation_of(word) else ""}",
     search.trim(),
-  ) or (words.is_phrase(word) and text_search.contains(word, words.key(search)))
+  ) or (words.is_phrase(word) and text_search.contains(word, keys.of_word_or_phrase(search)))
 }
 
 view MyWords() at "/my-words" in Shell {
@@ -81,7 +79,7 @@ view MyWords() at "/my-words" in Shell {
     </Empty>
   }
   <ul class="list my-words" tabindex="-1">
-    for word in alphabetical(@known.own_marks.keys()) {
+    for word in @known.own_marks.keys().sorted_by(keys.alphabetical) {
       <MarkedWord word={word} known={@known} is_ready={@list.is_ready}/>
     }
   </ul>
