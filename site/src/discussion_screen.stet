@@ -10,7 +10,7 @@ import ../../src/posts { Body }
 import ./blocked_warning { BlockedWarning }
 import ./layout { Shell, untitled }
 import ./post_card { PostCard }
-import ./prose { TappableProse }
+import ./prose { Prose }
 import ./word_dialog { WordDialog }
 import ./word_key { WordKey }
 
@@ -25,7 +25,7 @@ view Discussion(id: Int) at "/discussions/{id}" in Shell {
     <a class="back" href="/"><Icon name={icons.arrow_left}/>"All discussions"</a>
     <h1>
       if @title is some(title) {
-        <TappableProse text={title} known={@known} on.pick={@picked = value}/>
+        <Prose text={title} known={@known} is_tappable={true} on.pick={@picked = value}/>
       } else {
         {untitled}
       }

@@ -13,7 +13,7 @@ import ../../share/words
 import ../../src/posts { ShownPost, Writing }
 import ./blocked_warning { BlockedWarning }
 import ./layout { Field, RoleBadge }
-import ./prose { TappableProse }
+import ./prose { Prose }
 import ./word_dialog { WordPicker }
 
 pub view PostCard(discussion: Int, post: ShownPost, known: Vocabulary, on.pick: Tap) {
@@ -37,7 +37,7 @@ pub view PostCard(discussion: Int, post: ShownPost, known: Vocabulary, on.pick: 
         />
       } else {
         <p class="body">
-          <TappableProse text={writing.body} known={known} on.pick={on.pick(value)}/>
+          <Prose text={writing.body} known={known} is_tappable={true} on.pick={on.pick(value)}/>
         </p>
         <footer>
           if known.is_on_panel {

@@ -4,32 +4,17 @@ import ../../share/direction
 import ../../share/reading { Look, Place, Tap }
 import ../../share/vocabulary { Vocabulary }
 
-pub view Prose(text: Str, known: Vocabulary) {
-  live stretches = reading.stretches(direction.removed(text), known)
-
-  for stretch in @stretches {
-    <Unit look={stretch.look}>
-      for place in stretch.places {
-        if place.spans.is_empty() {
-          {place.piece.text}
-        } else {
-          <KnownPiece place={place} known={known}/>
-        }
-      }
-    </Unit>
-  }
-}
-
-// For a post, whose words can be tapped. The words aren't buttons, since a screen reader would then
-// stop at each. WordPicker serves the keyboard.
-pub view TappableProse(text: Str, known: Vocabulary, on.pick: Tap) {
+// A post's words can be tapped. They aren't buttons, since a screen reader would then stop at each.
+// WordPicker serves the keyboard.
+pub view Prose(text: Str, known: Vocabulary, is_tappable: Bool = false, on.pick: Tap) {
   live shown = direction.removed(text)
   live stretches = reading.stretches(@shown, known)
 
   for stretch in @stretches {
     <Unit look={stretch.look}>
       for place in stretch.places {
-        if place.piece.word is not none and (known.is_on_panel or not place.spans.is_empty()) {
+        stands_out = not place.spans.is_empty()
+        if is_tappable and place.piece.word is not none and (known.is_on_panel or stands_out) {
           <span
             class="tappable"
             role="presentation"
@@ -37,10 +22,10 @@ pub view TappableProse(text: Str, known: Vocabulary, on.pick: Tap) {
           >
             <KnownPiece place={place} known={known}/>
           </span>
-        } else if place.spans.is_empty() {
-          {place.piece.text}
-        } else {
+        } else if stands_out {
           <KnownPiece place={place} known={known}/>
+        } else {
+          {place.piece.text}
         }
       }
     </Unit>
