@@ -28,7 +28,7 @@ pub view ExplanationForm(details: Details, known: Vocabulary) {
       toasts.show("Sent to the panel.", kind: :success)
     }
   >
-    <Standing details={details}/>
+    <ProgressNote details={details}/>
     <div>
       <label>
         "Your explanation"
@@ -85,7 +85,7 @@ view WithdrawButton(word: Text, text: Wording) {
 }
 
 // Says what has become of the wording that the form begins with.
-view Standing(details: Details) {
+view ProgressNote(details: Details) {
   live author = details.author else ""
 
   match details.progress {

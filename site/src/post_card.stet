@@ -14,7 +14,7 @@ import ../../src/posts { ShownPost, Writing }
 import ./blocked_warning { BlockedWarning }
 import ./layout { Field, RoleBadge }
 import ./prose { Prose }
-import ./word_dialog { WordPicker }
+import ./word_picker { WordPicker }
 
 pub view PostCard(discussion: Int, post: ShownPost, known: Vocabulary, on.pick: Tap) {
   var is_editing = false

@@ -3,11 +3,10 @@
 import icons { Icon }
 import widgets/dialog
 import widgets/toasts
-import ../../share/keys
 import ../../share/reading { Tap }
 import ../../share/vocabulary { Vocabulary }
 import ../../share/words { Piece, Span, Word }
-import ../../src/marks
+import ./marking { SecrecyNote, toggle_mark }
 import ./prose { Prose }
 
 pub view WordDialog(tap: Tap, known: Vocabulary, on.close) {
@@ -30,12 +29,12 @@ pub view WordDialog(tap: Tap, known: Vocabulary, on.close) {
   >
     <form
       on.submit={
-        await toggle_mark(@chosen.word, known.own_marks.has(@chosen.word))
+        await toggle_with_toast(@chosen.word, known)
         on.close()
       }
     >
       <h2 id="chosen" tabindex="-1">{@chosen.written(@pieces)}</h2>
-      <Standing word={@chosen.word} known={known}/>
+      <WordStatus word={@chosen.word} known={known}/>
       if not known.stands_out(@chosen.word) {
         <p>
           "Is this {words.noun(@chosen.word)} new to you? When two panel members mark it, the researchers must explain it."
@@ -61,13 +60,8 @@ pub view WordDialog(tap: Tap, known: Vocabulary, on.close) {
       <footer>
         <button type="button" on.click={on.close()}>"Close"</button>
         if known.is_on_panel {
-          is_marked = known.own_marks.has(@chosen.word)
-          <button class.primary={not is_marked}>
-            if is_marked {
-              "Unmark this {words.noun(@chosen.word)}"
-            } else {
-              "I don't know this {words.noun(@chosen.word)}"
-            }
+          <button class.primary={not known.own_marks.has(@chosen.word)}>
+            {mark_label(@chosen.word, known)}
           </button>
         } else {
           <a class="button primary" href="/words/{@term}">
@@ -83,17 +77,24 @@ pub view WordDialog(tap: Tap, known: Vocabulary, on.close) {
   </dialog.Dialog>
 }
 
-fn toggle_mark(word: Word, is_marked: Bool) {
-  if is_marked {
-    await Server.marks.take_back(word)
+// The dialog closes after this, so a toast says what happened.
+fn toggle_with_toast(word: Word, known: Vocabulary) {
+  was_marked = known.own_marks.has(word)
+  await toggle_mark(word, was_marked)
+  if was_marked {
     toasts.show("You've taken back your mark.")
   } else {
-    await Server.marks.add(word)
     toasts.show("Marked. Your name won't be shown.", kind: :success)
   }
 }
 
-view Standing(word: Word, known: Vocabulary) {
+fn mark_label(word: Word, known: Vocabulary) -> Text {
+  noun = words.noun(word)
+  if known.own_marks.has(word) { "Unmark this {noun}" } else { "I don't know this {noun}" }
+}
+
+// Whether it's explained, blocked or waiting for a second mark.
+view WordStatus(word: Word, known: Vocabulary) {
   live term = known.shown_as(word)
   live noun = words.noun(word)
 
@@ -149,8 +150,6 @@ view Neighbours(pieces: List<Piece>, chosen: Span, on.choose: Span) {
 // The word has its own button here, so that marking it takes no more taps inside a phrase than
 // outside one.
 view OtherRow(word: Word, written: Text, known: Vocabulary, on.choose, on.close) {
-  live is_marked = known.own_marks.has(word)
-
   <li>
     <div class="row">
       <button
@@ -166,73 +165,14 @@ view OtherRow(word: Word, written: Text, known: Vocabulary, on.choose, on.close)
           type="button"
           class="end"
           on.click={
-            await toggle_mark(word, @is_marked)
+            await toggle_with_toast(word, known)
             await on.close()
           }
         >
-          if @is_marked { "Unmark this word" } else { "I don't know this word" }
+          {mark_label(word, known)}
         </button>
       }
     </div>
-    <Standing word={word} known={known}/>
+    <WordStatus word={word} known={known}/>
   </li>
-}
-
-// Lists a post's words as large buttons, for the keyboard or for anyone who finds a word hard to
-// tap. For a phrase it lists them as they're written, and pressing one is like tapping it.
-pub view WordPicker(text: Text, known: Vocabulary, on.close) {
-  var is_for_phrase = false
-  var picked: Tap? = none
-  live choices = words.distinct_in(text).sorted_by(choice => keys.alphabetical(choice.0))
-
-  <dialog.Dialog aria-label="Mark words" class="word-picker stack" on.close={on.close()}>
-    <h2>"Which words don't you know?"</h2>
-    <div class="segmented" role="group" aria-label="What to mark">
-      <button aria-pressed={not @is_for_phrase} on.click={@is_for_phrase = false}>
-        "Single words"
-      </button>
-      <button aria-pressed={@is_for_phrase} on.click={@is_for_phrase = true}>"A phrase"</button>
-    </div>
-    if @is_for_phrase {
-      <p>"Press any word of the phrase, and then add the words beside it."</p>
-      <div class="choices">
-        for at, piece in words.split(text) key at {
-          if piece.word is not none {
-            <button on.click={@picked = Tap { text, at }}>{piece.text}</button>
-          }
-        }
-      </div>
-    } else {
-      <p>"Press a word to mark it. Press it again to take the mark back."</p>
-      <div class="choices">
-        for i, (word, written) in @choices key word {
-          is_marked = known.own_marks.has(word)
-          <button
-            aria-pressed={is_marked}
-            autofocus={i == 0}
-            on.click={
-              if is_marked {
-                await Server.marks.take_back(written)
-              } else {
-                await Server.marks.add(written)
-              }
-            }
-          >
-            {written}
-          </button>
-        }
-      </div>
-    }
-    <div class="row">
-      <SecrecyNote/>
-      <button class="primary end" on.click={on.close()}>"Done"</button>
-    </div>
-  </dialog.Dialog>
-  if @picked is some(tap) {
-    <WordDialog tap={tap} known={known} on.close={@picked = none}/>
-  }
-}
-
-view SecrecyNote() {
-  <p class="secrecy"><Icon name={icons.eye_off}/>"Nobody is shown who marked a word."</p>
 }
