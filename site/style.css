@@ -74,7 +74,7 @@ textarea.long { min-height: 12rem }
 .hint, .secrecy { display: flex; align-items: center; gap: .5rem; color: var(--muted-foreground); font-size: .9em }
 .hint svg, .secrecy svg { flex: none }
 .tappable { cursor: pointer }
-.word, .phrase, .key span { border-radius: .25em; box-decoration-break: clone; text-underline-offset: .25em }
+.word, .phrase, .colour-legend span { border-radius: .25em; box-decoration-break: clone; text-underline-offset: .25em }
 @media (hover: hover) { .tappable:hover > .word { background: var(--accent); box-shadow: 0 0 0 .15em var(--accent) } }
 
 /* Each state has a shape as well as a color. */
@@ -90,10 +90,10 @@ textarea.long { min-height: 12rem }
 .gloss { padding: .12em .35em; border-radius: .35em; box-decoration-break: clone; background: var(--gloss); color: var(--gloss-text); font: 400 clamp(.85rem, .88em, 1rem) var(--font-sans); letter-spacing: 0; white-space: normal }
 .meaning { font-size: 1.15em; line-height: 1.6; overflow-wrap: anywhere }
 
-.key, .key ul { display: flex; flex-wrap: wrap; gap: .4rem 1.2rem; margin: 0; padding: 0; list-style: none }
-.key { font-size: .9em }
-.key p { display: flex; flex-basis: 100%; align-items: center; gap: .5rem }
-.key svg { flex: none }
+.colour-legend, .colour-legend ul { display: flex; flex-wrap: wrap; gap: .4rem 1.2rem; margin: 0; padding: 0; list-style: none }
+.colour-legend { font-size: .9em }
+.colour-legend p { display: flex; flex-basis: 100%; align-items: center; gap: .5rem }
+.colour-legend svg { flex: none }
 
 .word-dialog h2 { font-family: var(--font-heading); font-size: 1.9em; overflow-wrap: anywhere }
 .word-dialog h2:focus { outline: none }

@@ -8,11 +8,11 @@ import ../../share/vocabulary { Vocabulary }
 import ../../src/glossary
 import ../../src/posts { Body }
 import ./blocked_warning { BlockedWarning }
+import ./colour_legend { ColourLegend }
 import ./layout { Shell, untitled }
 import ./post_card { PostCard }
 import ./prose { Prose }
 import ./word_dialog { WordDialog }
-import ./word_key { WordKey }
 
 view Discussion(id: Int) at "/discussions/{id}" in Shell {
   live all_posts = await Server.posts.in_discussion(id)
@@ -30,7 +30,7 @@ view Discussion(id: Int) at "/discussions/{id}" in Shell {
         {untitled}
       }
     </h1>
-    <WordKey is_on_panel={@known.is_on_panel}/>
+    <ColourLegend is_on_panel={@known.is_on_panel}/>
   </div>
   <div class="stack">
     for post in @all_posts {

@@ -1,8 +1,8 @@
 // Says what the colours and lines on a post's words mean.
 import icons { Icon }
 
-pub view WordKey(is_on_panel: Bool) {
-  <div class="key">
+pub view ColourLegend(is_on_panel: Bool) {
+  <div class="colour-legend">
     if is_on_panel {
       <p>
         <Icon name={icons.pointer}/>
