@@ -11,7 +11,7 @@ test "just Unicode's direction characters are removed" {
 // The server blocks by what was typed, and the page draws what's shown.
 test "a text shows the words and phrases that it was typed with" (parts: List<Text>) {
   typed = parts.join(each("\u{202e}", " \u{61c}", "\u{1c}", "\u{85}", "a\u{200f}@\u{2066}"))
-  for shown in [removed(typed), for_inserting(typed)] {
-    expect words.used_in(shown) == words.used_in(typed)
+  for shown in [showable(typed), for_inserting(typed)] {
+    expect words.used_in(Str(shown)) == words.used_in(typed)
   }
 }

@@ -1,4 +1,5 @@
 // How a text looks to one reader: where its phrases are, and which explanations show.
+import ./direction { Showable }
 import ./vocabulary { Vocabulary }
 import ./words { Piece, Span }
 
@@ -12,20 +13,20 @@ pub data Look { is_blocked: Bool, is_explained: Bool, is_marked: Bool }
 pub data Stretch { key start: Int, look: Look?, places: List<Place> }
 
 // A word that someone has picked, which is the piece at position `at` in this text.
-pub data Tap { text: Text, at: Int }
+pub data Tap { text: Showable, at: Int }
 
 // What a tap leads to: each phrase there that stands out, longest first, and then the word itself.
 pub fn Tap.reaches(self, known: Vocabulary) -> List<Span> {
-  words.spans_in(words.split(@text))
+  words.spans_in(words.split(Str(@text)))
     .filter(
       span => span.start <= @at < span.end and (span.size() == 1 or known.stands_out(span.word))
     )
     .sorted_by(span => -span.size())
 }
 
-pub fn stretches(text: Str, known: Vocabulary) -> List<Stretch> {
+pub fn stretches(text: Showable, known: Vocabulary) -> List<Stretch> {
   var found = List<Stretch>()
-  for place in places(words.split(text), known) {
+  for place in places(words.split(Str(text)), known) {
     look = place.look(known)
     if found.is_empty() or found[found.size - 1].look != look {
       found.push(Stretch { start: place.at, look, places: [] })

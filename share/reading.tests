@@ -1,5 +1,6 @@
 // Compares what's drawn with a plain reading of NOTES.md, on rows of just two words, so that
 // phrases often overlap.
+import ./direction { showable }
 import ./vocabulary { Entry }
 
 type Letter = a | b
@@ -19,9 +20,12 @@ test "each word has the look and the explanation that the notes give it" (
   var known = Vocabulary { entries: Map(), is_on_panel: true, own_marks: Map() }
   for word, standing in standings {
     match standing {
-      :marked => known.own_marks[word] = word
-      :blocked => known.entries[word] = Entry { spelling: word, explanation: none }
-      :explained => known.entries[word] = Entry { spelling: word, explanation: "of {word}" }
+      :marked => known.own_marks[word] = showable(word)
+      :blocked => known.entries[word] = Entry { spelling: showable(word), explanation: none }
+      :explained => known.entries[word] = Entry {
+        spelling: showable(word),
+        explanation: "of {word}",
+      }
     }
   }
 
@@ -39,7 +43,7 @@ test "each word has the look and the explanation that the notes give it" (
   )
 
   var drawn = ""
-  for stretch in stretches(row.join("-"), known) {
+  for stretch in stretches(showable(row.join("-")), known) {
     for place in stretch.places {
       drawn.add(place.piece.text)
       expect place.gloss(known)

@@ -1,14 +1,15 @@
 // What one reader knows about the forum's words, which is all that the page needs to draw a text.
+import ./direction { Showable, showable }
 import ./words { Word }
 
 // A word or phrase that two panel members have marked. It's blocked until it has an approved
 // explanation.
-pub data Entry { spelling: Text, explanation: Text? }
+pub data Entry { spelling: Showable, explanation: Text? }
 
 pub data Vocabulary {
   entries: Map<Word, Entry>,
   is_on_panel: Bool,
-  own_marks: Map<Word, Text>,  // with their spellings. It's empty for a researcher.
+  own_marks: Map<Word, Showable>,  // with their spellings. It's empty for a researcher.
 }
 
 // Whose block or explanation is shown with this word. An 's form borrows its plain word's, unless
@@ -33,7 +34,9 @@ pub fn Vocabulary.is_blocked(self, word: Word) -> Bool {
 
 pub fn Vocabulary.explanation_of(self, word: Word) -> Text? { @entries.get(word)?.explanation }
 
-pub fn Vocabulary.spelling_of(self, word: Word) -> Text { @entries.get(word)?.spelling else word }
+pub fn Vocabulary.spelling_of(self, word: Word) -> Showable {
+  @entries.get(word)?.spelling else showable(word)
+}
 
 // The words in a draft that would stop this reader from posting it, each once.
 pub fn Vocabulary.forbidden_in(self, body: Str, title: Str = "") -> List<Word> {

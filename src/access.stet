@@ -1,7 +1,7 @@
 // Who may see and do what. Queries and mutations ask here, and don't test the user themselves.
 import calls
 import server/backend { User }
-import ../share/direction
+import ../share/direction { Showable, showable }
 import ../share/keys
 import ../share/roles { Role }
 import ../share/words { Word }
@@ -33,17 +33,17 @@ pub fn as_researcher(user: User) -> Researcher {
 }
 
 // The words that the user has marked, with their spellings. A researcher has none.
-pub fn own_marks(db: State, user: User) -> Map<Word, Text> {
+pub fn own_marks(db: State, user: User) -> Map<Word, Showable> {
   claim every word: Word {
     result.has(word) == (is_on_panel(user) and db.has_marked(user.id, word))
   }
 
   claim if user.role >= Role.researcher.rank() { result.is_empty() }
 
-  var spellings = Map<Word, Text>()
+  var spellings = Map<Word, Showable>()
   if role_of(user) is not :panel { return spellings }
   for word, mark in db.marks_by(PanelMember { id: user.id }) {
-    spellings[word] = direction.removed(mark.spelling)
+    spellings[word] = showable(mark.spelling)
   }
 
   spellings

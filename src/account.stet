@@ -2,6 +2,7 @@
 import calls { Edit }
 import error
 import server/backend { Password, Session, User }
+import ../share/direction { Showable }
 import ../share/keys
 import ./access
 import ../share/roles { Role }
@@ -10,11 +11,15 @@ import ./visible
 
 pub type UserName = state.UserName
 
-pub data Me { name: UserName, role: Role }
+pub data Me {
+  name: UserName,  // as it was typed, for the form that edits it
+  shown_name: Showable,
+  role: Role,
+}
 
 export query me(user: User, db: State) -> Me {
   name = db.names.get(user.id) else panic("every account is made with a name")
-  Me { name, role: access.role_of(user) }
+  Me { name, shown_name: db.name_of(user.id), role: access.role_of(user) }
 }
 
 // The first coordinator needs this, since the server's settings don't give their name.

@@ -66,6 +66,19 @@ test "an override doesn't disguise a name or a blocked word" {
   })
 }
 
+test "someone's own name shows without its override, and can still be changed" {
+  play(() => {
+    study = study_of("Hello.")
+    _ = study.ada.send(renaming("ada", "\u{202e}isib"))
+    tab = study.ada.open_tab("/account")
+    expect tab.texts(css(".me a .wide-only")) == ["isib Researcher"]
+    expect tab.value("The name on your posts") == "\u{202e}isib"
+    tab.type("The name on your posts", "Bisi")
+    tab.click("Change name")
+    expect tab.texts(css(".me a .wide-only")) == ["Bisi Researcher"]
+  })
+}
+
 // ## Whatever is written, and wherever it shows
 
 fn characters_with(property: Str) -> List<Char> {

@@ -1,5 +1,6 @@
 // The list of discussions, and starting one.
 import server/backend { Now, User }
+import ../share/direction { Showable }
 import ../share/roles { Role }
 import ./access
 import ./blocking
@@ -13,7 +14,7 @@ pub data Summary {
   key id: Int,
   title: Text?,  // none if the first post has been removed
   preview: Text,
-  author: Text,
+  author: Showable,
   author_role: Role,
   reply_count: Int,
   last_posted_at: Moment,

@@ -1,7 +1,7 @@
 // Writing an explanation, which researchers do. reviews.stet has the panel's side.
 import calls { Edit, Seen }
 import server/backend { Now, User }
-import ../share/direction
+import ../share/direction { showable }
 import ../share/keys
 import ../share/progress { Progress }
 import ../share/words { Word }
@@ -12,18 +12,19 @@ import ./visible
 
 pub type Wording = state.Wording
 
-fn latest_wording(db: State, word: Word) -> Wording? {
+// The word's proposed explanation, or else its approved one, just as it was typed.
+fn typed_wording(db: State, word: Word) -> Wording? {
   db.proposals.get(word)?.text else db.explanations.get(word)?.text
 }
 
 // What a researcher goes on from, if they write about this word again. Their form quotes it outside
 // its text box if a colleague changes it, so it can't have direction characters.
-pub fn wording_to_edit(db: State, word: Word) -> Wording? {
-  Wording.of(direction.removed(try latest_wording(db, word)))
+pub fn latest_wording(db: State, word: Word) -> Wording? {
+  Wording.of(Text(showable(try typed_wording(db, word))))
 }
 
 pub fn progress_of(db: State, word: Word) -> Progress {
-  text = latest_wording(db, word) else return :unwritten
+  text = typed_wording(db, word) else return :unwritten
   proposal = db.proposals.get(word)
   if proposal?.concern is not none { return :sent_back }
   if not blocking.is_usable_explanation(db, word, text) { return :has_blocked_word }
@@ -44,7 +45,7 @@ export mutation propose(
   change: Edit<Wording?>,
 ) -> Wording? {
   spec key = keys.of_word_or_phrase(written)
-  claim if change.over(wording_to_edit(old db, key)) returns some(text) {
+  claim if change.over(latest_wording(old db, key)) returns some(text) {
     succeeds
       == (not access.is_on_panel(user)
         and (old db).terms.row(key) is not none
@@ -54,7 +55,7 @@ export mutation propose(
   }
 
   claim if succeeds {
-    change.over(wording_to_edit(old db, key)) returns some(text)
+    change.over(latest_wording(old db, key)) returns some(text)
       and db.proposals.row(key) is some(saved)
       and (saved.text == text and saved.concern is none)
       and db.proposals.differs_only_at((old db).proposals, key)
@@ -65,7 +66,7 @@ export mutation propose(
   researcher = access.as_researcher(user)
   word = access.term(db, user, written)
   text =
-    change.over(wording_to_edit(db, word)) else fail calls.invalid("Write an explanation first.")
+    change.over(latest_wording(db, word)) else fail calls.invalid("Write an explanation first.")
   visible.check(text, "Explain it in up to 200 characters.")
   if db.explanations.get(word) is some(approved)
       and keys.of_wording(approved.text) == keys.of_wording(text) {
@@ -85,7 +86,7 @@ export mutation propose(
   proposal = Proposal { text, author_id }
   if db.proposals.get(word) != proposal { db.record_change(user.id, now) }
   db.proposals.put(word, proposal)
-  wording_to_edit(db, word)
+  latest_wording(db, word)
 }
 
 // The word goes back to its approved explanation, or to having none.

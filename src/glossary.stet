@@ -1,7 +1,7 @@
 // The words that have been blocked, as everyone sees them.
 import server/backend { User }
 import ../share/concerns { Concern }
-import ../share/direction
+import ../share/direction { Showable }
 import ../share/progress { Progress }
 import ../share/vocabulary { Entry, Vocabulary }
 import ../share/words { Word }
@@ -39,9 +39,9 @@ export query for_reader(user: User, db: State) -> Vocabulary {
 
 fn entries(db: State) -> Map<Word, Entry> {
   var found = Map<Word, Entry>()
-  for word, term in db.terms.all().to_map() {
+  for word, _ in db.terms.all().to_map() {
     found[word] = Entry {
-      spelling: direction.removed(term.spelling),
+      spelling: db.spelling_of(word),
       explanation: db.explanations.get(word)?.text,
     }
   }
@@ -64,9 +64,9 @@ pub fn warns_of_each_refusal(db: State, user: User, writing: Writing) -> Bool fa
 pub data Details {
   word: Word,
   progress: Progress,
-  latest_wording: Wording?,
-  proposed: Wording?,  // the latest wording, unless that has been approved
-  author: Text?,
+  latest_wording: Wording?,  // for the form to begin with
+  proposed: Wording?,        // the same as it was typed, unless it has been approved
+  author: Showable?,
   concern: Concern?,
   uses: Size,
   post_count: Int,
@@ -80,7 +80,7 @@ export query details(user: User, db: State, written: Text) -> Details {
   Details {
     word,
     progress: explanations.progress_of(db, word),
-    latest_wording: explanations.wording_to_edit(db, word),
+    latest_wording: explanations.latest_wording(db, word),
     proposed: proposal?.text,
     author: author_id.map(id => db.name_of(id)),
     concern: proposal?.concern,

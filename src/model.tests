@@ -281,8 +281,8 @@ fn expect_words(client: TestClient, who: Person, model: Model) {
   expect known.entries.size == model.asked_about.size
 
   // Each word is listed under a spelling of itself, and not of its other form.
-  expect known.entries.all((word, entry) => key_of(entry.spelling) == word)
-  expect known.own_marks.all((word, spelling) => key_of(spelling) == word)
+  expect known.entries.all((word, entry) => key_of(Str(entry.spelling)) == word)
+  expect known.own_marks.all((word, spelling) => key_of(Str(spelling)) == word)
   for word in alphabet {
     expect known.is_blocked(word) == model.is_blocked(word)
     expect known.explanation_of(word) == model.approved.get(word)
@@ -291,7 +291,7 @@ fn expect_words(client: TestClient, who: Person, model: Model) {
     expect known.own_marks.has(word) == (model.is_on_panel(who) and model.marks.has((who, word)))
   }
 
-  expect client.send(Server.reviews.waiting()).map(it => (it.review.word, it.author))
+  expect client.send(Server.reviews.waiting()).map(it => (it.review.word, Text(it.author)))
     == alphabet
       .filter(word => model.may_decide(who, word))
       .map(word => (word, name_of(model.proposals[word].author)))
@@ -312,7 +312,7 @@ fn expect_ranking(researcher: TestClient, model: Model) {
 fn expect_times(coordinator: TestClient, model: Model) {
   everyone = coordinator.send(Server.people.list())
   for who in Person.all {
-    shown = (everyone.first_where(it => it.name == name_of(who)) else never).last_took_part
+    shown = (everyone.first_where(it => Str(it.name) == name_of(who)) else never).last_took_part
     expect match model.took_part.get(who) {
       some(sent) => shown is some(time) and sent <= time < sent + 1s
       none => shown is none

@@ -6,6 +6,7 @@
 import server/backend { After, Now, Staff, Tx }
 import server/members
 import server/password_reset
+import ../share/direction { Showable }
 import ./account { UserName }
 import ./account_mail
 import ../share/roles { Role }
@@ -39,7 +40,7 @@ fn free_name(db: State, id: Text) -> UserName {
 
 pub data Person {
   key id: Text,
-  name: Text,
+  name: Showable,
   email: Text,
   role: Role,
   is_invited: Bool,

@@ -111,7 +111,7 @@ test "a panel member is quiet from exactly 30 days on, unless they're disabled" 
 // ## Names
 
 fn names() -> List<Text> {
-  signed_in("admin").send(Server.people.list()).map(it => it.name).sorted()
+  signed_in("admin").send(Server.people.list()).map(it => Text(it.name)).sorted()
 }
 
 test "nobody is renamed or invited to a name that someone else has" with scenarios, test_tabs {
@@ -192,7 +192,8 @@ test "each coordinator that the settings add gets a name that's free" with scena
     _ = panel_member("bola").send(renaming("bola", "study  COORDINATOR 2"))
     for (login, name) in [("second", "Study coordinator 3"), ("third", "Study coordinator 4")] {
       start(["ADMIN_EMAIL={login}@example.com"])
-      expect signed_in(login).send(Server.account.me()) == account.Me { name, role: :coordinator }
+      me = signed_in(login).send(Server.account.me())
+      expect me.name == name and Str(me.shown_name) == name and me.role is :coordinator
     }
   })
 }

@@ -1,6 +1,7 @@
 // The posts in one discussion.
 import calls { Edit, Seen }
 import server/backend { Now, User }
+import ../share/direction { Showable }
 import ../share/roles { Role }
 import ./access
 import ./blocking
@@ -12,7 +13,7 @@ pub type Writing = state.Writing
 
 pub data ShownPost {
   key position: Int,
-  author: Text,
+  author: Showable,
   author_role: Role,
   written_at: Moment,
   writing: Writing?,  // none if it has been removed

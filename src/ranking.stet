@@ -3,6 +3,7 @@
 import fields
 import text_search
 import server/backend { User }
+import ../share/direction { Showable }
 import ../share/keys
 import ../share/progress { Progress }
 import ../share/words { Word }
@@ -11,7 +12,7 @@ import ./explanations
 import ./state { State }
 
 // `uses` counts every use, and `post_count` the posts that those are in.
-pub data Ranked { word: Word, spelling: Text, uses: Size, post_count: Int, progress: Progress }
+pub data Ranked { word: Word, spelling: Showable, uses: Size, post_count: Int, progress: Progress }
 
 pub Ranked is fields.Fields
 

@@ -3,6 +3,7 @@
 import calls { Seen }
 import server/backend { User }
 import ../share/concerns { Concern }
+import ../share/direction { Showable }
 import ../share/keys
 import ../share/words { Word }
 import ./access { PanelMember }
@@ -15,8 +16,8 @@ pub data Review { word: Word, text: Text }
 
 pub data Waiting {
   review: Review,
-  spelling: Text,
-  author: Text,
+  spelling: Showable,
+  author: Showable,
   excerpt: Excerpt?,
   replaces: Text?,  // the word's approved explanation, if it has one already
 }

@@ -8,7 +8,7 @@ import server/members
 import server/saved_state
 import server/store
 import ../share/concerns { Concern }
-import ../share/direction
+import ../share/direction { Showable, showable }
 import ../share/keys
 import ../share/roles { Role }
 import ../share/words { Word }
@@ -167,7 +167,7 @@ pub const store_options: saved_state.Options = saved_state.Options {
   },
 }
 
-pub fn State.name_of(self, user_id: Str) -> Text { direction.removed(@names.get(user_id) else "") }
+pub fn State.name_of(self, user_id: Str) -> Showable { showable(@names.get(user_id) else "") }
 
 pub fn State.is_blocked(self, word: Word) -> Bool {
   // The rules and the code both call this, so only this claim would notice a mistake in it.
@@ -189,8 +189,8 @@ pub fn State.remember_proposer(edit self, user_id: Text, word: Word) {
   @proposers.put((word, user_id), ())
 }
 
-pub fn State.spelling_of(self, word: Word) -> Text {
-  direction.removed(@terms.get(word)?.spelling else word)
+pub fn State.spelling_of(self, word: Word) -> Showable {
+  showable(@terms.get(word)?.spelling else word)
 }
 
 // In every title and post that hasn't been removed.

@@ -1,6 +1,7 @@
 // How and where a word or a phrase is used in the posts.
 import unicode
 import server/store
+import ../share/direction { Showable }
 import ../share/keys
 import ../share/words { Piece, Span, Word }
 import ./state { Post, State, Explanation }
@@ -51,7 +52,7 @@ fn spellings_in(post: Post, word: Word) -> List<Text> {
 }
 
 // A post's first use of a word, with a little of what's around it.
-pub data Excerpt { discussion: Int, position: Int, author: Text, text: Text }
+pub data Excerpt { discussion: Int, position: Int, author: Showable, text: Text }
 
 // From the newest discussions first.
 pub fn excerpts(db: State, word: Word, limit: Int) -> List<Excerpt> {

@@ -2,7 +2,6 @@
 import drafts
 import editing { Draft }
 import icons { Icon }
-import ../../share/direction
 import ../../share/reading { Tap }
 import ../../share/vocabulary { Vocabulary }
 import ../../src/glossary
@@ -11,7 +10,7 @@ import ./blocked_warning { BlockedWarning }
 import ./colour_legend { ColourLegend }
 import ./layout { Shell, untitled }
 import ./post_card { PostCard }
-import ./prose { Prose }
+import ./prose { Prose, plain_prose }
 import ./word_dialog { WordDialog }
 
 view Discussion(id: Int) at "/discussions/{id}" in Shell {
@@ -20,7 +19,7 @@ view Discussion(id: Int) at "/discussions/{id}" in Shell {
   live title = @all_posts.first()?.writing?.title
   var picked: Tap? = none
 
-  <title>{direction.removed(@title else untitled)}</title>
+  <title>{plain_prose(@title else untitled)}</title>
   <div class="stack opening">
     <a class="back" href="/"><Icon name={icons.arrow_left}/>"All discussions"</a>
     <h1>

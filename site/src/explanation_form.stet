@@ -5,13 +5,12 @@ import editing { Draft }
 import icons { Icon }
 import widgets/dialog
 import widgets/toasts
-import ../../share/direction
 import ../../share/vocabulary { Vocabulary }
 import ../../share/words
 import ../../src/explanations { Wording }
 import ../../src/glossary { Details }
 import ./blocked_warning { BlockedWarning }
-import ./prose { Gloss, Name }
+import ./prose { Gloss, Name, plain_prose }
 
 pub view ExplanationForm(details: Details, known: Vocabulary) {
   var draft = Draft.of(details.latest_wording)
@@ -74,7 +73,7 @@ view WithdrawButton(word: Text, text: Wording) {
     on.click={
       is_sure = await dialog.confirm(
         "Withdraw this explanation?",
-        detail: direction.removed(text),
+        detail: plain_prose(text),
         accept: "Withdraw it",
       )
       if is_sure { await Server.explanations.withdraw(word, @decision.seen) }

@@ -70,7 +70,7 @@ view ExplainingReminder() {
 
 view DiscussionRow(summary: Summary, known: Vocabulary) {
   <li>
-    <Avatar name={summary.author}/>
+    <Avatar name={Str(summary.author)}/>
     <div>
       <h2>
         <a href="/discussions/{summary.id}">

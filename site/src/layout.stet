@@ -4,7 +4,6 @@ import drafts
 import icons { Icon }
 import widgets/dialog
 import widgets/toasts
-import ../../share/direction
 import ../../share/roles { Role }
 import ../../src/account
 import ./navigation { Navigation }
@@ -31,7 +30,6 @@ pub view Entrance(children: view()) in Layout { <main class="flow narrow">childr
 // Goes around the screens that need an account.
 pub view Shell(children: view()) in Layout {
   live me = await Server.account.me()
-  live name = direction.removed(@me.name)
 
   task live { await Server.follow_changes() }
 
@@ -41,8 +39,8 @@ pub view Shell(children: view()) in Layout {
       <Navigation role={@me.role}/>
       <div class="row me">
         <a href="/account" aria-label="Your account">
-          <Avatar name={@name}/>
-          <span class="wide-only">{@name} <small>{@me.role.title()}</small></span>
+          <Avatar name={Str(@me.shown_name)}/>
+          <span class="wide-only">{@me.shown_name} <small>{@me.role.title()}</small></span>
         </a>
         <button class="ghost small" aria-label="Sign out" on.click={Server.sign_out("/")}>
           <Icon name={icons.log_out}/>

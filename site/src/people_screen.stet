@@ -32,7 +32,7 @@ view PeopleScreen() at "/people" in Shell {
   }
   <InvitationForm/>
   <ul class="list people">
-    for person in @everyone.sorted_by(it => (-it.role.rank(), keys.alphabetical(it.name))) {
+    for person in @everyone.sorted_by(it => (-it.role.rank(), keys.alphabetical(Str(it.name)))) {
       <PersonRow person={person}/>
     }
   </ul>
@@ -72,7 +72,7 @@ view InvitationForm() {
 
 view PersonRow(person: Person) {
   <li tabindex="-1">
-    <Avatar name={person.name}/>
+    <Avatar name={Str(person.name)}/>
     <div>
       <div class="row">
         {person.name}

@@ -6,7 +6,6 @@ import editing { Draft }
 import icons { Icon }
 import widgets/dialog
 import widgets/relative_time { RelativeTime }
-import ../../share/direction
 import ../../share/reading { Tap }
 import ../../share/vocabulary { Vocabulary }
 import ../../share/words
@@ -66,7 +65,7 @@ pub view PostCard(discussion: Int, post: ShownPost, known: Vocabulary, on.pick: 
 
 view Byline(post: ShownPost) {
   <header>
-    <Avatar name={post.author}/>
+    <Avatar name={Str(post.author)}/>
     <p class="byline">
       <strong>{post.author}</strong>
       <RoleBadge role={post.author_role}/>
@@ -118,7 +117,7 @@ view MarkButton(position: Int, writing: Writing, known: Vocabulary) {
   </button>
   if @is_open {
     <WordPicker
-      text={direction.removed(words.with_title(writing.title else "", writing.body))}
+      text={words.with_title(writing.title else "", writing.body)}
       known={known}
       on.close={@is_open = false}
     />

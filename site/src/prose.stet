@@ -1,13 +1,13 @@
 // Draws what someone wrote, with each approved explanation beside its word or phrase. Every screen
-// shows people's writing through one of these views.
-import ../../share/direction
+// shows people's writing through this file, which takes it as it was typed.
+import ../../share/direction { Showable, showable }
 import ../../share/reading { Look, Place, Tap }
 import ../../share/vocabulary { Vocabulary }
 
 // A post's words can be tapped. They aren't buttons, since a screen reader would then stop at each.
 // WordPicker serves the keyboard.
 pub view Prose(text: Str, known: Vocabulary, is_tappable: Bool = false, on.pick: Tap) {
-  live shown = direction.removed(text)
+  live shown = showable(text)
   live stretches = reading.stretches(@shown, known)
 
   for stretch in @stretches {
@@ -71,5 +71,13 @@ pub view Gloss(explanation: Str) {
   <bdi dir="ltr" class="gloss">"({direction.for_inserting(explanation)})"</bdi>
 }
 
+// An explanation that's quoted in the middle of a sentence.
+pub view QuotedProse(text: Str, known: Vocabulary) {
+  "“" <Prose text={Text(direction.for_inserting(text))} known={known}/> "”"
+}
+
 // Someone's name in the middle of a sentence.
-pub view Name(name: Str) { <bdi dir="ltr">{direction.for_inserting(name)}</bdi> }
+pub view Name(name: Showable) { <bdi dir="ltr">{direction.for_inserting(Str(name))}</bdi> }
+
+// For a place that holds only plain text, such as the tab's title, and so shows no explanations.
+pub fn plain_prose(text: Str) -> Text { Text(showable(text)) }

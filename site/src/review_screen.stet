@@ -3,13 +3,12 @@ import calls
 import icons { Icon }
 import widgets/toasts
 import ../../share/concerns { Concern }
-import ../../share/direction
 import ../../share/vocabulary { Vocabulary }
 import ../../share/words
 import ../../src/glossary
 import ../../src/reviews { Waiting }
 import ./layout { Empty, Shell }
-import ./prose { Name, Prose }
+import ./prose { Name, Prose, QuotedProse }
 import ./settling { settling }
 import ./word_parts { Quotation }
 
@@ -61,7 +60,7 @@ view ReviewCard(item: Waiting, known: Vocabulary, is_ready: Bool, on.toggle_form
     </div>
     if item.replaces is some(current) {
       <p class="muted replaces">
-        "It would replace: “" <Prose text={direction.for_inserting(current)} known={known}/> "”"
+        "It would replace: " <QuotedProse text={current} known={known}/>
       </p>
     }
     if @is_unclear {

@@ -11,7 +11,7 @@ import ./prose { Prose }
 
 pub view WordDialog(tap: Tap, known: Vocabulary, on.close) {
   var chosen = tap.reaches(known)[0]
-  live pieces = words.split(tap.text)
+  live pieces = words.split(Str(tap.text))
   live term = known.shown_as(@chosen.word)
   live others = tap.reaches(known)
     .filter(span => span != @chosen and (known.is_on_panel or known.stands_out(span.word)))

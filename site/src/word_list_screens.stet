@@ -86,7 +86,7 @@ view MyWords() at "/my-words" in Shell {
 }
 
 view MarkedWord(word: Word, known: Vocabulary, is_ready: Bool) {
-  live spelling = known.own_marks.get(word) else word
+  live spelling = known.own_marks.get(word) else known.spelling_of(word)
 
   <li>
     <div>

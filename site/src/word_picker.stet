@@ -1,5 +1,6 @@
 // The dialog that "Mark words" opens.
 import widgets/dialog
+import ../../share/direction { showable }
 import ../../share/keys
 import ../../share/reading { Tap }
 import ../../share/vocabulary { Vocabulary }
@@ -12,7 +13,8 @@ import ./word_dialog { WordDialog }
 pub view WordPicker(text: Text, known: Vocabulary, on.close) {
   var is_for_phrase = false
   var picked: Tap? = none
-  live choices = words.distinct_in(text).sorted_by(choice => keys.alphabetical(choice.0))
+  live shown = showable(text)
+  live choices = words.distinct_in(Str(@shown)).sorted_by(choice => keys.alphabetical(choice.0))
 
   <dialog.Dialog aria-label="Mark words" class="word-picker stack" on.close={on.close()}>
     <h2>"Which words don't you know?"</h2>
@@ -25,9 +27,9 @@ pub view WordPicker(text: Text, known: Vocabulary, on.close) {
     if @is_for_phrase {
       <p>"Press any word of the phrase, and then add the words beside it."</p>
       <div class="choices">
-        for at, piece in words.split(text) key at {
+        for at, piece in words.split(Str(@shown)) key at {
           if piece.word is not none {
-            <button on.click={@picked = Tap { text, at }}>{piece.text}</button>
+            <button on.click={@picked = Tap { text: @shown, at }}>{piece.text}</button>
           }
         }
       </div>

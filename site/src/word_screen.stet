@@ -13,7 +13,7 @@ view WordScreen(written: Text) at "/words/{written}" in Shell {
   live spelling = @known.spelling_of(@details.word)
   live times = if @details.uses == 1 { "once" } else { @details.uses.with_noun("time", "times") }
 
-  <title>{@spelling}</title>
+  <title>"{@spelling}"</title>
   <header>
     <hgroup>
       <h1>{@spelling}</h1>

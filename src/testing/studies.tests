@@ -61,7 +61,7 @@ pub fn Study.blocked(self) -> List<Text> {
   known = @ada.send(Server.glossary.for_reader())
   known.entries.keys()
     .filter(word => known.is_blocked(word))
-    .map(word => known.entries[word].spelling)
+    .map(word => Text(known.entries[word].spelling))
 }
 
 pub fn ranked(study: Study) -> List<Text> {
