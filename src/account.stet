@@ -63,9 +63,7 @@ pub fn set_name(edit db: State, id: Text, name: UserName) {
     db.names.count_by(it => it.name, keys.of_name(name)) == 1
   }
 
-  if not visible.shows(name) {
-    fail error.bad_request("Enter a name of up to 100 characters.")
-  }
+  if not visible.shows(name) { fail error.bad_request(visible.name_refusal) }
 
   if is_name_taken(db, id, name) {
     fail error.bad_request("Someone already has that name. Add an initial or another name.")

@@ -67,7 +67,7 @@ export mutation propose(
   word = access.term(db, user, written)
   text =
     change.over(latest_wording(db, word)) else fail calls.invalid("Write an explanation first.")
-  visible.check(text, "Explain it in up to 200 characters.")
+  visible.check(text, visible.wording_refusal)
   if db.explanations.get(word) is some(approved)
       and keys.of_wording(approved.text) == keys.of_wording(text) {
     fail calls.invalid("That's already the approved explanation.")

@@ -39,7 +39,7 @@ export query for_reader(user: User, db: State) -> Vocabulary {
 
 fn entries(db: State) -> Map<Word, Entry> {
   var found = Map<Word, Entry>()
-  for word, _ in db.terms.all().to_map() {
+  for word in db.terms.all().keys() {
     found[word] = Entry {
       spelling: db.spelling_of(word),
       explanation: db.explanations.get(word)?.text,

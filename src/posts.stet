@@ -61,11 +61,9 @@ pub fn add(edit db: State, user: User, now: Moment, place: (Int, Int), writing: 
 }
 
 fn check_shows(writing: Writing) {
-  if writing.title is some(title) {
-    visible.check(title, "Enter a title of up to 120 characters.", field: "title")
-  }
+  if writing.title is some(title) { visible.check(title, visible.title_refusal, field: "title") }
 
-  visible.check(writing.body, "Write a message of up to 5,000 characters.", field: "body")
+  visible.check(writing.body, visible.body_refusal, field: "body")
 }
 
 export mutation rewrite(

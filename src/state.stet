@@ -15,7 +15,8 @@ import ../share/words { Word }
 import ./access { PanelMember }
 import ./visible
 
-// A form shows the message that follows each `where`.
+// A form shows the message that follows each `where`, and visible.stet gets its refusals from
+// those.
 pub type UserName = Text
   where not it.is_blank() and it.char_count() <= 100, "Enter a name of up to 100 characters."
 
@@ -25,7 +26,8 @@ pub type Title = Text
 pub type Body = Text
   where not it.is_blank() and it.char_count() <= 5_000, "Write a message of up to 5,000 characters."
 
-// An explanation is shown in the middle of sentences, so it has to be short.
+// An explanation is shown in the middle of sentences, so it has to be short. The counter in
+// site/src/explanation_form.stet shows this limit too.
 pub type Wording = Text
   where not it.is_blank() and it.char_count() <= 200, "Explain it in up to 200 characters."
 
