@@ -38,12 +38,13 @@ export query for_reader(user: User, db: State) -> Vocabulary {
 }
 
 fn entries(db: State) -> Map<Word, Entry> {
+  claim every word: Word { result.has(word) == (db.terms.row(word) is not none) }
+  claim every word, entry in result { entry.explanation == db.explanations.row(word)?.text }
+
   var found = Map<Word, Entry>()
   for word in db.terms.all().keys() {
-    found[word] = Entry {
-      spelling: db.spelling_of(word),
-      explanation: db.explanations.get(word)?.text,
-    }
+    explanation = db.explanations.get(word)?.text
+    found[word] = Entry { spelling: db.spelling_of(word), explanation }
   }
 
   found
